@@ -1,0 +1,7 @@
+// The kinds of value that several modules share, each with the range that a request has to keep to.
+import server/owned
+
+pub type Name = Text where 1 <= it.char_count() <= 100
+
+// Reads a list's `after` and `limit` from the query string.
+pub type Paging = owned.Wanted<100>
