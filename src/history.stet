@@ -1,0 +1,93 @@
+// Rebuilds where a unit was from the records of its movements, which may have come in any order.
+import time { Date }
+import ./values { Price }
+
+// What the manufacturer charged for a unit. It stays with the unit when that passes between
+// dealers.
+pub data Purchase { shipment_id: Int, product_id: Int, shipped_on: Date, price: Price }
+
+pub type Change =
+  | shipment(purchase: Purchase, arrives_on: Date)
+  | sale
+  | customer_return
+  | manufacturer_return
+  | transfer(receiver_id: Int, arrives_on: Date)
+
+// The dealer is the one who is sent a shipment, or who reports anything else.
+pub data Movement { id: Int, dealer_id: Int, day: Date, change: Change }
+
+// A unit is its receiver's from the day that it's sent, even before it arrives.
+pub data Holding { dealer_id: Int, purchase: Purchase, arrives_on: Date }
+
+pub type Place = manufacturer | stock(Holding) | sold(Holding)
+
+// Returns where the movement leaves the unit, or none if it can't have happened to a unit that's in
+// that place. A shipment always can, since the manufacturer knows what it sent even if a dealer
+// hasn't reported the unit's return.
+fn Place.after(self, movement: Movement) -> Place? {
+  // No dealer's report can move a unit that isn't that dealer's, or change what was paid for it.
+  claim if result is some(next) and movement.change is not :shipment(_, _) {
+    self is :stock(had) | :sold(had)
+      and had.dealer_id == movement.dealer_id
+      and (if next is :stock(has) | :sold(has) { has.purchase == had.purchase })
+  }
+
+  dealer_id = movement.dealer_id
+  match movement.change {
+    :shipment(purchase, arrives_on) => :stock(Holding { dealer_id, purchase, arrives_on })
+    :sale => :sold(try @in_stock_at(dealer_id))
+    :customer_return => :stock(Holding { ..try @sold_by(dealer_id), arrives_on: movement.day })
+    :manufacturer_return => @in_stock_at(dealer_id).map(_ => Place.manufacturer)
+    :transfer(receiver_id, arrives_on) =>
+      :stock(Holding { ..try @in_stock_at(dealer_id), dealer_id: receiver_id, arrives_on })
+  }
+}
+
+pub fn Place.in_stock_at(self, dealer_id: Int) -> Holding? {
+  if self is :stock(holding) and holding.dealer_id == dealer_id { holding } else { none }
+}
+
+fn Place.sold_by(self, dealer_id: Int) -> Holding? {
+  if self is :sold(holding) and holding.dealer_id == dealer_id { holding } else { none }
+}
+
+// Records have no time of day, so this chooses among those of one day that could each come next. A
+// sale is first, so that a sold unit isn't credited. A shipment is last, so that it follows a
+// return.
+table precedence(change: Change) -> Int {
+  :sale                => 0
+  :customer_return     => 1
+  :transfer(_, _)      => 2
+  :manufacturer_return => 3
+  :shipment(_, _)      => 4
+}
+
+pub data Replay {
+  place: Place = :manufacturer,
+  // The movements that took effect, in the order that they did.
+  applied: List<Movement> = [],
+  // The ids of reports that had no effect, and of shipments of a unit that hadn't come back. A late
+  // report may yet explain them.
+  conflicts: List<Int> = [],
+}
+
+pub fn replay(movements: [Movement]) -> Replay {
+  in_order = movements.sorted_by(each => (each.day, precedence(each.change), each.id))
+  var replayed = Replay {}
+  for same_day in in_order.chunks_by(each => each.day) { replayed.apply_day(copy same_day) }
+  replayed
+}
+
+fn Replay.apply_day(edit self, take waiting: List<Movement>) {
+  while waiting.find_where(each => @place.after(each) is not none) is some(at) {
+    movement = waiting.remove(at)
+    if movement.change is :shipment(_, _) and @place is not :manufacturer {
+      @conflicts.push(movement.id)
+    }
+
+    @place = @place.after(movement) else panic("it was chosen because it can come next")
+    @applied.push(movement)
+  }
+
+  for movement in waiting { @conflicts.push(movement.id) }
+}

@@ -1,0 +1,82 @@
+import random
+import ./samples { ann, bo, cy, report, shipment, transfer }
+
+test "a report waits for the late one that explains it" {
+  early = [shipment(1, 1, ann), report(2, 9, bo, :sale)]
+  expect replay(early).place.in_stock_at(ann) is not none
+  expect replay(early).conflicts == [2]
+
+  complete = replay(early + [transfer(3, 5, ann, bo)])
+  expect complete.place.sold_by(bo) is not none
+  expect complete.conflicts.is_empty()
+}
+
+test "a dealer can't move another's unit" {
+  change =
+    each(Change.sale, :customer_return, :manufacturer_return, :transfer(cy, samples.january(2)))
+  replayed = replay([shipment(1, 1, ann), report(2, 2, bo, change)])
+  expect replayed.place.in_stock_at(ann) is not none
+  expect replayed.conflicts == [2]
+}
+
+test "one day's movements are put in an order that works" {
+  replayed = replay([transfer(1, 1, bo, cy), transfer(2, 1, ann, bo), shipment(3, 1, ann)])
+  expect replayed.applied.map(movement => movement.id) == [3, 2, 1]
+}
+
+test "a sale wins over a transfer of the same day" {
+  replayed = replay([shipment(1, 1, ann), transfer(2, 5, ann, bo), report(3, 5, ann, :sale)])
+  expect replayed.place.sold_by(ann) is not none
+  expect replayed.conflicts == [2]
+}
+
+test "a unit that's shipped again has a new price, even before its return is reported" {
+  shipments = [shipment(1, 1, ann), shipment(2, 5, bo, price: 70)]
+  expect replay(shipments).place.in_stock_at(bo)?.purchase.price == 70
+  expect replay(shipments).conflicts == [2]
+  expect replay(shipments + [report(3, 5, ann, :manufacturer_return)]).conflicts.is_empty()
+}
+
+expect replay([]).place == :manufacturer
+
+type DealerId = Int where 1 <= it <= 3
+type Action = sell | send_back | send_to(DealerId)
+data Turn { action: Action, is_next_day: Bool }
+type Turns = List<Turn> where it.size <= 30
+
+// This follows a real unit, and then hands over its records in any order.
+test "a true history is rebuilt, in whatever order it's reported" (turns: Turns, seed: u8) {
+  var records: List<Movement> = [shipment(0, 1, ann)]
+  var day = 1, dealer_id = ann, shipment_id = 0, is_sold = false, is_back = false
+  var rng = random.new(seed)
+  var ids = List.filled_by(turns.size, at => at + 1)
+  rng.shuffle(edit ids)
+
+  for at, turn in turns {
+    // Two shipments of one day go by the order that the manufacturer records them, and not by
+    // chance.
+    if turn.is_next_day or is_back { day += 1 }
+    id = ids[at]
+    if is_back {
+      dealer_id = if turn.action is :send_to(to) { to } else { ann }
+      (shipment_id, is_back) = (id, false)
+      records.push(shipment(id, day, dealer_id))
+    } else if is_sold {
+      is_sold = false
+      records.push(report(id, day, dealer_id, :customer_return))
+    } else if turn.action is :send_to(to) {
+      records.push(transfer(id, day, dealer_id, to))
+      dealer_id = to
+    } else {
+      (is_sold, is_back) = (turn.action is :sell, turn.action is :send_back)
+      records.push(report(id, day, dealer_id, if is_sold { :sale } else { :manufacturer_return }))
+    }
+  }
+
+  rng.shuffle(edit records)
+  place = replay(records).place
+  expect (place is :manufacturer) == is_back and (place is :sold(_)) == is_sold
+  if place is :stock(holding) | :sold(holding) {
+    expect holding.dealer_id == dealer_id and holding.purchase.shipment_id == shipment_id
+  }
+}

@@ -1,0 +1,25 @@
+// Short ways to write a unit's records in a test. Days are those of January 2027.
+import time { Date }
+import ./history { Change, Movement, Purchase }
+import ./values { Price }
+
+pub const ann = 1
+pub const bo = 2
+pub const cy = 3
+
+pub const product_id = 1
+
+pub fn january(day: Int) -> Date { Date.of(2027, 1, day) else panic("January has that day") }
+
+pub fn shipment(id: Int, day: Int, dealer_id: Int, price: Price = 100) -> Movement {
+  purchase = Purchase { shipment_id: id, product_id, shipped_on: january(day), price }
+  report(id, day, dealer_id, :shipment(purchase, january(day)))
+}
+
+pub fn transfer(id: Int, day: Int, from: Int, to: Int) -> Movement {
+  report(id, day, from, :transfer(to, january(day)))
+}
+
+pub fn report(id: Int, day: Int, dealer_id: Int, change: Change) -> Movement {
+  Movement { id, dealer_id, day: january(day), change }
+}
