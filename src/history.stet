@@ -16,6 +16,18 @@ pub type Change =
 // The dealer is the one who is sent a shipment, or who reports anything else.
 pub data Movement { id: Int, dealer_id: Int, day: Date, change: Change }
 
+pub fn Movement.brings_to(self, dealer: Int) -> Bool {
+  match @change {
+    :shipment(_, _) | :customer_return => @dealer_id == dealer
+    :transfer(receiver_id, _) => receiver_id == dealer
+    :sale | :manufacturer_return => false
+  }
+}
+
+pub fn Movement.takes_from(self, dealer: Int) -> Bool {
+  @dealer_id == dealer and @change is :sale | :manufacturer_return | :transfer(_, _)
+}
+
 // A unit is its receiver's from the day that it's sent, even before it arrives.
 pub data Holding { dealer_id: Int, purchase: Purchase, arrives_on: Date }
 

@@ -1,0 +1,63 @@
+// Says whether a dealer had a unit when a day began, and if not, why.
+import time { Date }
+import ./history { Holding, Movement, Replay }
+
+pub type Absence =
+  | sold(Date)
+  | returned(Date)
+  | transferred(to: Int, on: Date)
+  | shipped_elsewhere
+  | sent_too_late(Date)
+  | unconfirmed   // The dealer was sent it by one who didn't have it.
+  | contradicted  // The dealer reported parting with it, on a day that doesn't fit.
+  | never_held
+
+pub type Standing = held(Holding) | absent(Absence)
+
+// Before the day, the unit came to the dealer more often than the dealer says that it left.
+pub spec fn is_on_books(movements: [Movement], dealer_id: Int, day: Date) -> Bool {
+  came = movements.count(
+    each => each.day < day
+      and ((each.dealer_id == dealer_id and each.change is :shipment(_, _) | :customer_return)
+        or (each.change is :transfer(to, _) and to == dealer_id))
+  )
+
+  left = movements.count(
+    each => each.day < day
+      and each.dealer_id == dealer_id
+      and each.change is not :shipment(_, _) | :customer_return
+  )
+
+  came > left
+}
+
+pub fn standing(movements: [Movement], dealer_id: Int, day: Date) -> Standing {
+  claim if result is :held(holding) {
+    holding.dealer_id == dealer_id and is_on_books(movements, dealer_id, day)
+  }
+
+  replayed = history.replay(movements.filter(each => each.day < day))
+  holding = replayed.place.in_stock_at(dealer_id)
+    else return :absent(explain_absence(movements, replayed, dealer_id, day))
+
+  // The replay ignores a report that doesn't fit, such as a sale that's dated before its shipment.
+  // But the dealer has still said that the unit is gone.
+  arrivals = movements.count(each => each.day < day and each.brings_to(dealer_id))
+  departures = movements.count(each => each.day < day and each.takes_from(dealer_id))
+  if arrivals > departures { :held(holding) } else { :absent(:contradicted) }
+}
+
+// The dealer reads this, so it doesn't say who else had the unit, or whether it exists.
+fn explain_absence(movements: [Movement], replayed: Replay, dealer_id: Int, day: Date) -> Absence {
+  if replayed.applied.last_where(each => each.brings_to(dealer_id) or each.takes_from(dealer_id))
+      is some(last) {
+    if not last.takes_from(dealer_id) { return :shipped_elsewhere }
+    if last.change is :transfer(to, _) { return :transferred(to, last.day) }
+    return if last.change is :sale { :sold(last.day) } else { :returned(last.day) }
+  }
+
+  deliveries =
+    movements.filter(each => each.brings_to(dealer_id) and each.change is not :customer_return)
+  first = deliveries.min_by(each => each.day) else return :never_held
+  if first.day < day { :unconfirmed } else { :sent_too_late(first.day) }
+}
