@@ -1,6 +1,7 @@
 // Short ways to write a unit's records in a test. Days are those of January 2027.
 import time { Date }
 import ./history { Change, Movement, Purchase }
+import ./pricing { Credit, Cut }
 import ./values { Price }
 
 pub const ann = 1
@@ -22,4 +23,21 @@ pub fn transfer(id: Int, day: Int, from: Int, to: Int) -> Movement {
 
 pub fn report(id: Int, day: Int, dealer_id: Int, change: Change) -> Movement {
   Movement { id, dealer_id, day: january(day), change }
+}
+
+pub fn cut(id: Int, day: Int, old_price: Price, new_price: Price) -> Cut {
+  Cut { id, product_id, effective_on: january(day), old_price, new_price, shipped_since: none }
+}
+
+// It has the same id as its cut.
+pub fn credit(earned: Cut, amount: Price, dealer_id: Int = ann, shipment_id: Int = 1) -> Credit {
+  Credit {
+    id: earned.id,
+    dealer_id,
+    shipment_id,
+    cut_id: earned.id,
+    cut_day: earned.effective_on,
+    cut_price: earned.new_price,
+    amount,
+  }
 }
