@@ -6,5 +6,17 @@ pub type Price = Money where 0 <= it <= 1_000_000_000
 
 pub type Name = Text where 1 <= it.char_count() <= 100
 
+// A serial number or a product's code. It's compared exactly, and can go in a URL as it is.
+pub type Code = Text
+  where is_code(it),
+    "must be 1 to 64 letters, digits, dots, hyphens or underscores, and begin with a letter or a digit"
+
+fn is_code(text: Str) -> Bool {
+  first = text.bytes.first() else return false
+  text.size <= 64
+    and (first.is_letter() or first.is_digit())
+    and text.bytes.all(byte => byte.is_letter() or byte.is_digit() or byte is '.' | '-' | '_')
+}
+
 // Reads a list's `after` and `limit` from the query string.
 pub type Paging = owned.Wanted<100>
