@@ -67,3 +67,29 @@ pub fn accounts_for_admin(_: Admin) -> sql.Writable<Accounts, sql.Everyone> { Ac
 pub fn dealers() -> sql.Rows<Account> {
   "select id, name, role from {Accounts.rows()} where role = 'dealer'"
 }
+
+// ## Products and price cuts
+// Every caller may read these.
+
+pub type Products {}
+Products is tables.Shared { name = "product" }
+
+pub Products is row_ids.Table {
+  Key = Int
+  fn column() -> row_ids.Column { Products.whole().ids_in("id") }
+}
+
+pub fn products() -> sql.Rows<Products> { Products.rows().read_only() }
+
+pub fn products_for_admin(_: Admin) -> sql.Writable<Products, sql.Everyone> { Products.rows() }
+
+pub type Cuts {}
+
+Cuts is tables.Shared {
+  name = "price_cut"
+  fixed = ["product_id", "effective_on", "old_price", "new_price", "shipped_since"]
+}
+
+pub fn cuts() -> sql.Rows<Cuts> { Cuts.rows().read_only() }
+
+pub fn cuts_for_admin(_: Admin) -> sql.Writable<Cuts, sql.Everyone> { Cuts.rows() }

@@ -22,5 +22,22 @@ pub Migrations is db.Schema {
         insert into account (name, role) values ('admin', 'admin')
         """,
     ),
+    db.step(
+      "create_catalog",
+      """
+        create table product (
+          id bigserial primary key,
+          sku text not null unique,
+          name text not null);
+        create table price_cut (
+          id bigserial primary key,
+          product_id bigint not null references product,
+          effective_on date not null,
+          old_price numeric(12, 2) not null,
+          new_price numeric(12, 2) not null check (new_price >= 0 and new_price < old_price),
+          shipped_since date check (shipped_since < effective_on));
+        create unique index one_cut_a_day on price_cut (product_id, effective_on)
+        """,
+    ),
   ]
 }

@@ -2,9 +2,12 @@
 // starts on 2027-03-01.
 import json
 import keys { FakeKeys }
+import time { Date }
 import server/db { Schema }
 import server/scenarios { Reply, TestClient, anonymous, as_user }
 import server/test_db
+import ./samples { january }
+import ./values { Price }
 
 with scenarios
 
@@ -51,5 +54,56 @@ test "only admins hand out tokens, and a new token ends the last one" {
 
     expect admin().post("/accounts/{ann.id}/token", "").status() == 201
     expect ann.client.get("/dealers").status() == 401
+  })
+}
+
+// ## Products and price cuts
+// From here on, a day is one of January 2027.
+
+fn add_product(sku: Str = "TV") -> Int {
+  created_id(admin().post("/products", json.object().put("sku", sku).put("name", sku).finish()))
+}
+
+fn post_cut(day: Date, old_price: Price, new_price: Price, product_id: Int = 1) -> Reply {
+  body = json.object()
+    .put("product_id", product_id)
+    .put("effective_on", day)
+    .put("old_price", old_price)
+    .put("new_price", new_price)
+  admin().post("/price-cuts", body.finish())
+}
+
+fn add_cut(day: Int, old_price: Price, new_price: Price, product_id: Int = 1) -> Int {
+  created_id(post_cut(january(day), old_price, new_price, product_id))
+}
+
+test "a cut lowers a known product's price, once a day" {
+  with_server(() => {
+    (ann, tv, radio) = (add_user("ann"), add_product(), add_product("RADIO"))
+    expect admin().post("/products", `{"sku":"TV","name":"Another"}`).text_at("code") == "sku_taken"
+    expect post_cut(january(10), 100, 89.99, tv).json_at("new_price") == "89.99"
+    expect post_cut(january(10), 100, 80, tv).text_at("code") == "cut_exists"
+    expect post_cut(january(11), 80, 80, tv).status() == 400
+    expect post_cut(january(11), 80, 70, 99).text_at("code") == "unknown_product"
+    _ = add_cut(10, 20, 15, radio)
+    expect ann.client.get("/products").int_at("items.size") == 2
+    expect ann.client.get("/price-cuts").int_at("items.size") == 2
+    expect ann.client.get("/price-cuts?product_id={tv}").int_at("items.size") == 1
+  })
+}
+
+test "a cut's terms have to make sense" {
+  with_server(() => {
+    _ = add_product()
+    for terms in [
+      `"effective_on":"2027-01-10","new_price":-1`,
+      `"effective_on":"2027-01-10","new_price":0.001`,
+      `"effective_on":"2027-02-30","new_price":1`,
+      `"effective_on":"0000-01-01","new_price":1`,
+      `"effective_on":"2027-01-10","new_price":1,"shipped_since":"2027-01-10"`,
+    ] {
+      expect admin().post("/price-cuts", "\{\"product_id\":1,\"old_price\":5,{terms}}").status()
+        == 400
+    }
   })
 }

@@ -1,9 +1,11 @@
 // Works out what a price cut is worth on one unit. In this module, `credits` are those that the
 // unit has had since it was bought for `paid`, and that haven't been taken back.
+import json { Json }
+import sql { Row }
 import time { Date }
 import ./values { Money, Price }
 
-pub data Cut {
+pub data Cut is Json, Row {
   id: Int,
   product_id: Int,
   effective_on: Date,
