@@ -5,7 +5,8 @@ import json { Json }
 import keys
 import sql { Row }
 import server/auth
-import server/http { Staff }
+import server/db { Tx }
+import server/http { MaybeStaff, SignedIn }
 import server/row_ids { Id }
 import server/tables
 import server/verbs
@@ -22,6 +23,19 @@ const admin_rank = 2
 expect admin_rank == Int(Role.admin)
 
 pub type Admin = verbs.HasRole<Text, admin_rank>
+
+pub type Viewer = MaybeStaff<Text>
+
+// Whose records a caller may see.
+pub type Scope = everyone | dealer(Int)
+
+pub fn scope(viewer: Viewer) -> Scope {
+  if viewer.staff is none { :dealer(account_id(viewer.caller)) } else { :everyone }
+}
+
+pub fn account_id(caller: SignedIn<Text>) -> Int {
+  caller.id.to_int() else panic("sign_in only gives accounts' ids")
+}
 
 // The first migration adds this account.
 const first_admin_id: Str = "1"
@@ -68,6 +82,8 @@ pub fn dealers() -> sql.Rows<Account> {
   "select id, name, role from {Accounts.rows()} where role = 'dealer'"
 }
 
+pub fn is_dealer(edit tx: Tx, id: Int) -> Bool { tx.find<Account>(dealers(), id) is not none }
+
 // ## Products and price cuts
 // Every caller may read these.
 
@@ -93,3 +109,35 @@ Cuts is tables.Shared {
 pub fn cuts() -> sql.Rows<Cuts> { Cuts.rows().read_only() }
 
 pub fn cuts_for_admin(_: Admin) -> sql.Writable<Cuts, sql.Everyone> { Cuts.rows() }
+
+// ## Movements
+
+pub type Movements {}
+Movements is tables.Shared { name = "movement" }
+
+pub Movements is row_ids.Table {
+  Key = Int
+  fn column() -> row_ids.Column { Movements.whole().ids_in("id") }
+}
+
+// A transfer is seen by both of its dealers.
+pub fn movements(within: Scope) -> sql.Rows<Movements> {
+  match within {
+    :everyone => Movements.rows().read_only()
+    :dealer(id) =>
+      Movements.rows().where_any(["dealer_id = {id}", "to_dealer_id = {id}"]).read_only()
+  }
+}
+
+// A unit's history crosses dealers. package.stet lists the modules that may call this.
+pub fn all_movements() -> sql.Writable<Movements, sql.Everyone> { Movements.rows() }
+
+pub type MovementUnits {}
+
+MovementUnits is tables.Shared {
+  name = "movement_unit"
+  fixed = ["serial", "movement_id"]
+}
+
+// These are everyone's, so find the movement first, or join them to it.
+pub fn movement_units() -> sql.Writable<MovementUnits, sql.Everyone> { MovementUnits.rows() }

@@ -39,5 +39,36 @@ pub Migrations is db.Schema {
         create unique index one_cut_a_day on price_cut (product_id, effective_on)
         """,
     ),
+    db.step(
+      "create_movement",
+      """
+        create table movement (
+          id bigserial primary key,
+          kind text not null check (kind in
+            ('shipment', 'sale', 'customer_return', 'manufacturer_return', 'transfer')),
+          dealer_id bigint not null references account,
+          day date not null,
+          to_dealer_id bigint references account check (to_dealer_id <> dealer_id),
+          arrives_on date check (arrives_on >= day),
+          product_id bigint references product,
+          unit_price numeric(12, 2) check (unit_price >= 0),
+          reference text not null,
+          recorded_by bigint not null references account,
+          recorded_at timestamptz not null default now(),
+          constraint kind_has_its_fields check (
+            (to_dealer_id is not null) = (kind = 'transfer')
+            and (arrives_on is not null) = (kind in ('shipment', 'transfer'))
+            and (product_id is not null) = (kind = 'shipment')
+            and (unit_price is not null) = (kind = 'shipment')));
+        create unique index recorded_once on movement (dealer_id, kind, reference);
+        create index movement_by_dealer on movement (dealer_id, id);
+        create index movement_by_receiver on movement (to_dealer_id, id);
+        create table movement_unit (
+          serial text collate "C" not null,
+          movement_id bigint not null references movement,
+          primary key (serial, movement_id));
+        create index unit_by_movement on movement_unit (movement_id, serial)
+        """,
+    ),
   ]
 }

@@ -12,10 +12,12 @@ import ./access { Role }
 import ./accounts
 import ./catalog
 import ./database
+import ./movements
 
 fn add_routes(edit router: http.Router<Text>) {
   accounts.add_routes(edit router)
   catalog.add_routes(edit router)
+  movements.add_routes(edit router)
   router.health("/healthz", () => true)
 }
 
@@ -29,7 +31,8 @@ fn main() {
     fail config.invalid("ADMIN_TOKEN", "it's under 16 bytes, so it could be guessed")
   }
 
-  http_config = http.Config { max_body: 65_536, staff_role: Int(Role.reviewer) }
+  // A body has room for the most serial numbers that a request may name, at their longest.
+  http_config = http.Config { max_body: 131_072, staff_role: Int(Role.reviewer) }
 
   // Check the settings first, since a migration can't be undone.
   http_config.validate(host)

@@ -4,7 +4,7 @@ import json
 import keys { FakeKeys }
 import time { Date }
 import server/db { Schema }
-import server/scenarios { Reply, TestClient, anonymous, as_user }
+import server/scenarios { Reply, TestClient, anonymous, as_user, wait }
 import server/test_db
 import ./samples { january }
 import ./values { Price }
@@ -105,5 +105,73 @@ test "a cut's terms have to make sense" {
       expect admin().post("/price-cuts", "\{\"product_id\":1,\"old_price\":5,{terms}}").status()
         == 400
     }
+  })
+}
+
+// ## Movements
+
+// The reference comes from the day and the first unit, so the same movement has the same one.
+fn movement_body(day: Date, serials: [Str]) -> json.Writer {
+  json.object()
+    .put("reference", "{day} {serials.first() else ""}")
+    .put("day", day)
+    .put("serials", serials)
+}
+
+fn shipment_body(
+  to: User,
+  day: Date,
+  serials: [Str],
+  price: Price = 100,
+  product_id: Int = 1,
+) -> json.Writer {
+  movement_body(day, serials)
+    .put("dealer_id", to.id)
+    .put("product_id", product_id)
+    .put("unit_price", price)
+}
+
+fn post_shipment(take body: json.Writer) -> Reply { admin().post("/shipments", body.finish()) }
+
+fn ship(to: User, day: Int, serials: [Str], price: Price = 100, product_id: Int = 1) -> Int {
+  created_id(post_shipment(shipment_body(to, january(day), serials, price, product_id)))
+}
+
+test "a shipment is recorded once, and only its dealer and staff see it" {
+  with_server(() => {
+    (ann, bo, _) = (add_user("ann"), add_user("bo"), add_product())
+    id = ship(ann, 1, ["B", "A"], price: 99.50)
+    expect post_shipment(shipment_body(ann, january(1), ["B"])).text_at("code") == "reference_taken"
+
+    shown = ann.client.get("/movements/{id}")
+    expect shown.json_at("serials") == `["A","B"]` and shown.json_at("conflicts") == "[]"
+    expect shown.json_at("unit_price") == "99.50" and shown.text_at("kind") == "shipment"
+    expect bo.client.get("/movements/{id}").status() == 404
+    expect bo.client.get("/movements?dealer_id={ann.id}").int_at("items.size") == 0
+    expect admin().get("/movements?dealer_id={ann.id}").int_at("items.size") == 1
+    expect admin().get("/movements?dealer_id={bo.id}").int_at("items.size") == 0
+
+    expect post_shipment(shipment_body(bo, january(2), ["A", "C"])).json_at("conflicts") == `["A"]`
+  })
+}
+
+test "a shipment has to make sense" {
+  with_server(() => {
+    (ann, rita) = (add_user("ann"), add_user("rita", "reviewer"))
+    (_, radio, day) = (add_product(), add_product("RADIO"), january(5))
+    _ = ship(ann, 1, ["A"])
+    expect post_shipment(shipment_body(ann, day, [])).status() == 400
+    expect post_shipment(shipment_body(ann, day, ["B", "B"])).status() == 400
+    expect post_shipment(shipment_body(ann, day, ["B/1"])).status() == 400
+    expect post_shipment(shipment_body(ann, day, ["B"]).put("arrives_on", january(4))).status()
+      == 400
+    expect post_shipment(shipment_body(rita, day, ["B"])).text_at("code") == "unknown_dealer"
+    expect post_shipment(shipment_body(ann, day, ["B"], 1, 99)).text_at("code") == "unknown_product"
+    expect post_shipment(shipment_body(ann, day, ["A"], 1, radio)).text_at("code") == "serial_taken"
+
+    tomorrow = Date { year: 2027, month: 3, day: 2 }
+    expect post_shipment(shipment_body(ann, tomorrow, ["B"])).text_at("code") == "future_day"
+    wait(1h)  // It's now tomorrow in Kiribati.
+    expect post_shipment(shipment_body(ann, tomorrow, ["B"])).status() == 201
   })
 }

@@ -18,5 +18,9 @@ fn is_code(text: Str) -> Bool {
     and text.bytes.all(byte => byte.is_letter() or byte.is_digit() or byte is '.' | '-' | '_')
 }
 
+pub type Serials = List<Code>
+  where 1 <= it.size <= 1000 and Set.of(it).size == it.size,
+    "must have 1 to 1000 serial numbers, all different"
+
 // Reads a list's `after` and `limit` from the query string.
 pub type Paging = owned.Wanted<100>

@@ -1,0 +1,144 @@
+// The manufacturer records its shipments, and dealers report their sales, returns and transfers.
+import error
+import format { Flat }
+import json { Json }
+import sql { Row }
+import time { Date }
+import server/db { Page, Tx }
+import server/http { Created }
+import server/row_ids { Id }
+import server/verbs { Verbs }
+import ./access { Admin, Movements, Scope, Viewer }
+import ./catalog
+import ./history
+import ./units { Entry }
+import ./values { Code, Name, Paging, Price, Serials }
+
+pub fn add_routes(edit router: http.Router<Text>) {
+  router.change("POST /shipments", add_shipment)
+  router.read("GET /movements", list_movements)
+  router.query("GET /movements/:id", show_movement)
+}
+
+// ## Reading
+
+data Summary is Json, Row {
+  id: Id<Movements>,
+  entry: Flat<Entry>,
+  reference: Text,
+  recorded_by: Int,
+  recorded_at: Moment,
+}
+
+data Detail is Json {
+  summary: Flat<Summary>,
+  serials: List<Code>,
+  conflicts: List<Code>,  // The units whose other records don't agree with this one, so far.
+}
+
+Detail is row_ids.Searchable {
+  skip serials
+  skip conflicts
+}
+
+data MovementFilter is http.Query { dealer_id: Int? = none }
+
+fn list_movements(viewer: Viewer, filter: MovementFilter, paging: Paging) -> Page<Summary> {
+  var rows = access.movements(access.scope(viewer))
+  if filter.dealer_id is some(id) {
+    rows = rows.where_any(["dealer_id = {id}", "to_dealer_id = {id}"])
+  }
+
+  db.page<Summary>(rows, "id", paging.page())
+}
+
+fn show_movement(viewer: Viewer, edit tx: Tx, id: Int) -> Detail {
+  detail(edit tx, access.scope(viewer), id)
+}
+
+fn detail(edit tx: Tx, scope: Scope, id: Int) -> Detail {
+  summary = error.found(tx.find<Summary>(access.movements(scope), id))
+  serials = serials_of(edit tx, id)
+  conflicts = units.load(edit tx, serials)
+    .filter(unit => history.replay(unit.movements).conflicts.has(id))
+    .map(unit => unit.serial)
+
+  Detail { summary: Flat(summary), serials, conflicts }
+}
+
+fn serials_of(edit tx: Tx, id: Int) -> List<Code> {
+  tx.all<Code>("select serial from {access.movement_units()} where movement_id = {id} order by 1")
+}
+
+// ## Recording
+
+data NewShipment is Json {
+  reference: Name,
+  dealer_id: Int,
+  product_id: Int,
+  unit_price: Price,
+  day: Date,
+  arrives_on: Date?,
+  serials: Serials,
+}
+
+fn add_shipment(admin: Admin, edit tx: Tx, new: NewShipment) -> Created<Detail> {
+  check_dealer(edit tx, new.dealer_id)
+  catalog.check_product(edit tx, new.product_id)
+  clash = tx.one<Int>("""
+    select id from {access.movement_units()} join {access.all_movements()} on id = movement_id
+    where serial = any({new.serials}) and product_id <> {new.product_id} limit 1
+    """)
+  if clash is some(id) {
+    fail error.conflict(
+      "Shipment {id} has one of those serial numbers, for another product.",
+      code: "serial_taken",
+    )
+  }
+
+  entry = Entry {
+    kind: :shipment,
+    dealer_id: new.dealer_id,
+    day: new.day,
+    arrives_on: new.arrives_on else new.day,
+    product_id: new.product_id,
+    unit_price: new.unit_price,
+  }
+
+  id = record(edit tx, access.account_id(admin.caller), new.reference, entry, new.serials)
+  Created(detail(edit tx, :everyone, id))
+}
+
+fn check_dealer(edit tx: Tx, id: Int) {
+  if not access.is_dealer(edit tx, id) {
+    fail error.new(422, "There is no such dealer.", code: "unknown_dealer")
+  }
+}
+
+// No time zone is further ahead of UTC than this.
+const earliest_zone = 14h
+
+data MovementUnit is Row { serial: Code, movement_id: Int }
+
+fn record(edit tx: Tx, author_id: Int, reference: Str, entry: Entry, serials: [Code]) -> Int {
+  if entry.day > time.date(Clock.now() + earliest_zone) {
+    fail error.new(422, "That day hasn't come yet.", code: "future_day")
+  }
+
+  if entry.arrives_on is some(arrival) {
+    error.check(arrival >= entry.day, "arrives_on can't be before day.")
+  }
+
+  id = tx.execute_one<Int>("""
+    insert into {access.all_movements()}
+      (kind, dealer_id, day, to_dealer_id, arrives_on, product_id, unit_price, reference, recorded_by)
+    values ({entry.kind}, {entry.dealer_id}, {entry.day}, {entry.to_dealer_id}, {entry.arrives_on},
+      {entry.product_id}, {entry.unit_price}, {reference}, {author_id})
+    on conflict do nothing returning id
+    """)
+    else fail error.conflict("That reference is already recorded.", code: "reference_taken")
+
+  lines = serials.map(serial => MovementUnit { serial, movement_id: id })
+  _ = tx.insert_all(access.movement_units(), lines)
+  id
+}

@@ -1,0 +1,58 @@
+// Loads what's known of units, for the rules to work on. That includes other dealers' records, so a
+// handler has to choose what it shows.
+import json { Json }
+import sql { Row }
+import time { Date }
+import server/db { Tx }
+import ./access
+import ./assessment { Unit }
+import ./history { Change, Movement, Purchase }
+import ./values { Code, Price }
+
+pub type Kind = shipment | sale | customer_return | manufacturer_return | transfer
+pub Kind is Json
+pub Kind is Row
+
+// A movement as it's stored. Which of the optional fields it has depends on its kind.
+pub data Entry is Json, Row {
+  kind: Kind,
+  dealer_id: Int,
+  day: Date,
+  to_dealer_id: Int? = none,
+  arrives_on: Date? = none,
+  product_id: Int? = none,
+  unit_price: Price? = none,
+}
+
+fn Entry.change(self, id: Int) -> Change? {
+  match @kind {
+    :shipment => {
+      (product_id, price) = (try @product_id, try @unit_price)
+      :shipment(Purchase { shipment_id: id, product_id, shipped_on: @day, price }, try @arrives_on)
+    }
+    :sale => :sale
+    :customer_return => :customer_return
+    :manufacturer_return => :manufacturer_return
+    :transfer => :transfer(try @to_dealer_id, try @arrives_on)
+  }
+}
+
+data MovementRow is Row { serial: Code, id: Int, entry: Entry }
+
+// Returns a unit for each serial number, in order, even if nothing is known of it.
+pub fn load(edit tx: Tx, serials: [Code]) -> List<Unit> {
+  var units = Map.of(serials, serial => (serial, Unit { serial }))
+  movements = tx.all<MovementRow>("""
+    select serial, id, kind, dealer_id, day, to_dealer_id, arrives_on, product_id, unit_price
+    from {access.movement_units()} join {access.all_movements()} on id = movement_id
+    where serial = any({serials})
+    """)
+
+  for MovementRow { serial, id, entry } in movements {
+    change = entry.change(id) else panic("the table checks that a kind has its fields")
+    edit unit = units.get(serial) else panic("only these serial numbers were asked for")
+    unit.movements.push(Movement { id, dealer_id: entry.dealer_id, day: entry.day, change })
+  }
+
+  units.values()
+}
