@@ -1,6 +1,7 @@
 // Who is calling, and which rows they may reach. A statement takes each table from one of these
 // functions, so a handler can't forget whose rows they are.
 
+import error
 import json { Json }
 import keys
 import sql { Row }
@@ -35,6 +36,25 @@ pub fn scope(viewer: Viewer) -> Scope {
 
 pub fn account_id(caller: SignedIn<Text>) -> Int {
   caller.id.to_int() else panic("sign_in only gives accounts' ids")
+}
+
+// The dealer in the path, or a member of staff who is acting for it.
+pub check ForDealer {
+  pub readonly dealer_id: Int,
+  pub readonly caller_id: Int,
+  pub readonly scope: Scope,
+}
+
+pub data InPath { dealer_id: Int }
+
+pub ForDealer is verbs.Caller<Text> {
+  checks = ["that dealer, or staff"]
+  fn admit(take by: Viewer, given: InPath, edit tx: Tx) -> ForDealer {
+    within = scope(by)
+    if within is :dealer(own_id) and own_id != given.dealer_id { fail error.forbidden() }
+    if not is_dealer(edit tx, given.dealer_id) { fail error.not_found() }
+    ForDealer { dealer_id: given.dealer_id, caller_id: account_id(by.caller), scope: within }
+  }
 }
 
 // The first migration adds this account.

@@ -175,3 +175,73 @@ test "a shipment has to make sense" {
     expect post_shipment(shipment_body(ann, tomorrow, ["B"])).status() == 201
   })
 }
+
+fn post_report(by: User, take body: json.Writer) -> Reply {
+  by.client.post("/dealers/{by.id}/reports", body.finish())
+}
+
+fn report_body(kind: Str, day: Int, serials: [Str]) -> json.Writer {
+  movement_body(january(day), serials).put("kind", kind)
+}
+
+fn report(by: User, kind: Str, day: Int, serials: [Str]) -> Reply {
+  reply = post_report(by, report_body(kind, day, serials))
+  expect reply.status() == 201
+  reply
+}
+
+fn transfer(from: User, to: User, day: Int, serials: [Str]) -> Reply {
+  reply = post_report(from, report_body("transfer", day, serials).put("to_dealer_id", to.id))
+  expect reply.status() == 201
+  reply
+}
+
+test "a report is a conflict until a late one explains it" {
+  with_server(() => {
+    (ann, bo, _) = (add_user("ann"), add_user("bo"), add_product())
+    _ = ship(ann, 1, ["A"])
+    sale = report(bo, "sale", 9, ["A", "TYPO"])
+    expect sale.json_at("conflicts") == `["A","TYPO"]`
+
+    transfer_id = transfer(ann, bo, 5, ["A"]).int_at("id")
+    expect bo.client.get("/movements/{sale.int_at("id")}").json_at("conflicts") == `["TYPO"]`
+    expect bo.client.get("/movements/{transfer_id}").status() == 200
+    expect ann.client.get("/movements/{sale.int_at("id")}").status() == 404
+  })
+}
+
+test "staff can report for a dealer, and another dealer can't" {
+  with_server(() => {
+    (ann, bo, rita) = (add_user("ann"), add_user("bo"), add_user("rita", "reviewer"))
+    body = report_body("sale", 2, ["A"]).finish()
+    expect bo.client.post("/dealers/{ann.id}/reports", body).status() == 403
+    expect rita.client.post("/dealers/{rita.id}/reports", body).status() == 404
+    expect rita.client.post("/dealers/{ann.id}/reports", body).int_at("recorded_by") == rita.id
+    expect ann.client.post("/dealers/{ann.id}/reports", body).text_at("code") == "reference_taken"
+  })
+}
+
+test "a report has just the fields of its kind" {
+  with_server(() => {
+    (ann, bo) = (add_user("ann"), add_user("bo"))
+    to = "to_dealer_id"
+    expect post_report(ann, report_body("shipment", 2, ["A"])).status() == 400
+    expect post_report(ann, report_body("sale", 2, ["A"]).put(to, bo.id)).status() == 400
+    expect post_report(ann, report_body("transfer", 2, ["A"])).status() == 400
+    expect post_report(ann, report_body("transfer", 2, ["A"]).put(to, ann.id)).status() == 400
+    expect post_report(ann, report_body("transfer", 2, ["A"]).put(to, 1)).status() == 422
+  })
+}
+
+test "a dealer can't pile up reports about one unit" {
+  with_server(() => {
+    (ann, bo) = (add_user("ann"), add_user("bo"))
+    for day in 1..=25 {
+      for kind in ["sale", "customer_return"] { _ = report(ann, kind, day, ["A"]) }
+    }
+
+    expect post_report(ann, report_body("sale", 26, ["B", "A"])).text_at("code")
+      == "too_many_reports"
+    _ = (report(ann, "sale", 26, ["B"]), report(bo, "sale", 26, ["A"]))
+  })
+}

@@ -8,14 +8,15 @@ import server/db { Page, Tx }
 import server/http { Created }
 import server/row_ids { Id }
 import server/verbs { Verbs }
-import ./access { Admin, Movements, Scope, Viewer }
+import ./access { Admin, ForDealer, Movements, Scope, Viewer }
 import ./catalog
 import ./history
-import ./units { Entry }
+import ./units { Entry, Kind }
 import ./values { Code, Name, Paging, Price, Serials }
 
 pub fn add_routes(edit router: http.Router<Text>) {
   router.change("POST /shipments", add_shipment)
+  router.change("POST /dealers/:dealer_id/reports", add_report)
   router.read("GET /movements", list_movements)
   router.query("GET /movements/:id", show_movement)
 }
@@ -107,6 +108,52 @@ fn add_shipment(admin: Admin, edit tx: Tx, new: NewShipment) -> Created<Detail> 
 
   id = record(edit tx, access.account_id(admin.caller), new.reference, entry, new.serials)
   Created(detail(edit tx, :everyone, id))
+}
+
+data NewReport is Json {
+  reference: Name,
+  kind: Kind,
+  day: Date,
+  to_dealer_id: Int?,
+  arrives_on: Date?,
+  serials: Serials,
+}
+
+// A report is kept even if it doesn't fit the records, since the one that explains it may be late.
+fn add_report(caller: ForDealer, edit tx: Tx, new: NewReport) -> Created<Detail> {
+  error.check(new.kind is not :shipment, "Only the manufacturer records a shipment.")
+  var entry = Entry { kind: new.kind, dealer_id: caller.dealer_id, day: new.day }
+  if new.kind is :transfer {
+    receiver_id = error.check_field("to_dealer_id", new.to_dealer_id, "is needed for a transfer")
+    error.check(receiver_id != caller.dealer_id, "A transfer has to be to another dealer.")
+    check_dealer(edit tx, receiver_id)
+    entry.to_dealer_id = receiver_id
+    entry.arrives_on = new.arrives_on else new.day
+  } else if new.to_dealer_id is not none or new.arrives_on is not none {
+    fail error.bad_request("Only a transfer has to_dealer_id or arrives_on.")
+  }
+
+  check_quota(edit tx, caller.dealer_id, new.serials)
+  id = record(edit tx, caller.caller_id, new.reference, entry, new.serials)
+  Created(detail(edit tx, caller.scope, id))
+}
+
+// Without this, one dealer could make the history of another's unit too long to load.
+const max_reports_per_unit = 50
+
+fn check_quota(edit tx: Tx, dealer_id: Int, serials: [Code]) {
+  full = tx.one<Code>("""
+    select serial from {access.movement_units()} join {access.all_movements()} on id = movement_id
+    where serial = any({serials}) and dealer_id = {dealer_id} and kind <> 'shipment'
+    group by serial having count(*) >= {max_reports_per_unit} limit 1
+    """)
+
+  if full is not none {
+    fail error.conflict(
+      "A dealer can have at most {max_reports_per_unit} reports about one unit.",
+      code: "too_many_reports",
+    )
+  }
 }
 
 fn check_dealer(edit tx: Tx, id: Int) {
