@@ -38,6 +38,17 @@ pub fn account_id(caller: SignedIn<Text>) -> Int {
   caller.id.to_int() else panic("sign_in only gives accounts' ids")
 }
 
+// Staff can't be this caller, so nobody approves a claim that they filed.
+pub check Dealer { pub readonly id: Int }
+
+pub Dealer is verbs.Caller<Text> {
+  checks = ["dealer"]
+  fn admit(take by: Viewer, _given: (), edit _tx: verbs.NoDatabase) -> Dealer {
+    :dealer(id) = scope(by) else fail error.forbidden()
+    Dealer { id }
+  }
+}
+
 // The dealer in the path, or a member of staff who is acting for it.
 pub check ForDealer {
   pub readonly dealer_id: Int,
@@ -161,3 +172,28 @@ MovementUnits is tables.Shared {
 
 // These are everyone's, so find the movement first, or join them to it.
 pub fn movement_units() -> sql.Writable<MovementUnits, sql.Everyone> { MovementUnits.rows() }
+
+// ## Claims
+
+pub type Claims {}
+
+Claims is tables.Shared {
+  name = "claim"
+  fixed = ["dealer_id", "cut_id", "serials"]
+}
+
+pub Claims is row_ids.Table {
+  Key = Int
+  fn column() -> row_ids.Column { Claims.whole().ids_in("id") }
+}
+
+pub fn claims(within: Scope) -> sql.Rows<Claims> {
+  match within {
+    :everyone => Claims.rows().read_only()
+    :dealer(id) => Claims.rows().where("dealer_id = {id}").read_only()
+  }
+}
+
+pub fn own_claims(dealer: Dealer) -> sql.Writable<Claims, sql.Everyone> {
+  Claims.rows().restrict_to("dealer_id = {dealer.id}")
+}

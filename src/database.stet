@@ -70,5 +70,21 @@ pub Migrations is db.Schema {
         create index unit_by_movement on movement_unit (movement_id, serial)
         """,
     ),
+    db.step(
+      "create_claim",
+      """
+        create table claim (
+          id bigserial primary key,
+          dealer_id bigint not null references account,
+          cut_id bigint not null references price_cut,
+          serials text[] not null,
+          status text not null default 'pending'
+            check (status in ('pending', 'approved', 'rejected')),
+          filed_at timestamptz not null default now());
+        create index claim_by_dealer on claim (dealer_id, id);
+        create index claim_by_cut on claim (cut_id, id);
+        create index claim_by_status on claim (status, id)
+        """,
+    ),
   ]
 }

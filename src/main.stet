@@ -11,6 +11,7 @@ import server/http
 import ./access { Role }
 import ./accounts
 import ./catalog
+import ./claims
 import ./database
 import ./movements
 
@@ -18,6 +19,7 @@ fn add_routes(edit router: http.Router<Text>) {
   accounts.add_routes(edit router)
   catalog.add_routes(edit router)
   movements.add_routes(edit router)
+  claims.add_routes(edit router)
   router.health("/healthz", () => true)
 }
 

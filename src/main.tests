@@ -245,3 +245,67 @@ test "a dealer can't pile up reports about one unit" {
     _ = (report(ann, "sale", 26, ["B"]), report(bo, "sale", 26, ["A"]))
   })
 }
+
+// ## Claims
+
+data Cast { ann: User, bo: User, rita: User, to_90: Int, to_80: Int }
+
+// Ann is shipped A, B and C on the 1st, at 100. The price falls to 90 on the 10th, and to 80 on the
+// 20th. Bo is another dealer, and Rita is a reviewer.
+fn with_stock(scene: fn(Cast)) {
+  with_server(() => {
+    (ann, bo, rita) = (add_user("ann"), add_user("bo"), add_user("rita", "reviewer"))
+    _ = add_product()
+    _ = ship(ann, 1, ["A", "B", "C"])
+    scene(Cast { ann, bo, rita, to_90: add_cut(10, 100, 90), to_80: add_cut(20, 90, 80) })
+  })
+}
+
+fn post_claim(by: User, cut_id: Int, serials: [Str]) -> Reply {
+  by.client.post("/claims", json.object().put("cut_id", cut_id).put("serials", serials).finish())
+}
+
+fn file(by: User, cut_id: Int, serials: [Str]) -> Int {
+  created_id(post_claim(by, cut_id, serials))
+}
+
+test "a claim has an amount or a reason for each unit, and follows late reports" {
+  with_stock((Cast { ann, bo, rita, to_90, .. }) => {
+    _ = report(ann, "sale", 9, ["B"])
+    _ = post_shipment(shipment_body(ann, january(8), ["D"], 94.50).put("arrives_on", january(12)))
+    path = "/claims/{file(ann, to_90, ["D", "B", "A", "X"])}"
+
+    shown = rita.client.get(path)
+    expect shown.json_at("supported_amount") == "14.50" and shown.text_at("status") == "pending"
+    expect shown.text_at("lines.0.serial") == "D" and shown.json_at("lines.0.in_transit") == "true"
+    expect shown.text_at("lines.1.explanation") == "It was sold on 2027-01-09."
+    expect shown.json_at("lines.2.in_transit") == "false"
+    expect shown.text_at("lines.3.refusal") == "never_held"
+
+    // Bo says that he sold A, which Ann has yet to say that she sent him.
+    _ = report(bo, "sale", 15, ["A"])
+    expect rita.client.get(path).json_at("conflicts") == `["A"]`
+    expect not ann.client.get(path).contains("conflicts")
+
+    _ = transfer(ann, bo, 5, ["A"])
+    expect rita.client.get(path).json_at("conflicts") == "[]"
+    expect ann.client.get(path).json_at("supported_amount") == "4.50"
+  })
+}
+
+test "only a dealer files a claim, for a cut that has taken effect" {
+  with_stock((Cast { ann, bo, rita, to_90, to_80 }) => {
+    future = created_id(post_cut(Date { year: 2027, month: 4, day: 1 }, 80, 70))
+    expect post_claim(ann, future, ["A"]).text_at("code") == "future_day"
+    expect post_claim(ann, 99, ["A"]).text_at("code") == "unknown_cut"
+    expect post_claim(ann, to_90, ["A", "A"]).status() == 400
+    expect post_claim(rita, to_90, ["A"]).status() == 403
+
+    (anns, _) = (file(ann, to_90, ["A"]), file(bo, to_80, ["A"]))
+    expect bo.client.get("/claims/{anns}").status() == 404
+    expect bo.client.get("/claims").int_at("items.size") == 1
+    expect rita.client.get("/claims?status=pending").int_at("items.size") == 2
+    expect rita.client.get("/claims?dealer_id={ann.id}").int_at("items.size") == 1
+    expect rita.client.get("/claims?cut_id={to_80}").int_at("items.0.dealer_id") == bo.id
+  })
+}

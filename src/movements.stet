@@ -162,13 +162,10 @@ fn check_dealer(edit tx: Tx, id: Int) {
   }
 }
 
-// No time zone is further ahead of UTC than this.
-const earliest_zone = 14h
-
 data MovementUnit is Row { serial: Code, movement_id: Int }
 
 fn record(edit tx: Tx, author_id: Int, reference: Str, entry: Entry, serials: [Code]) -> Int {
-  if entry.day > time.date(Clock.now() + earliest_zone) {
+  if not values.has_begun(entry.day, Clock.now()) {
     fail error.new(422, "That day hasn't come yet.", code: "future_day")
   }
 

@@ -1,4 +1,5 @@
 // The kinds of value that several modules share, each with the range that a request has to keep to.
+import time { Date }
 import server/owned
 
 pub type Money = Decimal(2)
@@ -24,3 +25,6 @@ pub type Serials = List<Code>
 
 // Reads a list's `after` and `limit` from the query string.
 pub type Paging = owned.Wanted<100>
+
+// A day counts once it has begun anywhere, and no time zone is more than 14 hours ahead of UTC.
+pub fn has_begun(day: Date, now: Moment) -> Bool { day <= time.date(now + 14h) }
