@@ -7,7 +7,7 @@ import keys
 import sql { Row }
 import server/auth
 import server/db { Tx }
-import server/http { MaybeStaff, SignedIn }
+import server/http { MaybeStaff, SignedIn, Staff }
 import server/row_ids { Id }
 import server/tables
 import server/verbs
@@ -25,6 +25,7 @@ expect admin_rank == Int(Role.admin)
 
 pub type Admin = verbs.HasRole<Text, admin_rank>
 
+pub type Reviewer = Staff<Text>  // An admin can review too.
 pub type Viewer = MaybeStaff<Text>
 
 // Whose records a caller may see.
@@ -197,3 +198,26 @@ pub fn claims(within: Scope) -> sql.Rows<Claims> {
 pub fn own_claims(dealer: Dealer) -> sql.Writable<Claims, sql.Everyone> {
   Claims.rows().restrict_to("dealer_id = {dealer.id}")
 }
+
+pub fn claims_for_reviewer(_: Reviewer) -> sql.Writable<Claims, sql.Everyone> { Claims.rows() }
+
+pub type ClaimLines {}
+ClaimLines is tables.Shared { name = "claim_line" }
+
+// These are everyone's, so find the claim first.
+pub fn claim_lines() -> sql.Writable<ClaimLines, sql.Everyone> { ClaimLines.rows() }
+
+// ## Credits
+
+pub type Credits {}
+Credits is tables.Shared { name = "credit" }
+
+pub fn credits(within: Scope) -> sql.Rows<Credits> {
+  match within {
+    :everyone => Credits.rows().read_only()
+    :dealer(id) => Credits.rows().where("dealer_id = {id}").read_only()
+  }
+}
+
+// A unit's credits cross dealers. package.stet lists the modules that may call this.
+pub fn all_credits() -> sql.Writable<Credits, sql.Everyone> { Credits.rows() }

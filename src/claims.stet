@@ -8,17 +8,20 @@ import server/http { Created }
 import server/row
 import server/row_ids { Id }
 import server/verbs { Verbs }
-import ./access { Claims, Dealer, Scope, Viewer }
+import ./access { Claims, Dealer, Reviewer, Scope, Viewer }
 import ./history
+import ./ledger
 import ./pricing { Cut }
 import ./review { Line }
 import ./units
-import ./values { Code, Money, Paging, Serials }
+import ./values { Code, Money, Note, Paging, Serials }
 
 pub fn add_routes(edit router: http.Router<Text>) {
   router.change("POST /claims", file_claim)
   router.read("GET /claims", list_claims)
   router.query("GET /claims/:id", show_claim)
+  router.change("POST /claims/:id/approve", approve)
+  router.change("POST /claims/:id/reject", reject)
 }
 
 type Status = pending | approved | rejected
@@ -31,6 +34,9 @@ data Summary is Json, Row {
   cut_id: Int,
   status: Status,
   filed_at: Moment,
+  decided_by: Int?,
+  decided_at: Moment?,
+  note: Text?,
 }
 
 data Filed is Row { summary: Summary, serials: List<Code> }
@@ -83,11 +89,16 @@ fn show_claim(viewer: Viewer, edit tx: Tx, id: Int) -> Detail {
   detail(edit tx, access.scope(viewer), id)
 }
 
-// A claim is assessed afresh each time, so it takes account of the latest reports.
+// A pending claim is assessed afresh each time, so it takes account of the latest reports. Any
+// other has the lines that it was decided on.
 fn detail(edit tx: Tx, scope: Scope, id: Int) -> Detail {
   Filed { summary, serials } = error.found(tx.find<Filed>(access.claims(scope), id))
   claimed = units.load(edit tx, serials)
-  lines = review.lines(claimed, summary.dealer_id, cut_of(edit tx, summary))
+  lines = if summary.status is :pending {
+    review.lines(claimed, summary.dealer_id, cut_of(edit tx, summary))
+  } else {
+    tx.all<Line>("select * from {access.claim_lines()} where claim_id = {id} order by position")
+  }
 
   var conflicts: List<Code>? = none
   if scope is :everyone {
@@ -101,4 +112,63 @@ fn detail(edit tx: Tx, scope: Scope, id: Int) -> Detail {
 
 fn cut_of(edit tx: Tx, summary: Summary) -> Cut {
   row.required(tx.find<Cut>(access.cuts(), summary.cut_id))
+}
+
+// ## Deciding
+
+// The amount is the total that the reviewer saw, which a report or another claim may have changed.
+data Approval is Json { amount: Money, note: Note? }
+data Rejection is Json { note: Note }
+
+fn approve(reviewer: Reviewer, edit tx: Tx, id: Int, approval: Approval) -> Detail {
+  claim before ledger.grant(_, _, _, _, paid) { paid.sum(line => line.amount) == approval.amount }
+
+  Filed { summary, serials } = find_pending(edit tx, id)
+  cut = cut_of(edit tx, summary)
+  lines = review.lines(units.load(edit tx, serials), summary.dealer_id, cut)
+  supported = review.total(lines)
+  if supported != approval.amount {
+    fail error.conflict("The records now support {supported}.", code: "amount_differs")
+  }
+
+  ledger.grant(edit tx, id, summary.dealer_id, cut, lines)
+  decide(edit tx, reviewer, id, :approved, approval.note, lines)
+}
+
+fn reject(reviewer: Reviewer, edit tx: Tx, id: Int, rejection: Rejection) -> Detail {
+  Filed { summary, serials } = find_pending(edit tx, id)
+  lines = review.lines(units.load(edit tx, serials), summary.dealer_id, cut_of(edit tx, summary))
+  decide(edit tx, reviewer, id, :rejected, rejection.note, lines)
+}
+
+fn find_pending(edit tx: Tx, id: Int) -> Filed {
+  filed = error.found(tx.find<Filed>(access.claims(:everyone), id))
+  if filed.summary.status is not :pending {
+    fail error.conflict("That claim has been decided.", code: "already_decided")
+  }
+
+  filed
+}
+
+data SavedLine is Row { claim_id: Int, position: Int, line: Line }
+
+fn decide(
+  edit tx: Tx,
+  reviewer: Reviewer,
+  id: Int,
+  status: Status,
+  note: Note?,
+  lines: [Line],
+) -> Detail {
+  reviewer_id = access.account_id(http.caller_of_staff(reviewer))
+  tx.must_change("""
+    update {access.claims_for_reviewer(reviewer)}
+    set status = {status}, note = {note}, decided_by = {reviewer_id}, decided_at = now()
+    where id = {id}
+    """)
+
+  saved =
+    List.filled_by(lines.size, at => SavedLine { claim_id: id, position: at, line: lines[at] })
+  _ = tx.insert_all(access.claim_lines(), saved)
+  detail(edit tx, :everyone, id)
 }

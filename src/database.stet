@@ -1,5 +1,6 @@
 // The tables, and the rules that the database keeps about their rows.
 import server/db
+import server/db_rules
 import server/idempotency_sql
 
 pub type Migrations {}
@@ -84,6 +85,58 @@ pub Migrations is db.Schema {
         create index claim_by_dealer on claim (dealer_id, id);
         create index claim_by_cut on claim (cut_id, id);
         create index claim_by_status on claim (status, id)
+        """,
+    ),
+    db.step(
+      "create_decision",
+      """
+        alter table claim
+          add decided_by bigint references account,
+          add decided_at timestamptz check ((decided_at is null) = (status = 'pending')),
+          add note text;
+        create table claim_line (
+          claim_id bigint not null references claim,
+          position integer not null,
+          serial text not null,
+          amount numeric(12, 2) not null,
+          refusal text check ((refusal is null) = (amount > 0)),
+          explanation text not null,
+          shipment_id bigint references movement,
+          unit_price numeric(12, 2),
+          net_cost numeric(12, 2),
+          in_transit boolean,
+          primary key (claim_id, position))
+        """,
+    ),
+    db.step(
+      "create_credit",
+      """
+        create table credit (
+          id bigserial primary key,
+          serial text collate "C" not null,
+          dealer_id bigint not null references account,
+          claim_id bigint not null references claim,
+          shipment_id bigint not null references movement,
+          unit_price numeric(12, 2) not null,
+          cut_id bigint not null references price_cut,
+          cut_day date not null,
+          cut_price numeric(12, 2) not null,
+          amount numeric(12, 2) not null check (amount > 0),
+          credited_at timestamptz not null default now());
+        create unique index credited_once on credit (serial, cut_id);
+        create index credit_by_unit on credit (serial, id);
+        create index credit_by_dealer on credit (dealer_id, id);
+        create index credit_by_claim on credit (claim_id, id)
+        """,
+    ),
+    db_rules.always(
+      "credit_keeps_to_price",
+      "credit",
+      """
+        cut_price <= unit_price - (
+          select sum(earlier.amount) from credit earlier
+          where earlier.serial = credit.serial and earlier.shipment_id = credit.shipment_id
+            and earlier.cut_day <= credit.cut_day)
         """,
     ),
   ]

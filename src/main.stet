@@ -13,6 +13,7 @@ import ./accounts
 import ./catalog
 import ./claims
 import ./database
+import ./ledger
 import ./movements
 
 fn add_routes(edit router: http.Router<Text>) {
@@ -20,6 +21,7 @@ fn add_routes(edit router: http.Router<Text>) {
   catalog.add_routes(edit router)
   movements.add_routes(edit router)
   claims.add_routes(edit router)
+  ledger.add_routes(edit router)
   router.health("/healthz", () => true)
 }
 

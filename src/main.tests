@@ -2,12 +2,13 @@
 // starts on 2027-03-01.
 import json
 import keys { FakeKeys }
+import tasks
 import time { Date }
 import server/db { Schema }
 import server/scenarios { Reply, TestClient, anonymous, as_user, wait }
 import server/test_db
 import ./samples { january }
-import ./values { Price }
+import ./values { Money, Price }
 
 with scenarios
 
@@ -307,5 +308,82 @@ test "only a dealer files a claim, for a cut that has taken effect" {
     expect rita.client.get("/claims?status=pending").int_at("items.size") == 2
     expect rita.client.get("/claims?dealer_id={ann.id}").int_at("items.size") == 1
     expect rita.client.get("/claims?cut_id={to_80}").int_at("items.0.dealer_id") == bo.id
+  })
+}
+
+// ## Decisions
+
+fn approve(by: User, claim_id: Int, amount: Money) -> Reply {
+  by.client.post("/claims/{claim_id}/approve", json.object().put("amount", amount).finish())
+}
+
+// Files a claim, and expects it to be approved for just that amount.
+fn collect(by: User, cut_id: Int, serials: [Str], amount: Money) -> Reply {
+  reply = approve(User { id: 1, client: admin() }, file(by, cut_id, serials), amount)
+  expect reply.status() == 200
+  reply
+}
+
+test "a reviewer pays only the amount that they saw, and only once" {
+  with_stock((Cast { ann, rita, to_90, .. }) => {
+    id = file(ann, to_90, ["C", "B", "A"])
+    _ = report(ann, "sale", 9, ["B"])
+    expect approve(ann, id, 20).status() == 403
+    expect approve(rita, id, 30).text_at("code") == "amount_differs"
+    expect approve(rita, id, 10).text_at("error") == "The records now support 20.00."
+    expect ann.client.get("/credits").int_at("items.size") == 0
+
+    lines = ann.client.get("/claims/{id}").json_at("lines")
+    expect approve(rita, id, 20).int_at("decided_by") == rita.id
+    expect approve(rita, id, 0).text_at("code") == "already_decided"
+    expect ann.client.get("/claims/{id}").json_at("lines") == lines
+    expect ann.client.get("/credits?claim_id={id}").int_at("items.size") == 2
+  })
+}
+
+test "a rejected claim pays nothing, and its units can be claimed again" {
+  with_stock((Cast { ann, rita, to_90, .. }) => {
+    (id, body) = (file(ann, to_90, ["A"]), `{"note":"Please count your stock."}`)
+    expect ann.client.post("/claims/{id}/reject", body).status() == 403
+    expect rita.client.post("/claims/{id}/reject", body).text_at("status") == "rejected"
+    expect approve(rita, id, 10).text_at("code") == "already_decided"
+    expect ann.client.get("/claims/{id}").text_at("note") == "Please count your stock."
+    expect ann.client.get("/credits").int_at("items.size") == 0
+    _ = collect(ann, to_90, ["A"], 10)
+  })
+}
+
+test "a unit that's passed between dealers earns each credit once" {
+  with_stock((Cast { ann, bo, to_90, to_80, .. }) => {
+    _ = transfer(ann, bo, 15, ["A", "B"])
+    _ = collect(ann, to_90, ["A"], 10)
+    expect collect(ann, to_90, ["A"], 0).text_at("lines.0.refusal") == "already_credited"
+    expect collect(bo, to_90, ["A"], 0).text_at("lines.0.refusal") == "sent_too_late"
+    expect collect(ann, to_80, ["A"], 0).text_at("lines.0.refusal") == "transferred"
+
+    second = collect(bo, to_80, ["A", "B"], 20)
+    expect second.json_at("lines.0.net_cost") == "90.00"
+    expect second.json_at("lines.1.net_cost") == "100.00"
+    _ = collect(ann, to_90, ["B"], 10)
+  })
+}
+
+test "when claims for one unit are approved at once, only one is paid" {
+  with_stock((Cast { ann, rita, to_90, .. }) => {
+    (first, second) = (file(ann, to_90, ["A"]), file(ann, to_90, ["A"]))
+    ids = [first, second, first]
+    statuses = tasks.map_index(3, at => approve(rita, ids[at], 10).status())
+    expect statuses.sorted() == [200, 409, 409]
+    expect ann.client.get("/credits").int_at("items.size") == 1
+  })
+}
+
+test "an approval that's retried after a lost reply is paid once" {
+  with_stock((Cast { ann, rita, to_90, .. }) => {
+    id = file(ann, to_90, ["A"])
+    careful = User { ..rita, client: rita.client.with_header("idempotency-key", "k") }
+    _ = simulate(only: [:lost_reply], () => approve(careful, id, 10))
+    expect approve(careful, id, 10).status() == 200
+    expect ann.client.get("/credits").int_at("items.size") == 1
   })
 }

@@ -14,7 +14,7 @@ pub data Cut is Json, Row {
   shipped_since: Date?,  // Units that were shipped before this aren't eligible.
 }
 
-pub data Credit {
+pub data Credit is Row {
   id: Int,
   dealer_id: Int,
   shipment_id: Int,

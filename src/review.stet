@@ -31,6 +31,7 @@ pub data Line is Json, Row {
   explanation: Text,
   // The rest is for a unit that isn't refused. The net cost is from before this credit.
   shipment_id: Int? = none,
+  unit_price: Price? = none,
   net_cost: Money? = none,
   in_transit: Bool? = none,
 }
@@ -64,6 +65,7 @@ fn line(serial: Code, verdict: Verdict, cut: Cut) -> Line {
         amount: support.amount,
         explanation: "It was {place} when {cut.effective_on} began, at a net cost of {support.net_cost}.",
         shipment_id: support.holding.purchase.shipment_id,
+        unit_price: support.holding.purchase.price,
         net_cost: support.net_cost,
         in_transit,
       }

@@ -7,6 +7,7 @@ import server/db { Tx }
 import ./access
 import ./assessment { Unit }
 import ./history { Change, Movement, Purchase }
+import ./pricing { Credit }
 import ./values { Code, Price }
 
 pub type Kind = shipment | sale | customer_return | manufacturer_return | transfer
@@ -38,6 +39,7 @@ fn Entry.change(self, id: Int) -> Change? {
 }
 
 data MovementRow is Row { serial: Code, id: Int, entry: Entry }
+data CreditRow is Row { serial: Code, credit: Credit }
 
 // Returns a unit for each serial number, in order, even if nothing is known of it.
 pub fn load(edit tx: Tx, serials: [Code]) -> List<Unit> {
@@ -52,6 +54,16 @@ pub fn load(edit tx: Tx, serials: [Code]) -> List<Unit> {
     change = entry.change(id) else panic("the table checks that a kind has its fields")
     edit unit = units.get(serial) else panic("only these serial numbers were asked for")
     unit.movements.push(Movement { id, dealer_id: entry.dealer_id, day: entry.day, change })
+  }
+
+  credits = tx.all<CreditRow>("""
+    select serial, id, dealer_id, shipment_id, cut_id, cut_day, cut_price, amount
+    from {access.all_credits()} where serial = any({serials})
+    """)
+
+  for CreditRow { serial, credit } in credits {
+    edit unit = units.get(serial) else panic("only these serial numbers were asked for")
+    unit.credits.push(credit)
   }
 
   units.values()

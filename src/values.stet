@@ -6,6 +6,7 @@ pub type Money = Decimal(2)
 pub type Price = Money where 0 <= it <= 1_000_000_000
 
 pub type Name = Text where 1 <= it.char_count() <= 100
+pub type Note = Text where 1 <= it.char_count() <= 2000
 
 // A serial number or a product's code. It's compared exactly, and can go in a URL as it is.
 pub type Code = Text
