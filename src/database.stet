@@ -122,8 +122,12 @@ pub Migrations is db.Schema {
           cut_day date not null,
           cut_price numeric(12, 2) not null,
           amount numeric(12, 2) not null check (amount > 0),
-          credited_at timestamptz not null default now());
-        create unique index credited_once on credit (serial, cut_id);
+          credited_at timestamptz not null default now(),
+          taken_back_at timestamptz,
+          taken_back_for bigint references movement,
+          check ((taken_back_at is null) = (taken_back_for is null)));
+        create unique index credited_once on credit (serial, cut_id) where taken_back_at is null;
+        create index credit_by_take_back on credit (taken_back_for) where taken_back_for is not null;
         create index credit_by_unit on credit (serial, id);
         create index credit_by_dealer on credit (dealer_id, id);
         create index credit_by_claim on credit (claim_id, id)
@@ -133,11 +137,21 @@ pub Migrations is db.Schema {
       "credit_keeps_to_price",
       "credit",
       """
-        cut_price <= unit_price - (
+        taken_back_at is not null or cut_price <= unit_price - (
           select sum(earlier.amount) from credit earlier
           where earlier.serial = credit.serial and earlier.shipment_id = credit.shipment_id
-            and earlier.cut_day <= credit.cut_day)
+            and earlier.cut_day <= credit.cut_day and earlier.taken_back_at is null)
         """,
     ),
+    // A take-back has no amount of its own, so it can't differ from the credit.
+    db_rules.on_update(
+      "credit_is_only_taken_back",
+      "credit",
+      """
+        old.taken_back_at is null and new.taken_back_at is not null
+          and new.amount = old.amount and new.dealer_id = old.dealer_id and new.serial = old.serial
+        """,
+    ),
+    db_rules.on_delete("credit_is_kept", "credit", "false"),
   ]
 }

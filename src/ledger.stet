@@ -4,13 +4,19 @@ import sql { Row }
 import time { Date }
 import server/db { Page, Tx }
 import server/http
+import server/row
 import server/verbs { Verbs }
-import ./access { Viewer }
+import ./access { ForDealer, Scope, Viewer }
+import ./assessment
 import ./pricing { Cut }
 import ./review { Line }
-import ./values { Code, Paging, Price }
+import ./units
+import ./values { Code, Money, Paging, Price }
 
-pub fn add_routes(edit router: http.Router<Text>) { router.read("GET /credits", list_credits) }
+pub fn add_routes(edit router: http.Router<Text>) {
+  router.read("GET /credits", list_credits)
+  router.query("GET /dealers/:dealer_id/balance", show_balance)
+}
 
 pub data Posted is Json, Row {
   id: Int,
@@ -20,6 +26,8 @@ pub data Posted is Json, Row {
   cut_id: Int,
   amount: Price,
   credited_at: Moment,
+  taken_back_at: Moment?,
+  taken_back_for: Int?,  // The movement that undid it.
 }
 
 data CreditFilter is http.Query { dealer_id: Int? = none, claim_id: Int? = none }
@@ -29,6 +37,23 @@ fn list_credits(viewer: Viewer, filter: CreditFilter, paging: Paging) -> Page<Po
   if filter.dealer_id is some(id) { rows = rows.where("dealer_id = {id}") }
   if filter.claim_id is some(id) { rows = rows.where("claim_id = {id}") }
   db.page<Posted>(rows, "id", paging.page())
+}
+
+data Balance is Json, Row { credited: Money, taken_back: Money, net: Money }
+
+fn show_balance(caller: ForDealer, edit tx: Tx) -> Balance {
+  row.required(tx.one<Balance>("""
+    select coalesce(sum(amount), 0) as credited,
+      coalesce(sum(amount) filter (where taken_back_at is not null), 0) as taken_back,
+      coalesce(sum(amount) filter (where taken_back_at is null), 0) as net
+    from {access.credits(:dealer(caller.dealer_id))}
+    """))
+}
+
+pub fn taken_back_for(edit tx: Tx, scope: Scope, movement_id: Int) -> List<Posted> {
+  tx.all<Posted>(
+    "select * from {access.credits(scope)} where taken_back_for = {movement_id} order by id"
+  )
 }
 
 // A credit keeps the terms that it was worked out from, so that the database can check it.
@@ -58,4 +83,18 @@ pub fn grant(edit tx: Tx, claim_id: Int, dealer_id: Int, cut: Cut, lines: [Line]
   })
 
   _ = tx.insert_all(access.all_credits(), credits)
+}
+
+// Call this in the transaction that changes those units' movements. A credit that's taken back
+// stays so. If the records come to support it again, the dealer files another claim.
+pub fn take_back_unsupported(edit tx: Tx, serials: [Code], movement_id: Int) {
+  ids = units.load(edit tx, serials)
+    .flat_map(unit => assessment.unsupported_credits(unit))
+    .map(credit => credit.id)
+  if ids.is_empty() { return }
+
+  tx.execute("""
+    update {access.all_credits()} set taken_back_at = now(), taken_back_for = {movement_id}
+    where id = any({ids})
+    """)
 }

@@ -2,6 +2,7 @@
 // starts on 2027-03-01.
 import json
 import keys { FakeKeys }
+import sql
 import tasks
 import time { Date }
 import server/db { Schema }
@@ -385,5 +386,107 @@ test "an approval that's retried after a lost reply is paid once" {
     _ = simulate(only: [:lost_reply], () => approve(careful, id, 10))
     expect approve(careful, id, 10).status() == 200
     expect ann.client.get("/credits").int_at("items.size") == 1
+  })
+}
+
+// ## Late reports
+
+fn balance(of: User) -> Text { of.client.get("/dealers/{of.id}/balance").json_at("net") }
+
+test "a late sale takes back just what that unit received, once" {
+  with_stock((Cast { ann, to_90, to_80, .. }) => {
+    _ = ship(ann, 2, ["D"], price: 94.50)
+    _ = collect(ann, to_90, ["A", "B", "D"], 24.50)
+    _ = collect(ann, to_80, ["A", "B", "D"], 30)
+
+    late = report(ann, "sale", 9, ["D"])
+    expect late.int_at("taken_back.size") == 2 and late.json_at("taken_back.0.amount") == "4.50"
+    expect report(ann, "sale", 8, ["D"]).int_at("taken_back.size") == 0
+    expect report(ann, "sale", 20, ["A"]).int_at("taken_back.size") == 0
+
+    between = report(ann, "sale", 19, ["B"])
+    expect between.int_at("taken_back.size") == 1 and between.int_at("taken_back.0.cut_id") == to_80
+    expect ann.client.get("/dealers/{ann.id}/balance").body
+      == `{"credited":54.50,"taken_back":24.50,"net":30.00}`
+  })
+}
+
+test "a late transfer takes the credit from the sender, and the receiver can claim it" {
+  with_stock((Cast { ann, bo, to_90, .. }) => {
+    _ = collect(ann, to_90, ["A"], 10)
+    _ = report(bo, "sale", 2, ["A"])  // Bo didn't have it, so this can't cost Ann anything.
+    expect balance(ann) == "10.00"
+
+    _ = collect(ann, to_90, ["B"], 10)
+    id = transfer(ann, bo, 5, ["B"]).int_at("id")
+    expect bo.client.get("/movements/{id}").int_at("taken_back.size") == 0
+    _ = collect(bo, to_90, ["B"], 10)
+    expect (balance(ann), balance(bo)) == ("10.00", "10.00")
+  })
+}
+
+test "one dealer's late sale takes a credit back from the dealer who received it" {
+  with_stock((Cast { ann, bo, to_90, .. }) => {
+    _ = transfer(ann, bo, 5, ["A"])
+    _ = collect(bo, to_90, ["A"], 10)
+    late = report(ann, "sale", 3, ["A"])
+    expect late.int_at("taken_back.size") == 0  // Ann isn't shown Bo's credit.
+    expect bo.client.get("/credits").int_at("items.0.taken_back_for") == late.int_at("id")
+    expect (balance(ann), balance(bo)) == ("0.00", "0.00")
+  })
+}
+
+test "a late customer's return lets a dealer claim a credit again" {
+  with_stock((Cast { ann, to_90, .. }) => {
+    _ = collect(ann, to_90, ["A"], 10)
+    _ = report(ann, "sale", 3, ["A"])
+    _ = report(ann, "customer_return", 4, ["A"])
+    expect balance(ann) == "0.00"
+    _ = collect(ann, to_90, ["A"], 10)
+    expect balance(ann) == "10.00"
+  })
+}
+
+test "a sale that's reported during an approval leaves no credit" {
+  with_stock((Cast { ann, rita, to_90, .. }) => {
+    id = file(ann, to_90, ["A"])
+    statuses = simulate(only: [], () => tasks.map_index(2, at => {
+      (if at == 0 { approve(rita, id, 10) } else { report(ann, "sale", 9, ["A"]) }).status()
+    }))
+
+    expect statuses[0] is 200 | 409
+    expect balance(ann) == "0.00"
+  })
+}
+
+fn is_refused(statement: sql.Statement) -> Bool {
+  with db.Pool = db.new_pool(), db.Db = test_db.of_scene() {
+    db.transaction(tx => tx.execute(statement)) catch _ { return true }
+  }
+
+  false
+}
+
+// Copies the first credit, with another cut and amount.
+fn another_credit(cut_id: Int, cut_price: Price, amount: Price) -> sql.Statement {
+  """
+    insert into credit
+      (serial, dealer_id, claim_id, shipment_id, unit_price, cut_id, cut_day, cut_price, amount)
+    select serial, dealer_id, claim_id, shipment_id, unit_price, {cut_id}, cut_day + 1, {cut_price}, {amount}
+    from credit where id = 1
+    """
+}
+
+test "the database itself refuses a credit that breaks a rule" {
+  with_stock((Cast { ann, to_90, to_80, .. }) => {
+    _ = collect(ann, to_90, ["A"], 10)
+    expect is_refused(another_credit(to_90, 80, 1))
+    expect is_refused(another_credit(to_80, 80, 10.01))
+    expect not is_refused(another_credit(to_80, 80, 10))
+
+    expect is_refused("update credit set amount = 9, taken_back_at = now(), taken_back_for = 1")
+    expect is_refused("delete from credit")
+    expect not is_refused("update credit set taken_back_at = now(), taken_back_for = 1")
+    expect is_refused("update credit set taken_back_at = null, taken_back_for = null")
   })
 }

@@ -11,6 +11,7 @@ import server/verbs { Verbs }
 import ./access { Admin, ForDealer, Movements, Scope, Viewer }
 import ./catalog
 import ./history
+import ./ledger { Posted }
 import ./units { Entry, Kind }
 import ./values { Code, Name, Paging, Price, Serials }
 
@@ -35,11 +36,13 @@ data Detail is Json {
   summary: Flat<Summary>,
   serials: List<Code>,
   conflicts: List<Code>,  // The units whose other records don't agree with this one, so far.
+  taken_back: List<Posted>,
 }
 
 Detail is row_ids.Searchable {
   skip serials
   skip conflicts
+  skip taken_back
 }
 
 data MovementFilter is http.Query { dealer_id: Int? = none }
@@ -64,7 +67,8 @@ fn detail(edit tx: Tx, scope: Scope, id: Int) -> Detail {
     .filter(unit => history.replay(unit.movements).conflicts.has(id))
     .map(unit => unit.serial)
 
-  Detail { summary: Flat(summary), serials, conflicts }
+  taken_back = ledger.taken_back_for(edit tx, scope, id)
+  Detail { summary: Flat(summary), serials, conflicts, taken_back }
 }
 
 fn serials_of(edit tx: Tx, id: Int) -> List<Code> {
@@ -165,6 +169,8 @@ fn check_dealer(edit tx: Tx, id: Int) {
 data MovementUnit is Row { serial: Code, movement_id: Int }
 
 fn record(edit tx: Tx, author_id: Int, reference: Str, entry: Entry, serials: [Code]) -> Int {
+  claim if succeeds { ledger.take_back_unsupported(_, serials, result) returned _ }
+
   if not values.has_begun(entry.day, Clock.now()) {
     fail error.new(422, "That day hasn't come yet.", code: "future_day")
   }
@@ -184,5 +190,6 @@ fn record(edit tx: Tx, author_id: Int, reference: Str, entry: Entry, serials: [C
 
   lines = serials.map(serial => MovementUnit { serial, movement_id: id })
   _ = tx.insert_all(access.movement_units(), lines)
+  ledger.take_back_unsupported(edit tx, serials, id)
   id
 }
