@@ -35,6 +35,10 @@ pub fn scope(viewer: Viewer) -> Scope {
   if viewer.staff is none { :dealer(account_id(viewer.caller)) } else { :everyone }
 }
 
+pub fn is_admin(reviewer: Reviewer) -> Bool { http.caller_of_staff(reviewer).role >= admin_rank }
+
+pub fn reviewer_id(reviewer: Reviewer) -> Int { account_id(http.caller_of_staff(reviewer)) }
+
 pub fn account_id(caller: SignedIn<Text>) -> Int {
   caller.id.to_int() else panic("sign_in only gives accounts' ids")
 }
@@ -161,8 +165,11 @@ pub fn movements(within: Scope) -> sql.Rows<Movements> {
   }
 }
 
-// A unit's history crosses dealers. package.stet lists the modules that may call this.
-pub fn all_movements() -> sql.Writable<Movements, sql.Everyone> { Movements.rows() }
+// Every dealer's that haven't been voided, since a unit's history crosses dealers. package.stet
+// lists the modules that may call this.
+pub fn valid_movements() -> sql.Writable<Movements, sql.Everyone> {
+  Movements.rows().where("voided_at is null")
+}
 
 pub type MovementUnits {}
 

@@ -160,7 +160,7 @@ fn decide(
   note: Note?,
   lines: [Line],
 ) -> Detail {
-  reviewer_id = access.account_id(http.caller_of_staff(reviewer))
+  reviewer_id = access.reviewer_id(reviewer)
   tx.must_change("""
     update {access.claims_for_reviewer(reviewer)}
     set status = {status}, note = {note}, decided_by = {reviewer_id}, decided_at = now()

@@ -153,5 +153,17 @@ pub Migrations is db.Schema {
         """,
     ),
     db_rules.on_delete("credit_is_kept", "credit", "false"),
+    db.step(
+      "allow_voiding",
+      """
+        alter table movement
+          add voided_by bigint references account,
+          add voided_at timestamptz,
+          add void_note text;
+        drop index recorded_once;
+        create unique index recorded_once on movement (dealer_id, kind, reference)
+          where voided_at is null
+        """,
+    ),
   ]
 }

@@ -490,3 +490,33 @@ test "the database itself refuses a credit that breaks a rule" {
     expect is_refused("update credit set taken_back_at = null, taken_back_for = null")
   })
 }
+
+// ## Corrections
+
+fn void(client: TestClient, movement_id: Int) -> Reply {
+  client.post("/movements/{movement_id}/void", `{"note":"It was a mistake."}`)
+}
+
+test "once a reviewer voids a mistaken sale, the unit can be claimed again" {
+  with_stock((Cast { ann, rita, to_90, .. }) => {
+    _ = collect(ann, to_90, ["A"], 10)
+    id = report(ann, "sale", 3, ["A"]).int_at("id")
+    expect void(ann.client, id).status() == 403
+    expect void(rita.client, id).int_at("voided_by") == rita.id
+    expect void(rita.client, id).text_at("code") == "already_voided"
+    _ = collect(ann, to_90, ["A"], 10)
+    expect balance(ann) == "10.00"
+    _ = report(ann, "sale", 3, ["A"])  // Its reference is free again.
+  })
+}
+
+test "voiding a movement takes back the credits that rested on it" {
+  with_stock((Cast { ann, bo, rita, to_90, .. }) => {
+    (shipment_id, transfer_id) = (ship(ann, 2, ["D"]), transfer(ann, bo, 5, ["A"]).int_at("id"))
+    _ = (collect(ann, to_90, ["B", "D"], 20), collect(bo, to_90, ["A"], 10))
+    expect void(rita.client, transfer_id).int_at("taken_back.0.dealer_id") == bo.id
+    expect void(rita.client, shipment_id).status() == 403
+    expect void(admin(), shipment_id).text_at("taken_back.0.serial") == "D"
+    expect (balance(ann), balance(bo)) == ("10.00", "0.00")
+  })
+}

@@ -8,16 +8,17 @@ import server/db { Page, Tx }
 import server/http { Created }
 import server/row_ids { Id }
 import server/verbs { Verbs }
-import ./access { Admin, ForDealer, Movements, Scope, Viewer }
+import ./access { Admin, ForDealer, Movements, Reviewer, Scope, Viewer }
 import ./catalog
 import ./history
 import ./ledger { Posted }
 import ./units { Entry, Kind }
-import ./values { Code, Name, Paging, Price, Serials }
+import ./values { Code, Name, Note, Paging, Price, Serials }
 
 pub fn add_routes(edit router: http.Router<Text>) {
   router.change("POST /shipments", add_shipment)
   router.change("POST /dealers/:dealer_id/reports", add_report)
+  router.change("POST /movements/:id/void", void)
   router.read("GET /movements", list_movements)
   router.query("GET /movements/:id", show_movement)
 }
@@ -30,6 +31,9 @@ data Summary is Json, Row {
   reference: Text,
   recorded_by: Int,
   recorded_at: Moment,
+  voided_by: Int?,
+  voided_at: Moment?,
+  void_note: Text?,
 }
 
 data Detail is Json {
@@ -91,7 +95,7 @@ fn add_shipment(admin: Admin, edit tx: Tx, new: NewShipment) -> Created<Detail> 
   check_dealer(edit tx, new.dealer_id)
   catalog.check_product(edit tx, new.product_id)
   clash = tx.one<Int>("""
-    select id from {access.movement_units()} join {access.all_movements()} on id = movement_id
+    select id from {access.movement_units()} join {access.valid_movements()} on id = movement_id
     where serial = any({new.serials}) and product_id <> {new.product_id} limit 1
     """)
   if clash is some(id) {
@@ -147,7 +151,7 @@ const max_reports_per_unit = 50
 
 fn check_quota(edit tx: Tx, dealer_id: Int, serials: [Code]) {
   full = tx.one<Code>("""
-    select serial from {access.movement_units()} join {access.all_movements()} on id = movement_id
+    select serial from {access.movement_units()} join {access.valid_movements()} on id = movement_id
     where serial = any({serials}) and dealer_id = {dealer_id} and kind <> 'shipment'
     group by serial having count(*) >= {max_reports_per_unit} limit 1
     """)
@@ -180,7 +184,7 @@ fn record(edit tx: Tx, author_id: Int, reference: Str, entry: Entry, serials: [C
   }
 
   id = tx.execute_one<Int>("""
-    insert into {access.all_movements()}
+    insert into {access.valid_movements()}
       (kind, dealer_id, day, to_dealer_id, arrives_on, product_id, unit_price, reference, recorded_by)
     values ({entry.kind}, {entry.dealer_id}, {entry.day}, {entry.to_dealer_id}, {entry.arrives_on},
       {entry.product_id}, {entry.unit_price}, {reference}, {author_id})
@@ -192,4 +196,32 @@ fn record(edit tx: Tx, author_id: Int, reference: Str, entry: Entry, serials: [C
   _ = tx.insert_all(access.movement_units(), lines)
   ledger.take_back_unsupported(edit tx, serials, id)
   id
+}
+
+// ## Correcting
+
+data Voiding is Json { note: Note }
+
+// A dealer can't void its own report, or it could unsay a sale and claim for the unit.
+fn void(reviewer: Reviewer, edit tx: Tx, id: Int, voiding: Voiding) -> Detail {
+  claim if succeeds { ledger.take_back_unsupported(_, _, id) returned _ }
+
+  summary = error.found(tx.find<Summary>(access.movements(:everyone), id))
+  if summary.entry.value.kind is :shipment and not access.is_admin(reviewer) {
+    fail error.forbidden("Only an admin can void a shipment.")
+  }
+
+  if summary.voided_at is not none {
+    fail error.conflict("That movement has been voided.", code: "already_voided")
+  }
+
+  tx.must_change("""
+    update {access.valid_movements()}
+    set voided_by = {access.reviewer_id(reviewer)}, voided_at = now(), void_note = {voiding.note}
+    where id = {id}
+    """)
+
+  serials = serials_of(edit tx, id)
+  ledger.take_back_unsupported(edit tx, serials, id)
+  detail(edit tx, :everyone, id)
 }

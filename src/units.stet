@@ -46,7 +46,7 @@ pub fn load(edit tx: Tx, serials: [Code]) -> List<Unit> {
   var units = Map.of(serials, serial => (serial, Unit { serial }))
   movements = tx.all<MovementRow>("""
     select serial, id, kind, dealer_id, day, to_dealer_id, arrives_on, product_id, unit_price
-    from {access.movement_units()} join {access.all_movements()} on id = movement_id
+    from {access.movement_units()} join {access.valid_movements()} on id = movement_id
     where serial = any({serials})
     """)
 
