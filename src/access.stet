@@ -142,7 +142,9 @@ Cuts is tables.Shared {
   fixed = ["product_id", "effective_on", "old_price", "new_price", "shipped_since"]
 }
 
-pub fn cuts() -> sql.Rows<Cuts> { Cuts.rows().read_only() }
+pub fn cuts() -> sql.Rows<Cuts> { Cuts.rows().where("withdrawn_at is null").read_only() }
+
+pub fn cuts_even_withdrawn() -> sql.Rows<Cuts> { Cuts.rows().read_only() }
 
 pub fn cuts_for_admin(_: Admin) -> sql.Writable<Cuts, sql.Everyone> { Cuts.rows() }
 

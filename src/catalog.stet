@@ -16,6 +16,7 @@ pub fn add_routes(edit router: http.Router<Text>) {
   router.read("GET /products", list_products)
   router.change("POST /price-cuts", add_cut)
   router.read("GET /price-cuts", list_cuts)
+  router.change("DELETE /price-cuts/:id", withdraw_cut)
 }
 
 data NewProduct is Json { sku: Code, name: Name }
@@ -70,4 +71,19 @@ fn list_cuts(_: SignedIn<Text>, filter: CutFilter, paging: Paging) -> Page<Cut> 
   var rows = access.cuts()
   if filter.product_id is some(id) { rows = rows.where("product_id = {id}") }
   db.page<Cut>(rows, "id", paging.page())
+}
+
+// This is for a cut that was entered wrongly. Its pending claims can then only be rejected.
+fn withdraw_cut(admin: Admin, edit tx: Tx, id: Int) {
+  credit_id = tx.one<Int>("""
+    select id from {access.credits(:everyone)} where cut_id = {id} and taken_back_at is null limit 1
+    """)
+  if credit_id is not none {
+    fail error.conflict("Units have been credited for that cut.", code: "cut_credited")
+  }
+
+  tx.must_change("""
+    update {access.cuts_for_admin(admin)} set withdrawn_at = now()
+    where id = {id} and withdrawn_at is null
+    """)
 }

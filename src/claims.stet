@@ -111,7 +111,7 @@ fn detail(edit tx: Tx, scope: Scope, id: Int) -> Detail {
 }
 
 fn cut_of(edit tx: Tx, summary: Summary) -> Cut {
-  row.required(tx.find<Cut>(access.cuts(), summary.cut_id))
+  row.required(tx.find<Cut>(access.cuts_even_withdrawn(), summary.cut_id))
 }
 
 // ## Deciding
@@ -124,7 +124,8 @@ fn approve(reviewer: Reviewer, edit tx: Tx, id: Int, approval: Approval) -> Deta
   claim before ledger.grant(_, _, _, _, paid) { paid.sum(line => line.amount) == approval.amount }
 
   Filed { summary, serials } = find_pending(edit tx, id)
-  cut = cut_of(edit tx, summary)
+  cut = tx.find<Cut>(access.cuts(), summary.cut_id)
+    else fail error.conflict("That cut has been withdrawn.", code: "cut_withdrawn")
   lines = review.lines(units.load(edit tx, serials), summary.dealer_id, cut)
   supported = review.total(lines)
   if supported != approval.amount {

@@ -165,5 +165,15 @@ pub Migrations is db.Schema {
           where voided_at is null
         """,
     ),
+    db.step(
+      "allow_withdrawing",
+      """
+        alter table price_cut add withdrawn_at timestamptz;
+        drop index one_cut_a_day;
+        create unique index one_cut_a_day on price_cut (product_id, effective_on)
+          where withdrawn_at is null;
+        create index credit_by_cut on credit (cut_id)
+        """,
+    ),
   ]
 }

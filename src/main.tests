@@ -520,3 +520,19 @@ test "voiding a movement takes back the credits that rested on it" {
     expect (balance(ann), balance(bo)) == ("10.00", "0.00")
   })
 }
+
+test "a cut can be withdrawn until it has been credited" {
+  with_stock((Cast { ann, rita, to_90, to_80, .. }) => {
+    _ = collect(ann, to_90, ["A"], 10)
+    expect admin().delete("/price-cuts/{to_90}").text_at("code") == "cut_credited"
+
+    id = file(ann, to_80, ["A"])
+    expect rita.client.delete("/price-cuts/{to_80}").status() == 403
+    expect admin().delete("/price-cuts/{to_80}").status() == 204
+    expect admin().delete("/price-cuts/{to_80}").status() == 404
+    expect approve(rita, id, 10).text_at("code") == "cut_withdrawn"
+    expect rita.client.post("/claims/{id}/reject", `{"note":"Withdrawn."}`).status() == 200
+    expect post_claim(ann, to_80, ["A"]).text_at("code") == "unknown_cut"
+    _ = collect(ann, add_cut(20, 90, 85), ["A"], 5)
+  })
+}
