@@ -31,6 +31,9 @@ pub fn Movement.takes_from(self, dealer: Int) -> Bool {
 // A unit is its receiver's from the day that it's sent, even before it arrives.
 pub data Holding { dealer_id: Int, purchase: Purchase, arrives_on: Date }
 
+// Like the stock itself, this is as the day begins.
+pub fn Holding.is_in_transit(self, day: Date) -> Bool { @arrives_on >= day }
+
 pub type Place = manufacturer | stock(Holding) | sold(Holding)
 
 // Returns where the movement leaves the unit, or none if it can't have happened to a unit that's in

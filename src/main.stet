@@ -15,6 +15,7 @@ import ./claims
 import ./database
 import ./ledger
 import ./movements
+import ./stock
 
 fn add_routes(edit router: http.Router<Text>) {
   accounts.add_routes(edit router)
@@ -22,6 +23,7 @@ fn add_routes(edit router: http.Router<Text>) {
   movements.add_routes(edit router)
   claims.add_routes(edit router)
   ledger.add_routes(edit router)
+  stock.add_routes(edit router)
   router.health("/healthz", () => true)
 }
 

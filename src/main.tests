@@ -536,3 +536,52 @@ test "a cut can be withdrawn until it has been credited" {
     _ = collect(ann, add_cut(20, 90, 85), ["A"], 5)
   })
 }
+
+// ## Stock
+
+data StockItem is json.Json { serial: Text, in_transit: Bool, net_cost: Money }
+data StockPage is json.Json { items: List<StockItem> }
+
+fn stock_on(of: User, day: Int, more: Str = "") -> List<Text> {
+  body = of.client.get("/dealers/{of.id}/stock?day={january(day)}{more}").body
+  json.decode<StockPage>(body).items
+    .map(item => "{item.serial} {item.net_cost}{if item.in_transit { " in transit" } else { "" }}")
+}
+
+test "a dealer's stock is rebuilt for any day, at its net cost" {
+  with_stock((Cast { ann, bo, to_90, .. }) => {
+    radio = add_product("RADIO")
+    _ = (
+      ship(bo, 2, ["R"], 20, radio),
+      collect(ann, to_90, ["A"], 10),
+      report(ann, "sale", 12, ["B"]),
+    )
+    sending = report_body("transfer", 15, ["A"]).put("to_dealer_id", bo.id)
+    _ = post_report(ann, sending.put("arrives_on", january(17)))
+
+    expect stock_on(ann, 1).is_empty()
+    expect stock_on(ann, 10) == ["A 100.00", "B 100.00", "C 100.00"]
+    expect stock_on(ann, 13) == ["A 90.00", "C 100.00"]
+    expect stock_on(ann, 16) == ["C 100.00"]
+    expect stock_on(bo, 17) == ["A 90.00 in transit", "R 20.00"]
+    expect stock_on(bo, 18, "&product_id=1") == ["A 90.00"]
+    expect bo.client.get("/dealers/{ann.id}/stock?day=2027-01-10").status() == 403
+
+    next = ann.client.get("/dealers/{ann.id}/stock?day=2027-01-13&limit=1").text_at("next")
+    expect stock_on(ann, 13, "&limit=1&after={next}") == ["C 100.00"]
+  })
+}
+
+test "only staff see a unit's whole history" {
+  with_stock((Cast { ann, bo, rita, to_90, .. }) => {
+    _ = collect(ann, to_90, ["A"], 10)
+    (stray, sale) = (report(bo, "sale", 8, ["A"]), report(ann, "sale", 3, ["A"]))
+    shown = rita.client.get("/units/A")
+    expect shown.int_at("movements.size") == 3
+      and shown.int_at("movements.1.id") == sale.int_at("id")
+    expect shown.json_at("conflicts") == "[{stray.int_at("id")}]"
+    expect shown.int_at("credits.0.taken_back_for") == sale.int_at("id")
+    expect rita.client.get("/units/X").status() == 404
+    expect ann.client.get("/units/A").status() == 403
+  })
+}

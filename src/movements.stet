@@ -25,7 +25,7 @@ pub fn add_routes(edit router: http.Router<Text>) {
 
 // ## Reading
 
-data Summary is Json, Row {
+pub data Summary is Json, Row {
   id: Id<Movements>,
   entry: Flat<Entry>,
   reference: Text,

@@ -58,7 +58,7 @@ fn line(serial: Code, verdict: Verdict, cut: Cut) -> Line {
       Line { serial, amount: 0, refusal: reason, explanation }
     }
     :supported(support) => {
-      in_transit = support.holding.arrives_on >= cut.effective_on
+      in_transit = support.holding.is_in_transit(cut.effective_on)
       place = if in_transit { "in transit" } else { "in stock" }
       Line {
         serial,

@@ -1,0 +1,103 @@
+// Shows what the records add up to: a dealer's stock on a day, and one unit's history.
+import error
+import json { Json }
+import sql { Row }
+import time { Date }
+import server/db { Page, Tx }
+import server/http
+import server/owned
+import server/verbs { Verbs }
+import ./access { ForDealer, Reviewer }
+import ./assessment { Unit }
+import ./history
+import ./holdings
+import ./ledger { Posted }
+import ./movements
+import ./pricing
+import ./units
+import ./values { Code, Money, Price }
+
+pub fn add_routes(edit router: http.Router<Text>) {
+  router.query("GET /dealers/:dealer_id/stock", list_stock)
+  router.query("GET /units/:serial", show_unit)
+}
+
+data StockQuery is http.Query { day: Date, product_id: Int? = none }
+data Candidate is Row { serial: Code }
+
+data Held is Json {
+  serial: Code,
+  product_id: Int,
+  shipped_on: Date,
+  in_transit: Bool,
+  unit_price: Price,
+  net_cost: Money,  // After its credits for the cuts of earlier days.
+}
+
+// A page has as many units as a claim can.
+fn list_stock(
+  caller: ForDealer,
+  edit tx: Tx,
+  query: StockQuery,
+  paging: owned.Wanted<1000>,
+) -> Page<Held> {
+  page = tx.page<Candidate>(candidates(caller.dealer_id, query), "serial", paging.page())
+  items = units.load(edit tx, page.items.map(candidate => candidate.serial))
+    .filter_map(unit => held(unit, caller.dealer_id, query.day))
+
+  Page { items, next: page.next }
+}
+
+// These are the units that pass `holdings.is_on_books`, as every unit that's held does. So a page
+// is only short where records disagree.
+fn candidates(dealer_id: Int, query: StockQuery) -> sql.Rows<Candidate> {
+  on_books: sql.Rows<Candidate> = """
+    select serial from {access.movement_units()} join {access.valid_movements()} on id = movement_id
+    where day < {query.day} and (dealer_id = {dealer_id} or to_dealer_id = {dealer_id})
+    group by serial
+    having count(*) filter (where to_dealer_id = {dealer_id} or kind in ('shipment', 'customer_return'))
+      > count(*) filter (where dealer_id = {dealer_id} and kind not in ('shipment', 'customer_return'))
+    """
+
+  product_id = query.product_id else return on_books
+  on_books.where("""
+    serial in (
+      select movement_unit.serial
+      from {access.movement_units()} join {access.valid_movements()} on movement.id = movement_unit.movement_id
+      where movement.product_id = {product_id})
+    """)
+}
+
+fn held(unit: Unit, dealer_id: Int, day: Date) -> Held? {
+  :held(holding) = holdings.standing(unit.movements, dealer_id, day) else return none
+  purchase = holding.purchase
+  day_before = day.plus_days(-1) else panic("the unit was shipped on an earlier day")
+  Held {
+    serial: unit.serial,
+    product_id: purchase.product_id,
+    shipped_on: purchase.shipped_on,
+    in_transit: holding.is_in_transit(day),
+    unit_price: purchase.price,
+    net_cost: pricing.net_cost(purchase.price, unit.credits_on(purchase), day_before),
+  }
+}
+
+data UnitHistory is Json {
+  serial: Code,
+  movements: List<movements.Summary>,
+  conflicts: List<Int>,  // The ids of the movements that don't agree with the rest.
+  credits: List<Posted>,
+}
+
+fn show_unit(_: Reviewer, edit tx: Tx, serial: Code) -> UnitHistory {
+  recorded = tx.all<movements.Summary>("""
+    select movement.* from {access.movements(:everyone)} join {access.movement_units()} on id = movement_id
+    where serial = {serial} order by day, id
+    """)
+  if recorded.is_empty() { fail error.not_found() }
+
+  conflicts = history.replay(units.load(edit tx, [serial])[0].movements).conflicts
+  credits =
+    tx.all<Posted>("select * from {access.credits(:everyone)} where serial = {serial} order by id")
+  UnitHistory { serial, movements: recorded, conflicts, credits }
+}
