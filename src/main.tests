@@ -585,3 +585,90 @@ test "only staff see a unit's whole history" {
     expect ann.client.get("/units/A").status() == 403
   })
 }
+
+// ## Against what really happened
+// Two units move between two dealers, who report some of it late, and claim whenever they like.
+// Once everything has been reported and claimed, each credit has to be with whoever really had the
+// unit.
+
+type Which = Int where 0 <= it <= 1
+data Move { unit: Which, is_sale: Bool, is_late: Bool }
+type Event = move(Move) | file_all(dealer: Which, cut: Which) | report_latest
+type Events = List<Event> where it.size <= 16
+
+data TrueUnit {
+  serial: Text,
+  worth: [Money; 2],  // What each cut is worth on it.
+  day: Int = 1,
+  dealer: Which = 0,
+  is_sold: Bool = false,
+  holders: [Int?; 2] = [some(0), some(0)],  // Who had it when each cut's day began.
+}
+
+data Unsent { dealer: Which, body: Text }
+
+// Three days on, the unit is sold or passed to the other dealer, or its customer brings it back.
+fn TrueUnit.move(edit self, is_sale: Bool, dealers: [User]) -> Unsent {
+  @day += 3
+  reporter = @dealer
+  kind = if @is_sold { "customer_return" } else if is_sale { "sale" } else { "transfer" }
+  var body = report_body(kind, @day, [@serial])
+  if kind == "transfer" {
+    @dealer = 1 - @dealer
+    body = body.put("to_dealer_id", dealers[@dealer].id)
+  }
+
+  @is_sold = kind == "sale"
+  for cut, cut_day in [10, 20] {
+    if @day < cut_day {
+      @holders[cut] = if @is_sold { none } else { @dealer }
+    }
+  }
+
+  Unsent { dealer: reporter, body: body.finish() }
+}
+
+fn send(unsent: Unsent, dealers: [User]) {
+  by = dealers[unsent.dealer]
+  expect by.client.post("/dealers/{by.id}/reports", unsent.body).status() == 201
+}
+
+fn collect_whatever_is_due(by: User, reviewer: User, cut_id: Int) {
+  filed = post_claim(by, cut_id, ["A", "D"])
+  amount = json.decode<Money>(filed.json_at("supported_amount"))
+  expect approve(reviewer, filed.int_at("id"), amount).status() == 200
+}
+
+test "credits end up with whoever really had the stock" (events: Events) {
+  set_time_limit(120s)
+  with_stock((Cast { ann, bo, rita, to_90, to_80 }) => {
+    _ = ship(ann, 1, ["D"], price: 93)
+    (dealers, cuts) = ([ann, bo], [to_90, to_80])
+    var truth = [
+      TrueUnit { serial: "A", worth: [10, 10] },
+      TrueUnit { serial: "D", worth: [3, 10] },
+    ]
+    var late = List<Unsent>()
+    for event in events {
+      match event {
+        :move(move) => if truth[move.unit].day <= 28 {
+          unsent = truth[move.unit].move(move.is_sale, dealers)
+          if move.is_late { late.push(unsent) } else { send(unsent, dealers) }
+        }
+        :file_all(dealer, cut) => collect_whatever_is_due(dealers[dealer], rita, cuts[cut])
+        :report_latest => if late.pop() is some(unsent) { send(unsent, dealers) }
+      }
+    }
+
+    for unsent in late { send(unsent, dealers) }
+    for at, dealer in dealers {
+      var due: Money = 0
+      for cut, cut_id in cuts {
+        collect_whatever_is_due(dealer, rita, cut_id)
+        due += truth.filter(unit => unit.holders[cut] == at).sum(unit => unit.worth[cut])
+      }
+
+      expect balance(dealer) == due.text()
+    }
+  })
+}
