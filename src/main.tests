@@ -5,6 +5,7 @@ import keys { FakeKeys }
 import sql
 import tasks
 import time { Date }
+import server/access_test { Customer }
 import server/db { Schema }
 import server/scenarios { Reply, TestClient, anonymous, as_user, wait }
 import server/test_db
@@ -671,4 +672,52 @@ test "credits end up with whoever really had the stock" (events: Events) {
       expect balance(dealer) == due.text()
     }
   })
+}
+
+// ## Access
+
+fn with_cut(scene: fn()) {
+  with_server(() => {
+    _ = add_product()
+    _ = add_cut(10, 100, 90)
+    scene()
+  })
+}
+
+fn set_up_dealer(name: Str) -> Customer {
+  (dealer, reviewer) = (add_user(name), add_user("reviewer", "reviewer"))
+  (kept, sold) = ("{name}-kept", "{name}-sold")
+  _ = ship(dealer, 1, [kept, sold])
+  _ = collect(dealer, 1, [kept, sold], 20)
+  _ = (report(dealer, "sale", 5, [sold]), file(dealer, 1, [kept]))
+  sending = report_body("transfer", 15, [kept, sold]).put("to_dealer_id", add_user("partner").id)
+  _ = post_report(dealer, sending.put("arrives_on", january(16)))
+  _ = dealer.client.get("/dealers/{dealer.id}/stock?day=2027-01-02")
+  Customer {
+    people: [dealer.client],
+    staff: [admin(), reviewer.client],
+    staff_only: [
+      "/accounts/*",
+      "/shipments",
+      "/units/*",
+      "/movements/:id/void",
+      "/claims/:id/approve",
+      "/claims/:id/reject",
+      "POST /products",
+      "POST /price-cuts",
+      "DELETE /price-cuts/:id",
+    ],
+  }
+}
+
+// This finds each route by itself, and fails if one dealer can see or change another's data.
+test "each route keeps dealers apart" {
+  set_time_limit(5m)
+  access_test.run(with_cut, set_up_dealer, [
+    // The list of dealers and the price cuts are the same for everyone.
+    :shared_reply("GET /dealers"),
+    :shared_input("GET /price-cuts", "product_id"),
+    :shared_input("POST /dealers/:dealer_id/reports", "to_dealer_id"),
+    :shared_input("POST /claims", "cut_id"),
+  ])
 }
