@@ -38,7 +38,8 @@ fn main() {
   }
 
   // A body has room for the most serial numbers that a request may name, at their longest.
-  http_config = http.Config { max_body: 131_072, staff_role: Int(Role.reviewer) }
+  // Replaying that many units can outlast the usual CPU limit, if several dealers report on each.
+  http_config = http.Config { max_body: 131_072, cpu: 5s, staff_role: Int(Role.reviewer) }
 
   // Check the settings first, since a migration can't be undone.
   http_config.validate(host)
