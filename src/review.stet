@@ -1,7 +1,7 @@
 // Turns the verdicts on a claim's units into the lines that a reviewer and the dealer read.
 import json { Json }
 import sql { Row }
-import ./assessment { Refusal, Unit, Verdict }
+import ./assessment { Refusal, Support, Unit, Verdict }
 import ./holdings { Absence }
 import ./pricing { Cut }
 import ./values { Code, Money, Price }
@@ -58,19 +58,26 @@ fn line(serial: Code, verdict: Verdict, cut: Cut) -> Line {
       Line { serial, amount: 0, refusal: reason, explanation }
     }
     :supported(support) => {
-      in_transit = support.holding.is_in_transit(cut.effective_on)
-      place = if in_transit { "in transit" } else { "in stock" }
       Line {
         serial,
         amount: support.amount,
-        explanation: "It was {place} when {cut.effective_on} began, at a net cost of {support.net_cost}.",
+        explanation: explain_support(support, cut),
         shipment_id: support.holding.purchase.shipment_id,
         unit_price: support.holding.purchase.price,
         net_cost: support.net_cost,
-        in_transit,
+        in_transit: support.holding.is_in_transit(cut.effective_on),
       }
     }
   }
+}
+
+fn explain_support(support: Support, cut: Cut) -> Text {
+  Support { holding, net_cost, amount } = support
+  place = if holding.is_in_transit(cut.effective_on) { "in transit" } else { "in stock" }
+  found = "It was {place} when {cut.effective_on} began, at a net cost of {net_cost}."
+  if amount == net_cost - cut.new_price { return found }
+  if amount == cut.old_price - cut.new_price { return "{found} The price only fell by {amount}." }
+  "{found} Any more than {amount} would take it below a later cut's price."
 }
 
 fn explain(refusal: Refusal, cut: Cut) -> (Reason, Text) {

@@ -46,3 +46,11 @@ test "a unit can be refused for the sake of a later cut's price" {
   shown = anns_line([shipment(1, 2, ann)], [credit(samples.cut(2, 20, 110, 95), 5)])
   expect shown.explanation == "Its credits have already brought it down to a later cut's price."
 }
+
+test "a line says why it doesn't cover the whole gap to the new price" {
+  dear = anns_line([shipment(1, 2, ann, price: 120)])
+  expect dear.explanation.ends_with("120.00. The price only fell by 10.00.")
+
+  capped = anns_line([shipment(1, 2, ann)], [credit(samples.cut(2, 20, 95, 80), 15)])
+  expect capped.explanation.ends_with("Any more than 5.00 would take it below a later cut's price.")
+}
