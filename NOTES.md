@@ -32,3 +32,29 @@ The spec is a brief, so each of these is a decision that the owner may want to c
 5. Every unit on a claim gets either an amount or a reason, and a reviewer pays only the total that
    they saw.
 6. A dealer can't see another's claims, credits or stock, or report in another's name.
+
+## Other rules
+- A report that doesn't fit a unit's history is kept, and listed as a conflict. It moves nothing
+  until a late report explains it. Conflicts don't stop an approval, and only staff see a claim's.
+- But a dealer's own word counts against it. If it has reported parting with a unit as often as the
+  unit came to it, the unit is refused, even if those reports don't fit.
+- A shipment always takes effect, even if the unit's return hasn't been reported. It starts a new
+  cost, with none of the earlier credits. A serial number can't be shipped as two products.
+- One day's movements are put in an order that fits. If several could come next, a sale is first,
+  then a transfer, a return to the manufacturer and a shipment, and then the one recorded first. A
+  round trip on the day of a sale can so be listed as a conflict.
+- Any late or voided movement takes back the credits that it undoes, from whichever dealer received
+  them. So a sender's late report of a sale can cost the receiver its credit, until staff void it.
+- Taking back one credit doesn't raise another. A credit that's been taken back isn't restored by
+  itself, but can be claimed again if the records come to support it.
+- A unit that's sold or returned on or after the day of a cut keeps that cut's credit.
+- A pending claim reserves nothing, and is assessed afresh each time it's read. A decided claim keeps
+  the lines that it was decided on, even if it was rejected or its credits were later taken back.
+- A claim is approved for all of its supported amount, or rejected. Staff can't file one.
+- A movement can't be dated, or a cut claimed, until its day has begun somewhere in the world. Every
+  dealer can see a cut as soon as it's entered. A product has at most one cut a day.
+- A `reference` is used once for each dealer and kind of movement, unless that movement is voided.
+- A shipment or a transfer with no `arrives_on` arrives on the day that it's sent.
+- A dealer can have at most 50 reports about one unit, not counting voided ones.
+- A withdrawn cut is no longer listed, and its pending claims can only be rejected.
+- A page of stock can be short, or even empty, where records disagree.
