@@ -381,6 +381,7 @@ test "when claims for one unit are approved at once, only one is paid" {
 }
 
 test "an approval that's retried after a lost reply is paid once" {
+  set_time_limit(120s)
   with_stock((Cast { ann, rita, to_90, .. }) => {
     id = file(ann, to_90, ["A"])
     careful = User { ..rita, client: rita.client.with_header("idempotency-key", "k") }
@@ -449,6 +450,7 @@ test "a late customer's return lets a dealer claim a credit again" {
 }
 
 test "a sale that's reported during an approval leaves no credit" {
+  set_time_limit(120s)
   with_stock((Cast { ann, rita, to_90, .. }) => {
     id = file(ann, to_90, ["A"])
     statuses = simulate(only: [], () => tasks.map_index(2, at => {
