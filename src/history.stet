@@ -66,6 +66,24 @@ fn Place.sold_by(self, dealer_id: Int) -> Holding? {
   if self is :sold(holding) and holding.dealer_id == dealer_id { holding } else { none }
 }
 
+fn Place.is_start_of(self, movement: Movement) -> Bool {
+  match self {
+    :manufacturer => movement.change is :shipment(_, _)
+    :stock(holding) => movement.takes_from(holding.dealer_id)
+    :sold(holding) =>
+      movement.dealer_id == holding.dealer_id and movement.change is :customer_return
+  }
+}
+
+// The same movements can start from both, though the unit may have been bought again in between.
+fn Place.is_like(self, other: Place) -> Bool {
+  match self {
+    :manufacturer => other is :manufacturer
+    :stock(holding) => other.in_stock_at(holding.dealer_id) is not none
+    :sold(holding) => other.sold_by(holding.dealer_id) is not none
+  }
+}
+
 // Records have no time of day, so this chooses among those of one day that could each come next. A
 // sale is first, so that a sold unit isn't credited. A shipment is last, so that it follows a
 // return.
@@ -89,8 +107,45 @@ pub data Replay {
 pub fn replay(movements: [Movement]) -> Replay {
   in_order = movements.sorted_by(each => (each.day, precedence(each.change), each.id))
   var replayed = Replay {}
-  for same_day in in_order.chunks_by(each => each.day) { replayed.apply_day(copy same_day) }
+  for same_day in in_order.chunks_by(each => each.day) {
+    replayed.apply_day(with_round_trips_first(replayed.place, same_day))
+  }
+
   replayed
+}
+
+// Precedence alone could sell a unit before it had been to another dealer and back, which would
+// leave those true reports as conflicts. This only proposes an order: `apply_day` checks each step.
+fn with_round_trips_first(start: Place, same_day: [Movement]) -> List<Movement> {
+  if same_day.size == 1 { return copy same_day }
+
+  var waiting = copy same_day, backwards = List<Int>()
+  _ = start.follow(edit waiting, edit backwards)
+
+  // What isn't on the route comes after it, still in order of precedence.
+  var ranks = Map<Int, Int>()
+  for at, id in backwards { ranks[id] = -1 - at }
+  same_day.sorted_by(each => ranks.get(each.id) else 0)
+}
+
+// Follows the unit from here until nothing that's waiting fits, and returns where it ends. It adds
+// the ids of that route to `backwards`, last first. This is Hierholzer's algorithm, except that it
+// leaves out a side trip that doesn't come back.
+fn Place.follow(self, edit waiting: List<Movement>, edit backwards: List<Int>) -> Place {
+  claim terminates
+  claim waiting.size <= old waiting.size
+  decreases waiting.size
+
+  movement = waiting.remove(waiting.find_where(each => @is_start_of(each)) else return self)
+  next = @after(movement) else panic("it was chosen because it starts here")
+
+  // allow(deep-input): it's one level for each of a day's movements, and dealers have a quota.
+  end = next.follow(edit waiting, edit backwards)
+  backwards.push(movement.id)
+
+  route_size = backwards.size
+  if not @follow(edit waiting, edit backwards).is_like(self) { backwards.truncate(route_size) }
+  end
 }
 
 fn Replay.apply_day(edit self, take waiting: List<Movement>) {

@@ -30,6 +30,29 @@ test "a sale wins over a transfer of the same day" {
   expect replayed.conflicts == [2]
 }
 
+test "a round trip fits in before the movement that ends the day" {
+  ending = each(report(2, 5, ann, :sale), transfer(2, 5, ann, cy))
+  replayed = replay([shipment(1, 1, ann), ending, transfer(3, 5, ann, bo), transfer(4, 5, bo, ann)])
+  expect replayed.applied.map(movement => movement.id) == [1, 3, 4, 2]
+}
+
+test "a unit can be returned, shipped again and passed on in one day" {
+  replayed = replay([
+    shipment(1, 1, ann),
+    transfer(2, 5, ann, bo),
+    report(3, 5, ann, :manufacturer_return),
+    shipment(4, 5, ann, price: 70),
+  ])
+
+  expect replayed.place.in_stock_at(bo)?.purchase.price == 70
+  expect replayed.conflicts.is_empty()
+}
+
+test "a round trip that the unit never set out on moves nothing" {
+  replayed = replay([shipment(1, 1, ann), transfer(2, 1, bo, cy), transfer(3, 1, cy, bo)])
+  expect replayed.conflicts == [2, 3]
+}
+
 test "a unit that's shipped again has a new price, even before its return is reported" {
   shipments = [shipment(1, 1, ann), shipment(2, 5, bo, price: 70)]
   expect replay(shipments).place.in_stock_at(bo)?.purchase.price == 70
@@ -47,19 +70,17 @@ type Turns = List<Turn> where it.size <= 30
 // This follows a real unit, and then hands over its records in any order.
 test "a true history is rebuilt, in whatever order it's reported" (turns: Turns, seed: u8) {
   var records: List<Movement> = [shipment(0, 1, ann)]
-  var day = 1, dealer_id = ann, shipment_id = 0, is_sold = false, is_back = false
+  var day = 1, dealer_id = ann, shipped_on = 1, is_sold = false, is_back = false
   var rng = random.new(seed)
   var ids = List.filled_by(turns.size, at => at + 1)
   rng.shuffle(edit ids)
 
   for at, turn in turns {
-    // Two shipments of one day go by the order that the manufacturer records them, and not by
-    // chance.
-    if turn.is_next_day or is_back { day += 1 }
+    if turn.is_next_day { day += 1 }
     id = ids[at]
     if is_back {
       dealer_id = if turn.action is :send_to(to) { to } else { ann }
-      (shipment_id, is_back) = (id, false)
+      (shipped_on, is_back) = (day, false)
       records.push(shipment(id, day, dealer_id))
     } else if is_sold {
       is_sold = false
@@ -74,9 +95,13 @@ test "a true history is rebuilt, in whatever order it's reported" (turns: Turns,
   }
 
   rng.shuffle(edit records)
-  place = replay(records).place
+  Replay { place, conflicts, .. } = replay(records)
+  expect conflicts.is_empty()
   expect (place is :manufacturer) == is_back and (place is :sold(_)) == is_sold
   if place is :stock(holding) | :sold(holding) {
-    expect holding.dealer_id == dealer_id and holding.purchase.shipment_id == shipment_id
+    expect holding.dealer_id == dealer_id
+
+    // If it was shipped twice on that day, the records may fit either order.
+    expect holding.purchase.shipped_on == samples.january(shipped_on)
   }
 }
