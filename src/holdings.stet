@@ -41,8 +41,9 @@ pub fn standing(movements: [Movement], dealer_id: Int, day: Date) -> Standing {
     else return :absent(explain_absence(movements, replayed, dealer_id, day))
 
   // The replay ignores a report that doesn't fit, such as a sale that's dated before its shipment.
-  // But the dealer has still said that the unit is gone.
-  arrivals = movements.count(each => each.day < day and each.brings_to(dealer_id))
+  // But the dealer has still said that the unit is gone, and only an arrival that took effect can
+  // bring it back.
+  arrivals = replayed.applied.count(each => each.brings_to(dealer_id))
   departures = movements.count(each => each.day < day and each.takes_from(dealer_id))
   if arrivals > departures { :held(holding) } else { :absent(:contradicted) }
 }

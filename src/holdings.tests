@@ -31,6 +31,25 @@ test "records that disagree give the unit to at most one dealer" {
   expect absence([shipment(1, 5, ann), report(2, 4, ann, :sale)], ann) == :contradicted
 }
 
+test "an arrival that never took effect doesn't cancel a dealer's own sale" {
+  day = each(1, 4, 5, 6)
+  arrival = each(report(3, day, ann, :customer_return), transfer(3, day, cy, ann))
+  expect absence([shipment(1, 5, ann), report(2, 4, ann, :sale), arrival], ann) == :contradicted
+}
+
+test "a round trip on the day of a sale doesn't count against either dealer" {
+  back = [
+    shipment(1, 1, ann),
+    transfer(2, 2, ann, bo),
+    transfer(3, 2, bo, ann),
+    report(4, 2, ann, :sale),
+    report(5, 3, ann, :customer_return),
+  ]
+
+  expect absence(back, ann) is none
+  expect absence(back + [transfer(6, 4, ann, bo)], bo) is none
+}
+
 expect absence([], ann) == :never_held
 
 type DealerId = Int where 1 <= it <= 3
@@ -38,7 +57,7 @@ type Day = Int where 7 <= it <= 11
 type Act = shipped | sold | taken_back | sent_back | sent_to(DealerId)
 data Record { day: Day, dealer_id: DealerId, act: Act }
 
-test "whatever is reported, two dealers never hold one unit" (records: List<Record>) {
+fn movements_of(records: [Record]) -> List<Movement> {
   var movements = List<Movement>()
   for id, record in records {
     Record { day, dealer_id, act } = record
@@ -51,5 +70,28 @@ test "whatever is reported, two dealers never hold one unit" (records: List<Reco
     })
   }
 
-  expect [ann, bo, cy].count(dealer_id => absence(movements, dealer_id) is none) <= 1
+  movements
+}
+
+fn holders(movements: [Movement]) -> List<Int> {
+  [ann, bo, cy].filter(dealer_id => absence(movements, dealer_id) is none)
+}
+
+test "whatever is reported, two dealers never hold one unit" (records: List<Record>) {
+  expect holders(movements_of(records)).size <= 1
+}
+
+test "an arrival that can't have happened changes nobody's stock" (
+  records: List<Record>,
+  day: Day,
+) {
+  (movements, stranger, before_all) = (movements_of(records), 4, 6)
+  for dealer_id in [ann, bo, cy] {
+    for arrival in [
+      transfer(-1, day, stranger, dealer_id),
+      report(-1, before_all, dealer_id, :customer_return),
+    ] {
+      expect holders(movements + [arrival]) == holders(movements)
+    }
+  }
 }

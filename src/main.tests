@@ -449,6 +449,19 @@ test "a late customer's return lets a dealer claim a credit again" {
   })
 }
 
+test "a report that moves nothing can't get a sold unit paid for" {
+  with_stock((Cast { ann, bo, to_90, .. }) => {
+    _ = (ship(ann, 5, ["D", "E"]), report(ann, "sale", 4, ["D", "E"]))
+    _ = (report(ann, "customer_return", 1, ["D"]), transfer(bo, ann, 6, ["E"]))
+    refused = collect(ann, to_90, ["D", "E"], 0)
+    for at in 0..2 {
+      expect refused.text_at("lines.{at}.refusal") == "contradicted"
+    }
+
+    expect stock_on(ann, 10) == ["A 100.00", "B 100.00", "C 100.00"]
+  })
+}
+
 test "a sale that's reported during an approval leaves no credit" {
   set_time_limit(120s)
   with_stock((Cast { ann, rita, to_90, .. }) => {
