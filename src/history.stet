@@ -36,10 +36,38 @@ pub fn Holding.is_in_transit(self, day: Date) -> Bool { @arrives_on >= day }
 
 pub type Place = manufacturer | stock(Holding) | sold(Holding)
 
-// Returns where the movement leaves the unit, or none if it can't have happened to a unit that's in
-// that place. A shipment always can, since the manufacturer knows what it sent even if a dealer
-// hasn't reported the unit's return.
+// Where the movement leaves the unit, or none if it can't have happened to a unit that's in that
+// place. A shipment always can, since the manufacturer knows what it sent even if a dealer hasn't
+// reported the unit's return.
+pub spec fn step(place: Place, movement: Movement) -> Place? {
+  by = movement.dealer_id
+  match (place, movement.change) {
+    (_, :shipment(purchase, arrives_on)) => :stock(Holding { dealer_id: by, purchase, arrives_on })
+    (:stock(had), :sale) if had.dealer_id == by => :sold(had)
+    (:stock(had), :manufacturer_return) if had.dealer_id == by => :manufacturer
+    (:stock(had), :transfer(to, arrives_on)) if had.dealer_id == by =>
+      :stock(Holding { dealer_id: to, purchase: had.purchase, arrives_on })
+    (:sold(had), :customer_return) if had.dealer_id == by =>
+      :stock(Holding { ..had, arrives_on: movement.day })
+    else => none
+  }
+}
+
+// Where a new unit ends after these movements, or none unless each fits where the last one left it.
+pub spec fn trail_end(trail: [Movement]) -> Place? {
+  last = trail.last() else return :manufacturer
+  step(try trail_end(trail[..trail.size - 1]), last)
+}
+
+pub spec fn is_in_day_order(trail: [Movement]) -> Bool {
+  every later in 0..trail.size {
+    every earlier in 0..later { trail[earlier].day <= trail[later].day }
+  }
+}
+
 fn Place.after(self, movement: Movement) -> Place? {
+  claim result == step(self, movement)
+
   // No dealer's report can move a unit that isn't that dealer's, or change what was paid for it.
   claim if result is some(next) and movement.change is not :shipment(_, _) {
     self is :stock(had) | :sold(had)
@@ -102,21 +130,52 @@ pub data Replay {
   // The ids of reports that had no effect, and of shipments of a unit that hadn't come back. A late
   // report may yet explain them.
   conflicts: List<Int> = [],
+  ignored: ProofOnly<List<Movement>> = proof_only([]),
 }
 
 pub fn replay(movements: [Movement]) -> Replay {
+  // The unit is where an unbroken trail of its own movements leads, taken in order of their days.
+  claim trail_end(result.applied) == some(result.place)
+  claim is_in_day_order(result.applied)
+
+  // No movement is made up or used twice, and no shipment is left out.
+  claim is_permutation(result.applied + result.ignored, movements)
+  claim every movement in result.ignored { movement.change is not :shipment(_, _) }
+
   in_order = movements.sorted_by(each => (each.day, precedence(each.change), each.id))
-  var replayed = Replay {}
-  for same_day in in_order.chunks_by(each => each.day) {
-    replayed.apply_day(with_round_trips_first(replayed.place, same_day))
+  prove is_in_day_order(in_order)
+  var replayed = Replay {}, done: Size = 0
+  while done < in_order.size {
+    invariant done <= in_order.size
+    invariant trail_end(replayed.applied) == some(replayed.place)
+    invariant is_in_day_order(replayed.applied)
+    invariant done == in_order.size
+      or every each in replayed.applied { each.day <= in_order[done].day }
+    invariant is_permutation(replayed.applied + replayed.ignored, in_order[..done])
+    invariant every movement in replayed.ignored { movement.change is not :shipment(_, _) }
+
+    same_day = first_day(in_order[done..])
+    prove in_order[..done + same_day.size] == in_order[..done] + same_day
+    replayed.apply_day(in_order[done].day, with_round_trips_first(replayed.place, same_day))
+    done += same_day.size
   }
 
   replayed
 }
 
+fn first_day(in_order: [Movement]) -> [Movement] {
+  require in_order.size > 0
+  claim 0 < result.size <= in_order.size and result == in_order[..result.size]
+  claim every each in result { each.day == in_order[0].day }
+
+  in_order[..in_order.find_where(each => each.day != in_order[0].day) else in_order.size]
+}
+
 // Precedence alone could sell a unit before it had been to another dealer and back, which would
 // leave those true reports as conflicts. This only proposes an order: `apply_day` checks each step.
 fn with_round_trips_first(start: Place, same_day: [Movement]) -> List<Movement> {
+  claim is_permutation(result, same_day)
+
   if same_day.size == 1 { return copy same_day }
 
   var waiting = copy same_day, backwards = List<Int>()
@@ -148,8 +207,22 @@ fn Place.follow(self, edit waiting: List<Movement>, edit backwards: List<Int>) -
   end
 }
 
-fn Replay.apply_day(edit self, take waiting: List<Movement>) {
+fn Replay.apply_day(edit self, day: Date, take waiting: List<Movement>) {
+  proved require trail_end(@applied) == some(@place)
+  proved require is_in_day_order(@applied) and every each in @applied { each.day <= day }
+  proved require every each in waiting { each.day == day }
+  proved require every movement in @ignored { movement.change is not :shipment(_, _) }
+  claim trail_end(@applied) == some(@place)
+  claim is_in_day_order(@applied) and every each in @applied { each.day <= day }
+  claim is_permutation(@applied + @ignored, old @applied + old @ignored + old waiting)
+  claim every movement in @ignored { movement.change is not :shipment(_, _) }
+
   while waiting.find_where(each => @place.after(each) is not none) is some(at) {
+    invariant trail_end(@applied) == some(@place)
+    invariant is_in_day_order(@applied) and every each in @applied { each.day <= day }
+    invariant every each in waiting { each.day == day }
+    invariant is_permutation(@applied + waiting, old @applied + old waiting)
+
     movement = waiting.remove(at)
     if movement.change is :shipment(_, _) and @place is not :manufacturer {
       @conflicts.push(movement.id)
@@ -160,4 +233,5 @@ fn Replay.apply_day(edit self, take waiting: List<Movement>) {
   }
 
   for movement in waiting { @conflicts.push(movement.id) }
+  @ignored = proof_only(@ignored + waiting)
 }

@@ -14,20 +14,20 @@ pub type Absence =
 
 pub type Standing = held(Holding) | absent(Absence)
 
-// Before the day, the unit came to the dealer more often than the dealer says that it left.
+spec fn is_arrival(movement: Movement, dealer_id: Int) -> Bool {
+  (movement.dealer_id == dealer_id and movement.change is :shipment(_, _) | :customer_return)
+    or (movement.change is :transfer(to, _) and to == dealer_id)
+}
+
+spec fn is_departure(movement: Movement, dealer_id: Int) -> Bool {
+  movement.dealer_id == dealer_id and movement.change is not :shipment(_, _) | :customer_return
+}
+
+// Before the day, the unit is said to have come to the dealer more often than the dealer says that
+// it left. That isn't enough to hold it, since those arrivals may not have taken effect.
 pub spec fn is_on_books(movements: [Movement], dealer_id: Int, day: Date) -> Bool {
-  came = movements.count(
-    each => each.day < day
-      and ((each.dealer_id == dealer_id and each.change is :shipment(_, _) | :customer_return)
-        or (each.change is :transfer(to, _) and to == dealer_id))
-  )
-
-  left = movements.count(
-    each => each.day < day
-      and each.dealer_id == dealer_id
-      and each.change is not :shipment(_, _) | :customer_return
-  )
-
+  came = movements.count(each => each.day < day and is_arrival(each, dealer_id))
+  left = movements.count(each => each.day < day and is_departure(each, dealer_id))
   came > left
 }
 
@@ -35,6 +35,17 @@ pub fn standing(movements: [Movement], dealer_id: Int, day: Date) -> Standing {
   claim if result is :held(holding) {
     holding.dealer_id == dealer_id and is_on_books(movements, dealer_id, day)
   }
+
+  // A trail of the earlier movements ends in the dealer's stock. It brings the unit there more
+  // often than the dealer says that it left, on the trail or off it.
+  spec earlier = movements.filter(each => each.day < day)
+  spec trail = history.replay(earlier).applied
+  claim if result is :held(holding) { history.trail_end(trail) == some(:stock(holding)) }
+  claim (result is :held(_))
+    == (history.trail_end(trail) is some(:stock(end))
+      and end.dealer_id == dealer_id
+      and trail.count(each => is_arrival(each, dealer_id))
+        > earlier.count(each => is_departure(each, dealer_id)))
 
   replayed = history.replay(movements.filter(each => each.day < day))
   holding = replayed.place.in_stock_at(dealer_id)
@@ -45,6 +56,12 @@ pub fn standing(movements: [Movement], dealer_id: Int, day: Date) -> Standing {
   // bring it back.
   arrivals = replayed.applied.count(each => each.brings_to(dealer_id))
   departures = movements.count(each => each.day < day and each.takes_from(dealer_id))
+  prove arrivals == trail.count(each => is_arrival(each, dealer_id))
+  prove departures == earlier.count(each => is_departure(each, dealer_id))
+  prove arrivals <= earlier.count(each => is_arrival(each, dealer_id))
+  prove earlier.count(each => is_arrival(each, dealer_id))
+    == movements.count(each => each.day < day and is_arrival(each, dealer_id))
+  prove departures == movements.count(each => each.day < day and is_departure(each, dealer_id))
   if arrivals > departures { :held(holding) } else { :absent(:contradicted) }
 }
 
