@@ -1,6 +1,8 @@
 // Says whether a dealer had a unit when a day began, and if not, why.
+part proofs/trails
+
 import time { Date }
-import ./history { Holding, Movement, Replay }
+import ./history { Holding, Movement, Purchase, Replay }
 
 pub type Absence =
   | sold(Date)
@@ -78,4 +80,93 @@ fn explain_absence(movements: [Movement], replayed: Replay, dealer_id: Int, day:
     movements.filter(each => each.brings_to(dealer_id) and each.change is not :customer_return)
   first = deliveries.min_by(each => each.day) else return :never_held
   if first.day < day { :unconfirmed } else { :sent_too_late(first.day) }
+}
+
+// ## What a dealer and the manufacturer can count on, whatever else is reported
+
+pub proof fn has_one_holder(movements: [Movement], first: Int, second: Int, day: Date) {
+  require first != second
+
+  claim standing(movements, first, day) is :absent(_)
+    or standing(movements, second, day) is :absent(_)
+}
+
+// A unit is held at the price of a real shipment, and there was none on a later day.
+pub proof fn is_held_from_last_shipment(movements: [Movement], dealer_id: Int, day: Date) {
+  claim if standing(movements, dealer_id, day) is :held(holding) {
+    any sent in movements {
+      sent.day < day
+        and sent.change is :shipment(purchase, _)
+        and purchase == holding.purchase
+        and every other in movements {
+          if other.day < day and other.change is :shipment(_, _) { other.day <= sent.day }
+        }
+    }
+  }
+
+  earlier = movements.filter(each => each.day < day)
+  if history.replay(earlier) returns replayed
+      and history.trail_end(replayed.applied) is some(:stock(_)) {
+    trail_keeps_purchase(replayed.applied)
+    if replayed.applied.find_last_where(each => each.change is :shipment(_, _)) is some(at) {
+      prove every other in movements {
+        if other.day < day and other.change is :shipment(_, _) { replayed.applied.has(other) }
+      }
+
+      prove earlier.has(replayed.applied[at])
+    }
+  }
+}
+
+// A dealer who was the last to be shipped a unit, and hasn't reported parting with it, holds it.
+pub proof fn kept_unit_is_held(movements: [Movement], sent: Movement, day: Date) {
+  require movements.has(sent), sent.day < day, sent.change is :shipment(_, _)
+  require every other in movements {
+    if other.day < day {
+      not is_departure(other, sent.dealer_id)
+        and (other.change is not :shipment(_, _) or other == sent or other.day < sent.day)
+    }
+  }
+
+  claim standing(movements, sent.dealer_id, day) is :held(holding)
+    and sent.change == :shipment(holding.purchase, holding.arrives_on)
+
+  earlier = movements.filter(each => each.day < day)
+  if history.replay(earlier) returns replayed {
+    trail = replayed.applied
+    prove earlier.has(sent)
+    prove trail.has(sent)
+    prove every each in trail { earlier.has(each) }
+    if trail.find(sent) is some(at) { trail_stays_put(trail, at) }
+    prove earlier.count(each => is_departure(each, sent.dealer_id)) == 0
+    prove trail.count(each => is_arrival(each, sent.dealer_id)) > 0
+  }
+}
+
+// A dealer who says that it parted with a unit before the unit's only shipment can't get it back
+// by any other report, its own or another dealer's.
+pub proof fn early_departure_is_final(movements: [Movement], gone: Movement, day: Date) {
+  require movements.has(gone), gone.day < day, is_departure(gone, gone.dealer_id)
+  require movements.count(each => each.change is :shipment(_, _)) <= 1
+  require every each in movements {
+    if each.change is :shipment(_, _) { gone.day < each.day }
+  }
+
+  claim standing(movements, gone.dealer_id, day) is :absent(_)
+
+  earlier = movements.filter(each => each.day < day)
+  if history.replay(earlier) returns replayed {
+    trail = replayed.applied
+    prove earlier.has(gone)
+    prove every each in trail { earlier.has(each) }
+    trail_starts_with_shipment(trail)
+    prove not trail.has(gone)
+    prove replayed.ignored.has(gone)
+    prove replayed.ignored.count(each => is_departure(each, gone.dealer_id)) > 0
+    prove trail.count(each => is_departure(each, gone.dealer_id))
+      < earlier.count(each => is_departure(each, gone.dealer_id))
+    prove earlier.count(each => each.change is :shipment(_, _)) <= 1
+    prove trail.count(each => each.change is :shipment(_, _)) <= 1
+    trail_balances(trail, gone.dealer_id)
+  }
 }
