@@ -59,6 +59,20 @@ pub spec fn trail_end(trail: [Movement]) -> Place? {
   step(try trail_end(trail[..trail.size - 1]), last)
 }
 
+// The same for the part of a trail that's up to and including the day.
+pub spec fn trail_end_on(trail: [Movement], day: Date) -> Place? {
+  if trail.last() is some(last) and last.day > day {
+    trail_end_on(trail[..trail.size - 1], day)
+  } else {
+    trail_end(trail)
+  }
+}
+
+// The movement can't have happened to the unit where the trail had left it by the end of that day.
+pub spec fn is_misfit(movement: Movement, trail: [Movement]) -> Bool {
+  trail_end_on(trail, movement.day) is some(place) and step(place, movement) is none
+}
+
 pub spec fn is_in_day_order(trail: [Movement]) -> Bool {
   every later in 0..trail.size {
     every earlier in 0..later { trail[earlier].day <= trail[later].day }
@@ -138,8 +152,9 @@ pub fn replay(movements: [Movement]) -> Replay {
   claim trail_end(result.applied) == some(result.place)
   claim is_in_day_order(result.applied)
 
-  // No movement is made up or used twice, and no shipment is left out.
+  // No movement is made up or used twice. One is only left out if it doesn't fit.
   claim is_permutation(result.applied + result.ignored, movements)
+  claim every movement in result.ignored { is_misfit(movement, result.applied) }
   claim every movement in result.ignored { movement.change is not :shipment(_, _) }
 
   in_order = movements.sorted_by(each => (each.day, precedence(each.change), each.id))
@@ -152,7 +167,9 @@ pub fn replay(movements: [Movement]) -> Replay {
     invariant done == in_order.size
       or every each in replayed.applied { each.day <= in_order[done].day }
     invariant is_permutation(replayed.applied + replayed.ignored, in_order[..done])
-    invariant every movement in replayed.ignored { movement.change is not :shipment(_, _) }
+    invariant every movement in replayed.ignored { is_misfit(movement, replayed.applied) }
+    invariant done == in_order.size
+      or every each in replayed.ignored { each.day < in_order[done].day }
 
     same_day = first_day(in_order[done..])
     prove in_order[..done + same_day.size] == in_order[..done] + same_day
@@ -167,6 +184,7 @@ fn first_day(in_order: [Movement]) -> [Movement] {
   require in_order.size > 0
   claim 0 < result.size <= in_order.size and result == in_order[..result.size]
   claim every each in result { each.day == in_order[0].day }
+  claim result.size == in_order.size or in_order[result.size].day != in_order[0].day
 
   in_order[..in_order.find_where(each => each.day != in_order[0].day) else in_order.size]
 }
@@ -211,16 +229,17 @@ fn Replay.apply_day(edit self, day: Date, take waiting: List<Movement>) {
   proved require trail_end(@applied) == some(@place)
   proved require is_in_day_order(@applied) and every each in @applied { each.day <= day }
   proved require every each in waiting { each.day == day }
-  proved require every movement in @ignored { movement.change is not :shipment(_, _) }
+  proved require every each in @ignored { each.day < day and is_misfit(each, @applied) }
   claim trail_end(@applied) == some(@place)
   claim is_in_day_order(@applied) and every each in @applied { each.day <= day }
   claim is_permutation(@applied + @ignored, old @applied + old @ignored + old waiting)
-  claim every movement in @ignored { movement.change is not :shipment(_, _) }
+  claim every each in @ignored { each.day <= day and is_misfit(each, @applied) }
 
   while waiting.find_where(each => @place.after(each) is not none) is some(at) {
     invariant trail_end(@applied) == some(@place)
     invariant is_in_day_order(@applied) and every each in @applied { each.day <= day }
     invariant every each in waiting { each.day == day }
+    invariant every each in @ignored { is_misfit(each, @applied) }
     invariant is_permutation(@applied + waiting, old @applied + old waiting)
 
     movement = waiting.remove(at)

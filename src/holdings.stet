@@ -143,6 +143,47 @@ pub proof fn kept_unit_is_held(movements: [Movement], sent: Movement, day: Date)
   }
 }
 
+// If the records tell an unbroken story, with one movement a day at most, the unit is held by just
+// the dealer that it ends with. Stray reports by dealers who were never sent it change nothing.
+pub proof fn true_story_is_believed(
+  movements: [Movement],
+  story: [Movement],
+  strays: [Movement],
+  dealer_id: Int,
+  day: Date,
+) {
+  require is_permutation(story + strays, movements.filter(each => each.day < day))
+  require is_plain(story), every stray in strays { is_stray(stray, story) }
+
+  claim match standing(movements, dealer_id, day) {
+    :held(holding) => history.trail_end(story) == some(:stock(holding))
+    :absent(_) => not (history.trail_end(story) is some(:stock(end)) and end.dealer_id == dealer_id)
+  }
+
+  earlier = movements.filter(each => each.day < day)
+  if history.replay(earlier) returns replayed {
+    trail_follows_story(replayed.applied, replayed.ignored, story, strays, 0)
+    trail_balances(story, dealer_id)
+    if history.trail_end(story) is some(:stock(end)) and end.dealer_id == dealer_id {
+      prove story.count(each => is_arrival(each, dealer_id)) > 0
+      prove strays.count(each => is_departure(each, dealer_id)) == 0
+      prove earlier.count(each => is_departure(each, dealer_id))
+        == story.count(each => is_departure(each, dealer_id))
+    }
+  }
+}
+
+spec fn is_plain(story: [Movement]) -> Bool {
+  history.trail_end(story) is not none and every later in 0..story.size {
+    every earlier in 0..later { story[earlier].day < story[later].day }
+  }
+}
+
+spec fn is_stray(report: Movement, story: [Movement]) -> Bool {
+  report.change is not :shipment(_, _)
+    and every each in story { not is_arrival(each, report.dealer_id) }
+}
+
 // A dealer who says that it parted with a unit before the unit's only shipment can't get it back
 // by any other report, its own or another dealer's.
 pub proof fn early_departure_is_final(movements: [Movement], gone: Movement, day: Date) {

@@ -50,3 +50,75 @@ proof fn trail_balances(trail: [Movement], dealer_id: Int) {
     trail_starts_with_shipment(trail[..trail.size - 1])
   }
 }
+
+proof fn trail_has_no_gap(trail: [Movement], size: Int) {
+  require 0 <= size <= trail.size, history.trail_end(trail) is not none
+
+  claim history.trail_end(trail[..size]) is not none
+
+  if size < trail.size { trail_has_no_gap(trail[..trail.size - 1], size) }
+}
+
+proof fn trail_delivers(trail: [Movement]) {
+  claim if history.trail_end(trail) is some(:stock(holding) | :sold(holding)) {
+    any each in trail {
+      is_arrival(each, holding.dealer_id) and each.change is not :customer_return
+    }
+  }
+
+  if trail.size > 0 { trail_delivers(trail[..trail.size - 1]) }
+}
+
+proof fn trail_stops_at(trail: [Movement], size: Int, day: Date) {
+  require 0 <= size <= trail.size, size == 0 or trail[size - 1].day <= day
+  require every at in size..trail.size { trail[at].day > day }
+
+  claim history.trail_end_on(trail, day) == history.trail_end(trail[..size])
+
+  if size < trail.size { trail_stops_at(trail[..trail.size - 1], size, day) }
+}
+
+// The two agree up to `at`. The story's next movement fits, so it isn't ignored, and nothing else
+// can come before it.
+proof fn trail_follows_story(
+  trail: [Movement],
+  ignored: [Movement],
+  story: [Movement],
+  strays: [Movement],
+  at: Int,
+) {
+  require history.trail_end(trail) is not none, history.is_in_day_order(trail)
+  require every each in ignored { history.is_misfit(each, trail) }
+  require is_plain(story), every stray in strays { is_stray(stray, story) }
+  require 0 <= at <= trail.size, at <= story.size, trail[..at] == story[..at]
+  require is_permutation(trail[at..] + ignored, story[at..] + strays)
+  decreases story.size - at
+
+  claim trail == story
+
+  if at < trail.size {
+    trail_has_no_gap(trail, at + 1)
+    trail_delivers(story[..at])
+    prove trail[..at + 1][..at] == story[..at]
+    prove not is_stray(trail[at], story)
+    prove (trail[at..] + ignored).has(trail[at])
+    prove story[at..].has(trail[at])
+  }
+
+  if at < story.size {
+    next = story[at]
+    if at == trail.size or trail[at].day > next.day {
+      trail_stops_at(trail, at, next.day)
+      trail_has_no_gap(story, at + 1)
+      prove story[..at + 1][..at] == trail[..at]
+      prove not history.is_misfit(next, trail)
+      prove (story[at..] + strays).has(next)
+      prove not trail[at..].has(next)
+      prove ignored.has(next)
+    }
+
+    prove at < trail.size and trail[at] == next
+    prove trail[at..] == [next] + trail[at + 1..] and story[at..] == [next] + story[at + 1..]
+    trail_follows_story(trail, ignored, story, strays, at + 1)
+  }
+}
