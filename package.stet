@@ -8,5 +8,5 @@ limits src/main.stet
   // One file says which rows a statement can reach. Plain SQL can reach any.
   only src/access may use server/tables
   only src/movements, src/stock, src/units may use src/access.valid_movements
-  only src/ledger, src/units may use src/access.all_credits
+  only src/units may use src/access.all_credits
   nobody may use db.unchecked

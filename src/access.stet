@@ -169,7 +169,12 @@ pub fn movements(within: Scope) -> sql.Rows<Movements> {
 
 // Every dealer's that haven't been voided, since a unit's history crosses dealers. package.stet
 // lists the modules that may call this.
-pub fn valid_movements() -> sql.Writable<Movements, sql.Everyone> {
+pub fn valid_movements() -> sql.Rows<Movements> {
+  Movements.rows().where("voided_at is null").read_only()
+}
+
+// main.stet lists the functions that may call this, since a change has to take credits back.
+pub fn movements_to_change() -> sql.Writable<Movements, sql.Everyone> {
   Movements.rows().where("voided_at is null")
 }
 
@@ -181,7 +186,11 @@ MovementUnits is tables.Shared {
 }
 
 // These are everyone's, so find the movement first, or join them to it.
-pub fn movement_units() -> sql.Writable<MovementUnits, sql.Everyone> { MovementUnits.rows() }
+pub fn movement_units() -> sql.Rows<MovementUnits> { MovementUnits.rows().read_only() }
+
+pub fn movement_units_to_change() -> sql.Writable<MovementUnits, sql.Everyone> {
+  MovementUnits.rows()
+}
 
 // ## Claims
 
@@ -229,4 +238,7 @@ pub fn credits(within: Scope) -> sql.Rows<Credits> {
 }
 
 // A unit's credits cross dealers. package.stet lists the modules that may call this.
-pub fn all_credits() -> sql.Writable<Credits, sql.Everyone> { Credits.rows() }
+pub fn all_credits() -> sql.Rows<Credits> { Credits.rows().read_only() }
+
+// main.stet lists the functions that may call this.
+pub fn credits_to_change() -> sql.Writable<Credits, sql.Everyone> { Credits.rows() }

@@ -123,6 +123,21 @@ data Rejection is Json { note: Note }
 fn approve(reviewer: Reviewer, edit tx: Tx, id: Int, approval: Approval) -> Detail {
   claim before ledger.grant(_, _, _, _, paid) { paid.sum(line => line.amount) == approval.amount }
 
+  // What's paid is the assessment of that claim's units, for its dealer, as the records now stand.
+  claim before ledger.grant(_, claim_id, paid_to, paid_for, paid) {
+    any find_pending(_, found_id) returned filed {
+      any units.load(_, asked) returned loaded {
+        claim_id == id
+          and found_id == id
+          and asked == filed.serials
+          and paid_to == filed.summary.dealer_id
+          and paid == review.lines(loaded, paid_to, paid_for)
+      }
+    }
+  }
+
+  claim if succeeds { ledger.grant returned _ }
+
   Filed { summary, serials } = find_pending(edit tx, id)
   cut = tx.find<Cut>(access.cuts(), summary.cut_id)
     else fail error.conflict("That cut has been withdrawn.", code: "cut_withdrawn")

@@ -7,7 +7,7 @@ import server/http
 import server/row
 import server/verbs { Verbs }
 import ./access { ForDealer, Scope, Viewer }
-import ./assessment
+import ./assessment { Unit }
 import ./pricing { Cut }
 import ./review { Line }
 import ./units
@@ -82,19 +82,36 @@ pub fn grant(edit tx: Tx, claim_id: Int, dealer_id: Int, cut: Cut, lines: [Line]
     amount: line.amount,
   })
 
-  _ = tx.insert_all(access.all_credits(), credits)
+  _ = tx.insert_all(access.credits_to_change(), credits)
 }
 
 // Call this in the transaction that changes those units' movements. A credit that's taken back
 // stays so. If the records come to support it again, the dealer files another claim.
 pub fn take_back_unsupported(edit tx: Tx, serials: [Code], movement_id: Int) {
+  // It loads those units afresh, and takes back just the credits that they no longer support.
+  claim if succeeds {
+    any units.load(_, asked) returned loaded {
+      asked == serials and mark_taken_back(_, unsupported_ids(loaded), movement_id) returned _
+    }
+  }
+
+  claim mark_taken_back.calls.size <= 1
+
   ids = units.load(edit tx, serials)
     .flat_map(unit => assessment.unsupported_credits(unit))
     .map(credit => credit.id)
+  mark_taken_back(edit tx, ids, movement_id)
+}
+
+spec fn unsupported_ids(loaded: [Unit]) -> [Int] {
+  loaded.flat_map(unit => assessment.unsupported_credits(unit)).map(credit => credit.id)
+}
+
+fn mark_taken_back(edit tx: Tx, ids: [Int], movement_id: Int) {
   if ids.is_empty() { return }
 
   tx.execute("""
-    update {access.all_credits()} set taken_back_at = now(), taken_back_for = {movement_id}
+    update {access.credits_to_change()} set taken_back_at = now(), taken_back_for = {movement_id}
     where id = any({ids})
     """)
 }

@@ -17,6 +17,16 @@ import ./ledger
 import ./movements
 import ./stock
 
+// Movements and credits only change through functions that have claims about it. So a new route
+// can't change a unit's history and skip the take-back, or pay without an assessment.
+claim never uses access.movements_to_change except [movements.insert, movements.mark_voided]
+claim never uses access.movement_units_to_change except [movements.insert]
+claim never uses movements.insert except [movements.record]
+claim never uses movements.mark_voided except [movements.void]
+claim never uses access.credits_to_change except [ledger.grant, ledger.mark_taken_back]
+claim never uses ledger.grant except [claims.approve]
+claim never uses ledger.mark_taken_back except [ledger.take_back_unsupported]
+
 fn add_routes(edit router: http.Router<Text>) {
   accounts.add_routes(edit router)
   catalog.add_routes(edit router)

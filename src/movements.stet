@@ -170,10 +170,16 @@ fn check_dealer(edit tx: Tx, id: Int) {
   }
 }
 
-data MovementUnit is Row { serial: Code, movement_id: Int }
-
 fn record(edit tx: Tx, author_id: Int, reference: Str, entry: Entry, serials: [Code]) -> Int {
   claim if succeeds { ledger.take_back_unsupported(_, serials, result) returned _ }
+
+  // The take-back comes after the movement is saved, so that it sees it.
+  claim if succeeds { insert(_, _, _, entry, serials) returned _ }
+  claim if succeeds {
+    after insert(_, _, _, _, moved) returned id {
+      ledger.take_back_unsupported(_, moved, id) returned _
+    }
+  }
 
   if not values.has_begun(entry.day, Clock.now()) {
     fail error.new(422, "That day hasn't come yet.", code: "future_day")
@@ -183,8 +189,16 @@ fn record(edit tx: Tx, author_id: Int, reference: Str, entry: Entry, serials: [C
     error.check(arrival >= entry.day, "arrives_on can't be before day.")
   }
 
+  id = insert(edit tx, author_id, reference, entry, serials)
+  ledger.take_back_unsupported(edit tx, serials, id)
+  id
+}
+
+data MovementUnit is Row { serial: Code, movement_id: Int }
+
+fn insert(edit tx: Tx, author_id: Int, reference: Str, entry: Entry, serials: [Code]) -> Int {
   id = tx.execute_one<Int>("""
-    insert into {access.valid_movements()}
+    insert into {access.movements_to_change()}
       (kind, dealer_id, day, to_dealer_id, arrives_on, product_id, unit_price, reference, recorded_by)
     values ({entry.kind}, {entry.dealer_id}, {entry.day}, {entry.to_dealer_id}, {entry.arrives_on},
       {entry.product_id}, {entry.unit_price}, {reference}, {author_id})
@@ -193,8 +207,7 @@ fn record(edit tx: Tx, author_id: Int, reference: Str, entry: Entry, serials: [C
     else fail error.conflict("That reference is already recorded.", code: "reference_taken")
 
   lines = serials.map(serial => MovementUnit { serial, movement_id: id })
-  _ = tx.insert_all(access.movement_units(), lines)
-  ledger.take_back_unsupported(edit tx, serials, id)
+  _ = tx.insert_all(access.movement_units_to_change(), lines)
   id
 }
 
@@ -204,7 +217,15 @@ data Voiding is Json { note: Note }
 
 // A dealer can't void its own report, or it could unsay a sale and claim for the unit.
 fn void(reviewer: Reviewer, edit tx: Tx, id: Int, voiding: Voiding) -> Detail {
-  claim if succeeds { ledger.take_back_unsupported(_, _, id) returned _ }
+  // Once the movement is voided, the take-back runs on all of that movement's units.
+  claim if succeeds { mark_voided(_, _, id, _) returned _ }
+  claim if succeeds {
+    after mark_voided(_, _, voided_id, _) returned _ {
+      any serials_of(_, asked_id) returned moved {
+        asked_id == voided_id and ledger.take_back_unsupported(_, moved, voided_id) returned _
+      }
+    }
+  }
 
   summary = error.found(tx.find<Summary>(access.movements(:everyone), id))
   if summary.entry.value.kind is :shipment and not access.is_admin(reviewer) {
@@ -215,13 +236,16 @@ fn void(reviewer: Reviewer, edit tx: Tx, id: Int, voiding: Voiding) -> Detail {
     fail error.conflict("That movement has been voided.", code: "already_voided")
   }
 
-  tx.must_change("""
-    update {access.valid_movements()}
-    set voided_by = {access.reviewer_id(reviewer)}, voided_at = now(), void_note = {voiding.note}
-    where id = {id}
-    """)
-
+  mark_voided(edit tx, reviewer, id, voiding.note)
   serials = serials_of(edit tx, id)
   ledger.take_back_unsupported(edit tx, serials, id)
   detail(edit tx, :everyone, id)
+}
+
+fn mark_voided(edit tx: Tx, reviewer: Reviewer, id: Int, note: Note) {
+  tx.must_change("""
+    update {access.movements_to_change()}
+    set voided_by = {access.reviewer_id(reviewer)}, voided_at = now(), void_note = {note}
+    where id = {id}
+    """)
 }
