@@ -175,5 +175,76 @@ pub Migrations is db.Schema {
         create index credit_by_cut on credit (cut_id)
         """,
     ),
+    // A credit's copies of its terms have to be those of its cut, its shipment, its claim and its
+    // line on that claim. The foreign keys also stop those from changing under it.
+    db.step(
+      "index_cut_terms",
+      "create unique index concurrently if not exists cut_terms on price_cut (id, effective_on, new_price)",
+    ),
+    db.step(
+      "index_shipment_terms",
+      "create unique index concurrently if not exists shipment_terms on movement (id, unit_price)",
+    ),
+    db.step(
+      "index_claim_terms",
+      "create unique index concurrently if not exists claim_terms on claim (id, dealer_id, cut_id)",
+    ),
+    db.step(
+      "index_line_terms",
+      "create unique index concurrently if not exists line_terms on claim_line (claim_id, serial, shipment_id, amount)",
+    ),
+    db.step(
+      "tie_credit_to_its_terms",
+      """
+        alter table credit
+          drop constraint credit_cut_id_fkey,
+          drop constraint credit_shipment_id_fkey,
+          drop constraint credit_claim_id_fkey,
+          add constraint credit_cut_id_fkey foreign key (cut_id, cut_day, cut_price)
+            references price_cut (id, effective_on, new_price) not valid,
+          add constraint credit_shipment_id_fkey foreign key (shipment_id, unit_price)
+            references movement (id, unit_price) not valid,
+          add constraint credit_claim_id_fkey foreign key (claim_id, dealer_id, cut_id)
+            references claim (id, dealer_id, cut_id) not valid,
+          add constraint credit_unit_fkey foreign key (serial, shipment_id)
+            references movement_unit (serial, movement_id) not valid,
+          add constraint credit_line_fkey foreign key (claim_id, serial, shipment_id, amount)
+            references claim_line (claim_id, serial, shipment_id, amount)
+            deferrable initially deferred not valid
+        """,
+    ),
+    db.step(
+      "check_stored_credits",
+      """
+        alter table credit
+          validate constraint credit_cut_id_fkey,
+          validate constraint credit_shipment_id_fkey,
+          validate constraint credit_claim_id_fkey,
+          validate constraint credit_unit_fkey,
+          validate constraint credit_line_fkey
+        """,
+    ),
+    db_rules.on_insert(
+      "credit_is_approved_and_covered",
+      "credit",
+      """
+        exists (select 1 from claim where claim.id = new.claim_id and claim.status = 'approved')
+          and exists (
+            select 1 from movement shipment, price_cut cut
+            where shipment.id = new.shipment_id and cut.id = new.cut_id
+              and shipment.product_id = cut.product_id and shipment.day < cut.effective_on
+              and shipment.voided_at is null and cut.withdrawn_at is null)
+        """,
+    ),
+    // credit_is_only_taken_back holds the other columns.
+    db_rules.on_update(
+      "credit_keeps_its_terms",
+      "credit",
+      """
+        new.id = old.id and new.claim_id = old.claim_id and new.credited_at = old.credited_at
+          and new.shipment_id = old.shipment_id and new.unit_price = old.unit_price
+          and new.cut_id = old.cut_id and new.cut_day = old.cut_day and new.cut_price = old.cut_price
+        """,
+    ),
   ]
 }

@@ -477,33 +477,123 @@ test "a sale that's reported during an approval leaves no credit" {
 
 fn is_refused(statement: sql.Statement) -> Bool {
   with db.Pool = db.new_pool(), db.Db = test_db.of_scene() {
-    db.transaction(tx => tx.execute(statement)) catch _ { return true }
+    db.transaction(tx => tx.execute(statement)) catch refusal {
+      // Any other failure would be a mistake in the statement.
+      expect refusal.code.starts_with("23")
+      return true
+    }
   }
 
   false
 }
 
-// Copies the first credit, with another cut and amount.
-fn another_credit(cut_id: Int, cut_price: Price, amount: Price) -> sql.Statement {
-  """
+// A credit to write without the server, along with a claim and a line for it. As it stands, it's
+// Ann's true credit for A's second cut. The fields that are none agree with the credit's.
+data Forgery {
+  serial: Text = "A",
+  dealer_id: Int = 2,
+  shipment_id: Int = 1,
+  unit_price: Price = 100,
+  cut_id: Int = 2,
+  cut_day: Int = 20,
+  cut_price: Price = 80,
+  amount: Price = 10,
+  status: Text = "approved",
+  claim_dealer_id: Int? = none,
+  claim_cut_id: Int? = none,
+  line_amount: Price? = none,
+}
+
+fn Forgery.is_refused(self) -> Bool {
+  is_refused("""
+    with filed as (
+      insert into claim (dealer_id, cut_id, serials, status, decided_at)
+      values ({@claim_dealer_id else @dealer_id}, {@claim_cut_id else @cut_id}, array[{@serial}], {@status}, now())
+      returning id
+    ), line as (
+      insert into claim_line (claim_id, position, serial, amount, explanation, shipment_id)
+      select id, 0, {@serial}, {@line_amount else @amount}, '', {@shipment_id} from filed
+    )
     insert into credit
       (serial, dealer_id, claim_id, shipment_id, unit_price, cut_id, cut_day, cut_price, amount)
-    select serial, dealer_id, claim_id, shipment_id, unit_price, {cut_id}, cut_day + 1, {cut_price}, {amount}
-    from credit where id = 1
-    """
+    select {@serial}, {@dealer_id}, id, {@shipment_id}, {@unit_price}, {@cut_id}, {january(@cut_day)},
+      {@cut_price}, {@amount}
+    from filed
+    """)
 }
 
 test "the database itself refuses a credit that breaks a rule" {
-  with_stock((Cast { ann, to_90, to_80, .. }) => {
+  with_stock((Cast { ann, to_90, .. }) => {
     _ = collect(ann, to_90, ["A"], 10)
-    expect is_refused(another_credit(to_90, 80, 1))
-    expect is_refused(another_credit(to_80, 80, 10.01))
-    expect not is_refused(another_credit(to_80, 80, 10))
+
+    // B's true credit is for its second shipment, so this keeps to the price, and only repeats it.
+    _ = (ship(ann, 9, ["B"]), collect(ann, to_90, ["B"], 10))
+    expect Forgery { serial: "B", cut_id: to_90, cut_day: 10, cut_price: 90 }.is_refused()
+    expect Forgery { amount: 10.01 }.is_refused()
+    expect not Forgery {}.is_refused()
 
     expect is_refused("update credit set amount = 9, taken_back_at = now(), taken_back_for = 1")
     expect is_refused("delete from credit")
     expect not is_refused("update credit set taken_back_at = now(), taken_back_for = 1")
     expect is_refused("update credit set taken_back_at = null, taken_back_for = null")
+  })
+}
+
+test "the database ties a credit to its cut, its shipment and its approved claim" {
+  with_stock((Cast { ann, bo, to_90, .. }) => {
+    (radio, withdrawn, voided) = (add_product("RADIO"), add_cut(21, 90, 80), ship(ann, 1, ["V"]))
+    _ = (admin().delete("/price-cuts/{withdrawn}"), void(admin(), voided))
+    for forgery in [
+      Forgery { cut_day: 19 },
+      Forgery { cut_price: 70 },
+      Forgery { unit_price: 110 },
+      Forgery { serial: "X" },
+      Forgery { shipment_id: report(ann, "sale", 2, ["A"]).int_at("id") },
+      Forgery { serial: "R", shipment_id: ship(ann, 1, ["R"], 100, radio) },
+      Forgery { serial: "L", shipment_id: ship(ann, 20, ["L"]) },
+      Forgery { serial: "V", shipment_id: voided },
+      Forgery { cut_id: withdrawn, cut_day: 21 },
+      Forgery { status: "rejected" },
+      Forgery { claim_dealer_id: bo.id },
+      Forgery { claim_cut_id: to_90 },
+      Forgery { line_amount: 9 },
+    ] {
+      expect forgery.is_refused()
+    }
+
+    expect not Forgery {}.is_refused()
+    expect is_refused("update price_cut set new_price = 85 where id = 2")
+    expect is_refused("update price_cut set effective_on = '2027-01-19' where id = 2")
+    expect is_refused("update movement set unit_price = 85 where id = 1")
+    expect is_refused("update claim_line set amount = 9")
+  })
+}
+
+test "a take-back can't change a credit's terms, even to ones that are true of another" {
+  with_stock((Cast { ann, to_90, to_80, .. }) => {
+    _ = collect(ann, to_90, ["A"], 10)
+
+    // Each of these has a line for A, for the same amount.
+    (same_cut, other_cut) = (collect(ann, to_90, ["A"], 0), collect(ann, to_80, ["A"], 10))
+    expect not is_refused("update claim_line set amount = 10, refusal = null, shipment_id = 1")
+    changes: List<sql.Fragment<Forgery>> = [
+      "claim_id = {same_cut.int_at("id")}",
+      "claim_id = {other_cut.int_at("id")}, cut_id = {to_80}, cut_day = {january(20)}, cut_price = 80",
+      "cut_price = 1",
+      "unit_price = 200",
+      "credited_at = now() + interval '1 day'",
+      "id = 99",
+    ]
+
+    for change in changes {
+      expect is_refused(
+        "update credit set taken_back_at = now(), taken_back_for = 1, {change} where id = 1"
+      )
+    }
+
+    expect not is_refused(
+      "update credit set taken_back_at = now(), taken_back_for = 1 where id = 1"
+    )
   })
 }
 
