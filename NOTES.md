@@ -58,4 +58,5 @@ The spec is a brief, so each of these is a decision that the owner may want to c
 - A shipment or a transfer with no `arrives_on` arrives on the day that it's sent.
 - A dealer can have at most 50 reports about one unit, not counting voided ones.
 - A withdrawn cut is no longer listed, and its pending claims can only be rejected.
-- A page of stock can be short, or even empty, where records disagree.
+- A page of stock can be short, or even empty, where records disagree, or where it's for one product
+  and other dealers have sent units of another.

@@ -678,6 +678,16 @@ test "a dealer's stock is rebuilt for any day, at its net cost" {
   })
 }
 
+test "a page of one product's stock doesn't reveal that another dealer has a serial number" {
+  with_stock((Cast { ann, bo, .. }) => {
+    _ = ship(ann, 1, ["R"], 20, add_product("RADIO"))
+    _ = (report(bo, "customer_return", 2, ["A", "B"]), transfer(ann, bo, 2, ["R"]))
+    page = bo.client.get("/dealers/{bo.id}/stock?day=2027-01-10&product_id=1&limit=1")
+    expect page.body == `{"items":[]}`
+    expect stock_on(bo, 10, "&product_id=2") == ["R 20.00"]
+  })
+}
+
 test "only staff see a unit's whole history" {
   with_stock((Cast { ann, bo, rita, to_90, .. }) => {
     _ = collect(ann, to_90, ["A"], 10)

@@ -44,12 +44,13 @@ fn list_stock(
   page = tx.page<Candidate>(candidates(caller.dealer_id, query), "serial", paging.page())
   items = units.load(edit tx, page.items.map(candidate => candidate.serial))
     .filter_map(unit => held(unit, caller.dealer_id, query.day))
+    .filter(item => query.product_id is none or query.product_id == item.product_id)
 
   Page { items, next: page.next }
 }
 
-// These are the units that pass `holdings.is_on_books`, as every unit that's held does. So a page
-// is only short where records disagree.
+// These are the units that pass `holdings.is_on_books`, as every unit that's held does. A page's
+// `next` shows whether there are more, so they only depend on movements that the dealer can see.
 fn candidates(dealer_id: Int, query: StockQuery) -> sql.Rows<Candidate> {
   on_books: sql.Rows<Candidate> = """
     select serial from {access.movement_units()} join {access.valid_movements()} on id = movement_id
@@ -60,11 +61,14 @@ fn candidates(dealer_id: Int, query: StockQuery) -> sql.Rows<Candidate> {
     """
 
   product_id = query.product_id else return on_books
+
+  // A transfer doesn't name its product, and asking the shipment would reveal another dealer's.
   on_books.where("""
     serial in (
       select movement_unit.serial
       from {access.movement_units()} join {access.valid_movements()} on movement.id = movement_unit.movement_id
-      where movement.product_id = {product_id})
+      where (movement.dealer_id = {dealer_id} and movement.product_id = {product_id})
+        or movement.to_dealer_id = {dealer_id})
     """)
 }
 
