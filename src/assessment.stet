@@ -52,6 +52,13 @@ pub fn assess(unit: Unit, dealer_id: Int, cut: Cut) -> Verdict {
     }
   }
 
+  // The net cost that a dealer is told is the one on the day of the cut.
+  claim if result is :refused(:nothing_due(told)) | :supported(Support { net_cost: told, .. }) {
+    holdings.standing(unit.movements, dealer_id, cut.effective_on) is :held(held)
+      and told
+        == pricing.cost_after(held.purchase.price, unit.credits_on(held.purchase), cut.effective_on)
+  }
+
   holding = match holdings.standing(unit.movements, dealer_id, cut.effective_on) {
     :held(held) => held
     :absent(why) => return :refused(:not_held(why))
@@ -67,11 +74,10 @@ pub fn assess(unit: Unit, dealer_id: Int, cut: Cut) -> Verdict {
 
   credits = unit.credits_on(purchase)
   amount = pricing.amount_due(purchase.price, credits, cut)
-  if amount == 0 {
-    return :refused(:nothing_due(purchase.price - credits.sum(credit => credit.amount)))
-  }
 
+  // The dealer is shown this, so it leaves out later cuts' credits, which may be another dealer's.
   net_cost = pricing.net_cost(purchase.price, credits, cut.effective_on)
+  if amount == 0 { return :refused(:nothing_due(net_cost)) }
   :supported(Support { holding, net_cost, amount })
 }
 

@@ -42,6 +42,11 @@ test "a dealer can't tell another's unit from one that doesn't exist" {
   expect anns_line([shipment(1, 2, bo)], [credit(to_90(), 10, bo)]) == anns_line([])
 }
 
+test "a refusal doesn't show what the unit's next dealer was credited" {
+  passed_on = [shipment(1, 2, ann, price: 90), transfer(2, 15, ann, bo)]
+  expect anns_line(passed_on, [credit(samples.cut(2, 20, 90, 80), 10, bo)]) == anns_line(passed_on)
+}
+
 test "a unit can be refused for the sake of a later cut's price" {
   shown = anns_line([shipment(1, 2, ann)], [credit(samples.cut(2, 20, 110, 95), 5)])
   expect shown.explanation == "Its credits have already brought it down to a later cut's price."
