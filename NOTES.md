@@ -35,7 +35,8 @@ The spec is a brief, so each of these is a decision that the owner may want to c
 
 ## Other rules
 - A report that doesn't fit a unit's history is kept, and listed as a conflict. It moves nothing
-  until a late report explains it. Conflicts don't stop an approval, and only staff see a claim's.
+  until a late report explains it. Conflicts don't stop an approval, and only staff see a claim's
+  or a shipment's.
 - But a dealer's own word counts against it. If it has reported parting with a unit as often as the
   unit came to it, the unit is refused, even if those reports don't fit. Only an arrival that took
   effect counts as the unit coming to it.

@@ -154,7 +154,10 @@ test "a shipment is recorded once, and only its dealer and staff see it" {
     expect admin().get("/movements?dealer_id={ann.id}").int_at("items.size") == 1
     expect admin().get("/movements?dealer_id={bo.id}").int_at("items.size") == 0
 
-    expect post_shipment(shipment_body(bo, january(2), ["A", "C"])).json_at("conflicts") == `["A"]`
+    // Bo isn't told that another dealer had A.
+    again = post_shipment(shipment_body(bo, january(2), ["A", "C"]))
+    expect again.json_at("conflicts") == `["A"]`
+    expect bo.client.get("/movements/{again.int_at("id")}").json_at("conflicts") == "[]"
   })
 }
 

@@ -67,9 +67,14 @@ fn show_movement(viewer: Viewer, edit tx: Tx, id: Int) -> Detail {
 fn detail(edit tx: Tx, scope: Scope, id: Int) -> Detail {
   summary = error.found(tx.find<Summary>(access.movements(scope), id))
   serials = serials_of(edit tx, id)
-  conflicts = units.load(edit tx, serials)
-    .filter(unit => history.replay(unit.movements).conflicts.has(id))
-    .map(unit => unit.serial)
+
+  // A shipment's conflicts are units that some dealer still had, so only staff are told.
+  var conflicts = List<Code>()
+  if scope is :everyone or summary.entry.value.kind is not :shipment {
+    conflicts = units.load(edit tx, serials)
+      .filter(unit => history.replay(unit.movements).conflicts.has(id))
+      .map(unit => unit.serial)
+  }
 
   taken_back = ledger.taken_back_for(edit tx, scope, id)
   Detail { summary: Flat(summary), serials, conflicts, taken_back }
