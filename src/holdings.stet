@@ -211,3 +211,23 @@ pub proof fn early_departure_is_final(movements: [Movement], gone: Movement, day
     trail_balances(trail, gone.dealer_id)
   }
 }
+
+// A dealer who was never sent a unit gets one answer, so it learns nothing of other dealers' stock.
+pub proof fn stranger_learns_nothing(movements: [Movement], dealer_id: Int, day: Date) {
+  require was_never_sent(movements, dealer_id)
+
+  claim standing(movements, dealer_id, day) == :absent(:never_held)
+
+  earlier = movements.filter(each => each.day < day)
+  if history.replay(earlier) returns replayed {
+    prove every each in replayed.applied { earlier.has(each) }
+    trail_leaves_out_stranger(replayed.applied, dealer_id)
+    trail_delivers(replayed.applied)
+  }
+}
+
+spec fn was_never_sent(movements: [Movement], dealer_id: Int) -> Bool {
+  every each in movements {
+    not is_arrival(each, dealer_id) or each.change is :customer_return
+  }
+}

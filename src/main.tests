@@ -9,6 +9,7 @@ import server/access_test { Customer }
 import server/db { Schema }
 import server/scenarios { Reply, TestClient, anonymous, as_user, wait }
 import server/test_db
+import server/two_worlds
 import ./samples { january }
 import ./values { Money, Price }
 
@@ -258,14 +259,14 @@ data Cast { ann: User, bo: User, rita: User, to_90: Int, to_80: Int }
 
 // Ann is shipped A, B and C on the 1st, at 100. The price falls to 90 on the 10th, and to 80 on the
 // 20th. Bo is another dealer, and Rita is a reviewer.
-fn with_stock(scene: fn(Cast)) {
-  with_server(() => {
-    (ann, bo, rita) = (add_user("ann"), add_user("bo"), add_user("rita", "reviewer"))
-    _ = add_product()
-    _ = ship(ann, 1, ["A", "B", "C"])
-    scene(Cast { ann, bo, rita, to_90: add_cut(10, 100, 90), to_80: add_cut(20, 90, 80) })
-  })
+fn add_stock() -> Cast {
+  (ann, bo, rita) = (add_user("ann"), add_user("bo"), add_user("rita", "reviewer"))
+  _ = add_product()
+  _ = ship(ann, 1, ["A", "B", "C"])
+  Cast { ann, bo, rita, to_90: add_cut(10, 100, 90), to_80: add_cut(20, 90, 80) }
 }
+
+fn with_stock(scene: fn(Cast)) { with_server(() => scene(add_stock())) }
 
 fn post_claim(by: User, cut_id: Int, serials: [Str]) -> Reply {
   by.client.post("/claims", json.object().put("cut_id", cut_id).put("serials", serials).finish())
@@ -838,4 +839,55 @@ test "each route keeps dealers apart" {
     :shared_input("POST /dealers/:dealer_id/reports", "to_dealer_id"),
     :shared_input("POST /claims", "cut_id"),
   ])
+}
+
+// ## What a dealer can learn of another
+// Each scene is played in two worlds that differ in one dealer's records, and another dealer has to
+// get the same replies in both. Ids count everyone's rows, so both worlds add as many.
+
+// The dealer claims the units and reports on them, and looks at its stock in between.
+fn pry(dealer: User, other: User, serials: [Str]) {
+  for cut_id in [1, 2] { _ = post_claim(dealer, cut_id, serials) }
+  _ = report(dealer, "customer_return", 2, serials)
+  for more in ["", "&limit=1", "&limit=1&product_id=1"] { _ = stock_on(dealer, 20, more) }
+  _ = (report(dealer, "sale", 2, serials), transfer(dealer, other, 2, serials))
+}
+
+// The dealer is shipped two more units, sells one, is credited for one, and has a claim pending.
+fn do_business(dealer: User, shipped: [Str], sold: Str, credited: Str) -> Reply {
+  _ = (ship(dealer, 1, shipped), report(dealer, "sale", 2, [sold]))
+  _ = collect(dealer, 1, [credited], 10)
+  post_claim(dealer, 2, [credited])
+}
+
+test "a dealer can't tell which units another was shipped, has sold or has claimed for" {
+  set_time_limit(10m)
+  two_worlds.run(with_server, worlds => {
+    Cast { ann, bo, .. } = add_stock()
+    _ = worlds.secretly_either(
+      ann.client,
+      [bo.client],
+      () => do_business(ann, ["D", "E"], sold: "A", credited: "B"),
+      () => do_business(ann, ["F", "G"], sold: "B", credited: "A"),
+    )
+
+    _ = bo.client.get("/movements/{ship(bo, 1, ["E"])}")  // In one world, Ann still had it.
+    pry(bo, ann, ["A", "B", "D", "E"])
+  })
+}
+
+test "a dealer who passed a unit on can't tell whether its receiver was credited for it" {
+  set_time_limit(10m)
+  two_worlds.run(with_server, worlds => {
+    Cast { ann, bo, to_80, .. } = add_stock()
+    _ = (ship(ann, 1, ["D", "E"], price: 90), transfer(ann, bo, 10, ["A", "B", "D", "E"]))
+    _ = worlds.secretly_either(
+      bo.client,
+      [ann.client],
+      () => collect(bo, to_80, ["A", "D"], 20),
+      () => collect(bo, to_80, ["B", "E"], 20),
+    )
+
+    pry(ann, bo, ["A", "D"])  // In one world, her late sale takes Bo's credits back.
+  })
 }

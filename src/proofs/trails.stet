@@ -122,3 +122,16 @@ proof fn trail_follows_story(
     trail_follows_story(trail, ignored, story, strays, at + 1)
   }
 }
+
+proof fn trail_leaves_out_stranger(trail: [Movement], dealer_id: Int) {
+  require history.trail_end(trail) is not none, was_never_sent(trail, dealer_id)
+
+  claim every each in trail {
+    not is_arrival(each, dealer_id) and not is_departure(each, dealer_id)
+  }
+
+  if trail.size > 0 {
+    trail_leaves_out_stranger(trail[..trail.size - 1], dealer_id)
+    trail_delivers(trail[..trail.size - 1])
+  }
+}
