@@ -11,6 +11,7 @@ import server/scenarios { Reply, TestClient, anonymous, as_user, wait }
 import server/test_db
 import server/two_worlds
 import ./samples { january }
+import ./units { Kind }
 import ./values { Money, Price }
 
 with scenarios
@@ -649,12 +650,15 @@ test "a cut can be withdrawn until it has been credited" {
 
 // ## Stock
 
-data StockItem is json.Json { serial: Text, in_transit: Bool, net_cost: Money }
+data StockItem is json.Json { serial: Text, in_transit: Bool, unit_price: Price, net_cost: Money }
 data StockPage is json.Json { items: List<StockItem> }
 
+fn stock_page(of: User, day: Int, more: Str = "") -> StockPage {
+  json.decode<StockPage>(of.client.get("/dealers/{of.id}/stock?day={january(day)}{more}").body)
+}
+
 fn stock_on(of: User, day: Int, more: Str = "") -> List<Text> {
-  body = of.client.get("/dealers/{of.id}/stock?day={january(day)}{more}").body
-  json.decode<StockPage>(body).items
+  stock_page(of, day, more).items
     .map(item => "{item.serial} {item.net_cost}{if item.in_transit { " in transit" } else { "" }}")
 }
 
@@ -707,88 +711,280 @@ test "only staff see a unit's whole history" {
 }
 
 // ## Against what really happened
-// Two units move between two dealers, who report some of it late, and claim whenever they like.
-// Once everything has been reported and claimed, each credit has to be with whoever really had the
-// unit.
+// Two units move between two dealers and the manufacturer. Some of that is reported late, some
+// reports are mistakes that are voided later, and the dealers claim whenever they like. The
+// server's credits are compared with a model's after every step. Whenever a unit's records are
+// complete, the server also has to know who really had it.
 
 type Which = Int where 0 <= it <= 1
-data Move { unit: Which, is_sale: Bool, is_late: Bool }
-type Event = move(Move) | file_all(dealer: Which, cut: Which) | report_latest
-type Events = List<Event> where it.size <= 16
+type WhichCut = Int where 0 <= it <= 2
+type Act = pass_on | sell | send_back
+
+table Deal   | price: Price {
+  listed     | 100
+  discounted | 93
+  dear       | 120
+  cheap      | 85
+}
+
+data Move { unit: Which, act: Act, deal: Deal, is_same_day: Bool, is_late: Bool }
+data Mistake { unit: Which, dealer: Which, kind: Kind, cut: WhichCut }
+
+type Event =
+  | move([Move; 4])  // Several, so that a unit gets far enough between claims.
+  | file_all(cut: WhichCut)
+  | report_latest
+  | make_mistake(Mistake)
+  | void_oldest
+
+const true_serials: [Str; 2] = ["A", "D"]
+const cut_days: [Int; 3] = [3, 5, 7]
+
+// Each shipment has its own price, so that says which one a unit is held from.
+data Holder { dealer: Which, paid: Price }
 
 data TrueUnit {
-  serial: Text,
-  worth: [Money; 2],  // What each cut is worth on it.
-  day: Int = 1,
-  dealer: Which = 0,
+  holder: Holder? = none,
   is_sold: Bool = false,
-  holders: [Int?; 2] = [some(0), some(0)],  // Who had it when each cut's day began.
+  day: Int = 1,
+  shipped_on: Int = 0,
+  moves: Int = 0,
+  holders: [Holder?; 3] = [none; 3],  // Who had it in stock when each cut's day began.
 }
 
-data Unsent { dealer: Which, body: Text }
+data Happening { unit: Which, kind: Kind, day: Int, holder: Holder }
 
-// Three days on, the unit is sold or passed to the other dealer, or its customer brings it back.
-fn TrueUnit.move(edit self, is_sale: Bool, dealers: [User]) -> Unsent {
-  @day += 3
-  reporter = @dealer
-  kind = if @is_sold { "customer_return" } else if is_sale { "sale" } else { "transfer" }
-  var body = report_body(kind, @day, [@serial])
-  if kind == "transfer" {
-    @dealer = 1 - @dealer
-    body = body.put("to_dealer_id", dealers[@dealer].id)
+// A sold unit can only come back, and one that's at the manufacturer can only be shipped.
+fn TrueUnit.move(edit self, move: Move, price: Price) -> Happening {
+  // Records can't say which of two shipments on one day was first.
+  if not move.is_same_day or (@holder is none and @shipped_on == @day) { @day += 1 }
+  @moves += 1
+  by = @holder else Holder { dealer: Int(move.act is :sell), paid: price }
+  kind: Kind = if @holder is none {
+    :shipment
+  } else if @is_sold {
+    :customer_return
+  } else {
+    match move.act {
+      :pass_on => :transfer
+      :sell => :sale
+      :send_back => :manufacturer_return
+    }
   }
 
-  @is_sold = kind == "sale"
-  for cut, cut_day in [10, 20] {
+  if kind is :shipment { @shipped_on = @day }
+  @is_sold = kind is :sale
+  @holder = match kind {
+    :transfer => Holder { ..by, dealer: 1 - by.dealer }
+    :manufacturer_return => none
+    :shipment | :sale | :customer_return => by
+  }
+
+  for cut, cut_day in cut_days {
     if @day < cut_day {
-      @holders[cut] = if @is_sold { none } else { @dealer }
+      @holders[cut] = if @is_sold { none } else { @holder }
     }
   }
 
-  Unsent { dealer: reporter, body: body.finish() }
+  Happening { unit: move.unit, kind, day: @day, holder: by }
 }
 
-fn send(unsent: Unsent, dealers: [User]) {
-  by = dealers[unsent.dealer]
-  expect by.client.post("/dealers/{by.id}/reports", unsent.body).status() == 201
+data TrueCredit { unit: Which, cut: WhichCut, holder: Holder, amount: Money, taken_back_for: Int? }
+
+data World {
+  dealers: [User; 2],
+  prices: [(Price, Price); 3],  // Each cut's old and new price.
+  truth: [TrueUnit; 2] = [TrueUnit {}, TrueUnit {}],
+  late: List<Happening> = [],
+  mistakes: List<(Which, Int)> = [],  // Each has its unit and its movement's id.
+  credits: List<TrueCredit> = [],
+  // By unit and cut, as the server's stock lists have it.
+  found: [[Holder?; 3]; 2] = [[none; 3]; 2],
+  counter: Int = 0,
 }
 
-fn collect_whatever_is_due(by: User, reviewer: User, cut_id: Int) {
-  filed = post_claim(by, cut_id, ["A", "D"])
-  amount = json.decode<Money>(filed.json_at("supported_amount"))
-  expect approve(reviewer, filed.int_at("id"), amount).status() == 200
+fn World.new_price(edit self, deal: Deal) -> Price {
+  @counter += 1
+  cent: Money = 0.01
+  deal.price + cent * @counter
 }
 
-test "credits end up with whoever really had the stock" (events: Events) {
-  set_time_limit(120s)
-  with_stock((Cast { ann, bo, rita, to_90, to_80 }) => {
-    _ = ship(ann, 1, ["D"], price: 93)
-    (dealers, cuts) = ([ann, bo], [to_90, to_80])
-    var truth = [
-      TrueUnit { serial: "A", worth: [10, 10] },
-      TrueUnit { serial: "D", worth: [3, 10] },
-    ]
-    var late = List<Unsent>()
-    for event in events {
-      match event {
-        :move(move) => if truth[move.unit].day <= 28 {
-          unsent = truth[move.unit].move(move.is_sale, dealers)
-          if move.is_late { late.push(unsent) } else { send(unsent, dealers) }
+fn World.send(edit self, happening: Happening) -> Int {
+  Happening { unit, kind, day, holder } = happening
+  @counter += 1
+  body = json.object()
+    .put("reference", "{@counter}")
+    .put("day", january(day))
+    .put("serials", [true_serials[unit]])
+  created_id(
+    post_movement(kind, body, @dealers[holder.dealer], @dealers[1 - holder.dealer], holder.paid)
+  )
+}
+
+// A transfer is to `other`, and a shipment is to `dealer` at that price.
+fn post_movement(
+  kind: Kind,
+  take body: json.Writer,
+  dealer: User,
+  other: User,
+  price: Price,
+  product_id: Int = 1,
+) -> Reply {
+  match kind {
+    :shipment => post_shipment(
+      body.put("dealer_id", dealer.id).put("product_id", product_id).put("unit_price", price)
+    )
+    :transfer => post_report(dealer, body.put("kind", kind).put("to_dealer_id", other.id))
+    :sale | :customer_return | :manufacturer_return => post_report(dealer, body.put("kind", kind))
+  }
+}
+
+// The unit's records have changed, so any credit that isn't its holder's is taken back.
+fn World.settle(edit self, unit: Which, movement_id: Int) {
+  for cut, day in cut_days {
+    var holders = List<Holder>()
+    for at, dealer in @dealers {
+      for item in stock_page(dealer, day).items {
+        if item.serial == true_serials[unit] {
+          holders.push(Holder { dealer: at, paid: item.unit_price })
         }
-        :file_all(dealer, cut) => collect_whatever_is_due(dealers[dealer], rita, cuts[cut])
-        :report_latest => if late.pop() is some(unsent) { send(unsent, dealers) }
       }
     }
 
-    for unsent in late { send(unsent, dealers) }
-    for at, dealer in dealers {
-      var due: Money = 0
-      for cut, cut_id in cuts {
-        collect_whatever_is_due(dealer, rita, cut_id)
-        due += truth.filter(unit => unit.holders[cut] == at).sum(unit => unit.worth[cut])
-      }
+    expect holders.size <= 1
+    @found[unit][cut] = holders.first()
+  }
 
-      expect balance(dealer) == due.text()
+  if not @late.any(each => each.unit == unit) and not @mistakes.any(each => each.0 == unit) {
+    expect @found[unit] == @truth[unit].holders
+  }
+
+  for edit credit in @credits {
+    if credit.taken_back_for is none and @found[credit.unit][credit.cut] != credit.holder {
+      credit.taken_back_for = movement_id
+    }
+  }
+}
+
+// The cut's whole drop, or else the most that leaves the unit at this and each later credited
+// price.
+fn World.due(self, unit: Which, cut: WhichCut, paid: Price) -> Money {
+  standing = @credits.filter(
+    each => each.unit == unit and each.holder.paid == paid and each.taken_back_for is none
+  )
+  if standing.any(each => each.cut == cut) { return 0 }
+
+  var due = @prices[cut].0 - @prices[cut].1
+  for later in cut..3 {
+    if later == cut or standing.any(each => each.cut == later) {
+      given = standing.filter(each => each.cut <= later).sum(each => each.amount)
+      due = min(due, paid - given - @prices[later].1)
+    }
+  }
+
+  max(due, 0)
+}
+
+fn World.file_all(edit self, cut: WhichCut) {
+  for at in 0..2 {
+    var total: Money = 0
+    for unit in 0..2 {
+      holder = @found[unit][cut] else continue
+      amount = @due(unit, cut, holder.paid)
+      if holder.dealer == at and amount > 0 {
+        @credits.push(TrueCredit { unit, cut, holder, amount, taken_back_for: none })
+        total += amount
+      }
+    }
+
+    _ = collect(@dealers[at], cut + 1, true_serials, total)
+  }
+}
+
+fn World.move(edit self, move: Move) {
+  // This keeps it in January, and within a dealer's quota of reports even with the mistakes.
+  if @truth[move.unit].moves == 30 { return }
+
+  happening = @truth[move.unit].move(move, @new_price(move.deal))
+  if move.is_late { @late.push(happening) } else { @settle(move.unit, @send(happening)) }
+}
+
+fn World.play(edit self, event: Event) {
+  match event {
+    :move(moves) => for move in moves { @move(move) }
+    :file_all(cut) => @file_all(cut)
+    :report_latest => if @late.pop() is some(happening) {
+      @settle(happening.unit, @send(happening))
+    }
+    :make_mistake(Mistake { unit, dealer, kind, cut }) => {
+      holder = Holder { dealer, paid: @new_price(:listed) }
+      id = @send(Happening { unit, kind, day: cut_days[cut] - 1, holder })
+      @mistakes.push((unit, id))
+      @settle(unit, id)
+    }
+    :void_oldest => if not @mistakes.is_empty() {
+      (unit, id) = @mistakes.remove(0)
+      expect void(admin(), id).status() == 200
+      @settle(unit, id)
+    }
+  }
+
+  expect list_credits() == @credits.map(credit => ShownCredit {
+    serial: true_serials[credit.unit],
+    dealer_id: @dealers[credit.holder.dealer].id,
+    cut_id: credit.cut + 1,
+    amount: credit.amount,
+    taken_back_for: credit.taken_back_for,
+  })
+}
+
+data ShownCredit is json.Json {
+  serial: Text,
+  dealer_id: Int,
+  cut_id: Int,
+  amount: Money,
+  taken_back_for: Int?,
+}
+
+data CreditPage is json.Json { items: List<ShownCredit> }
+
+fn list_credits() -> List<ShownCredit> {
+  json.decode<CreditPage>(admin().get("/credits").body).items
+}
+
+const falling: [(Price, Price); 3] = [(100, 90), (90, 80), (80, 70)]
+const rising_between: [(Price, Price); 3] = [(100, 90), (110, 95), (95, 80)]
+
+test "credits end up with whoever really had the stock" (
+  deals: [Deal; 2],
+  events: [Event; 20],
+  does_rise: Bool,
+) {
+  set_time_limit(10m)
+  with_server(() => {
+    var world = World {
+      dealers: [add_user("ann"), add_user("bo")],
+      prices: if does_rise { rising_between } else { falling },
+    }
+
+    _ = add_product()
+    for cut, (old_price, new_price) in world.prices {
+      _ = add_cut(cut_days[cut], old_price, new_price)
+    }
+
+    for unit, deal in deals {
+      world.move(Move { unit, act: :pass_on, deal, is_same_day: true, is_late: false })
+    }
+
+    for event in events { world.play(event) }
+    while not world.late.is_empty() { world.play(:report_latest) }
+    while not world.mistakes.is_empty() { world.play(:void_oldest) }
+    for cut in 0..3 { world.play(:file_all(cut)) }
+
+    for at, dealer in world.dealers {
+      kept =
+        world.credits.filter(credit => credit.holder.dealer == at and credit.taken_back_for is none)
+      expect balance(dealer) == kept.sum(credit => credit.amount).text()
     }
   })
 }
