@@ -651,7 +651,7 @@ test "a cut can be withdrawn until it has been credited" {
 // ## Stock
 
 data StockItem is json.Json { serial: Text, in_transit: Bool, unit_price: Price, net_cost: Money }
-data StockPage is json.Json { items: List<StockItem> }
+data StockPage is json.Json { items: List<StockItem>, next: Text? }
 
 fn stock_page(of: User, day: Int, more: Str = "") -> StockPage {
   json.decode<StockPage>(of.client.get("/dealers/{of.id}/stock?day={january(day)}{more}").body)
@@ -985,6 +985,96 @@ test "credits end up with whoever really had the stock" (
       kept =
         world.credits.filter(credit => credit.holder.dealer == at and credit.taken_back_for is none)
       expect balance(dealer) == kept.sum(credit => credit.amount).text()
+    }
+  })
+}
+
+// ## The stock list against a claim
+// The list picks its units in SQL, and a claim doesn't. Here the records needn't make any sense.
+
+type WhichDealer = Int where 0 <= it <= 2
+type NearCut = Int where 7 <= it <= 10
+
+data AnyRecord {
+  kind: Kind,
+  dealer: WhichDealer,
+  day: NearCut,
+  skips_one: Bool,  // A transfer is to the next dealer, or the one after.
+  is_voided: Bool,
+  names: [Bool; 6],  // Which of the units it's about, so that one run tries six histories.
+}
+
+const skus: [Str; 2] = ["TV", "RADIO"]
+const six_serials: [Str; 6] = ["TV-1", "TV-2", "TV-3", "TV-4", "RADIO-1", "RADIO-2"]
+
+fn post_record(record: AnyRecord, number: Int, dealers: [User]) {
+  (dealer, other) =
+    (dealers[record.dealer], dealers[(record.dealer + 1 + Int(record.skips_one)) % 3])
+  var named = List<Str>()
+  for at, serial in six_serials {
+    if record.names[at] { named.push(serial) }
+  }
+
+  for at, sku in skus {
+    serials = named.filter(serial => serial.starts_with(sku))
+    if serials.is_empty() { continue }
+
+    var body = json.object()
+      .put("reference", "{sku} {number}")
+      .put("day", january(record.day))
+      .put("serials", serials)
+    if record.kind is :shipment | :transfer {
+      body = body.put("arrives_on", january(record.day + 1))
+    }
+
+    id = created_id(post_movement(record.kind, body, dealer, other, 99, product_id: at + 1))
+    if record.is_voided { expect void(admin(), id).status() == 200 }
+  }
+}
+
+data ClaimedLine is json.Json {
+  serial: Text,
+  in_transit: Bool?,
+  unit_price: Price?,
+  net_cost: Money?,
+}
+
+data ClaimedLines is json.Json { lines: List<ClaimedLine> }
+
+// The units that a claim for the cut would be paid for, as the stock list would show them.
+fn supported_units(dealer: User, cut_id: Int) -> List<StockItem> {
+  json.decode<ClaimedLines>(post_claim(dealer, cut_id, six_serials).body).lines
+    .filter_map(line => StockItem {
+      serial: line.serial,
+      in_transit: try line.in_transit,
+      unit_price: try line.unit_price,
+      net_cost: try line.net_cost,
+    })
+}
+
+fn stock_in_pages(dealer: User, day: Int, more: Str) -> List<StockItem> {
+  var items = List<StockItem>(), after = ""
+  loop {
+    page = stock_page(dealer, day, "&limit=2&after={after}{more}")
+    items.append(page.items)
+    after = page.next else return items
+  }
+}
+
+test "a dealer's stock list has just the units that a claim supports" (records: [AnyRecord; 12]) {
+  set_time_limit(10m)
+  with_server(() => {
+    dealers = [add_user("ann"), add_user("bo"), add_user("cy")]
+    for sku in skus { _ = add_cut(10, 100, 90, add_product(sku)) }
+    _ = (ship(dealers[0], 7, six_serials[..3]), ship(dealers[1], 8, six_serials[4..], 95, 2))
+    for number, record in records { post_record(record, number, dealers) }
+
+    for dealer in dealers {
+      // Each product's cut has the product's id.
+      (tvs, radios) = (supported_units(dealer, 1), supported_units(dealer, 2))
+      expect stock_in_pages(dealer, 10, "&product_id=1") == tvs
+      expect stock_in_pages(dealer, 10, "&product_id=2") == radios
+      expect stock_in_pages(dealer, 10, "") == radios + tvs
     }
   })
 }
