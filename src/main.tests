@@ -648,6 +648,28 @@ test "a cut can be withdrawn until it has been credited" {
   })
 }
 
+test "a correction that's made during an approval leaves no credit that rests on the mistake" {
+  set_time_limit(120s)
+  is_void = each(true, false)
+  with_stock((Cast { ann, rita, to_90, .. }) => {
+    (shipment_id, id) = (ship(ann, 2, ["D"]), file(ann, to_90, ["D"]))
+    statuses = simulate(only: [], () => tasks.map_index(2, at => {
+      if at == 0 { return approve(rita, id, 10).status() }
+      (if is_void {
+        void(admin(), shipment_id)
+      } else {
+        admin().delete("/price-cuts/{to_90}")
+      }).status()
+    }))
+
+    if is_void {
+      expect statuses is [200 | 409, 200] and balance(ann) == "0.00"
+    } else {
+      expect statuses == if balance(ann) == "10.00" { [200, 409] } else { [409, 204] }
+    }
+  })
+}
+
 // ## Stock
 
 data StockItem is json.Json { serial: Text, in_transit: Bool, unit_price: Price, net_cost: Money }
