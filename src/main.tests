@@ -1156,8 +1156,8 @@ test "each route keeps dealers apart" {
 // The dealer claims the units and reports on them, and looks at its stock in between.
 fn pry(dealer: User, other: User, serials: [Str]) {
   for cut_id in [1, 2] { _ = post_claim(dealer, cut_id, serials) }
-  _ = report(dealer, "customer_return", 2, serials)
-  for more in ["", "&limit=1", "&limit=1&product_id=1"] { _ = stock_on(dealer, 20, more) }
+  _ = report(dealer, "customer_return", 19, serials)
+  for more in ["", "&product_id=1"] { _ = stock_in_pages(dealer, 20, more) }
   _ = (report(dealer, "sale", 2, serials), transfer(dealer, other, 2, serials))
 }
 
@@ -1180,7 +1180,7 @@ test "a dealer can't tell which units another was shipped, has sold or has claim
     )
 
     _ = bo.client.get("/movements/{ship(bo, 1, ["E"])}")  // In one world, Ann still had it.
-    pry(bo, ann, ["A", "B", "D", "E"])
+    pry(bo, ann, ["A", "D", "E"])  // With D, which only one world has, these need a second page.
   })
 }
 
