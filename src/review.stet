@@ -46,6 +46,15 @@ pub fn lines(units: [Unit], dealer_id: Int, cut: Cut) -> List<Line> {
     }
   }
 
+  // A credit is saved from its line, and later stands or falls with the shipment that's named
+  // there.
+  claim every at, unit in units {
+    if assessment.assess(unit, dealer_id, cut) is :supported(support) {
+      result[at].shipment_id == some(support.holding.purchase.shipment_id)
+        and result[at].unit_price == some(support.holding.purchase.price)
+    }
+  }
+
   units.map(unit => line(unit.serial, assessment.assess(unit, dealer_id, cut), cut))
 }
 
