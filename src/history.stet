@@ -144,6 +144,7 @@ pub data Replay {
   // The ids of reports that had no effect, and of shipments of a unit that hadn't come back. A late
   // report may yet explain them.
   conflicts: List<Int> = [],
+  // The reports that had no effect, for claims to name.
   ignored: ProofOnly<List<Movement>> = proof_only([]),
 }
 
@@ -161,18 +162,9 @@ pub fn replay(movements: [Movement]) -> Replay {
   prove is_in_day_order(in_order)
   var replayed = Replay {}, done: Size = 0
   while done < in_order.size {
-    invariant done <= in_order.size
-    invariant trail_end(replayed.applied) == some(replayed.place)
-    invariant is_in_day_order(replayed.applied)
-    invariant done == in_order.size
-      or every each in replayed.applied { each.day <= in_order[done].day }
     invariant is_permutation(replayed.applied + replayed.ignored, in_order[..done])
-    invariant every movement in replayed.ignored { is_misfit(movement, replayed.applied) }
-    invariant done == in_order.size
-      or every each in replayed.ignored { each.day < in_order[done].day }
 
     same_day = first_day(in_order[done..])
-    prove in_order[..done + same_day.size] == in_order[..done] + same_day
     replayed.apply_day(in_order[done].day, with_round_trips_first(replayed.place, same_day))
     done += same_day.size
   }
@@ -237,7 +229,6 @@ fn Replay.apply_day(edit self, day: Date, take waiting: List<Movement>) {
 
   while waiting.find_where(each => @place.after(each) is not none) is some(at) {
     invariant trail_end(@applied) == some(@place)
-    invariant is_in_day_order(@applied) and every each in @applied { each.day <= day }
     invariant every each in waiting { each.day == day }
     invariant every each in @ignored { is_misfit(each, @applied) }
     invariant is_permutation(@applied + waiting, old @applied + old waiting)

@@ -135,7 +135,6 @@ pub proof fn kept_unit_is_held(movements: [Movement], sent: Movement, day: Date)
   if history.replay(earlier) returns replayed {
     trail = replayed.applied
     prove earlier.has(sent)
-    prove trail.has(sent)
     prove every each in trail { earlier.has(each) }
     if trail.find(sent) is some(at) { trail_stays_put(trail, at) }
     prove earlier.count(each => is_departure(each, sent.dealer_id)) == 0

@@ -99,7 +99,6 @@ proof fn trail_follows_story(
   if at < trail.size {
     trail_has_no_gap(trail, at + 1)
     trail_delivers(story[..at])
-    prove trail[..at + 1][..at] == story[..at]
     prove not is_stray(trail[at], story)
     prove (trail[at..] + ignored).has(trail[at])
     prove story[at..].has(trail[at])
@@ -110,15 +109,14 @@ proof fn trail_follows_story(
     if at == trail.size or trail[at].day > next.day {
       trail_stops_at(trail, at, next.day)
       trail_has_no_gap(story, at + 1)
-      prove story[..at + 1][..at] == trail[..at]
       prove not history.is_misfit(next, trail)
       prove (story[at..] + strays).has(next)
       prove not trail[at..].has(next)
       prove ignored.has(next)
     }
 
+    // That case can't happen, so the trail goes on with the same movement.
     prove at < trail.size and trail[at] == next
-    prove trail[at..] == [next] + trail[at + 1..] and story[at..] == [next] + story[at + 1..]
     trail_follows_story(trail, ignored, story, strays, at + 1)
   }
 }
@@ -132,6 +130,5 @@ proof fn trail_leaves_out_stranger(trail: [Movement], dealer_id: Int) {
 
   if trail.size > 0 {
     trail_leaves_out_stranger(trail[..trail.size - 1], dealer_id)
-    trail_delivers(trail[..trail.size - 1])
   }
 }
