@@ -21,6 +21,10 @@ The spec is a brief, so each of these is a decision that the owner may want to c
    manufacturer.
 8. **Are units told apart?** Yes, by a serial number that's unique across all products. There is one
    currency.
+9. **What may a dealer learn of another?** Transfers between them, the cost in question 6, and what
+   its own credit depends on: that a unit it had was shipped elsewhere, that a dealer who sent it a
+   unit didn't have it, the id of the movement that cost it a credit, and how far a later cut's
+   credit limits its own. Ids run in sequence, so it can also tell how busy the others are in all.
 
 ## Rules that must always hold
 1. A dealer is only credited for a unit that it held, or had on its way to it, when the day of the
@@ -31,7 +35,8 @@ The spec is a brief, so each of these is a decision that the owner may want to c
    touches no other credit.
 5. Every unit on a claim gets either an amount or a reason, and a reviewer pays only the total that
    they saw.
-6. A dealer can't see another's claims, credits or stock, or report in another's name.
+6. A dealer can't see another's claims, credits or stock, beyond what question 9 allows, or report
+   in another's name.
 
 ## Other rules
 - A report that doesn't fit a unit's history is kept, and listed as a conflict. It moves nothing
