@@ -418,6 +418,15 @@ test "a late sale takes back just what that unit received, once" {
   })
 }
 
+test "a late sale on the day that a unit was shipped again takes its credit back" {
+  with_stock((Cast { ann, to_90, .. }) => {
+    _ = ship(ann, 5, ["A"])  // Ann has yet to report that she sent it back.
+    _ = collect(ann, to_90, ["A"], 10)
+    expect report(ann, "sale", 5, ["A"]).int_at("taken_back.size") == 1
+    expect collect(ann, to_90, ["A"], 0).text_at("lines.0.refusal") == "sold"
+  })
+}
+
 test "a late transfer takes the credit from the sender, and the receiver can claim it" {
   with_stock((Cast { ann, bo, to_90, .. }) => {
     _ = collect(ann, to_90, ["A"], 10)
