@@ -67,41 +67,84 @@ type Action = sell | send_back | send_to(DealerId)
 data Turn { action: Action, is_next_day: Bool }
 type Turns = List<Turn> where it.size <= 30
 
-// This follows a real unit, and then hands over its records in any order.
-test "a true history is rebuilt, in whatever order it's reported" (turns: Turns, seed: u8) {
-  var records: List<Movement> = [shipment(0, 1, ann)]
-  var day = 1, dealer_id = ann, shipped_on = 1, is_sold = false, is_back = false
-  var rng = random.new(seed)
+// A real unit's records, and where it ended.
+data Story {
+  records: List<Movement> = [shipment(0, 1, ann)],
+  dealer_id: Int = ann,
+  shipped_on: Int = 1,
+  is_sold: Bool = false,
+  is_back: Bool = false,
+}
+
+// If the manufacturer waits, it never ships a unit on the day that it's sent back.
+fn Story.new(turns: Turns, edit rng: random.Rng, does_manufacturer_wait: Bool = false) -> Story {
+  var story = Story {}, day = 1
   var ids = List.filled_by(turns.size, at => at + 1)
   rng.shuffle(edit ids)
 
   for at, turn in turns {
-    if turn.is_next_day { day += 1 }
-    id = ids[at]
-    if is_back {
-      dealer_id = if turn.action is :send_to(to) { to } else { ann }
-      (shipped_on, is_back) = (day, false)
-      records.push(shipment(id, day, dealer_id))
-    } else if is_sold {
-      is_sold = false
-      records.push(report(id, day, dealer_id, :customer_return))
-    } else if turn.action is :send_to(to) {
-      records.push(transfer(id, day, dealer_id, to))
-      dealer_id = to
-    } else {
-      (is_sold, is_back) = (turn.action is :sell, turn.action is :send_back)
-      records.push(report(id, day, dealer_id, if is_sold { :sale } else { :manufacturer_return }))
+    if turn.is_next_day or (story.is_back and does_manufacturer_wait) { day += 1 }
+    story.take_turn(ids[at], day, turn.action)
+  }
+
+  story
+}
+
+fn Story.take_turn(edit self, id: Int, day: Int, action: Action) {
+  if @is_back {
+    @dealer_id = if action is :send_to(to) { to } else { ann }
+    (@shipped_on, @is_back) = (day, false)
+    @records.push(shipment(id, day, @dealer_id))
+  } else if @is_sold {
+    @is_sold = false
+    @records.push(report(id, day, @dealer_id, :customer_return))
+  } else if action is :send_to(to) {
+    @records.push(transfer(id, day, @dealer_id, to))
+    @dealer_id = to
+  } else {
+    (@is_sold, @is_back) = (action is :sell, action is :send_back)
+    @records.push(report(id, day, @dealer_id, if @is_sold { :sale } else { :manufacturer_return }))
+  }
+}
+
+fn Story.expect_end(self, place: Place) {
+  expect (place is :manufacturer) == @is_back and (place is :sold(_)) == @is_sold
+  if place is :stock(holding) | :sold(holding) {
+    expect holding.dealer_id == @dealer_id
+
+    // If it was shipped twice on that day, the records may fit either order.
+    expect holding.purchase.shipped_on == samples.january(@shipped_on)
+  }
+}
+
+test "a true history is rebuilt, in whatever order it's reported" (turns: Turns, seed: u8) {
+  var rng = random.new(seed)
+  var story = Story(turns, edit rng)
+  rng.shuffle(edit story.records)
+
+  Replay { place, conflicts, .. } = replay(story.records)
+  expect conflicts.is_empty()
+  story.expect_end(place)
+}
+
+test "a unit is followed past unreported returns, and shipments that were entered twice" (
+  turns: Turns,
+  seed: u8,
+) {
+  var rng = random.new(seed)
+  story = Story(turns, edit rng, does_manufacturer_wait: true)
+  if story.is_back { return }  // No shipment has shown that it came back.
+
+  var records = List<Movement>()
+  for movement in story.records {
+    is_slip = rng.below(2) == 0
+    if is_slip and movement.change is :manufacturer_return { continue }
+    records.push(movement)
+    if is_slip and movement.change is :shipment(_, _) {
+      records.push(shipment(movement.id + 100, movement.day.day, movement.dealer_id))
     }
   }
 
   rng.shuffle(edit records)
-  Replay { place, conflicts, .. } = replay(records)
-  expect conflicts.is_empty()
-  expect (place is :manufacturer) == is_back and (place is :sold(_)) == is_sold
-  if place is :stock(holding) | :sold(holding) {
-    expect holding.dealer_id == dealer_id
-
-    // If it was shipped twice on that day, the records may fit either order.
-    expect holding.purchase.shipped_on == samples.january(shipped_on)
-  }
+  story.expect_end(replay(records).place)
 }

@@ -95,3 +95,23 @@ test "an arrival that can't have happened changes nobody's stock" (
     }
   }
 }
+
+// Customers return units, so that's the one thing on the day of a sale that can undo it.
+test "whatever is reported, a dealer's sale stands until a later day brings the unit back" (
+  records: List<Record>,
+  seller: DealerId,
+  day: Day,
+) {
+  others = movements_of(records).filter(each => {
+    is_undoing = if each.day == january(day) {
+      each.dealer_id == seller and each.change is :customer_return
+    } else {
+      each.day > january(day) and each.brings_to(seller)
+    }
+
+    not is_undoing
+  })
+
+  sold = others + [report(records.size, day, seller, :sale)]
+  expect standing(sold, seller, january(12)) is :absent(_)
+}
