@@ -49,7 +49,9 @@ The spec is a brief, so each of these is a decision that the owner may want to c
   cost, with none of the earlier credits. A serial number can't be shipped as two products.
 - One day's movements are put in an order that fits. If several could come next, a sale is first,
   then a transfer, a return to the manufacturer and a shipment, and then the one recorded first. But
-  a round trip that brings the unit back that day goes before any of those.
+  a round trip that brings the unit back that day goes before any of those. And a shipment of a unit
+  that hadn't come back goes before all of the reports that can follow it, apart from a customer's
+  return of a unit that began the day sold.
 - Any late or voided movement takes back the credits that it undoes, from whichever dealer received
   them. So a sender's late report of a sale can cost the receiver its credit, until staff void it.
 - Taking back one credit doesn't raise another. A credit that's been taken back isn't restored by

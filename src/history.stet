@@ -165,7 +165,7 @@ pub fn replay(movements: [Movement]) -> Replay {
     invariant is_permutation(replayed.applied + replayed.ignored, in_order[..done])
 
     same_day = first_day(in_order[done..])
-    replayed.apply_day(in_order[done].day, with_round_trips_first(replayed.place, same_day))
+    replayed.apply_day(in_order[done].day, in_likeliest_order(replayed.place, same_day))
     done += same_day.size
   }
 
@@ -181,20 +181,51 @@ fn first_day(in_order: [Movement]) -> [Movement] {
   in_order[..in_order.find_where(each => each.day != in_order[0].day) else in_order.size]
 }
 
-// Precedence alone could sell a unit before it had been to another dealer and back, which would
-// leave those true reports as conflicts. This only proposes an order: `apply_day` checks each step.
-fn with_round_trips_first(start: Place, same_day: [Movement]) -> List<Movement> {
+// Precedence alone could sell a unit before it had been to another dealer and back, or before it
+// was shipped. This only proposes an order: `apply_day` checks each step.
+fn in_likeliest_order(start: Place, same_day: [Movement]) -> List<Movement> {
   claim is_permutation(result, same_day)
 
   if same_day.size == 1 { return copy same_day }
 
-  var waiting = copy same_day, backwards = List<Int>()
-  _ = start.follow(edit waiting, edit backwards)
-
   // What isn't on the route comes after it, still in order of precedence.
   var ranks = Map<Int, Int>()
-  for at, id in backwards { ranks[id] = -1 - at }
-  same_day.sorted_by(each => ranks.get(each.id) else 0)
+  for at, id in start.route_with_every_shipment(same_day) { ranks[id] = at }
+  same_day.sorted_by(each => ranks.get(each.id) else same_day.size)
+}
+
+// A shipment takes effect even if the unit hadn't come back. Left until last, it would undo the
+// day's sale or transfer, so it goes before all of the reports that can follow it.
+fn Place.route_with_every_shipment(self, same_day: [Movement]) -> List<Int> {
+  var waiting = copy same_day, later = List<Int>()
+  loop {
+    route = @route(waiting)
+    if last_shipment_off(route, waiting) is none { return route + later }
+
+    // A sold unit can't have been shipped until its customer had returned it.
+    first_id = if self is :sold(_) { route.first() } else { none }
+    restart = route_from_manufacturer(waiting.filter(each => each.id != first_id))
+    waiting.retain(each => not restart.has(each.id))
+    later = restart + later
+  }
+}
+
+// If no route has all of the shipments, this is one for the last to be recorded.
+fn route_from_manufacturer(movements: [Movement]) -> List<Int> {
+  route = Place.manufacturer.route(movements)
+  last = last_shipment_off(route, movements) else return route
+  Place.manufacturer.route(movements.sorted_by(each => each.id != last.id))
+}
+
+fn last_shipment_off(route: [Int], movements: [Movement]) -> Movement? {
+  movements.last_where(each => each.change is :shipment(_, _) and not route.has(each.id))
+}
+
+// The ids of the movements that the unit follows from here, in order.
+fn Place.route(self, movements: [Movement]) -> List<Int> {
+  var waiting = copy movements, backwards = List<Int>()
+  _ = @follow(edit waiting, edit backwards)
+  backwards.reversed()
 }
 
 // Follows the unit from here until nothing that's waiting fits, and returns where it ends. It adds

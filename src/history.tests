@@ -60,6 +60,30 @@ test "a unit that's shipped again has a new price, even before its return is rep
   expect replay(shipments + [report(3, 5, ann, :manufacturer_return)]).conflicts.is_empty()
 }
 
+test "a shipment of a unit that hadn't come back goes before the reports that can follow it" {
+  again = [
+    shipment(1, 1, ann),
+    shipment(2, 5, bo),
+    transfer(3, 5, bo, ann),
+    report(4, 5, ann, :sale),
+  ]
+  expect replay(again).applied.map(movement => movement.id) == [1, 2, 3, 4]
+  expect replay(again).conflicts == [2]
+}
+
+test "a customer's return goes before a shipment of the unit that had been sold" {
+  sold = [shipment(1, 1, ann), report(2, 2, ann, :sale)]
+  again = [shipment(3, 5, ann), report(4, 5, ann, :sale), report(5, 5, ann, :customer_return)]
+  expect replay(sold[..] + again).applied.map(movement => movement.id) == [1, 2, 5, 3, 4]
+}
+
+test "of one day's shipments that don't fit, the last to be recorded stands" {
+  twice = [shipment(3, 5, bo, price: 70), shipment(2, 5, cy), transfer(4, 5, bo, ann)]
+  for records in [copy twice[..], twice[..] + [shipment(1, 1, ann)]] {
+    expect replay(records).place.in_stock_at(ann)?.purchase.price == 70
+  }
+}
+
 expect replay([]).place == :manufacturer
 
 type DealerId = Int where 1 <= it <= 3
