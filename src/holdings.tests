@@ -50,6 +50,20 @@ test "a round trip on the day of a sale doesn't count against either dealer" {
   expect absence(back + [transfer(6, 4, ann, bo)], bo) is none
 }
 
+test "a report that's entered twice doesn't cost the dealer of that day's round trip its unit" {
+  repeat_id = each(3, 6)
+  movements = [
+    shipment(1, 1, ann),
+    transfer(2, 5, ann, cy),
+    transfer(repeat_id, 5, ann, cy),
+    transfer(4, 5, ann, bo),
+    transfer(5, 5, bo, ann),
+    transfer(7, 7, cy, bo),
+  ]
+
+  expect absence(movements, bo) is none
+}
+
 expect absence([], ann) == :never_held
 
 type DealerId = Int where 1 <= it <= 3
