@@ -129,3 +129,21 @@ test "whatever is reported, a dealer's sale stands until a later day brings the 
   sold = others + [report(records.size, day, seller, :sale)]
   expect standing(sold, seller, january(12)) is :absent(_)
 }
+
+// The unit goes to a dealer who has no other part in its history, and comes straight back.
+test "whatever else is reported that day, a round trip takes effect" (
+  records: List<Record>,
+  day: Day,
+) {
+  (movements, partner) = (movements_of(records), 4)
+  :stock(had) = history.replay(movements.filter(each => each.day < january(day))).place else return
+
+  for id in [-2, records.size] {
+    trip = [
+      transfer(id, day, had.dealer_id, partner),
+      transfer(id + 1, day, partner, had.dealer_id),
+    ]
+    applied = history.replay(movements + trip).applied
+    expect trip.all(leg => applied.has(leg))
+  }
+}
