@@ -221,31 +221,52 @@ fn last_shipment_off(route: [Int], movements: [Movement]) -> Movement? {
   movements.last_where(each => each.change is :shipment(_, _) and not route.has(each.id))
 }
 
-// The ids of the movements that the unit follows from here, in order.
+data Leg { movement_id: Int, end: Place }
+
+// The ids of the movements that the unit follows from here, in order. As in Hierholzer's algorithm,
+// it goes on until nothing fits, and then works backwards, fitting in round trips.
 fn Place.route(self, movements: [Movement]) -> List<Int> {
-  var waiting = copy movements, backwards = List<Int>()
-  _ = @follow(edit waiting, edit backwards)
-  backwards.reversed()
+  var waiting = copy movements, legs = List<Leg>(), backwards = List<Int>()
+  while (legs.last()?.end else self).set_out(edit waiting) is some(leg) { legs.push(leg) }
+
+  loop {
+    here = legs.last()?.end else self
+    var untried = copy waiting
+    if here.way_to(here, edit untried) is some(trip) {
+      waiting.retain(each => not trip.any(leg => leg.movement_id == each.id))
+      legs.append(trip)
+    } else {
+      leg = legs.pop() else return backwards.reversed()
+      backwards.push(leg.movement_id)
+    }
+  }
 }
 
-// Follows the unit from here until nothing that's waiting fits, and returns where it ends. It adds
-// the ids of that route to `backwards`, last first. This is Hierholzer's algorithm, except that it
-// leaves out a side trip that doesn't come back.
-fn Place.follow(self, edit waiting: List<Movement>, edit backwards: List<Int>) -> Place {
+// Takes the first movement that starts here.
+fn Place.set_out(self, edit waiting: List<Movement>) -> Leg? {
+  claim waiting.size == old waiting.size - Int(result is not none)
+
+  movement = waiting.remove(try waiting.find_where(each => @is_start_of(each)))
+  end = @after(movement) else panic("it was chosen because it starts here")
+  Leg { movement_id: movement.id, end }
+}
+
+// It backs out of a movement that leads nowhere, since that may be a mistaken report.
+fn Place.way_to(self, goal: Place, edit untried: List<Movement>) -> List<Leg>? {
   claim terminates
-  claim waiting.size <= old waiting.size
-  decreases waiting.size
+  claim untried.size <= old untried.size
+  decreases untried.size
 
-  movement = waiting.remove(waiting.find_where(each => @is_start_of(each)) else return self)
-  next = @after(movement) else panic("it was chosen because it starts here")
+  while @set_out(edit untried) is some(leg) {
+    decreases untried.size
 
-  // allow(deep-input): it's one level for each of a day's movements, and dealers have a quota.
-  end = next.follow(edit waiting, edit backwards)
-  backwards.push(movement.id)
+    if leg.end.is_like(goal) { return [leg] }
 
-  route_size = backwards.size
-  if not @follow(edit waiting, edit backwards).is_like(self) { backwards.truncate(route_size) }
-  end
+    // allow(deep-input): it's one level for each of a day's movements, and dealers have a quota.
+    if leg.end.way_to(goal, edit untried) is some(rest) { return [leg] + rest }
+  }
+
+  none
 }
 
 fn Replay.apply_day(edit self, day: Date, take waiting: List<Movement>) {
