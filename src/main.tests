@@ -62,6 +62,14 @@ test "only admins hand out tokens, and a new token ends the last one" {
   })
 }
 
+test "the first admin is told that its token can't be replaced, since that's a setting" {
+  with_server(() => {
+    refusal = admin().post("/accounts/1/token", "")
+    expect refusal.status() == 409 and refusal.text_at("code") == "token_is_a_setting"
+    expect admin().get("/accounts").status() == 200
+  })
+}
+
 // ## Products and price cuts
 // From here on, a day is one of January 2027.
 
