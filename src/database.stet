@@ -246,5 +246,15 @@ pub Migrations is db.Schema {
           and new.cut_id = old.cut_id and new.cut_day = old.cut_day and new.cut_price = old.cut_price
         """,
     ),
+    // An account has one token, and the first admin's is ADMIN_TOKEN. A stored one would outlast a
+    // change to that setting.
+    db.step(
+      "store_no_token_for_first_admin",
+      """
+        update account set token_hash = null where id = 1;
+        alter table account add constraint first_admin_has_no_stored_token
+          check (id <> 1 or token_hash is null)
+        """,
+    ),
   ]
 }

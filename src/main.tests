@@ -70,6 +70,35 @@ test "the first admin is told that its token can't be replaced, since that's a s
   })
 }
 
+test "no account ever has two tokens that work" {
+  with_server(() => {
+    first_admin = User { id: 1, client: admin() }
+    for user in [
+      add_user("ann"),
+      add_user("rita", "reviewer"),
+      add_user("al", "admin"),
+      first_admin,
+    ] {
+      is_replaced = admin().post("/accounts/{user.id}/token", "").status() == 201
+      expect user.client.get("/dealers").status() == if is_replaced { 401 } else { 200 }
+    }
+
+    expect is_refused("update account set token_hash = 'another' where id = 1")
+  })
+}
+
+test "an upgrade ends a token that was stored for the first admin, and no other" {
+  before_it = database.Migrations.steps[..21]
+  stored: [Sql; 2] = [
+    "update account set token_hash = 'first'",
+    "insert into account (name, role, token_hash) values ('al', 'admin', 'second')",
+  ]
+
+  test_db.run(main, before_it, inserts: stored, () => {
+    expect test_db.rows("select name from account where token_hash is not null") == [[some("al")]]
+  })
+}
+
 // ## Products and price cuts
 // From here on, a day is one of January 2027.
 
