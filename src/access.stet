@@ -74,7 +74,7 @@ pub ForDealer is verbs.Caller<Text> {
 }
 
 // The first migration adds this account.
-const first_admin_id: Str = "1"
+pub const first_admin_id = 1
 
 data TokenOwner is Row { id: Int, role: Role }
 
@@ -85,7 +85,7 @@ pub fn sign_in(request: http.SignInRequest, admin_token: keys.Key) -> auth.SignI
   }
 
   if proof is not none {
-    return auth.by_proof_lookup(proof, _ => :found(copy first_admin_id, admin_rank))
+    return auth.by_proof_lookup(proof, _ => :found("{first_admin_id}", admin_rank))
   }
 
   auth.by_hash(request.bearer(), hash => {

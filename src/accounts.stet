@@ -1,4 +1,5 @@
 // Admins add accounts, and hand out their tokens.
+import error
 import json { Json }
 import server/auth
 import server/db { Page, Tx }
@@ -36,6 +37,13 @@ fn list_dealers(_: SignedIn<Text>, paging: Paging) -> Page<Account> {
 
 // The account's last token stops working.
 fn replace_token(admin: Admin, edit tx: Tx, id: Int) -> http.Response {
+  if id == access.first_admin_id {
+    fail error.conflict(
+      "That account's token is ADMIN_TOKEN. Change that setting, and restart.",
+      code: "token_is_a_setting",
+    )
+  }
+
   token = auth.new_token()
   tx.must_change(
     "update {access.accounts_for_admin(admin)} set token_hash = {token.hash} where id = {id}"
