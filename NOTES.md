@@ -7,7 +7,9 @@ The spec is a brief, so each of these is a decision that the owner may want to c
    drop in price. A unit bought at 100, with cuts to 90 and then 80, earns 10 on each, whichever is
    claimed first. Otherwise a second dealer who claimed quickly could take the first one's credit.
 2. **What is "the newest price" if a price rises between cuts?** It's the price of the newest cut
-   that the unit has been credited for. A rise takes no credit back.
+   that the unit has been credited for. A rise takes no credit back. So the order of claims can matter:
+   a unit bought at 100, with cuts from 100 to 90 and then from 110 to 95, earns 10 if the first cut
+   is claimed first. Otherwise it earns 5, on the second, even if that's another dealer's claim.
 3. **Which units are eligible?** Those of the cut's product that still cost more than the new price.
    A cut may also leave out units that were shipped before a day of its choosing. Claims have no
    deadline.
@@ -19,12 +21,32 @@ The spec is a brief, so each of these is a decision that the owner may want to c
    learn what the first one paid.
 7. **Which "returns"?** Both: a customer's to the dealer who sold the unit, and a dealer's to the
    manufacturer.
-8. **Are units told apart?** Yes, by a serial number that's unique across all products. There is one
-   currency.
+8. **Are units told apart?** Yes, by a serial number that's unique across all products. It's
+   compared exactly, so a sale of `AB1` takes nothing back from `ab1`, and only shows as a conflict
+   on that report. There is one currency.
 9. **What may a dealer learn of another?** Transfers between them, the cost in question 6, and what
    its own credit depends on: that a unit it had was shipped elsewhere, that a dealer who sent it a
    unit didn't have it, the id of the movement that cost it a credit, and how far a later cut's
    credit limits its own. Ids run in sequence, so it can also tell how busy the others are in all.
+   A claim takes a little longer for serial numbers that have records, whoever's they are.
+10. **Should a conflict hold up a credit?** It doesn't, though the reviewer sees it. So a unit that
+    someone reported sold is paid for if the seller's transfer hasn't been reported, if the sale is
+    dated before the shipment and the unit was then passed on, or if it was shipped to two dealers on
+    one day and the first sold it.
+11. **Does a transfer need its receiver's word, or a late report a reviewer's?** No. So by backdating
+    a transfer, a sender can move its receiver's credit to a third dealer, until staff void it.
+12. **Should a dealer's own report count against it when the gap is someone else's?** It does. A
+    dealer who returns a unit whose transfer to it was never reported, and is then shipped that unit,
+    is refused until the transfer is reported.
+13. **Can an approval be undone?** No, and a cut that has credits can't be withdrawn. If a mistyped
+    price has been paid, the only way back is to void the shipments and enter them again, which takes
+    back those units' other credits too.
+14. **Should staff be held to a dealer's limit of 50 reports about a unit?** They are. If a dealer has
+    used them up, staff have to void one before they can record its late sale. Nothing limits how
+    many units a dealer reports on, or how many claims it files.
+15. **Are stored credits reassessed when a release changes the rules?** No. One that the new rules
+    don't support stands until its unit's next movement or void. Its unit is then missing from that
+    dealer's stock on the cut's day, or is there from another shipment.
 
 ## Rules that must always hold
 1. A dealer is only credited for a unit that it held, or had on its way to it, when the day of the
@@ -65,6 +87,7 @@ The spec is a brief, so each of these is a decision that the owner may want to c
 - A `reference` is used once for each dealer and kind of movement, unless that movement is voided.
 - A shipment or a transfer with no `arrives_on` arrives on the day that it's sent.
 - A dealer can have at most 50 reports about one unit, not counting voided ones.
-- A withdrawn cut is no longer listed, and its pending claims can only be rejected.
+- A withdrawn cut is no longer listed, and its pending claims can only be rejected. They still show
+  what the cut would have paid.
 - A page of stock can be short, or even empty, where records disagree, or where it's for one product
   and other dealers have sent units of another.
