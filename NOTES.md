@@ -1,52 +1,7 @@
 # Notes
 
 ## Open questions about the spec
-The spec is a brief, so each of these is a decision that the owner may want to change.
-
-1. **Does a later cut make up for one that was never claimed?** No. A cut is worth at most its own
-   drop in price. A unit bought at 100, with cuts to 90 and then 80, earns 10 on each, whichever is
-   claimed first. Otherwise a second dealer who claimed quickly could take the first one's credit.
-2. **What is "the newest price" if a price rises between cuts?** It's the price of the newest cut
-   that the unit has been credited for. A rise takes no credit back. So the order of claims can matter:
-   a unit bought at 100, with cuts from 100 to 90 and then from 110 to 95, earns 10 if the first cut
-   is claimed first. Otherwise it earns 5, on the second, even if that's another dealer's claim.
-3. **Which units are eligible?** Those of the cut's product that still cost more than the new price.
-   A cut may also leave out units that were shipped before a day of its choosing. Claims have no
-   deadline.
-4. **When on "that day" is stock counted?** At its start. A unit that's sold on the day earns the
-   credit, and one that's shipped on the day doesn't.
-5. **Whose is a unit in transit?** The receiver's, from the day it's sent.
-6. **What did the second dealer pay for a transferred unit?** What the manufacturer charged for it,
-   less its credits so far. What the dealers paid each other doesn't count. So the second dealer can
-   learn what the first one paid.
-7. **Which "returns"?** Both: a customer's to the dealer who sold the unit, and a dealer's to the
-   manufacturer.
-8. **Are units told apart?** Yes, by a serial number that's unique across all products. It's
-   compared exactly, so a sale of `AB1` takes nothing back from `ab1`, and only shows as a conflict
-   on that report. There is one currency.
-9. **What may a dealer learn of another?** Transfers between them, the cost in question 6, and what
-   its own credit depends on: that a unit it had was shipped elsewhere, that a dealer who sent it a
-   unit didn't have it, the id of the movement that cost it a credit, and how far a later cut's
-   credit limits its own. Ids run in sequence, so it can also tell how busy the others are in all.
-   A claim takes a little longer for serial numbers that have records, whoever's they are.
-10. **Should a conflict hold up a credit?** It doesn't, though the reviewer sees it. So a unit that
-    someone reported sold is paid for if the seller's transfer hasn't been reported, if the sale is
-    dated before the shipment and the unit was then passed on, or if it was shipped to two dealers on
-    one day and the first sold it.
-11. **Does a transfer need its receiver's word, or a late report a reviewer's?** No. So by backdating
-    a transfer, a sender can move its receiver's credit to a third dealer, until staff void it.
-12. **Should a dealer's own report count against it when the gap is someone else's?** It does. A
-    dealer who returns a unit whose transfer to it was never reported, and is then shipped that unit,
-    is refused until the transfer is reported.
-13. **Can an approval be undone?** No, and a cut that has credits can't be withdrawn. If a mistyped
-    price has been paid, the only way back is to void the shipments and enter them again, which takes
-    back those units' other credits too.
-14. **Should staff be held to a dealer's limit of 50 reports about a unit?** They are. If a dealer has
-    used them up, staff have to void one before they can record its late sale. Nothing limits how
-    many units a dealer reports on, or how many claims it files.
-15. **Are stored credits reassessed when a release changes the rules?** No. One that the new rules
-    don't support stands until its unit's next movement or void. Its unit is then missing from that
-    dealer's stock on the cut's day, or is there from another shipment.
+There are none.
 
 ## Rules that must always hold
 1. A dealer is only credited for a unit that it held, or had on its way to it, when the day of the
@@ -57,8 +12,62 @@ The spec is a brief, so each of these is a decision that the owner may want to c
    touches no other credit.
 5. Every unit on a claim gets either an amount or a reason, and a reviewer pays only the total that
    they saw.
-6. A dealer can't see another's claims, credits or stock, beyond what question 9 allows, or report
-   in another's name.
+6. A dealer can't see another's claims, credits or stock, beyond what settled rule 9 allows, or
+   report in another's name.
+7. A credit is taken back at most once, for exactly what it paid, even if a reversal and a late
+   report come at the same moment.
+8. No credit of a reversed claim stands, and a reversal changes no other claim's credits.
+9. However many reports a dealer has filed, staff can record its late sale.
+
+## Settled rules
+The spec is a brief, and the owner has settled these points that it left open.
+
+1. **A later cut doesn't make up for one that was never claimed.** A cut is worth at most its own
+   drop in price. A unit bought at 100, with cuts to 90 and then 80, earns 10 on each, whichever is
+   claimed first. Otherwise a second dealer who claimed quickly could take the first one's credit.
+2. **"The newest price" is that of the newest cut that the unit has been credited for,** even if a
+   price rises between cuts. A rise takes no credit back. So the order of claims can matter:
+   a unit bought at 100, with cuts from 100 to 90 and then from 110 to 95, earns 10 if the first cut
+   is claimed first. Otherwise it earns 5, on the second, even if that's another dealer's claim.
+3. **The eligible units are those of the cut's product that still cost more than the new price.**
+   A cut may also leave out units that were shipped before a day of its choosing. Claims have no
+   deadline.
+4. **Stock is counted at the start of the cut's day.** A unit that's sold on the day earns the
+   credit, and one that's shipped on the day doesn't.
+5. **A unit in transit is the receiver's,** from the day it's sent.
+6. **A transferred unit cost its second dealer what the manufacturer charged for it,**
+   less its credits so far. What the dealers paid each other doesn't count. So the second dealer can
+   learn what the first one paid.
+7. **There are two kinds of return:** a customer's to the dealer who sold the unit, and a dealer's to
+   the manufacturer.
+8. **Units are told apart by a serial number** that's unique across all products. It's
+   compared exactly, so a sale of `AB1` takes nothing back from `ab1`, and only shows as a conflict
+   on that report. There is one currency.
+9. **A dealer may learn only this of another:** transfers between them, the cost in rule 6, and what
+   its own credit depends on: that a unit it had was shipped elsewhere, that a dealer who sent it a
+   unit didn't have it, the id of the movement that cost it a credit, and how far a later cut's
+   credit limits its own. Ids run in sequence, so it can also tell how busy the others are in all.
+   A claim takes a little longer for serial numbers that have records, whoever's they are.
+10. **A conflict doesn't hold up a credit,** though the reviewer sees it. So a unit that
+    someone reported sold is paid for if the seller's transfer hasn't been reported, if the sale is
+    dated before the shipment and the unit was then passed on, or if it was shipped to two dealers on
+    one day and the first sold it.
+11. **A transfer doesn't need its receiver's word, or a late report a reviewer's.** So by backdating
+    a transfer, a sender can move its receiver's credit to a third dealer, until staff void it.
+12. **A dealer's own report counts against it, even when the gap is someone else's.** A
+    dealer who returns a unit whose transfer to it was never reported, and is then shipped that unit,
+    is refused until the transfer is reported.
+13. **An admin can reverse any approved claim,** with a note, even if none of its credits stands or
+    its cut has been withdrawn. That takes back each of its credits that still stands, with no
+    `taken_back_for`. The claim keeps its lines, its amount and its approval, and can't be decided or
+    reversed again. Its units can go on a new claim. A cut can be withdrawn once no credit stands on it.
+14. **Only a dealer's own report is held to the limit of 50 about a unit.** It's refused if the dealer
+    already has that many, whoever recorded them, not counting voided ones. A report that staff record
+    is never refused for that. Nothing limits how many units a dealer reports on, or how many claims
+    it files.
+15. **Stored credits aren't reassessed when a release changes the rules.** One that the new rules
+    don't support stands until its unit's next movement or void, or its claim's reversal. Its unit is
+    then missing from that dealer's stock on the cut's day, or is there from another shipment.
 
 ## Other rules
 - A report that doesn't fit a unit's history is kept, and listed as a conflict. It moves nothing
@@ -80,13 +89,13 @@ The spec is a brief, so each of these is a decision that the owner may want to c
   itself, but can be claimed again if the records come to support it.
 - A unit that's sold or returned on or after the day of a cut keeps that cut's credit.
 - A pending claim reserves nothing, and is assessed afresh each time it's read. A decided claim keeps
-  the lines that it was decided on, even if it was rejected or its credits were later taken back.
+  the lines that it was decided on, even if it was rejected or reversed, or its credits were later
+  taken back.
 - A claim is approved for all of its supported amount, or rejected. Staff can't file one.
 - A movement can't be dated, or a cut claimed, until its day has begun somewhere in the world. Every
   dealer can see a cut as soon as it's entered. A product has at most one cut a day.
 - A `reference` is used once for each dealer and kind of movement, unless that movement is voided.
 - A shipment or a transfer with no `arrives_on` arrives on the day that it's sent.
-- A dealer can have at most 50 reports about one unit, not counting voided ones.
 - A withdrawn cut is no longer listed, and its pending claims can only be rejected. They still show
   what the cut would have paid.
 - A page of stock can be short, or even empty, where records disagree, or where it's for one product
