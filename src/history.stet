@@ -262,7 +262,7 @@ fn Place.way_to(self, goal: Place, edit untried: List<Movement>) -> List<Leg>? {
 
     if leg.end.is_like(goal) { return [leg] }
 
-    // allow(deep-input): it's one level for each of a day's movements, and dealers have a quota.
+    // allow(deep-input): it's one level for each of a day's movements, and only staff have no quota.
     if leg.end.way_to(goal, edit untried) is some(rest) { return [leg] + rest }
   }
 

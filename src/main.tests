@@ -225,6 +225,9 @@ fn post_report(by: User, take body: json.Writer) -> Reply {
   by.client.post("/dealers/{by.id}/reports", body.finish())
 }
 
+// The dealer, with a member of staff sending its requests.
+fn User.through(self, staff: TestClient) -> User { User { id: @id, client: staff } }
+
 fn report_body(kind: Str, day: Int, serials: [Str]) -> json.Writer {
   movement_body(january(day), serials).put("kind", kind)
 }
@@ -288,6 +291,21 @@ test "a dealer can't pile up reports about one unit" {
     expect post_report(ann, report_body("sale", 26, ["B", "A"])).text_at("code")
       == "too_many_reports"
     _ = (report(ann, "sale", 26, ["B"]), report(bo, "sale", 26, ["A"]))
+  })
+}
+
+test "staff's reports count towards a dealer's quota, but are never refused for it" {
+  with_server(() => {
+    (ann, rita) = (add_user("ann"), add_user("rita", "reviewer"))
+    (by_rita, by_admin) = (ann.through(rita.client), ann.through(admin()))
+    for day in 1..=25 {
+      _ = (report(by_rita, "sale", day, ["A"]), report(ann, "customer_return", day, ["A"]))
+    }
+
+    own = report_body("sale", 28, ["A"])
+    expect post_report(ann, own).text_at("code") == "too_many_reports"
+    _ = (report(by_rita, "sale", 26, ["B", "A"]), report(by_admin, "customer_return", 27, ["A"]))
+    expect post_report(ann, own).text_at("code") == "too_many_reports"
   })
 }
 
@@ -775,6 +793,46 @@ test "only staff see a unit's whole history" {
     expect shown.int_at("credits.0.taken_back_for") == sale.int_at("id")
     expect rita.client.get("/units/X").status() == 404
     expect ann.client.get("/units/A").status() == 403
+  })
+}
+
+// ## The owner's cases
+// Here the days are those of 2026.
+
+fn in_2026(month: Int, day: Int) -> Date {
+  Date.of(2026, month, day) else panic("2026 has that day")
+}
+
+fn ship_on(to: User, day: Date, serials: [Str], price: Price) {
+  expect post_shipment(shipment_body(to, day, serials, price)).status() == 201
+}
+
+fn sale_on(day: Date, serial: Str) -> json.Writer {
+  movement_body(day, [serial]).put("kind", "sale")
+}
+
+test "a dealer can't keep a credit by using up its quota of reports" {
+  with_server(() => {
+    (cy, rita, _) = (add_user("cy"), add_user("rita", "reviewer"), add_product())
+    ship_on(cy, in_2026(3, 5), ["D1"], 500)
+    paid = collect(cy, created_id(post_cut(in_2026(4, 1), 500, 450)), ["D1"], 50)
+    for number in 0..50 {
+      body = json.object()
+        .put("reference", "{number}")
+        .put("kind", ["sale", "customer_return"][number % 2])
+        .put("day", in_2026(4, 2))
+        .put("serials", ["D1"])
+      expect post_report(cy, body).status() == 201
+    }
+
+    sale = sale_on(in_2026(3, 20), "D1")
+    own = post_report(cy, sale)
+    expect own.status() == 409 and own.text_at("code") == "too_many_reports"
+
+    late = post_report(cy.through(rita.client), sale)
+    expect late.status() == 201 and late.int_at("taken_back.size") == 1
+    expect late.int_at("taken_back.0.claim_id") == paid.int_at("id")
+    expect late.json_at("taken_back.0.amount") == "50.00" and balance(cy) == "0.00"
   })
 }
 

@@ -134,6 +134,12 @@ data NewReport is Json {
 
 // A report is kept even if it doesn't fit the records, since the one that explains it may be late.
 fn add_report(caller: ForDealer, edit tx: Tx, new: NewReport) -> Created<Detail> {
+  // Only a dealer's own report is held to its quota, so it can't stop staff from recording a sale.
+  claim if caller.scope is :everyone { check_quota never called }
+  claim before record(_, _, _, reported, serials) {
+    caller.scope is :everyone or check_quota(_, reported.dealer_id, serials) returned _
+  }
+
   error.check(new.kind is not :shipment, "Only the manufacturer records a shipment.")
   var entry = Entry { kind: new.kind, dealer_id: caller.dealer_id, day: new.day }
   if new.kind is :transfer {
@@ -146,12 +152,13 @@ fn add_report(caller: ForDealer, edit tx: Tx, new: NewReport) -> Created<Detail>
     fail error.bad_request("Only a transfer has to_dealer_id or arrives_on.")
   }
 
-  check_quota(edit tx, caller.dealer_id, new.serials)
+  if caller.scope is :dealer(_) { check_quota(edit tx, caller.dealer_id, new.serials) }
   id = record(edit tx, caller.caller_id, new.reference, entry, new.serials)
   Created(detail(edit tx, caller.scope, id))
 }
 
-// Without this, one dealer could make the history of another's unit too long to load.
+// Without this, one dealer could make the history of another's unit too long to load. The
+// reports that staff recorded for a dealer count too.
 const max_reports_per_unit = 50
 
 fn check_quota(edit tx: Tx, dealer_id: Int, serials: [Code]) {
