@@ -219,6 +219,8 @@ pub fn own_claims(dealer: Dealer) -> sql.Writable<Claims, sql.Everyone> {
 
 pub fn claims_for_reviewer(_: Reviewer) -> sql.Writable<Claims, sql.Everyone> { Claims.rows() }
 
+pub fn claims_for_admin(_: Admin) -> sql.Writable<Claims, sql.Everyone> { Claims.rows() }
+
 pub type ClaimLines {}
 ClaimLines is tables.Shared { name = "claim_line" }
 

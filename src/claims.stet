@@ -1,4 +1,4 @@
-// Dealers file claims, and reviewers decide them.
+// Dealers file claims, reviewers decide them, and an admin can reverse an approval.
 import error
 import format { Flat }
 import json { Json }
@@ -8,7 +8,7 @@ import server/http { Created }
 import server/row
 import server/row_ids { Id }
 import server/verbs { Verbs }
-import ./access { Claims, Dealer, Reviewer, Scope, Viewer }
+import ./access { Admin, Claims, Dealer, Reviewer, Scope, Viewer }
 import ./history
 import ./ledger
 import ./pricing { Cut }
@@ -22,9 +22,10 @@ pub fn add_routes(edit router: http.Router<Text>) {
   router.query("GET /claims/:id", show_claim)
   router.change("POST /claims/:id/approve", approve)
   router.change("POST /claims/:id/reject", reject)
+  router.change("POST /claims/:id/reverse", reverse_claim)
 }
 
-type Status = pending | approved | rejected
+type Status = pending | approved | rejected | reversed
 Status is Json
 Status is Row
 
@@ -37,6 +38,9 @@ data Summary is Json, Row {
   decided_by: Int?,
   decided_at: Moment?,
   note: Text?,
+  reversed_by: Int?,
+  reversed_at: Moment?,
+  reversal_note: Text?,
 }
 
 data Filed is Row { summary: Summary, serials: List<Code> }
@@ -187,4 +191,35 @@ fn decide(
     List.filled_by(lines.size, at => SavedLine { claim_id: id, position: at, line: lines[at] })
   _ = tx.insert_all(access.claim_lines(), saved)
   detail(edit tx, :everyone, id)
+}
+
+// ## Correcting
+
+data Reversal is Json { note: Note }
+
+// The claim keeps its lines and its approval, as a record of what was paid.
+fn reverse_claim(admin: Admin, edit tx: Tx, id: Int, reversal: Reversal) -> Detail {
+  // The claim is marked and its credits are taken back, and that's done to no other claim.
+  claim if succeeds { mark_reversed(_, _, id, _) returned _ }
+  claim if succeeds { ledger.take_back_claim(_, id) returned _ }
+  claim before mark_reversed(_, _, claim_id, _) { claim_id == id }
+  claim before ledger.take_back_claim(_, claim_id) { claim_id == id }
+
+  summary = error.found(tx.find<Summary>(access.claims(:everyone), id))
+  if summary.status is not :approved {
+    fail error.conflict("Only an approved claim can be reversed.", code: "not_approved")
+  }
+
+  mark_reversed(edit tx, admin, id, reversal.note)
+  ledger.take_back_claim(edit tx, id)
+  detail(edit tx, :everyone, id)
+}
+
+fn mark_reversed(edit tx: Tx, admin: Admin, id: Int, note: Note) {
+  admin_id = access.account_id(admin.caller)
+  tx.must_change("""
+    update {access.claims_for_admin(admin)}
+    set status = 'reversed', reversal_note = {note}, reversed_by = {admin_id}, reversed_at = now()
+    where id = {id}
+    """)
 }

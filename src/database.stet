@@ -256,5 +256,51 @@ pub Migrations is db.Schema {
           check (id <> 1 or token_hash is null)
         """,
     ),
+    db.step(
+      "allow_reversing",
+      """
+        alter table claim
+          add reversed_by bigint references account,
+          add reversed_at timestamptz,
+          add reversal_note text,
+          drop constraint claim_status_check,
+          add constraint claim_status_check
+            check (status in ('pending', 'approved', 'rejected', 'reversed')) not valid,
+          add constraint reversal_has_its_fields check (
+            (reversed_by is not null) = (status = 'reversed')
+            and (reversed_at is not null) = (status = 'reversed')
+            and (reversal_note is not null) = (status = 'reversed')) not valid
+        """,
+    ),
+    db.step(
+      "check_stored_claims",
+      """
+        alter table claim
+          validate constraint claim_status_check,
+          validate constraint reversal_has_its_fields
+        """,
+    ),
+    // No credit of a reversed claim stands, and any other claim's is only taken back for a
+    // movement.
+    db_rules.always(
+      "credit_follows_its_claim",
+      "claim",
+      """
+        not exists (
+          select 1 from credit
+          where credit.claim_id = claim.id and credit.taken_back_for is null
+            and (credit.taken_back_at is null) = (claim.status = 'reversed'))
+        """,
+    ),
+    db.step(
+      "allow_take_back_by_reversal",
+      """
+        alter table credit
+          drop constraint credit_check,
+          add constraint credit_check
+            check (taken_back_for is null or taken_back_at is not null) not valid
+        """,
+    ),
+    db.step("check_stored_take_backs", "alter table credit validate constraint credit_check"),
   ]
 }

@@ -27,7 +27,7 @@ pub data Posted is Json, Row {
   amount: Price,
   credited_at: Moment,
   taken_back_at: Moment?,
-  taken_back_for: Int?,  // The movement that undid it.
+  taken_back_for: Int?,  // The movement that undid it, or none if its claim's reversal did.
 }
 
 data CreditFilter is http.Query { dealer_id: Int? = none, claim_id: Int? = none }
@@ -113,5 +113,14 @@ fn mark_taken_back(edit tx: Tx, ids: [Int], movement_id: Int) {
   tx.execute("""
     update {access.credits_to_change()} set taken_back_at = now(), taken_back_for = {movement_id}
     where id = any({ids})
+    """)
+}
+
+// Call this in the transaction that reverses the claim. A credit that a movement has already taken
+// back stays as it is.
+pub fn take_back_claim(edit tx: Tx, claim_id: Int) {
+  tx.execute("""
+    update {access.credits_to_change()} set taken_back_at = now()
+    where claim_id = {claim_id} and taken_back_at is null
     """)
 }

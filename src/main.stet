@@ -23,9 +23,16 @@ claim never uses access.movements_to_change except [movements.insert, movements.
 claim never uses access.movement_units_to_change except [movements.insert]
 claim never uses movements.insert except [movements.record]
 claim never uses movements.mark_voided except [movements.void]
-claim never uses access.credits_to_change except [ledger.grant, ledger.mark_taken_back]
+
+claim never uses access.credits_to_change except [
+  ledger.grant,
+  ledger.mark_taken_back,
+  ledger.take_back_claim,
+]
+
 claim never uses ledger.grant except [claims.approve]
 claim never uses ledger.mark_taken_back except [ledger.take_back_unsupported]
+claim never uses ledger.take_back_claim except [claims.reverse_claim]
 
 fn add_routes(edit router: http.Router<Text>) {
   accounts.add_routes(edit router)

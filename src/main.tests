@@ -734,6 +734,81 @@ test "a correction that's made during an approval leaves no credit that rests on
   })
 }
 
+// ## Reversals
+
+fn reverse_claim(client: TestClient, claim_id: Int) -> Reply {
+  client.post("/claims/{claim_id}/reverse", `{"note":"Mistyped"}`)
+}
+
+test "a reversed claim keeps its lines and its approval, and its dealer sees who reversed it" {
+  with_stock((Cast { ann, bo, rita, to_90, .. }) => {
+    (id, al) = (file(ann, to_90, ["A", "X"]), add_user("al", "admin"))
+    approved = rita.client.post("/claims/{id}/approve", `{"amount":10,"note":"Counted."}`)
+    expect not approved.contains("revers")
+
+    wait(1m)
+    expect reverse_claim(al.client, id).status() == 200
+    shown = ann.client.get("/claims/{id}")
+    for field in ["lines", "supported_amount", "filed_at", "decided_by", "decided_at", "note"] {
+      expect shown.json_at(field) == approved.json_at(field)
+    }
+
+    expect shown.text_at("status") == "reversed" and shown.text_at("reversal_note") == "Mistyped"
+    expect shown.int_at("reversed_by") == al.id
+    expect shown.text_at("reversed_at") > shown.text_at("decided_at")
+    expect ann.client.get("/claims?status=approved").int_at("items.size") == 0
+    expect bo.client.get("/claims?status=reversed").int_at("items.size") == 0
+  })
+}
+
+test "a claim can be reversed with no credit standing, even once its cut is withdrawn" {
+  with_stock((Cast { ann, to_90, to_80, .. }) => {
+    (undone, unpaid) = (collect(ann, to_80, ["A"], 10), collect(ann, to_90, ["X"], 0))
+    _ = report(ann, "sale", 15, ["A"])
+    expect admin().delete("/price-cuts/{to_80}").status() == 204
+
+    credits = admin().get("/credits").body
+    for approved in [undone, unpaid] {
+      expect reverse_claim(admin(), approved.int_at("id")).text_at("status") == "reversed"
+    }
+
+    expect admin().get("/credits").body == credits
+  })
+}
+
+test "a reversal leaves alone the credit that a later claim got for the same unit and cut" {
+  with_stock((Cast { ann, to_90, .. }) => {
+    first = collect(ann, to_90, ["A", "B"], 20).int_at("id")
+    _ = (report(ann, "sale", 3, ["A"]), report(ann, "customer_return", 4, ["A"]))
+    second = collect(ann, to_90, ["A", "C"], 20).int_at("id")
+
+    credits = admin().get("/credits?claim_id={second}").body
+    expect reverse_claim(admin(), first).status() == 200
+    expect admin().get("/credits?claim_id={second}").body == credits and balance(ann) == "20.00"
+  })
+}
+
+test "the database itself keeps a reversal and its take-backs together" {
+  with_stock((Cast { ann, to_90, .. }) => {
+    id = collect(ann, to_90, ["A"], 10).int_at("id")
+    unpaid = collect(ann, to_90, ["X"], 0).int_at("id")
+    marking: sql.Fragment<Forgery> =
+      "status = 'reversed', reversed_by = 1, reversed_at = now(), reversal_note = 'Forged'"
+    expect is_refused("update claim set {marking} where id = {id}")
+    expect is_refused("update claim set status = 'reversed' where id = {unpaid}")
+    expect not is_refused("update claim set {marking} where id = {unpaid}")
+    expect is_refused("update credit set taken_back_at = now()")
+
+    expect reverse_claim(admin(), id).status() == 200
+    expect is_refused("update credit set taken_back_at = null")
+    expect is_refused("update credit set taken_back_for = 1")
+    expect is_refused("""
+      update claim set status = 'approved', reversed_by = null, reversed_at = null, reversal_note = null
+      where id = {id}
+      """)
+  })
+}
+
 // ## Stock
 
 data StockItem is json.Json { serial: Text, in_transit: Bool, unit_price: Price, net_cost: Money }
@@ -1234,6 +1309,7 @@ fn set_up_dealer(name: Str) -> Customer {
       "/movements/:id/void",
       "/claims/:id/approve",
       "/claims/:id/reject",
+      "/claims/:id/reverse",
       "POST /products",
       "POST /price-cuts",
       "DELETE /price-cuts/:id",
