@@ -740,6 +740,8 @@ fn reverse_claim(client: TestClient, claim_id: Int) -> Reply {
   client.post("/claims/{claim_id}/reverse", `{"note":"Mistyped"}`)
 }
 
+fn totals(of: User) -> Text { of.client.get("/dealers/{of.id}/balance").body }
+
 test "a reversed claim keeps its lines and its approval, and its dealer sees who reversed it" {
   with_stock((Cast { ann, bo, rita, to_90, .. }) => {
     (id, al) = (file(ann, to_90, ["A", "X"]), add_user("al", "admin"))
@@ -785,6 +787,65 @@ test "a reversal leaves alone the credit that a later claim got for the same uni
     credits = admin().get("/credits?claim_id={second}").body
     expect reverse_claim(admin(), first).status() == 200
     expect admin().get("/credits?claim_id={second}").body == credits and balance(ann) == "20.00"
+  })
+}
+
+test "a credit that a mistyped cut reduced is only made up by reversing its claim too" {
+  with_stock((Cast { ann, to_80, .. }) => {
+    mistyped = add_cut(15, 100, 83)
+    (wrong, short) = (collect(ann, mistyped, ["A"], 17), collect(ann, to_80, ["A"], 3))
+    expect reverse_claim(admin(), wrong.int_at("id")).status() == 200
+    expect admin().delete("/price-cuts/{mistyped}").status() == 204
+    _ = collect(ann, add_cut(15, 100, 93), ["A"], 7)
+    expect collect(ann, to_80, ["A"], 0).text_at("lines.0.refusal") == "already_credited"
+    expect balance(ann) == "10.00"
+
+    expect reverse_claim(admin(), short.int_at("id")).status() == 200
+    _ = collect(ann, to_80, ["A"], 10)
+    expect balance(ann) == "17.00"
+  })
+}
+
+// A claim for A and B was approved, and a late sale of B has taken its credit back.
+const stored_before_reversals: [Sql; 8] = [
+  "insert into account (name, role) values ('ann', 'dealer')",
+  "insert into product (sku, name) values ('TV', 'TV')",
+  "insert into price_cut (product_id, effective_on, old_price, new_price) values (1, '2027-01-10', 100, 90)",
+  """
+    insert into movement (kind, dealer_id, day, arrives_on, product_id, unit_price, reference, recorded_by)
+    values ('shipment', 2, '2027-01-01', '2027-01-01', 1, 100, 'I', 1),
+      ('sale', 2, '2027-01-05', null, null, null, 'S', 2)
+    """,
+  "insert into movement_unit values ('A', 1), ('B', 1), ('B', 2)",
+  """
+    insert into claim (dealer_id, cut_id, serials, status, filed_at, decided_by, decided_at)
+    values (2, 1, array['A', 'B'], 'approved', '2027-01-11Z', 1, '2027-01-12Z')
+    """,
+  """
+    insert into claim_line (claim_id, position, serial, amount, explanation, shipment_id)
+    values (1, 0, 'A', 10, '', 1), (1, 1, 'B', 10, '', 1)
+    """,
+  """
+    insert into credit (serial, dealer_id, claim_id, shipment_id, unit_price, cut_id, cut_day, cut_price,
+      amount, taken_back_at, taken_back_for)
+    values ('A', 2, 1, 1, 100, 1, '2027-01-10', 90, 10, null, null),
+      ('B', 2, 1, 1, 100, 1, '2027-01-10', 90, 10, '2027-01-13Z', 2)
+    """,
+]
+
+test "a claim that was stored before there were reversals reads as it did, and can be reversed" {
+  test_db.run(main, database.Migrations.steps[..22], inserts: stored_before_reversals, () => {
+    expect admin().get("/claims").json_at("items.0")
+      == `{"id":1,"dealer_id":2,"cut_id":1,"status":"approved",`
+        + `"filed_at":"2027-01-11T00:00:00.000Z",`
+        + `"decided_by":1,"decided_at":"2027-01-12T00:00:00.000Z"}`
+    ann = User { id: 2, client: admin() }
+    expect totals(ann) == `{"credited":20.00,"taken_back":10.00,"net":10.00}`
+
+    sold = admin().get("/credits").json_at("items.1")
+    expect reverse_claim(admin(), 1).json_at("supported_amount") == "20.00"
+    expect totals(ann) == `{"credited":20.00,"taken_back":20.00,"net":0.00}`
+    expect admin().get("/credits").json_at("items.1") == sold
   })
 }
 
@@ -884,6 +945,102 @@ fn ship_on(to: User, day: Date, serials: [Str], price: Price) {
 
 fn sale_on(day: Date, serial: Str) -> json.Writer {
   movement_body(day, [serial]).put("kind", "sale")
+}
+
+data Correction { cut_id: Int, claim_id: Int }
+
+// Returns the right cut of April, and Ann's claim on it.
+fn put_mistyped_cut_right(ann: User) -> Correction {
+  serials = ["A1", "A2"]
+  ship_on(ann, in_2026(2, 1), serials, 550)
+  _ = collect(ann, created_id(post_cut(in_2026(3, 1), 550, 500)), serials, 100)
+  mistyped = created_id(post_cut(in_2026(4, 1), 500, 45))
+  id = collect(ann, mistyped, serials, 910).int_at("id")
+  expect admin().delete("/price-cuts/{mistyped}").text_at("code") == "cut_credited"
+
+  reply = reverse_claim(admin(), id)
+  expect reply.status() == 200 and reply.text_at("status") == "reversed"
+  expect reply.json_at("supported_amount") == "910.00"
+  expect reply.text_at("reversal_note") == "Mistyped"
+  expect totals(ann) == `{"credited":1010.00,"taken_back":910.00,"net":100.00}`
+  listed = admin().get("/claims?status=reversed")
+  expect listed.int_at("items.size") == 1 and listed.int_at("items.0.id") == id
+
+  expect admin().delete("/price-cuts/{mistyped}").status() == 204
+  cut_id = created_id(post_cut(in_2026(4, 1), 500, 450))
+  claim_id = collect(ann, cut_id, serials, 100).int_at("id")
+  expect balance(ann) == "200.00"
+  stock = json.decode<StockPage>(ann.client.get("/dealers/{ann.id}/stock?day=2026-04-02").body)
+  expect stock.items.map(item => "{item.serial} {item.net_cost}") == ["A1 450.00", "A2 450.00"]
+  Correction { cut_id, claim_id }
+}
+
+// Returns the reversed claim.
+fn reverse_between_late_sales(bo: User, cut_id: Int) -> Int {
+  ship_on(bo, in_2026(3, 5), ["B1", "B2"], 500)
+  id = collect(bo, cut_id, ["B1", "B2"], 100).int_at("id")
+  sale = post_report(bo, sale_on(in_2026(3, 20), "B2"))
+  expect sale.json_at("taken_back.0.amount") == "50.00"
+
+  wait(1m)
+  reply = reverse_claim(admin(), id)
+  settled = `{"credited":100.00,"taken_back":100.00,"net":0.00}`
+  expect totals(bo) == settled
+  credits = bo.client.get("/credits?claim_id={id}")
+  expect credits.json_at("items.1") == sale.json_at("taken_back.0")
+  expect credits.int_at("items.1.taken_back_for") == sale.int_at("id")
+  expect credits.text_at("items.0.taken_back_at") == reply.text_at("reversed_at")
+  expect not credits.json_at("items.0").contains("taken_back_for")
+
+  expect post_report(bo, sale_on(in_2026(3, 21), "B1")).json_at("taken_back") == "[]"
+  expect totals(bo) == settled
+  id
+}
+
+test "a mistyped cut is put right, and only an admin reverses only an approved claim" {
+  with_server(() => {
+    (ann, bo, rita) = (add_user("ann"), add_user("bo"), add_user("rita", "reviewer"))
+    _ = add_product()
+    Correction { cut_id, claim_id } = put_mistyped_cut_right(ann)
+    bos = reverse_between_late_sales(bo, cut_id)
+
+    for user in [rita, ann] { expect reverse_claim(user.client, claim_id).status() == 403 }
+    for body in ["\{}", `{"note":""}`] {
+      expect admin().post("/claims/{claim_id}/reverse", body).status() == 400
+    }
+
+    expect balance(ann) == "200.00"
+
+    (pending, rejected) = (file(ann, cut_id, ["A1"]), file(ann, cut_id, ["A2"]))
+    rejection = `{"note":"It has been paid."}`
+    expect rita.client.post("/claims/{rejected}/reject", rejection).status() == 200
+    for id in [pending, rejected, bos] {
+      refusal = reverse_claim(admin(), id)
+      expect refusal.status() == 409 and refusal.text_at("code") == "not_approved"
+    }
+
+    expect reverse_claim(admin(), 99).status() == 404
+    for refusal in [approve(rita, bos, 0), rita.client.post("/claims/{bos}/reject", rejection)] {
+      expect refusal.status() == 409 and refusal.text_at("code") == "already_decided"
+    }
+  })
+}
+
+test "a reversal leaves the next dealer's credit, and the unit can be claimed again once" {
+  with_server(() => {
+    (ann, bo, _) = (add_user("ann"), add_user("bo"), add_product())
+    ship_on(ann, in_2026(3, 5), ["C1"], 500)
+    april = created_id(post_cut(in_2026(4, 1), 500, 450))
+    id = collect(ann, april, ["C1"], 50).int_at("id")
+    sending = movement_body(in_2026(4, 10), ["C1"]).put("kind", "transfer")
+    expect post_report(ann, sending.put("to_dealer_id", bo.id)).status() == 201
+    _ = collect(bo, created_id(post_cut(in_2026(5, 1), 450, 400)), ["C1"], 50)
+
+    expect reverse_claim(admin(), id).status() == 200
+    expect (balance(ann), balance(bo)) == ("0.00", "50.00")
+    _ = collect(ann, april, ["C1"], 50)
+    expect collect(ann, april, ["C1"], 0).text_at("lines.0.refusal") == "already_credited"
+  })
 }
 
 test "a dealer can't keep a credit by using up its quota of reports" {
