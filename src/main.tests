@@ -806,6 +806,49 @@ test "a credit that a mistyped cut reduced is only made up by reversing its clai
   })
 }
 
+test "when a reversal and a late sale come at once, each credit is taken back once" {
+  set_time_limit(120s)
+  with_stock((Cast { ann, to_90, to_80, .. }) => {
+    id = collect(ann, to_90, ["A", "B"], 20).int_at("id")
+    _ = collect(ann, to_80, ["B"], 10)
+    replies = simulate(only: [], () => tasks.map_index(3, at => {
+      if at == 0 { report(ann, "sale", 9, ["A"]) } else { reverse_claim(admin(), id) }
+    }))
+
+    expect replies[1..].map(reply => reply.status()).sorted() == [200, 409]
+    expect totals(ann) == `{"credited":30.00,"taken_back":20.00,"net":10.00}`
+
+    // The sale only says that it took A's credit if that's how the credit stays.
+    sale = replies[0]
+    is_for_sale = sale.int_at("taken_back.size") == 1
+    expect list_credits().map(credit => credit.taken_back_for)
+      == [if is_for_sale { some(sale.int_at("id")) } else { none }, none, none]
+  })
+}
+
+test "a claim that's reversed during its approval is paid in full or not at all" {
+  set_time_limit(120s)
+  with_stock((Cast { ann, rita, to_90, .. }) => {
+    id = file(ann, to_90, ["A", "B"])
+    statuses = simulate(only: [], () => tasks.map_index(2, at => {
+      (if at == 0 { approve(rita, id, 20) } else { reverse_claim(admin(), id) }).status()
+    }))
+
+    expect (statuses[0], statuses[1], balance(ann)) is (200, 200, "0.00") | (200, 409, "20.00")
+  })
+}
+
+test "a reversal that's retried after a lost reply is answered as if it were the first" {
+  set_time_limit(120s)
+  with_stock((Cast { ann, to_90, .. }) => {
+    id = collect(ann, to_90, ["A"], 10).int_at("id")
+    careful = admin().with_header("idempotency-key", "k")
+    _ = simulate(only: [:lost_reply], () => reverse_claim(careful, id))
+    expect reverse_claim(careful, id).status() == 200
+    expect totals(ann) == `{"credited":10.00,"taken_back":10.00,"net":0.00}`
+  })
+}
+
 // A claim for A and B was approved, and a late sale of B has taken its credit back.
 const stored_before_reversals: [Sql; 8] = [
   "insert into account (name, role) values ('ann', 'dealer')",
@@ -1070,9 +1113,9 @@ test "a dealer can't keep a credit by using up its quota of reports" {
 
 // ## Against what really happened
 // Two units move between two dealers and the manufacturer. Some of that is reported late, some
-// reports are mistakes that are voided later, and the dealers claim whenever they like. The
-// server's credits are compared with a model's after every step. Whenever a unit's records are
-// complete, the server also has to know who really had it.
+// reports are mistakes that are voided later, the dealers claim whenever they like, and an admin
+// reverses some of the claims. The server's credits are compared with a model's after every step.
+// Whenever a unit's records are complete, the server also has to know who really had it.
 
 type Which = Int where 0 <= it <= 1
 type WhichCut = Int where 0 <= it <= 2
@@ -1094,6 +1137,7 @@ type Event =
   | report_latest
   | make_mistake(Mistake)
   | void_oldest
+  | reverse_one(pick: u8)
 
 const true_serials: [Str; 2] = ["A", "D"]
 const cut_days: [Int; 3] = [3, 5, 7]
@@ -1147,7 +1191,15 @@ fn TrueUnit.move(edit self, move: Move, price: Price) -> Happening {
   Happening { unit: move.unit, kind, day: @day, holder: by }
 }
 
-data TrueCredit { unit: Which, cut: WhichCut, holder: Holder, amount: Money, taken_back_for: Int? }
+data TrueCredit {
+  claim_id: Int,
+  unit: Which,
+  cut: WhichCut,
+  holder: Holder,
+  amount: Money,
+  stands: Bool = true,
+  taken_back_for: Int? = none,
+}
 
 data World {
   dealers: [User; 2],
@@ -1156,6 +1208,8 @@ data World {
   late: List<Happening> = [],
   mistakes: List<(Which, Int)> = [],  // Each has its unit and its movement's id.
   credits: List<TrueCredit> = [],
+  claims_filed: Int = 0,
+  reversed_ids: List<Int> = [],
   // By unit and cut, as the server's stock lists have it.
   found: [[Holder?; 3]; 2] = [[none; 3]; 2],
   counter: Int = 0,
@@ -1218,7 +1272,8 @@ fn World.settle(edit self, unit: Which, movement_id: Int) {
   }
 
   for edit credit in @credits {
-    if credit.taken_back_for is none and @found[credit.unit][credit.cut] != credit.holder {
+    if credit.stands and @found[credit.unit][credit.cut] != credit.holder {
+      credit.stands = false
       credit.taken_back_for = movement_id
     }
   }
@@ -1227,9 +1282,7 @@ fn World.settle(edit self, unit: Which, movement_id: Int) {
 // The cut's whole drop, or else the most that leaves the unit at this and each later credited
 // price.
 fn World.due(self, unit: Which, cut: WhichCut, paid: Price) -> Money {
-  standing = @credits.filter(
-    each => each.unit == unit and each.holder.paid == paid and each.taken_back_for is none
-  )
+  standing = @credits.filter(each => each.unit == unit and each.holder.paid == paid and each.stands)
   if standing.any(each => each.cut == cut) { return 0 }
 
   var due = @prices[cut].0 - @prices[cut].1
@@ -1245,17 +1298,30 @@ fn World.due(self, unit: Which, cut: WhichCut, paid: Price) -> Money {
 
 fn World.file_all(edit self, cut: WhichCut) {
   for at in 0..2 {
+    @claims_filed += 1
     var total: Money = 0
     for unit in 0..2 {
       holder = @found[unit][cut] else continue
       amount = @due(unit, cut, holder.paid)
       if holder.dealer == at and amount > 0 {
-        @credits.push(TrueCredit { unit, cut, holder, amount, taken_back_for: none })
+        @credits.push(TrueCredit { claim_id: @claims_filed, unit, cut, holder, amount })
         total += amount
       }
     }
 
     _ = collect(@dealers[at], cut + 1, true_serials, total)
+  }
+}
+
+// It picks among the claims that were paid something, whether or not that still stands.
+fn World.reverse_one(edit self, pick: Size) {
+  if @credits.is_empty() { return }
+
+  id = @credits[pick % @credits.size].claim_id
+  expect reverse_claim(admin(), id).status() == if @reversed_ids.has(id) { 409 } else { 200 }
+  @reversed_ids.push(id)
+  for edit credit in @credits {
+    if credit.claim_id == id { credit.stands = false }
   }
 }
 
@@ -1285,9 +1351,14 @@ fn World.play(edit self, event: Event) {
       expect void(admin(), id).status() == 200
       @settle(unit, id)
     }
+    :reverse_one(pick) => @reverse_one(pick)
   }
 
-  expect list_credits() == @credits.map(credit => ShownCredit {
+  listed = admin().get("/credits").body
+  expect json.decode<TakeBackPage>(listed).items.map(item => item.taken_back_at is none)
+    == @credits.map(credit => credit.stands)
+  expect json.decode<CreditPage>(listed).items == @credits.map(credit => ShownCredit {
+    claim_id: credit.claim_id,
     serial: true_serials[credit.unit],
     dealer_id: @dealers[credit.holder.dealer].id,
     cut_id: credit.cut + 1,
@@ -1297,6 +1368,7 @@ fn World.play(edit self, event: Event) {
 }
 
 data ShownCredit is json.Json {
+  claim_id: Int,
   serial: Text,
   dealer_id: Int,
   cut_id: Int,
@@ -1305,6 +1377,9 @@ data ShownCredit is json.Json {
 }
 
 data CreditPage is json.Json { items: List<ShownCredit> }
+
+data TakeBack is json.Json { taken_back_at: Moment? }
+data TakeBackPage is json.Json { items: List<TakeBack> }
 
 fn list_credits() -> List<ShownCredit> {
   json.decode<CreditPage>(admin().get("/credits").body).items
@@ -1315,7 +1390,7 @@ const rising_between: [(Price, Price); 3] = [(100, 90), (110, 95), (95, 80)]
 
 test "credits end up with whoever really had the stock" (
   deals: [Deal; 2],
-  events: [Event; 20],
+  events: [Event; 24],
   does_rise: Bool,
 ) {
   set_time_limit(10m)
@@ -1340,8 +1415,7 @@ test "credits end up with whoever really had the stock" (
     for cut in 0..3 { world.play(:file_all(cut)) }
 
     for at, dealer in world.dealers {
-      kept =
-        world.credits.filter(credit => credit.holder.dealer == at and credit.taken_back_for is none)
+      kept = world.credits.filter(credit => credit.holder.dealer == at and credit.stands)
       expect balance(dealer) == kept.sum(credit => credit.amount).text()
     }
   })
@@ -1451,6 +1525,7 @@ fn set_up_dealer(name: Str) -> Customer {
   (dealer, reviewer) = (add_user(name), add_user("reviewer", "reviewer"))
   (kept, sold) = ("{name}-kept", "{name}-sold")
   _ = ship(dealer, 1, [kept, sold])
+  _ = reverse_claim(admin(), collect(dealer, 1, [kept], 10).int_at("id"))
   _ = collect(dealer, 1, [kept, sold], 20)
   _ = (report(dealer, "sale", 5, [sold]), file(dealer, 1, [kept]))
   sending = report_body("transfer", 15, [kept, sold]).put("to_dealer_id", add_user("partner").id)

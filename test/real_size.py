@@ -61,6 +61,10 @@ class Dealer:
     def claim(self, cut, serials):
         return ok(self.token, "/claims", {"cut_id": cut, "serials": serials})
 
+    def collect(self, cut, serials, amount):
+        path = f"/claims/{self.claim(cut, serials)['id']}"
+        return ok(ADMIN, f"{path}/approve", {"amount": amount})["id"]
+
     def balance(self):
         return ok(self.token, f"/dealers/{self.id}/balance")["net"]
 
@@ -89,10 +93,24 @@ def largest_requests():
     ok(ADMIN, f"/claims/{claim['id']}/approve", {"amount": price * 1000})
     assert ann.balance() == price * 1000
 
+    reversal = ok(ADMIN, f"/claims/{claim['id']}/reverse", {"note": "é" * 2000})
+    assert reversal["supported_amount"] == price * 1000 and ann.balance() == 0
+    ann.collect(cut, serials, price * 1000)
+
     assert len(ann.report("sale", "2020-01-31", serials)["taken_back"]) == 1000
     assert ann.balance() == 0
     assert ann.report("customer_return", "2020-03-01", serials)["conflicts"] == []
     ok(ADMIN, f"/claims/{ann.claim(cut, serials)['id']}/reject", {"note": "é" * 2000})
+
+    # Ann has used up her quota, so only staff can report the return that lets her claim again.
+    reports = f"/dealers/{ann.id}/reports"
+    returned = ann.movement("2020-01-31", serials) | {"kind": "customer_return"}
+    assert call(ann.token, reports, returned)[1]["code"] == "too_many_reports"
+    ok(ADMIN, reports, returned)
+    ann.collect(cut, serials, price * 1000)
+    sale = ann.movement("2020-01-20", serials) | {"kind": "sale"}
+    assert len(ok(ADMIN, reports, sale)["taken_back"]) == 1000
+    assert ann.balance() == 0
     ok(ADMIN, f"/movements/{shipment['id']}/void", {"note": "Wrong dealer."})
 
 
@@ -117,6 +135,28 @@ def races():
             assert bo.balance() == 10 * (turn + 1)
 
 
+def reversal_races():
+    """Both copies reverse a claim, while a late sale of one of its units arrives."""
+    cy, product = Dealer("cy"), add_product("UNDO")
+    right, wrong = add_cut(product, "2020-01-10", 100, 90), add_cut(product, "2020-02-01", 90, 8)
+    with ThreadPoolExecutor(3) as pool:
+        for turn in range(20):
+            serials = [f"undone-{turn}", f"undone-and-sold-{turn}"]
+            cy.ship(product, 100, serials)
+            cy.collect(right, serials, 20)
+            claim = cy.collect(wrong, serials, 164)
+            late = pool.submit(cy.report, "sale", "2020-01-31", serials[1:], turn % 2)
+            reversals = [
+                pool.submit(call, ADMIN, f"/claims/{claim}/reverse", {"note": "Mistyped"}, copy)
+                for copy in range(2)
+            ]
+            assert sorted(reversal.result()[0] for reversal in reversals) == [200, 409]
+            taken = late.result()["taken_back"]
+            credits = ok(cy.token, f"/credits?claim_id={claim}")["items"]
+            assert [credit for credit in credits if "taken_back_for" in credit] == taken
+            assert cy.balance() == 20 * (turn + 1)
+
+
 servers = [
     subprocess.Popen(
         [os.environ["PROGRAM"]], env=os.environ | {"PORT": str(port), "ADMIN_TOKEN": ADMIN}
@@ -128,6 +168,7 @@ try:
         wait_for(port)
     largest_requests()
     races()
+    reversal_races()
 finally:
     for server in servers:
         server.terminate()
