@@ -808,11 +808,16 @@ test "a credit that a mistyped cut reduced is only made up by reversing its clai
 
 test "when a reversal and a late sale come at once, each credit is taken back once" {
   set_time_limit(120s)
+
+  // The sale has more to do, so it only wins if it starts well ahead.
+  head_start = each(0ms, 15ms, 30ms, 45ms, 60ms, 90ms)
   with_stock((Cast { ann, to_90, to_80, .. }) => {
     id = collect(ann, to_90, ["A", "B"], 20).int_at("id")
     _ = collect(ann, to_80, ["B"], 10)
     replies = simulate(only: [], () => tasks.map_index(3, at => {
-      if at == 0 { report(ann, "sale", 9, ["A"]) } else { reverse_claim(admin(), id) }
+      if at == 0 { return report(ann, "sale", 9, ["A"]) }
+      wait(head_start)
+      reverse_claim(admin(), id)
     }))
 
     expect replies[1..].map(reply => reply.status()).sorted() == [200, 409]
