@@ -12,12 +12,19 @@ There are none.
    touches no other credit.
 5. Every unit on a claim gets either an amount or a reason, and a reviewer pays only the total that
    they saw.
-6. A dealer can't see another's claims, credits or stock, beyond what settled rule 9 allows, or
-   report in another's name.
+6. A dealer can't see another's claims, credits, statements or stock, beyond what settled rule 9
+   allows, or report in another's name.
 7. A credit is taken back at most once, for exactly what it paid, even if a reversal and a late
    report come at the same moment.
 8. No credit of a reversed claim stands, and a reversal changes no other claim's credits.
 9. However many reports a dealer has filed, staff can record its late sale.
+10. Each credit and each take-back is either open or on exactly one statement, its own dealer's, even
+    if a closing comes at the same moment as an approval, a take-back or another closing.
+11. A closed statement and its lines never change.
+12. What a dealer's statements have settled, plus its draft's total (0 with no draft), is always its
+    `net`.
+13. A statement never stops or delays a late report, a void, a reversal or a cut's withdrawal. What
+    they take back goes on the next one.
 
 ## Settled rules
 The spec is a brief, and the owner has settled these points that it left open.
@@ -100,3 +107,8 @@ The spec is a brief, and the owner has settled these points that it left open.
   what the cut would have paid.
 - A page of stock can be short, or even empty, where records disagree, or where it's for one product
   and other dealers have sent units of another.
+- A closing only compares the `total`. If the open entries have changed since the draft was read, but
+  come to the same total, they all go on the statement.
+- A closing takes the entries that are open when it looks, which is early in its work. One that's made
+  before it answers can still be left for the next statement.
+- A statement of 100,000 entries closes within 10 seconds.
