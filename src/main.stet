@@ -15,6 +15,7 @@ import ./claims
 import ./database
 import ./ledger
 import ./movements
+import ./statements
 import ./stock
 
 // Movements and credits only change through functions that have claims about it. So a new route
@@ -40,6 +41,7 @@ fn add_routes(edit router: http.Router<Text>) {
   movements.add_routes(edit router)
   claims.add_routes(edit router)
   ledger.add_routes(edit router)
+  statements.add_routes(edit router)
   stock.add_routes(edit router)
   router.health("/healthz", () => true)
 }

@@ -918,6 +918,41 @@ test "the database itself keeps a reversal and its take-backs together" {
   })
 }
 
+// ## Statements
+
+data ShownDraft is json.Json {
+  dealer_id: Int,
+  brought_forward: Money = 0,
+  credited: Money = 0,
+  taken_back: Money = 0,
+  total: Money,
+}
+
+data DraftPage is json.Json { items: List<ShownDraft>, next: Text? }
+
+fn drafts(client: TestClient, query: Str = "") -> List<ShownDraft> {
+  json.decode<DraftPage>(client.get("/statement-drafts?{query}").body).items
+}
+
+test "a draft adds up a dealer's entries, and only that dealer and staff see it" {
+  with_stock((Cast { ann, bo, rita, to_90, .. }) => {
+    _ = (add_user("cy"), ship(bo, 1, ["D"], price: 94.50))
+    expect drafts(rita.client).is_empty()
+
+    _ = (collect(bo, to_90, ["D"], 4.50), collect(ann, to_90, ["A", "B", "C"], 30))
+    _ = report(ann, "sale", 9, ["C"])
+    anns = ShownDraft { dealer_id: ann.id, credited: 30, taken_back: 10, total: 20 }
+    bos = ShownDraft { dealer_id: bo.id, credited: 4.50, total: 4.50 }
+    expect drafts(rita.client) == [anns, bos] and drafts(rita.client, "dealer_id={bo.id}") == [bos]
+    expect drafts(ann.client) == [anns] and drafts(ann.client, "dealer_id={bo.id}").is_empty()
+
+    first = rita.client.get("/statement-drafts?limit=1")
+    expect first.json_at("items")
+      == `[{"dealer_id":2,"brought_forward":0.00,"credited":30.00,"taken_back":10.00,"total":20.00}]`
+    expect drafts(rita.client, "after={first.text_at("next")}") == [bos]
+  })
+}
+
 // ## Stock
 
 data StockItem is json.Json { serial: Text, in_transit: Bool, unit_price: Price, net_cost: Money }
