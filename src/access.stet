@@ -244,3 +244,31 @@ pub fn all_credits() -> sql.Rows<Credits> { Credits.rows().read_only() }
 
 // main.stet lists the functions that may call this.
 pub fn credits_to_change() -> sql.Writable<Credits, sql.Everyone> { Credits.rows() }
+
+// ## Statements
+
+pub type Statements {}
+Statements is tables.Shared { name = "statement" }
+
+pub fn statements(within: Scope) -> sql.Rows<Statements> {
+  match within {
+    :everyone => Statements.rows().read_only()
+    :dealer(id) => Statements.rows().where("dealer_id = {id}").read_only()
+  }
+}
+
+pub fn statements_for_admin(_: Admin) -> sql.Writable<Statements, sql.Everyone> {
+  Statements.rows()
+}
+
+pub type StatementLines {}
+StatementLines is tables.Shared { name = "statement_line" }
+
+// Find the dealer's statement first, if the caller may not be that dealer.
+pub fn statement_lines(dealer_id: Int) -> sql.Rows<StatementLines> {
+  StatementLines.rows().where("dealer_id = {dealer_id}").read_only()
+}
+
+pub fn statement_lines_for_admin(_: Admin) -> sql.Writable<StatementLines, sql.Everyone> {
+  StatementLines.rows()
+}

@@ -302,5 +302,45 @@ pub Migrations is db.Schema {
         """,
     ),
     db.step("check_stored_take_backs", "alter table credit validate constraint credit_check"),
+    db.step(
+      "index_credit_terms",
+      "create unique index concurrently if not exists credit_terms on credit (id, dealer_id, cut_id, amount)",
+    ),
+    // A line is one entry, which is a credit or its take-back. It's added before its statement,
+    // whose sums come from the lines.
+    db.step(
+      "create_statement",
+      """
+        create table statement (
+          id bigserial primary key,
+          dealer_id bigint not null references account,
+          number bigint not null,
+          brought_forward numeric(20, 2) not null,
+          credited numeric(20, 2) not null,
+          taken_back numeric(20, 2) not null,
+          total numeric(20, 2) not null check (total = brought_forward + credited - taken_back),
+          settled numeric(20, 2) not null,
+          carried_forward numeric(20, 2) not null,
+          closed_by bigint not null references account,
+          closed_at timestamptz not null default clock_timestamp(),
+          constraint numbered_once unique (dealer_id, number),
+          constraint total_is_settled_or_carried check (
+            (settled = total and carried_forward = 0)
+            or (total < 0 and settled = 0 and carried_forward = total)));
+        create table statement_line (
+          dealer_id bigint not null,
+          number bigint not null,
+          credit_id bigint not null,
+          kind text not null check (kind in ('credit', 'take_back')),
+          cut_id bigint not null,
+          amount numeric(12, 2) not null,
+          primary key (dealer_id, number, credit_id, kind),
+          constraint stated_once unique (kind, credit_id),
+          foreign key (dealer_id, number) references statement (dealer_id, number)
+            deferrable initially deferred,
+          foreign key (credit_id, dealer_id, cut_id, amount)
+            references credit (id, dealer_id, cut_id, amount))
+        """,
+    ),
   ]
 }

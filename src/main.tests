@@ -953,6 +953,77 @@ test "a draft adds up a dealer's entries, and only that dealer and staff see it"
   })
 }
 
+fn post_closing(client: TestClient, of: User, total: Money, does_collect: Bool = false) -> Reply {
+  var body = json.object().put("total", total)
+  if does_collect { body = body.put("collect", true) }
+  client.post("/dealers/{of.id}/statements", body.finish())
+}
+
+fn close(of: User, total: Money, does_collect: Bool = false) -> Reply {
+  reply = post_closing(admin(), of, total, does_collect)
+  expect reply.status() == 201
+  reply
+}
+
+fn conflict_code(reply: Reply) -> Text {
+  expect reply.status() == 409
+  reply.text_at("code")
+}
+
+// A statement's number, and what it settled and carried forward.
+fn outcome(statement: Reply) -> (Int, Text, Text) {
+  (statement.int_at("number"), statement.json_at("settled"), statement.json_at("carried_forward"))
+}
+
+test "a closing takes all of one dealer's open entries, for just the total that the admin saw" {
+  with_stock((Cast { ann, bo, rita, to_90, to_80 }) => {
+    al = add_user("al", "admin")
+    _ = (ship(bo, 1, ["D"]), collect(bo, to_90, ["D"], 10))
+    _ = (collect(ann, to_80, ["A", "B"], 20), collect(ann, to_90, ["A"], 10))
+    _ = report(ann, "sale", 15, ["A"])
+    before_it = drafts(admin())
+    expect post_closing(admin(), ann, 30).text_at("error") == "The draft's total is now 20.00."
+    expect conflict_code(post_closing(admin(), ann, 19.99, does_collect: true)) == "amount_differs"
+    expect post_closing(admin(), rita, 0).status() == 404
+    expect drafts(admin()) == before_it
+
+    wait(1h)
+    closed = post_closing(al.client, ann, 20)
+    closed_at = closed.text_at("closed_at")
+    expect closed.status() == 201 and closed_at.starts_with("2027-03-01T10:")
+    expect closed.body
+      == `{"id":1,"dealer_id":2,"number":1,"brought_forward":0.00,"credited":30.00,"taken_back":10.00,`
+        + `"total":20.00,"settled":20.00,"carried_forward":0.00,"closed_by":5,`
+        + "\"closed_at\":\"{closed_at}\","
+        + `"cuts":[{"cut_id":1,"credited":10.00,"taken_back":0.00},`
+        + `{"cut_id":2,"credited":20.00,"taken_back":10.00}]}`
+    expect drafts(admin()) == before_it[1..]
+    expect conflict_code(post_closing(admin(), ann, 20)) == "nothing_to_settle"
+    expect outcome(close(bo, 10)) == (1, "10.00", "0.00")
+  })
+}
+
+test "a debt is carried forward until credits pay it off or it's collected" {
+  with_stock((Cast { ann, to_90, to_80, .. }) => {
+    _ = (collect(ann, to_90, ["A", "B", "C"], 30), close(ann, 30))
+    _ = report(ann, "sale", 9, ["A"])
+    expect outcome(close(ann, -10)) == (2, "0.00", "-10.00")
+    _ = report(ann, "sale", 9, ["B"])
+    expect outcome(close(ann, -20)) == (3, "0.00", "-20.00")
+    expect drafts(ann.client)
+      == [ShownDraft { dealer_id: ann.id, brought_forward: -20, total: -20 }]
+    expect conflict_code(post_closing(admin(), ann, -10)) == "nothing_to_settle"
+    expect conflict_code(post_closing(admin(), ann, -10, does_collect: true)) == "amount_differs"
+
+    _ = (ship(ann, 1, ["D"]), collect(ann, to_80, ["C", "D"], 20))
+    expect outcome(close(ann, 0)) == (4, "0.00", "0.00") and drafts(ann.client).is_empty()
+
+    _ = report(ann, "sale", 15, ["C"])
+    expect outcome(close(ann, -10, does_collect: true)) == (5, "-10.00", "0.00")
+    expect conflict_code(post_closing(admin(), ann, 0, does_collect: true)) == "nothing_to_settle"
+  })
+}
+
 // ## Stock
 
 data StockItem is json.Json { serial: Text, in_transit: Bool, unit_price: Price, net_cost: Money }
@@ -1566,7 +1637,7 @@ fn set_up_dealer(name: Str) -> Customer {
   (kept, sold) = ("{name}-kept", "{name}-sold")
   _ = ship(dealer, 1, [kept, sold])
   _ = reverse_claim(admin(), collect(dealer, 1, [kept], 10).int_at("id"))
-  _ = collect(dealer, 1, [kept, sold], 20)
+  _ = (collect(dealer, 1, [kept, sold], 20), close(dealer, 20))
   _ = (report(dealer, "sale", 5, [sold]), file(dealer, 1, [kept]))
   sending = report_body("transfer", 15, [kept, sold]).put("to_dealer_id", add_user("partner").id)
   _ = post_report(dealer, sending.put("arrives_on", january(16)))
@@ -1582,6 +1653,7 @@ fn set_up_dealer(name: Str) -> Customer {
       "/claims/:id/approve",
       "/claims/:id/reject",
       "/claims/:id/reverse",
+      "POST /dealers/:dealer_id/statements",
       "POST /products",
       "POST /price-cuts",
       "DELETE /price-cuts/:id",

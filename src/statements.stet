@@ -1,17 +1,20 @@
 // Dealers are paid by numbered statements. A credit is one entry and its take-back is another, and
 // an entry is open until a statement has a line for it.
+import error
 import format { Flat }
 import json { Json }
 import sql { Row }
-import server/db { Page }
-import server/http
+import server/db { Page, Tx }
+import server/http { Created }
+import server/row
 import server/verbs { Verbs }
-import ./access { Scope, Viewer }
-import ./settlement { Sums }
+import ./access { Admin, Scope, Viewer }
+import ./settlement { Outcome, Sums }
 import ./values { Money, Paging }
 
 pub fn add_routes(edit router: http.Router<Text>) {
   router.read("GET /statement-drafts", list_drafts)
+  router.change("POST /dealers/:dealer_id/statements", close)
 }
 
 data DealerFilter is http.Query { dealer_id: Int? = none }
@@ -34,10 +37,114 @@ fn list_drafts(viewer: Viewer, filter: DealerFilter, paging: Paging) -> Page<Dra
   Page { items, next: page.next }
 }
 
+// What's open is all of a dealer's entries, less those that its statements have added up. Each
+// statement brings forward what the last one carried, so those cancel out, apart from the latest.
 fn open_sums(scope: Scope) -> sql.Rows<Open> {
   """
-    select dealer_id, 0::numeric as brought_forward, sum(amount) as credited,
-      sum(case when taken_back_at is null then 0 else amount end) as taken_back
-    from {access.credits(scope)} group by dealer_id
+    select dealer_id, sum(debt) as brought_forward, sum(credited) as credited, sum(taken_back) as taken_back
+    from (
+      select dealer_id, 0 as debt, amount as credited,
+        case when taken_back_at is null then 0 else amount end as taken_back
+      from {access.credits(scope)}
+      union all
+      select dealer_id, carried_forward - brought_forward, -credited, -taken_back
+      from {access.statements(scope)}
+    ) as part
+    group by dealer_id having sum(debt) <> 0 or sum(credited) <> 0 or sum(taken_back) <> 0
     """
+}
+
+// ## Reading
+
+data Summary is Json, Row {
+  id: Int,
+  dealer_id: Int,
+  number: Int,
+  sums: Flat<Sums>,
+  total: Money,
+  outcome: Flat<Outcome>,
+  closed_by: Int,
+  closed_at: Moment,
+}
+
+data CutSums is Json, Row { cut_id: Int, credited: Money, taken_back: Money }
+data Detail is Json { summary: Flat<Summary>, cuts: List<CutSums> }
+
+fn cuts_on(edit tx: Tx, dealer_id: Int, number: Int) -> List<CutSums> {
+  tx.all<CutSums>("""
+    select cut_id, coalesce(sum(amount) filter (where kind = 'credit'), 0) as credited,
+      coalesce(sum(amount) filter (where kind = 'take_back'), 0) as taken_back
+    from {access.statement_lines(dealer_id)} where number = {number} group by cut_id order by cut_id
+    """)
+}
+
+// ## Closing
+
+// The total is the one that the admin saw, which an approval or a take-back may have changed.
+data Closing is Json { total: Money, collect: Bool? }
+
+data Latest is Row { number: Int = 0, carried_forward: Money = 0 }
+
+// The lines come first, so that the sums are theirs, whatever is granted or taken back meanwhile. A
+// refusal rolls them back.
+fn close(admin: Admin, edit tx: Tx, dealer_id: Int, closing: Closing) -> Created<Detail> {
+  if not access.is_dealer(edit tx, dealer_id) { fail error.not_found() }
+
+  latest = tx.one<Latest>("""
+    select number, carried_forward from {access.statements(:dealer(dealer_id))}
+    order by number desc limit 1
+    """)
+    else Latest {}
+  number = latest.number + 1
+  add_lines(edit tx, admin, dealer_id, number)
+  cuts = cuts_on(edit tx, dealer_id, number)
+  sums = Sums {
+    brought_forward: latest.carried_forward,
+    credited: cuts.sum(cut => cut.credited),
+    taken_back: cuts.sum(cut => cut.taken_back),
+  }
+
+  outcome = match settlement.decide(sums, closing.total, closing.collect else false) {
+    :closed(decided) => decided
+    :nothing_to_settle =>
+      fail error.conflict("That dealer has no open entries.", code: "nothing_to_settle")
+    :amount_differs =>
+      fail error.conflict("The draft's total is now {sums.total()}.", code: "amount_differs")
+  }
+
+  summary = insert(edit tx, admin, dealer_id, number, sums, outcome)
+  Created(Detail { summary: Flat(summary), cuts })
+}
+
+// `except` reads each side once. With `not exists`, Postgres may scan the lines again for each
+// entry, if its statistics are from before there were many.
+fn add_lines(edit tx: Tx, admin: Admin, dealer_id: Int, number: Int) {
+  credits = access.credits(:dealer(dealer_id))
+  tx.execute("""
+    insert into {access.statement_lines_for_admin(admin)} (dealer_id, number, credit_id, kind, cut_id, amount)
+    select {dealer_id}, {number}, id, kind, cut_id, amount from (
+      select id, 'credit' as kind, cut_id, amount from {credits}
+      union all
+      select id, 'take_back', cut_id, amount from {credits} where taken_back_at is not null
+      except
+      select credit_id, kind, cut_id, amount from {access.statement_lines(dealer_id)}
+    ) as entry
+    """)
+}
+
+fn insert(
+  edit tx: Tx,
+  admin: Admin,
+  dealer_id: Int,
+  number: Int,
+  sums: Sums,
+  outcome: Outcome,
+) -> Summary {
+  row.required(tx.execute_one<Summary>("""
+    insert into {access.statements_for_admin(admin)}
+      (dealer_id, number, brought_forward, credited, taken_back, total, settled, carried_forward, closed_by)
+    values ({dealer_id}, {number}, {sums.brought_forward}, {sums.credited}, {sums.taken_back},
+      {sums.total()}, {outcome.settled}, {outcome.carried_forward}, {access.account_id(admin.caller)})
+    returning *
+    """))
 }
