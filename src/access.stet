@@ -264,9 +264,11 @@ pub fn statements_for_admin(_: Admin) -> sql.Writable<Statements, sql.Everyone> 
 pub type StatementLines {}
 StatementLines is tables.Shared { name = "statement_line" }
 
-// Find the dealer's statement first, if the caller may not be that dealer.
-pub fn statement_lines(dealer_id: Int) -> sql.Rows<StatementLines> {
-  StatementLines.rows().where("dealer_id = {dealer_id}").read_only()
+pub fn statement_lines(within: Scope) -> sql.Rows<StatementLines> {
+  match within {
+    :everyone => StatementLines.rows().read_only()
+    :dealer(id) => StatementLines.rows().where("dealer_id = {id}").read_only()
+  }
 }
 
 pub fn statement_lines_for_admin(_: Admin) -> sql.Writable<StatementLines, sql.Everyone> {

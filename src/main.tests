@@ -1024,6 +1024,85 @@ test "a debt is carried forward until credits pay it off or it's collected" {
   })
 }
 
+data ShownLine is json.Json {
+  kind: Text = "credit",
+  credit_id: Int,
+  serial: Text,
+  claim_id: Int,
+  cut_id: Int,
+  amount: Money,
+  credit_statement: Int? = none,
+  taken_back_for: Int? = none,
+}
+
+data LinePage is json.Json { items: List<ShownLine>, next: Text? }
+
+fn ShownLine.taken_back(self, credit_statement: Int, taken_back_for: Int?) -> ShownLine {
+  ShownLine { ..self, kind: "take_back", credit_statement, taken_back_for }
+}
+
+fn lines_of(statement: Reply, limit: Int = 100) -> List<ShownLine> {
+  path = "/statements/{statement.int_at("id")}/lines?limit={limit}"
+  var lines = List<ShownLine>(), after = ""
+  loop {
+    page = json.decode<LinePage>(admin().get("{path}&after={after}").body)
+    lines.append(page.items)
+    after = page.next else return lines
+  }
+}
+
+test "lines are in order of credit, and read the same after their credits are taken back" {
+  with_stock((Cast { ann, to_90, to_80, .. }) => {
+    claim_id = collect(ann, to_90, ["A", "B"], 20).int_at("id")
+    first = close(ann, 20)
+    a = ShownLine { credit_id: 1, serial: "A", claim_id, cut_id: to_90, amount: 10 }
+    b = ShownLine { ..a, credit_id: 2, serial: "B" }
+    expect lines_of(first) == [a, b]
+
+    later_id = collect(ann, to_80, ["C"], 10).int_at("id")
+    c = ShownLine { credit_id: 3, serial: "C", claim_id: later_id, cut_id: to_80, amount: 10 }
+    sale_id = report(ann, "sale", 9, ["C", "B"]).int_at("id")
+    expect reverse_claim(admin(), claim_id).status() == 200
+    second = close(ann, -20)
+    for limit in [1, 100] {
+      expect lines_of(second, limit)
+        == [a.taken_back(1, none), b.taken_back(1, sale_id), c, c.taken_back(2, sale_id)]
+    }
+
+    expect lines_of(first) == [a, b]
+    expect admin().get("/statements/{first.int_at("id")}").body == first.body
+  })
+}
+
+data ListedStatement is json.Json { dealer_id: Int, number: Int }
+data StatementPage is json.Json { items: List<ListedStatement> }
+
+// Each has its dealer's id and its number.
+fn statements_of(client: TestClient, query: Str = "") -> List<(Int, Int)> {
+  json.decode<StatementPage>(client.get("/statements?{query}").body).items
+    .map(item => (item.dealer_id, item.number))
+}
+
+test "statements are listed oldest first, and a dealer reads only its own" {
+  with_stock((Cast { ann, bo, rita, to_90, to_80 }) => {
+    _ = (ship(bo, 1, ["D"]), collect(bo, to_90, ["D"], 10), collect(ann, to_90, ["A"], 10))
+    _ = (close(bo, 10), close(ann, 10), collect(bo, to_80, ["D"], 10))
+    path = "/statements/{close(bo, 10).int_at("id")}"
+
+    all = [(bo.id, 1), (ann.id, 1), (bo.id, 2)]
+    expect statements_of(rita.client) == all
+    next = rita.client.get("/statements?limit=1").text_at("next")
+    expect statements_of(rita.client, "after={next}") == all[1..]
+    expect statements_of(rita.client, "dealer_id={ann.id}") == [(ann.id, 1)]
+    expect statements_of(bo.client) == [(bo.id, 1), (bo.id, 2)]
+    expect statements_of(bo.client, "dealer_id={ann.id}").is_empty()
+    for part in ["", "/lines"] {
+      expect [bo, rita, ann].map(user => user.client.get(path + part).status()) == [200, 200, 404]
+      expect rita.client.get("/statements/99{part}").status() == 404
+    }
+  })
+}
+
 // ## Stock
 
 data StockItem is json.Json { serial: Text, in_transit: Bool, unit_price: Price, net_cost: Money }

@@ -10,11 +10,14 @@ import server/row
 import server/verbs { Verbs }
 import ./access { Admin, Scope, Viewer }
 import ./settlement { Outcome, Sums }
-import ./values { Money, Paging }
+import ./values { Code, Money, Paging, Price }
 
 pub fn add_routes(edit router: http.Router<Text>) {
   router.read("GET /statement-drafts", list_drafts)
   router.change("POST /dealers/:dealer_id/statements", close)
+  router.read("GET /statements", list_statements)
+  router.query("GET /statements/:id", show_statement)
+  router.query("GET /statements/:id/lines", list_lines)
 }
 
 data DealerFilter is http.Query { dealer_id: Int? = none }
@@ -70,12 +73,61 @@ data Summary is Json, Row {
 data CutSums is Json, Row { cut_id: Int, credited: Money, taken_back: Money }
 data Detail is Json { summary: Flat<Summary>, cuts: List<CutSums> }
 
+fn list_statements(viewer: Viewer, filter: DealerFilter, paging: Paging) -> Page<Summary> {
+  var rows = access.statements(access.scope(viewer))
+  if filter.dealer_id is some(id) { rows = rows.where("dealer_id = {id}") }
+  db.page<Summary>(rows, "id", paging.page())
+}
+
+fn show_statement(viewer: Viewer, edit tx: Tx, id: Int) -> Detail {
+  summary = find(edit tx, viewer, id)
+  Detail { summary: Flat(summary), cuts: cuts_on(edit tx, summary.dealer_id, summary.number) }
+}
+
+fn find(edit tx: Tx, viewer: Viewer, id: Int) -> Summary {
+  error.found(tx.find<Summary>(access.statements(access.scope(viewer)), id))
+}
+
 fn cuts_on(edit tx: Tx, dealer_id: Int, number: Int) -> List<CutSums> {
   tx.all<CutSums>("""
     select cut_id, coalesce(sum(amount) filter (where kind = 'credit'), 0) as credited,
       coalesce(sum(amount) filter (where kind = 'take_back'), 0) as taken_back
-    from {access.statement_lines(dealer_id)} where number = {number} group by cut_id order by cut_id
+    from {access.statement_lines(:dealer(dealer_id))} where number = {number} group by cut_id order by cut_id
     """)
+}
+
+// Lines are sorted by these names, which puts a credit before its take-back.
+type Kind = credit | take_back
+Kind is Json
+Kind is Row
+
+data Line is Json, Row {
+  kind: Kind,
+  credit_id: Int,
+  serial: Code,
+  claim_id: Int,
+  cut_id: Int,
+  amount: Price,
+  // Only a take-back has these, so a credit's line reads the same once it has been taken back.
+  credit_statement: Int?,
+  taken_back_for: Int?,
+}
+
+fn list_lines(viewer: Viewer, edit tx: Tx, id: Int, paging: Paging) -> Page<Line> {
+  Summary { dealer_id, number, .. } = find(edit tx, viewer, id)
+  rows: sql.Rows<Line> = """
+    select line.kind, line.credit_id, credit.serial, credit.claim_id, line.cut_id, line.amount,
+      case when line.kind = 'take_back' then (
+        select granted.number from {access.statement_lines(:everyone)} granted
+        where granted.kind = 'credit' and granted.credit_id = line.credit_id
+      ) end as credit_statement,
+      case when line.kind = 'take_back' then credit.taken_back_for end as taken_back_for
+    from {access.statement_lines(:dealer(dealer_id))} line
+      join {access.credits(:everyone)} on credit.id = line.credit_id
+    where line.number = {number}
+    """
+
+  tx.page<Line>(rows, "credit_id, kind", paging.page())
 }
 
 // ## Closing
@@ -127,7 +179,7 @@ fn add_lines(edit tx: Tx, admin: Admin, dealer_id: Int, number: Int) {
       union all
       select id, 'take_back', cut_id, amount from {credits} where taken_back_at is not null
       except
-      select credit_id, kind, cut_id, amount from {access.statement_lines(dealer_id)}
+      select credit_id, kind, cut_id, amount from {access.statement_lines(:dealer(dealer_id))}
     ) as entry
     """)
 }
