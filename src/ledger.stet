@@ -39,14 +39,24 @@ fn list_credits(viewer: Viewer, filter: CreditFilter, paging: Paging) -> Page<Po
   db.page<Posted>(rows, "id", paging.page())
 }
 
-data Balance is Json, Row { credited: Money, taken_back: Money, net: Money }
+data Balance is Json, Row {
+  credited: Money,
+  taken_back: Money,
+  net: Money,
+  settled: Money,
+  outstanding: Money,
+}
 
 fn show_balance(caller: ForDealer, edit tx: Tx) -> Balance {
+  scope: Scope = :dealer(caller.dealer_id)
   row.required(tx.one<Balance>("""
-    select coalesce(sum(amount), 0) as credited,
-      coalesce(sum(amount) filter (where taken_back_at is not null), 0) as taken_back,
-      coalesce(sum(amount) filter (where taken_back_at is null), 0) as net
-    from {access.credits(:dealer(caller.dealer_id))}
+    select credited, taken_back, net, settled, net - settled as outstanding
+    from (
+      select coalesce(sum(amount), 0) as credited,
+        coalesce(sum(amount) filter (where taken_back_at is not null), 0) as taken_back,
+        coalesce(sum(amount) filter (where taken_back_at is null), 0) as net
+      from {access.credits(scope)}
+    ) as earned, (select coalesce(sum(settled), 0) as settled from {access.statements(scope)}) as paid
     """))
 }
 

@@ -469,7 +469,7 @@ test "a late sale takes back just what that unit received, once" {
     between = report(ann, "sale", 19, ["B"])
     expect between.int_at("taken_back.size") == 1 and between.int_at("taken_back.0.cut_id") == to_80
     expect ann.client.get("/dealers/{ann.id}/balance").body
-      == `{"credited":54.50,"taken_back":24.50,"net":30.00}`
+      == `{"credited":54.50,"taken_back":24.50,"net":30.00,"settled":0.00,"outstanding":30.00}`
   })
 }
 
@@ -821,7 +821,8 @@ test "when a reversal and a late sale come at once, each credit is taken back on
     }))
 
     expect replies[1..].map(reply => reply.status()).sorted() == [200, 409]
-    expect totals(ann) == `{"credited":30.00,"taken_back":20.00,"net":10.00}`
+    expect totals(ann)
+      == `{"credited":30.00,"taken_back":20.00,"net":10.00,"settled":0.00,"outstanding":10.00}`
 
     // The sale only says that it took A's credit if that's how the credit stays.
     sale = replies[0]
@@ -850,7 +851,8 @@ test "a reversal that's retried after a lost reply is answered as if it were the
     careful = admin().with_header("idempotency-key", "k")
     _ = simulate(only: [:lost_reply], () => reverse_claim(careful, id))
     expect reverse_claim(careful, id).status() == 200
-    expect totals(ann) == `{"credited":10.00,"taken_back":10.00,"net":0.00}`
+    expect totals(ann)
+      == `{"credited":10.00,"taken_back":10.00,"net":0.00,"settled":0.00,"outstanding":0.00}`
   })
 }
 
@@ -888,11 +890,13 @@ test "a claim that was stored before there were reversals reads as it did, and c
         + `"filed_at":"2027-01-11T00:00:00.000Z",`
         + `"decided_by":1,"decided_at":"2027-01-12T00:00:00.000Z"}`
     ann = User { id: 2, client: admin() }
-    expect totals(ann) == `{"credited":20.00,"taken_back":10.00,"net":10.00}`
+    expect totals(ann)
+      == `{"credited":20.00,"taken_back":10.00,"net":10.00,"settled":0.00,"outstanding":10.00}`
 
     sold = admin().get("/credits").json_at("items.1")
     expect reverse_claim(admin(), 1).json_at("supported_amount") == "20.00"
-    expect totals(ann) == `{"credited":20.00,"taken_back":20.00,"net":0.00}`
+    expect totals(ann)
+      == `{"credited":20.00,"taken_back":20.00,"net":0.00,"settled":0.00,"outstanding":0.00}`
     expect admin().get("/credits").json_at("items.1") == sold
   })
 }
@@ -1019,7 +1023,9 @@ test "a debt is carried forward until credits pay it off or it's collected" {
     expect outcome(close(ann, 0)) == (4, "0.00", "0.00") and drafts(ann.client).is_empty()
 
     _ = report(ann, "sale", 15, ["C"])
+    expect totals(ann).ends_with(`"net":20.00,"settled":30.00,"outstanding":-10.00}`)
     expect outcome(close(ann, -10, does_collect: true)) == (5, "-10.00", "0.00")
+    expect totals(ann).ends_with(`"net":20.00,"settled":20.00,"outstanding":0.00}`)
     expect conflict_code(post_closing(admin(), ann, 0, does_collect: true)) == "nothing_to_settle"
   })
 }
@@ -1195,7 +1201,8 @@ fn put_mistyped_cut_right(ann: User) -> Correction {
   expect reply.status() == 200 and reply.text_at("status") == "reversed"
   expect reply.json_at("supported_amount") == "910.00"
   expect reply.text_at("reversal_note") == "Mistyped"
-  expect totals(ann) == `{"credited":1010.00,"taken_back":910.00,"net":100.00}`
+  expect totals(ann)
+    == `{"credited":1010.00,"taken_back":910.00,"net":100.00,"settled":0.00,"outstanding":100.00}`
   listed = admin().get("/claims?status=reversed")
   expect listed.int_at("items.size") == 1 and listed.int_at("items.0.id") == id
 
@@ -1217,7 +1224,7 @@ fn reverse_between_late_sales(bo: User, cut_id: Int) -> Int {
 
   wait(1m)
   reply = reverse_claim(admin(), id)
-  settled = `{"credited":100.00,"taken_back":100.00,"net":0.00}`
+  settled = `{"credited":100.00,"taken_back":100.00,"net":0.00,"settled":0.00,"outstanding":0.00}`
   expect totals(bo) == settled
   credits = bo.client.get("/credits?claim_id={id}")
   expect credits.json_at("items.1") == sale.json_at("taken_back.0")
