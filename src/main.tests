@@ -1109,6 +1109,15 @@ test "statements are listed oldest first, and a dealer reads only its own" {
   })
 }
 
+test "credits and take-backs that were stored before there were statements begin open" {
+  test_db.run(main, database.Migrations.steps[..22], inserts: stored_before_reversals, () => {
+    expect drafts(admin()) == [ShownDraft { dealer_id: 2, credited: 20, taken_back: 10, total: 10 }]
+    a = ShownLine { credit_id: 1, serial: "A", claim_id: 1, cut_id: 1, amount: 10 }
+    b = ShownLine { ..a, credit_id: 2, serial: "B" }
+    expect lines_of(close(User { id: 2, client: admin() }, 10)) == [a, b, b.taken_back(1, 2)]
+  })
+}
+
 // ## Stock
 
 data StockItem is json.Json { serial: Text, in_transit: Bool, unit_price: Price, net_cost: Money }
@@ -1305,6 +1314,127 @@ test "a dealer can't keep a credit by using up its quota of reports" {
     expect late.status() == 201 and late.int_at("taken_back.size") == 1
     expect late.int_at("taken_back.0.claim_id") == paid.int_at("id")
     expect late.json_at("taken_back.0.amount") == "50.00" and balance(cy) == "0.00"
+  })
+}
+
+// A statement's sums, and then its total.
+fn sums(statement: Reply) -> List<Text> {
+  ["brought_forward", "credited", "taken_back", "total"].map(field => statement.json_at(field))
+}
+
+data ShownCut is json.Json { cut_id: Int, credited: Money = 0, taken_back: Money = 0 }
+
+fn cuts_of(statement: Reply) -> List<ShownCut> {
+  json.decode<List<ShownCut>>(statement.json_at("cuts"))
+}
+
+// Returns the sale of A2.
+fn pay_and_then_carry_a_debt(ann: User, x: Int) -> Int {
+  ship_on(ann, in_2026(2, 1), ["A1", "A2", "A3"], 500)
+  claim_id = collect(ann, x, ["A1", "A2", "A3"], 150).int_at("id")
+  a3_sale = created_id(post_report(ann, sale_on(in_2026(2, 20), "A3")))
+  expect drafts(ann.client)
+    == [ShownDraft { dealer_id: ann.id, credited: 150, taken_back: 50, total: 100 }]
+  expect conflict_code(post_closing(admin(), ann, 150)) == "amount_differs"
+  first = close(ann, 100)
+  expect outcome(first) == (1, "100.00", "0.00")
+
+  credits = List.filled_by(3, at => {
+    ShownLine { credit_id: at + 1, serial: "A{at + 1}", claim_id, cut_id: x, amount: 50 }
+  })
+
+  expect lines_of(first) == credits + [credits[2].taken_back(1, a3_sale)]
+  expect drafts(ann.client).is_empty()
+  for does_collect in [false, true] {
+    expect conflict_code(post_closing(admin(), ann, 0, does_collect)) == "nothing_to_settle"
+  }
+
+  path = "/statements/{first.int_at("id")}"
+  first_lines = ann.client.get("{path}/lines").body
+  a2_sale = created_id(post_report(ann, sale_on(in_2026(2, 25), "A2")))
+  second = close(ann, -50)
+  expect second.json_at("total") == "-50.00" and outcome(second) == (2, "0.00", "-50.00")
+  expect lines_of(second) == [credits[1].taken_back(1, a2_sale)]
+  expect totals(ann).ends_with(`"net":50.00,"settled":100.00,"outstanding":-50.00}`)
+  expect drafts(ann.client) == [ShownDraft { dealer_id: ann.id, brought_forward: -50, total: -50 }]
+  expect ann.client.get(path).body == first.body
+  expect ann.client.get("{path}/lines").body == first_lines
+  a2_sale
+}
+
+test "a dealer is paid, runs into debt, and pays that off from later credits" {
+  with_server(() => {
+    (ann, rita, _) = (add_user("ann"), add_user("rita", "reviewer"), add_product())
+    x = created_id(post_cut(in_2026(3, 1), 500, 450))
+    a2_sale = pay_and_then_carry_a_debt(ann, x)
+
+    y = created_id(post_cut(in_2026(4, 1), 450, 420))
+    _ = collect(ann, y, ["A1"], 30)
+    third = close(ann, -20)
+    expect sums(third) == ["-50.00", "30.00", "0.00", "-20.00"]
+    expect outcome(third) == (3, "0.00", "-20.00")
+
+    expect void(rita.client, a2_sale).status() == 200
+    _ = (collect(ann, x, ["A2"], 50), collect(ann, y, ["A2"], 30))
+    fourth = close(ann, 60, does_collect: true)
+    expect sums(fourth) == ["-20.00", "80.00", "0.00", "60.00"]
+    expect outcome(fourth) == (4, "60.00", "0.00")
+    expect cuts_of(fourth)
+      == [ShownCut { cut_id: x, credited: 50 }, ShownCut { cut_id: y, credited: 30 }]
+    expect totals(ann)
+      == `{"credited":260.00,"taken_back":100.00,"net":160.00,"settled":160.00,"outstanding":0.00}`
+  })
+}
+
+// Returns the right cut.
+fn bill_for_a_mistyped_cut(bo: User) -> Int {
+  serials = ["B1", "B2"]
+  ship_on(bo, in_2026(4, 5), serials, 420)
+  mistyped = created_id(post_cut(in_2026(5, 1), 420, 40))
+  claim_id = collect(bo, mistyped, serials, 760).int_at("id")
+  expect outcome(close(bo, 760)) == (1, "760.00", "0.00")
+
+  expect reverse_claim(admin(), claim_id).status() == 200
+  expect admin().delete("/price-cuts/{mistyped}").status() == 204
+  z = created_id(post_cut(in_2026(5, 1), 420, 400))
+  _ = collect(bo, z, serials, 40)
+  second = close(bo, -720)
+  expect second.json_at("total") == "-720.00" and outcome(second) == (2, "0.00", "-720.00")
+  expect cuts_of(second)
+    == [ShownCut { cut_id: mistyped, taken_back: 760 }, ShownCut { cut_id: z, credited: 40 }]
+  expect lines_of(second).map(line => line.kind) == ["take_back", "take_back", "credit", "credit"]
+  expect not bo.client.get("/statements/{second.int_at("id")}/lines").contains("taken_back_for")
+
+  expect conflict_code(post_closing(admin(), bo, -720)) == "nothing_to_settle"
+  third = close(bo, -720, does_collect: true)
+  expect outcome(third) == (3, "-720.00", "0.00") and lines_of(third).is_empty()
+  expect totals(bo).ends_with(`"net":40.00,"settled":40.00,"outstanding":0.00}`)
+  z
+}
+
+test "a debt is billed, and only an admin closes a statement, even one that comes to nothing" {
+  with_server(() => {
+    (bo, cy, rita) = (add_user("bo"), add_user("cy"), add_user("rita", "reviewer"))
+    _ = add_product()
+    z = bill_for_a_mistyped_cut(bo)
+
+    shipment_id = created_id(post_shipment(shipment_body(cy, in_2026(4, 5), ["C1"], 420)))
+    _ = collect(cy, z, ["C1"], 20)
+    expect void(admin(), shipment_id).status() == 200
+    expect drafts(bo.client).is_empty() and drafts(bo.client, "dealer_id={cy.id}").is_empty()
+    expect drafts(rita.client)
+      == [ShownDraft { dealer_id: cy.id, credited: 20, taken_back: 20, total: 0 }]
+    for user in [rita, cy] { expect post_closing(user.client, cy, 0).status() == 403 }
+    expect admin().post("/dealers/{cy.id}/statements", "\{}").status() == 400
+
+    closed = close(cy, 0)
+    expect outcome(closed) == (1, "0.00", "0.00") and lines_of(closed).size == 2
+    for part in ["", "/lines"] {
+      expect bo.client.get("/statements/{closed.int_at("id")}{part}").status() == 404
+    }
+
+    expect statements_of(bo.client) == [(bo.id, 1), (bo.id, 2), (bo.id, 3)]
+    expect post_closing(admin(), User { ..cy, id: 99 }, 0).status() == 404
   })
 }
 
