@@ -68,10 +68,15 @@ fn main() {
   var opened = db.open_from_settings(db.all_serializable())
   opened.migrate<database.Migrations>()
 
+  // Closing a statement is the exception. It reads all of a dealer's credits, and can take seconds.
+  // If it were serializable it would conflict with other writes, and pause them while it tried
+  // again.
+  for_closings = settings.give(db.open_from_settings(db.all_read_committed()))
+
   // Up to four cores serve requests. They share what's created above, and the database's
   // connections.
   cores.each(config.core_count(port), _ => {
-    with Db = opened {
+    with Db = opened, settings.Given = for_closings {
       http.serve(
         host,
         port,

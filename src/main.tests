@@ -1118,6 +1118,169 @@ test "credits and take-backs that were stored before there were statements begin
   })
 }
 
+test "of two closings at once, one is refused, and repeating the other gives the same statement" {
+  set_time_limit(120s)
+  with_stock((Cast { ann, to_90, .. }) => {
+    _ = collect(ann, to_90, ["A"], 10)
+    clients = ["j", "k"].map(key => admin().with_header("idempotency-key", key))
+    replies = simulate(only: [], () => tasks.map_index(2, at => post_closing(clients[at], ann, 10)))
+    won = Int(replies[1].status() == 201)
+    expect conflict_code(replies[1 - won]) == "nothing_to_settle"
+
+    _ = collect(ann, to_90, ["B"], 10)  // The draft has the same total again.
+    again = post_closing(clients[won], ann, 10)
+    expect again.status() == 201 and again.body == replies[won].body
+    expect statements_of(admin()) == [(ann.id, 1)]
+  })
+}
+
+test "a closing that's retried after a lost reply makes one statement" {
+  set_time_limit(120s)
+  with_stock((Cast { ann, to_90, .. }) => {
+    _ = collect(ann, to_90, ["A"], 10)
+    careful = admin().with_header("idempotency-key", "k")
+    _ = simulate(only: [:lost_reply], () => post_closing(careful, ann, 10))
+    expect outcome(post_closing(careful, ann, 10)) == (1, "10.00", "0.00")
+    expect statements_of(admin()) == [(ann.id, 1)]
+  })
+}
+
+test "a closing's idempotency key works as any other write's does" {
+  with_stock((Cast { ann, bo, to_90, .. }) => {
+    al = add_user("al", "admin")
+    _ = collect(ann, to_90, ["A"], 10)
+    careful = admin().with_header("idempotency-key", "k")
+
+    // That leaves it unused.
+    expect conflict_code(post_closing(careful, ann, 9)) == "amount_differs"
+    expect post_closing(careful, ann, 10).status() == 201
+    expect post_closing(careful, ann, 10).header("x-already-done") == "1"
+    for reused in [
+      post_closing(careful, ann, 10, does_collect: true),
+      post_closing(careful, bo, 10),
+      careful.post("/products", `{"sku":"RADIO","name":"Radio"}`),
+    ] {
+      expect conflict_code(reused) == "key_reused"
+    }
+
+    als = al.client.with_header("idempotency-key", "k")
+    expect conflict_code(post_closing(als, ann, 10)) == "nothing_to_settle"
+  })
+}
+
+test "an entry that's made during a closing is either on that statement's total or left open" {
+  set_time_limit(120s)
+  (is_sale, head_start) = (each(true, false), each(0ms, 30ms, 60ms, 90ms))
+  with_stock((Cast { ann, rita, to_90, .. }) => {
+    (_, pending) = (collect(ann, to_90, ["A"], 10), file(ann, to_90, ["B"]))
+    replies = simulate(only: [], () => tasks.map_index(2, at => {
+      if at == 0 {
+        return if is_sale { report(ann, "sale", 9, ["A"]) } else { approve(rita, pending, 10) }
+      }
+
+      wait(head_start)
+      post_closing(admin(), ann, 10)
+    }))
+
+    var left = if is_sale {
+      ShownDraft { dealer_id: ann.id, taken_back: 10, total: -10 }
+    } else {
+      ShownDraft { dealer_id: ann.id, credited: 10, total: 10 }
+    }
+
+    if replies[1].status() == 201 {
+      expect lines_of(replies[1]).map(line => (line.kind, line.serial)) == [("credit", "A")]
+    } else {
+      expect conflict_code(replies[1]) == "amount_differs"
+      left.credited += 10
+      left.total += 10
+    }
+
+    expect drafts(ann.client) == [left] and balance(ann) == if is_sale { "0.00" } else { "20.00" }
+    _ = close(ann, left.total)
+    expect drafts(ann.client).all(draft => draft.credited == 0 and draft.taken_back == 0)
+  })
+}
+
+// For that long, a closing stops at its last step, with its lines added and its locks held.
+fn stall_closings(duration: Duration) {
+  with db.Pool = db.new_pool(), db.Db = test_db.of_scene() {
+    db.transaction_no_retry(tx => {
+      _ = tx.execute_and_count("lock table statement in share mode")
+      _ = tasks.sleep(duration)
+    })
+  }
+}
+
+test "nothing waits for a closing that's under way, and what's taken back goes on the next statement" {
+  with_stock((Cast { ann, rita, to_90, to_80, .. }) => {
+    shipment_id = ship(ann, 1, ["D"])
+    _ = collect(ann, to_90, ["A", "B", "D"], 30)
+    claim_id = collect(ann, to_80, ["B"], 10).int_at("id")
+    _ = tasks.map_index(3, at => {
+      if at == 0 { return stall_closings(2.5s) }
+      wait(200ms)
+      if at == 1 {
+        expect lines_of(close(ann, 40)).size == 4
+        return
+      }
+
+      wait(300ms)
+      expect report(ann, "sale", 9, ["A"]).int_at("taken_back.size") == 1
+      expect void(admin(), shipment_id).int_at("taken_back.size") == 1
+      expect reverse_claim(admin(), claim_id).status() == 200
+      expect admin().delete("/price-cuts/{to_80}").status() == 204
+      expect approve(rita, file(ann, to_90, ["C"]), 10).status() == 200
+      expect statements_of(admin()).is_empty()
+    })
+
+    expect lines_of(close(ann, -20)).map(line => (line.serial, line.credit_statement))
+      == [("A", some(1)), ("D", some(1)), ("B", some(1)), ("C", none)]
+  })
+}
+
+// If they were serializable, one would run again, and find that its total had changed.
+test "two dealers' closings don't conflict with each other, or with late sales" {
+  with_stock((Cast { ann, bo, to_90, .. }) => {
+    _ = (ship(bo, 1, ["D"]), collect(ann, to_90, ["A"], 10), collect(bo, to_90, ["D"], 10))
+    _ = tasks.map_index(4, at => {
+      if at == 2 { return stall_closings(2.5s) }
+      wait(200ms)
+      if at < 2 {
+        _ = close([ann, bo][at], 10)
+        return
+      }
+
+      wait(500ms)
+      _ = (report(ann, "sale", 9, ["A"]), report(bo, "sale", 9, ["D"]))
+    })
+
+    expect drafts(admin()).map(draft => draft.total) == [-10, -10]
+  })
+}
+
+test "more closings than there are connections wait their turn, and don't hold up a report" {
+  with_stock((Cast { ann, to_90, .. }) => {
+    _ = collect(ann, to_90, ["A", "B"], 20)
+    statuses = tasks.map_index(22, at => {
+      if at == 0 {
+        stall_closings(2.5s)
+        return none
+      }
+
+      wait(200ms)
+      if at > 1 { return some(post_closing(admin(), ann, 20).status()) }
+
+      wait(1s)
+      _ = report(ann, "sale", 9, ["A"])
+      expect statements_of(admin()).is_empty()
+      none
+    })
+
+    expect statuses.filter_map(status => status).sorted() == [201] + List.filled(19, 409)
+  })
+}
+
 // ## Stock
 
 data StockItem is json.Json { serial: Text, in_transit: Bool, unit_price: Price, net_cost: Money }

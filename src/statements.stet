@@ -3,18 +3,21 @@
 import error
 import format { Flat }
 import json { Json }
+import settings
 import sql { Row }
-import server/db { Page, Tx }
-import server/http { Created }
+import server/db { Db, Page, Tx }
+import server/http { Created, SignedIn }
+import server/repeats
 import server/row
-import server/verbs { Verbs }
-import ./access { Admin, Scope, Viewer }
+import server/slots
+import server/verbs { Caller, Verbs }
+import ./access { Account, Admin, Scope, Viewer }
 import ./settlement { Outcome, Sums }
 import ./values { Code, Money, Paging, Price }
 
 pub fn add_routes(edit router: http.Router<Text>) {
   router.read("GET /statement-drafts", list_drafts)
-  router.change("POST /dealers/:dealer_id/statements", close)
+  router.writes(closing_route, queue_closing)
   router.read("GET /statements", list_statements)
   router.query("GET /statements/:id", show_statement)
   router.query("GET /statements/:id/lines", list_lines)
@@ -135,12 +138,48 @@ fn list_lines(viewer: Viewer, edit tx: Tx, id: Int, paging: Paging) -> Page<Line
 // The total is the one that the admin saw, which an approval or a take-back may have changed.
 data Closing is Json { total: Money, collect: Bool? }
 
+data ClosingRequest { dealer_id: Int, closing: Closing }
+
+const closing_route = http.plan<http.Writes, Text, SignedIn<Text>>(
+  "POST /dealers/:dealer_id/statements",
+  Admin.checks,
+  http.taken_by<ClosingRequest>,
+  role: Admin.role,
+)
+
+// In each copy of the server, so that closings leave most of its connections to other requests.
+const max_closings_at_once = 4
+
+fn queue_closing(call: http.Call<SignedIn<Text>>) -> http.Response {
+  slots.run_when_free("closings", () => max_closings_at_once, 20s, () => close_once(call))
+    else fail error.new(429, "Too many statements are being closed.", code: "busy")
+}
+
+// This is what `router.change` does, but on the read committed database that main gives.
+fn close_once(call: http.Call<SignedIn<Text>>) -> http.Response {
+  with Db = settings.Given<db.Database>.get() {
+    key = repeats.key_sent(call)
+    verbs.change_once<http.Router<Text>, Admin, ClosingRequest, Created<Detail>, error.Error>(
+      call,
+      key,
+      :optional,
+      (admin, tx) => {
+        ClosingRequest { dealer_id, closing } = call.inputs<ClosingRequest>()
+        Created(close(edit tx, admin, dealer_id, closing))
+      },
+    )
+  }
+}
+
 data Latest is Row { number: Int = 0, carried_forward: Money = 0 }
 
 // The lines come first, so that the sums are theirs, whatever is granted or taken back meanwhile. A
 // refusal rolls them back.
-fn close(admin: Admin, edit tx: Tx, dealer_id: Int, closing: Closing) -> Created<Detail> {
-  if not access.is_dealer(edit tx, dealer_id) { fail error.not_found() }
+fn close(edit tx: Tx, admin: Admin, dealer_id: Int, closing: Closing) -> Detail {
+  // One dealer's closings take turns. A row that only refers to the account doesn't wait for this
+  // lock.
+  account = error.found(tx.find_for_update<Account>(access.accounts_for_admin(admin), dealer_id))
+  if account.role is not :dealer { fail error.not_found() }
 
   latest = tx.one<Latest>("""
     select number, carried_forward from {access.statements(:dealer(dealer_id))}
@@ -165,7 +204,7 @@ fn close(admin: Admin, edit tx: Tx, dealer_id: Int, closing: Closing) -> Created
   }
 
   summary = insert(edit tx, admin, dealer_id, number, sums, outcome)
-  Created(Detail { summary: Flat(summary), cuts })
+  Detail { summary: Flat(summary), cuts }
 }
 
 // `except` reads each side once. With `not exists`, Postgres may scan the lines again for each
