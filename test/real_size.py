@@ -1,81 +1,9 @@
 #!/usr/bin/env python3
 """Runs two copies of the built server on one database, with the largest requests and with races."""
-import json
-import os
-import subprocess
 import time
-import urllib.error
-import urllib.request
 from concurrent.futures import ThreadPoolExecutor
-from decimal import Decimal
 
-ADMIN = "an-admin-token-for-this-test"
-PORTS = [int(os.environ["PORT"]) + at for at in range(2)]
-
-
-def call(token, path, body=None, copy=0):
-    request = urllib.request.Request(
-        f"http://127.0.0.1:{PORTS[copy]}{path}",
-        data=None if body is None else json.dumps(body).encode(),
-        headers={"authorization": f"Bearer {token}", "content-type": "application/json"},
-    )
-    try:
-        reply = urllib.request.urlopen(request, timeout=60)
-    except urllib.error.HTTPError as refusal:
-        reply = refusal
-    return reply.status, json.loads(reply.read(), parse_float=Decimal)
-
-
-def ok(token, path, body=None, copy=0):
-    status, reply = call(token, path, body, copy)
-    assert status in (200, 201), (path, status, reply)
-    return reply
-
-
-def wait_for(port):
-    for _ in range(600):
-        try:
-            return urllib.request.urlopen(f"http://127.0.0.1:{port}/healthz", timeout=5)
-        except OSError:
-            time.sleep(0.1)
-    raise SystemExit("the server didn't start")
-
-
-class Dealer:
-    def __init__(self, name):
-        self.id = ok(ADMIN, "/accounts", {"name": name, "role": "dealer"})["id"]
-        self.token = ok(ADMIN, f"/accounts/{self.id}/token", {})["token"]
-        self.references = iter(range(10**6))
-
-    def movement(self, day, serials):
-        return {"reference": str(next(self.references)), "day": day, "serials": serials}
-
-    def ship(self, product, price, serials):
-        terms = {"dealer_id": self.id, "product_id": product, "unit_price": price}
-        return ok(ADMIN, "/shipments", self.movement("2020-01-01", serials) | terms)
-
-    def report(self, kind, day, serials, copy=0):
-        body = self.movement(day, serials) | {"kind": kind}
-        return ok(self.token, f"/dealers/{self.id}/reports", body, copy)
-
-    def claim(self, cut, serials):
-        return ok(self.token, "/claims", {"cut_id": cut, "serials": serials})
-
-    def collect(self, cut, serials, amount):
-        path = f"/claims/{self.claim(cut, serials)['id']}"
-        return ok(ADMIN, f"{path}/approve", {"amount": amount})["id"]
-
-    def balance(self):
-        return ok(self.token, f"/dealers/{self.id}/balance")["net"]
-
-
-def add_product(sku):
-    return ok(ADMIN, "/products", {"sku": sku, "name": sku})["id"]
-
-
-def add_cut(product, day, old, new):
-    body = {"product_id": product, "effective_on": day, "old_price": old, "new_price": new}
-    return ok(ADMIN, "/price-cuts", body)["id"]
+from api import ADMIN, PORTS, Dealer, add_cut, add_product, call, ok, two_copies
 
 
 def largest_requests():
@@ -112,6 +40,9 @@ def largest_requests():
     assert len(ok(ADMIN, reports, sale)["taken_back"]) == 1000
     assert ann.balance() == 0
     ok(ADMIN, f"/movements/{shipment['id']}/void", {"note": "Wrong dealer."})
+
+    status, statement = ann.close(0)
+    assert status == 201 and statement["credited"] == statement["taken_back"] == price * 3000
 
 
 def races():
@@ -157,19 +88,45 @@ def reversal_races():
             assert cy.balance() == 20 * (turn + 1)
 
 
-servers = [
-    subprocess.Popen(
-        [os.environ["PROGRAM"]], env=os.environ | {"PORT": str(port), "ADMIN_TOKEN": ADMIN}
-    )
-    for port in PORTS
-]
-try:
-    for port in PORTS:
-        wait_for(port)
+def closing_races():
+    """Both copies close a statement, while one credit is approved and another is taken back."""
+    di, product = Dealer("di"), add_product("CLOSE")
+    cut = add_cut(product, "2020-02-01", 100, 90)
+    with ThreadPoolExecutor(4) as pool:
+        for turn in range(40):
+            kept, sold = f"stated-{turn}", f"stated-and-sold-{turn}"
+            di.ship(product, 100, [kept, sold])
+            di.collect(cut, [sold], 10)
+            approval = f"/claims/{di.claim(cut, [kept])['id']}/approve"
+            total = di.drafts()[0]["total"]
+            calls = [
+                pool.submit(di.report, "sale", "2020-01-31", [sold], turn % 2),
+                pool.submit(ok, ADMIN, approval, {"amount": 10}),
+            ]
+            time.sleep(turn % 8 / 1000)
+            closings = [pool.submit(di.close, int(total), copy) for copy in range(2)]
+            for each in calls:
+                each.result()
+            for status, reply in [closing.result() for closing in closings]:
+                assert status == 201 or reply["code"] in ("amount_differs", "nothing_to_settle")
+
+    for draft in di.drafts():
+        assert di.close(int(draft["total"]))[0] == 201
+
+    statements = ok(di.token, "/statements")["items"]
+    assert [each["number"] for each in statements] == list(range(1, len(statements) + 1))
+    assert sum(each["settled"] for each in statements) == di.balance() == 400
+    entries = []
+    for credit in ok(di.token, "/credits")["items"]:
+        entries.append((credit["id"], "credit"))
+        if "taken_back_at" in credit:
+            entries.append((credit["id"], "take_back"))
+    lines = [line for each in statements for line in di.lines(each)]
+    assert sorted((line["credit_id"], line["kind"]) for line in lines) == entries
+
+
+with two_copies():
     largest_requests()
     races()
     reversal_races()
-finally:
-    for server in servers:
-        server.terminate()
-        server.wait()
+    closing_races()
