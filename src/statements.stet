@@ -176,6 +176,12 @@ data Latest is Row { number: Int = 0, carried_forward: Money = 0 }
 // The lines come first, so that the sums are theirs, whatever is granted or taken back meanwhile. A
 // refusal rolls them back.
 fn close(edit tx: Tx, admin: Admin, dealer_id: Int, closing: Closing) -> Detail {
+  // Postgres keeps the plan that checks a line's credit. One from when there were few credits would
+  // scan them all for each line. With scans off, JIT would be tried on any query that can't avoid
+  // one.
+  tx.execute("set local enable_seqscan = off")
+  tx.execute("set local jit = off")
+
   // One dealer's closings take turns. A row that only refers to the account doesn't wait for this
   // lock.
   account = error.found(tx.find_for_update<Account>(access.accounts_for_admin(admin), dealer_id))
