@@ -342,5 +342,31 @@ pub Migrations is db.Schema {
             references credit (id, dealer_id, cut_id, amount))
         """,
     ),
+    db_rules.on_update("statement_is_final", "statement", "false"),
+    db_rules.on_delete("statement_is_kept", "statement", "false"),
+    db_rules.on_update("statement_line_is_final", "statement_line", "false"),
+    db_rules.on_delete("statement_line_is_kept", "statement_line", "false"),
+    // Every line has a positive amount, so this also stops one being added to a closed statement.
+    db_rules.always(
+      "statement_adds_up",
+      "statement",
+      """
+        (credited, taken_back) = (
+          select coalesce(sum(line.amount) filter (where line.kind = 'credit'), 0),
+            coalesce(sum(line.amount) filter (where line.kind = 'take_back'), 0)
+          from statement_line line
+          where line.dealer_id = statement.dealer_id and line.number = statement.number)
+        """,
+    ),
+    db_rules.always(
+      "statement_follows_the_last",
+      "statement",
+      """
+        (number = 1 and brought_forward = 0) or exists (
+          select 1 from statement earlier
+          where earlier.dealer_id = statement.dealer_id and earlier.number = statement.number - 1
+            and earlier.carried_forward = statement.brought_forward)
+        """,
+    ),
   ]
 }

@@ -1281,6 +1281,84 @@ test "more closings than there are connections wait their turn, and don't hold u
   })
 }
 
+// A statement with one line, to write without the server. As it stands, it's Ann's true third one.
+data ForgedStatement {
+  dealer_id: Int = 2,
+  number: Int = 3,
+  brought_forward: Money = -10,
+  credited: Money = 10,
+  taken_back: Money = 0,
+  total: Money = 0,
+  settled: Money = 0,
+  carried_forward: Money = 0,
+  credit_id: Int = 2,
+  cut_id: Int = 1,
+  amount: Money = 10,
+}
+
+fn ForgedStatement.is_refused(self) -> Bool {
+  is_refused("""
+    with line as (
+      insert into statement_line (dealer_id, number, credit_id, kind, cut_id, amount)
+      values ({@dealer_id}, {@number}, {@credit_id}, 'credit', {@cut_id}, {@amount})
+    )
+    insert into statement
+      (dealer_id, number, brought_forward, credited, taken_back, total, settled, carried_forward, closed_by)
+    values ({@dealer_id}, {@number}, {@brought_forward}, {@credited}, {@taken_back}, {@total}, {@settled},
+      {@carried_forward}, 1)
+    """)
+}
+
+// Ann's first credit is paid, and then taken back and carried forward. Her second is open.
+fn with_statements(scene: fn(Cast)) {
+  with_stock(cast => {
+    Cast { ann, to_90, .. } = cast
+    _ = (collect(ann, to_90, ["A"], 10), close(ann, 10))
+    _ = (report(ann, "sale", 9, ["A"]), close(ann, -10), collect(ann, to_90, ["B"], 10))
+    scene(cast)
+  })
+}
+
+test "the database itself refuses a statement that breaks a rule" {
+  with_statements((Cast { bo, .. }) => {
+    for forgery in [
+      ForgedStatement { credit_id: 1 },
+      ForgedStatement { dealer_id: bo.id, number: 1, brought_forward: 0, total: 10, settled: 10 },
+      ForgedStatement { cut_id: 2 },
+      ForgedStatement { amount: 11, credited: 11, total: 1, settled: 1 },
+      ForgedStatement { credited: 11, total: 1, settled: 1 },
+      ForgedStatement { taken_back: 1, total: -1, settled: -1 },
+      ForgedStatement { number: 2, brought_forward: 0, total: 10, settled: 10 },
+      ForgedStatement { number: 4 },
+      ForgedStatement { brought_forward: 0, total: 10, settled: 10 },
+      ForgedStatement { total: 1, settled: 1 },
+      ForgedStatement { settled: 1 },
+      ForgedStatement { settled: 1, carried_forward: -1 },
+    ] {
+      expect forgery.is_refused()
+    }
+
+    expect not ForgedStatement {}.is_refused()
+  })
+}
+
+test "the database itself keeps a closed statement and its lines as they are" {
+  with_statements(_ => {
+    expect is_refused("update statement set settled = -10, carried_forward = 0 where number = 2")
+    expect is_refused("update statement_line set credit_id = 2 where number = 1")
+    expect is_refused("""
+      with line as (delete from statement_line where number = 2) delete from statement where number = 2
+      """)
+    expect is_refused("""
+      with line as (delete from statement_line where number = 1)
+      insert into statement_line values (2, 1, 2, 'credit', 1, 10)
+      """)
+    for number in [2, 3] {
+      expect is_refused("insert into statement_line values (2, {number}, 2, 'credit', 1, 10)")
+    }
+  })
+}
+
 // ## Stock
 
 data StockItem is json.Json { serial: Text, in_transit: Bool, unit_price: Price, net_cost: Money }
