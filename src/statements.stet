@@ -17,10 +17,12 @@ import ./values { Code, Money, Paging, Price }
 
 pub fn add_routes(edit router: http.Router<Text>) {
   router.read("GET /statement-drafts", list_drafts)
-  router.writes(closing_route, queue_closing)
   router.read("GET /statements", list_statements)
   router.query("GET /statements/:id", show_statement)
   router.query("GET /statements/:id/lines", list_lines)
+
+  // A statement can't be split, so a dealer whose entries took too long could never be paid.
+  router.with(http.Options { time_limit: 30m }, group => group.writes(closing_route, queue_closing))
 }
 
 data DealerFilter is http.Query { dealer_id: Int? = none }
