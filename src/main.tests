@@ -1682,7 +1682,8 @@ test "a debt is billed, and only an admin closes a statement, even one that come
 // ## Against what really happened
 // Two units move between two dealers and the manufacturer. Some of that is reported late, some
 // reports are mistakes that are voided later, the dealers claim whenever they like, and an admin
-// reverses some of the claims. The server's credits are compared with a model's after every step.
+// reverses some of the claims and closes statements. The server's credits and drafts are compared
+// with a model's after every step.
 // Whenever a unit's records are complete, the server also has to know who really had it.
 
 type Which = Int where 0 <= it <= 1
@@ -1767,7 +1768,12 @@ data TrueCredit {
   amount: Money,
   stands: Bool = true,
   taken_back_for: Int? = none,
+  statement: Int? = none,  // The number of the one that it's on.
+  is_take_back_stated: Bool = false,
 }
+
+data TrueAccount { statements: Int = 0, settled: Money = 0, carried_forward: Money = 0 }
+data TrueClosing { dealer: Which, does_collect: Bool }
 
 data World {
   dealers: [User; 2],
@@ -1778,6 +1784,8 @@ data World {
   credits: List<TrueCredit> = [],
   claims_filed: Int = 0,
   reversed_ids: List<Int> = [],
+  accounts: [TrueAccount; 2] = [TrueAccount {}, TrueAccount {}],
+  closed: List<(Reply, List<ShownLine>)> = [],
   // By unit and cut, as the server's stock lists have it.
   found: [[Holder?; 3]; 2] = [[none; 3]; 2],
   counter: Int = 0,
@@ -1893,6 +1901,78 @@ fn World.reverse_one(edit self, pick: Size) {
   }
 }
 
+// The lines that the dealer's next statement would have.
+fn World.open_entries(self, dealer: Which) -> List<ShownLine> {
+  var lines = List<ShownLine>()
+  for at, credit in @credits {
+    if credit.holder.dealer != dealer { continue }
+
+    line = ShownLine {
+      credit_id: at + 1,
+      serial: true_serials[credit.unit],
+      claim_id: credit.claim_id,
+      cut_id: credit.cut + 1,
+      amount: credit.amount,
+    }
+
+    if credit.statement is none { lines.push(line) }
+    if not credit.stands and not credit.is_take_back_stated {
+      number = credit.statement else (@accounts[dealer].statements + 1)
+      lines.push(line.taken_back(number, credit.taken_back_for))
+    }
+  }
+
+  lines
+}
+
+fn sum_of(kind: Str, lines: [ShownLine]) -> Money {
+  lines.filter(line => line.kind == kind).sum(line => line.amount)
+}
+
+fn World.draft(self, dealer: Which) -> ShownDraft? {
+  (lines, brought_forward) = (@open_entries(dealer), @accounts[dealer].carried_forward)
+  if lines.is_empty() and brought_forward == 0 { return none }
+
+  (credited, taken_back) = (sum_of("credit", lines), sum_of("take_back", lines))
+  total = brought_forward + credited - taken_back
+  ShownDraft { dealer_id: @dealers[dealer].id, brought_forward, credited, taken_back, total }
+}
+
+fn World.close(edit self, closing: TrueClosing) {
+  TrueClosing { dealer, does_collect } = closing
+  (lines, draft) = (@open_entries(dealer), @draft(dealer))
+  total = draft?.total else 0
+  reply = post_closing(admin(), @dealers[dealer], total, does_collect)
+  if lines.is_empty() and not (does_collect and total < 0) {
+    expect conflict_code(reply) == "nothing_to_settle"
+    return
+  }
+
+  number = @accounts[dealer].statements + 1
+  settled = if does_collect { total } else { max(total, 0) }
+  expect some(json.decode<ShownDraft>(reply.body)) == draft
+  expect outcome(reply) == (number, settled.text(), (total - settled).text())
+  expect cuts_of(reply) == [1, 2, 3].filter_map(cut_id => {
+    of_cut = lines.filter(line => line.cut_id == cut_id)
+    if of_cut.is_empty() { return none }
+    ShownCut { cut_id, credited: sum_of("credit", of_cut), taken_back: sum_of("take_back", of_cut) }
+  })
+
+  @closed.push((reply, lines))
+  @accounts[dealer] = TrueAccount {
+    statements: number,
+    settled: @accounts[dealer].settled + settled,
+    carried_forward: total - settled,
+  }
+
+  for edit credit in @credits {
+    if credit.holder.dealer == dealer {
+      credit.statement = credit.statement else number
+      credit.is_take_back_stated = not credit.stands
+    }
+  }
+}
+
 fn World.move(edit self, move: Move) {
   // This keeps it in January, and within a dealer's quota of reports even with the mistakes.
   if @truth[move.unit].moves == 30 { return }
@@ -1922,6 +2002,7 @@ fn World.play(edit self, event: Event) {
     :reverse_one(pick) => @reverse_one(pick)
   }
 
+  expect drafts(admin()) == [@draft(0), @draft(1)].filter_map(draft => draft)
   listed = admin().get("/credits").body
   expect json.decode<TakeBackPage>(listed).items.map(item => item.taken_back_at is none)
     == @credits.map(credit => credit.stands)
@@ -1959,6 +2040,7 @@ const rising_between: [(Price, Price); 3] = [(100, 90), (110, 95), (95, 80)]
 test "credits end up with whoever really had the stock" (
   deals: [Deal; 2],
   events: [Event; 24],
+  closings: [TrueClosing?; 24],
   does_rise: Bool,
 ) {
   set_time_limit(10m)
@@ -1977,14 +2059,29 @@ test "credits end up with whoever really had the stock" (
       world.move(Move { unit, act: :pass_on, deal, is_same_day: true, is_late: false })
     }
 
-    for event in events { world.play(event) }
+    for at, event in events {
+      world.play(event)
+      if closings[at] is some(closing) { world.close(closing) }
+    }
+
     while not world.late.is_empty() { world.play(:report_latest) }
     while not world.mistakes.is_empty() { world.play(:void_oldest) }
     for cut in 0..3 { world.play(:file_all(cut)) }
 
     for at, dealer in world.dealers {
       kept = world.credits.filter(credit => credit.holder.dealer == at and credit.stands)
-      expect balance(dealer) == kept.sum(credit => credit.amount).text()
+      net = kept.sum(credit => credit.amount)
+      expect balance(dealer) == net.text()
+
+      outstanding = drafts(dealer.client).sum(draft => draft.total)
+      expect world.accounts[at].settled + outstanding == net
+      expect totals(dealer)
+        .ends_with("\"settled\":{net - outstanding},\"outstanding\":{outstanding}}")
+    }
+
+    for (statement, lines) in world.closed {
+      expect admin().get("/statements/{statement.int_at("id")}").body == statement.body
+      expect lines_of(statement) == lines
     }
   })
 }
