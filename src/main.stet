@@ -35,6 +35,10 @@ claim never uses ledger.grant except [claims.approve]
 claim never uses ledger.mark_taken_back except [ledger.take_back_unsupported]
 claim never uses ledger.take_back_claim except [claims.reverse_claim]
 
+// Only a closing writes a statement or its lines.
+claim never uses access.statements_for_admin except [statements.close]
+claim never uses access.statement_lines_for_admin except [statements.close]
+
 fn add_routes(edit router: http.Router<Text>) {
   accounts.add_routes(edit router)
   catalog.add_routes(edit router)

@@ -178,6 +178,24 @@ data Latest is Row { number: Int = 0, carried_forward: Money = 0 }
 // The lines come first, so that the sums are theirs, whatever is granted or taken back meanwhile. A
 // refusal rolls them back.
 fn close(edit tx: Tx, admin: Admin, dealer_id: Int, closing: Closing) -> Detail {
+  // The statement that's saved has its own lines' sums, and what `decide` makes of them for this
+  // request.
+  claim before insert(_, _, saved_for, saved_as, saved_sums, saved_outcome) {
+    saved_for == dealer_id
+      and add_lines(_, _, dealer_id, saved_as) returned _
+      and settlement.decide(saved_sums, closing.total, closing.collect == some(true))
+        == :closed(saved_outcome)
+      and any cuts_on(_, asked_for, asked_number) returned found {
+        asked_for == dealer_id
+          and asked_number == saved_as
+          and saved_sums.credited == found.sum(cut => cut.credited)
+          and saved_sums.taken_back == found.sum(cut => cut.taken_back)
+      }
+  }
+
+  claim before cuts_on(_, _, _) { add_lines returned _ }
+  claim if succeeds { insert returned _ }
+
   // Postgres keeps the plan that checks a line's credit. One from when there were few credits would
   // scan them all for each line. With scans off, JIT would be tried on any query that can't avoid
   // one.
