@@ -10,3 +10,7 @@ limits src/main.stet
   only src/movements, src/stock, src/units may use src/access.valid_movements
   only src/units may use src/access.all_credits
   nobody may use db.unchecked
+
+  // Only a closing runs at read committed.
+  only src/main may use db.all_read_committed
+  only src/main, src/statements may use db.Db.implement
