@@ -111,4 +111,6 @@ The spec is a brief, and the owner has settled these points that it left open.
   come to the same total, they all go on the statement.
 - A closing takes the entries that are open when it looks, which is early in its work. One that's made
   before it answers can still be left for the next statement.
-- A statement of 100,000 entries closes within 10 seconds.
+- A statement of 100,000 entries closes within 10 seconds. A larger one has up to 30 minutes.
+- Each copy of the server closes four statements at once. Others wait for their turn, and after 20
+  seconds answer 429 `busy`, having changed nothing.
