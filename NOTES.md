@@ -1,12 +1,18 @@
 # Notes
 
 ## Open questions about the spec
-There are none.
+1. **Should a shipment's price be lowered under credits that it no longer supports?** The ticket lets
+   a corrected price be lower, and leaves granted credits alone. But a unit that was entered at 500,
+   credited 50 for a cut to 450 and then corrected to 460 would cost 410, which breaks rule 2 and the
+   spec. So just those corrections are refused, with 409 `credits_exceed_price`. An admin can reverse
+   the claims first, and the dealers then claim what the right price supports. If you'd prefer the
+   correction to take those credits back itself, or rule 2 to give way, say so.
 
 ## Rules that must always hold
 1. A dealer is only credited for a unit that it held, or had on its way to it, when the day of the
    cut began.
-2. Successive credits never take a unit's net cost below the newest price.
+2. Successive credits never take a unit's net cost below the newest price, even once its shipment's
+   price has been corrected.
 3. A unit earns a given cut's credit only once, however many dealers it passes through.
 4. A late report of an earlier sale takes back exactly the credit that the unit received, once, and
    touches no other credit.
@@ -25,6 +31,8 @@ There are none.
     `net`.
 13. A statement never stops or delays a late report, a void, a reversal or a cut's withdrawal. What
     they take back goes on the next one.
+14. Only an admin can change a shipment's price, and the price that it was entered with is never lost.
+15. A correction of a price never changes who held a unit, or what a unit cost on another shipment.
 
 ## Settled rules
 The spec is a brief, and the owner has settled these points that it left open.
@@ -75,6 +83,10 @@ The spec is a brief, and the owner has settled these points that it left open.
 15. **Stored credits aren't reassessed when a release changes the rules.** One that the new rules
     don't support stands until its unit's next movement or void, or its claim's reversal. Its unit is
     then missing from that dealer's stock on the cut's day, or is there from another shipment.
+16. **A corrected price counts for every day, and for whichever dealer holds the shipment's units.**
+    Stock lists, pending claims and new claims use it. Credits that have been granted aren't worked
+    out again, and a decided claim keeps its lines. So a unit that was paid too little only gets more
+    if its claim is reversed and it's claimed again.
 
 ## Other rules
 - A report that doesn't fit a unit's history is kept, and listed as a conflict. It moves nothing
@@ -102,6 +114,11 @@ The spec is a brief, and the owner has settled these points that it left open.
 - A movement can't be dated, or a cut claimed, until its day has begun somewhere in the world. Every
   dealer can see a cut as soon as it's entered. A product has at most one cut a day.
 - A `reference` is used once for each dealer and kind of movement, unless that movement is voided.
+- A corrected price has to keep to each cut that a unit's standing credits on that shipment are for,
+  and not only the newest, since a late report can take the newest credit back. That includes a unit
+  that has since been sold, returned or shipped again.
+- A correction to the same price still counts as one. Only the first price and the latest correction
+  are kept. Correcting a voided report answers `not_a_shipment`.
 - A shipment or a transfer with no `arrives_on` arrives on the day that it's sent.
 - A withdrawn cut is no longer listed, and its pending claims can only be rejected. They still show
   what the cut would have paid.
