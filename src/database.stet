@@ -368,5 +368,83 @@ pub Migrations is db.Schema {
             and earlier.carried_forward = statement.brought_forward)
         """,
     ),
+    db.step(
+      "allow_repricing",
+      """
+        alter table movement
+          add first_unit_price numeric(12, 2),
+          add repriced_by bigint references account,
+          add repriced_at timestamptz,
+          add reprice_note text,
+          add constraint repricing_has_its_fields check (
+            num_nonnulls(first_unit_price, repriced_by, repriced_at, reprice_note) in (0, 4)) not valid
+        """,
+    ),
+    db.step(
+      "check_stored_movements",
+      "alter table movement validate constraint repricing_has_its_fields",
+    ),
+    // A report has no price, so this also stops one from being given a first price.
+    db_rules.on_update(
+      "shipment_keeps_its_first_price",
+      "movement",
+      """
+        coalesce(new.first_unit_price, new.unit_price)
+          is not distinct from coalesce(old.first_unit_price, old.unit_price)
+        """,
+    ),
+    // A credit keeps the price that it was worked out from, which its shipment may no longer have.
+    // So the two only have to agree when it's granted.
+    db_rules.on_insert(
+      "credit_has_its_shipments_price",
+      "credit",
+      "exists (select 1 from movement where movement.id = new.shipment_id and movement.unit_price = new.unit_price)",
+    ),
+    db.step(
+      "index_credit_by_shipment",
+      "create index concurrently if not exists credit_by_shipment on credit (shipment_id, serial)",
+    ),
+    // Only a new credit or a lower price can take a net cost down. These two go by the shipment's
+    // price as it then is. One `always` could say both, but it would slow every new movement.
+    db_rules.on_insert(
+      "new_credit_keeps_to_price",
+      "credit",
+      """
+        not exists (
+          select 1 from credit later
+          where later.serial = new.serial and later.shipment_id = new.shipment_id
+            and later.taken_back_at is null and later.cut_price > new.unit_price - (
+              select sum(earlier.amount) from credit earlier
+              where earlier.serial = new.serial and earlier.shipment_id = new.shipment_id
+                and earlier.cut_day <= later.cut_day and earlier.taken_back_at is null))
+        """,
+    ),
+    db_rules.on_update(
+      "new_price_keeps_to_credits",
+      "movement",
+      """
+        new.unit_price is null or new.unit_price >= old.unit_price or not exists (
+          select 1 from credit later
+          where later.shipment_id = new.id
+            and later.taken_back_at is null and later.cut_price > new.unit_price - (
+              select sum(earlier.amount) from credit earlier
+              where earlier.serial = later.serial and earlier.shipment_id = new.id
+                and earlier.cut_day <= later.cut_day and earlier.taken_back_at is null))
+        """,
+    ),
+    db_rules.drop("credit_keeps_to_price"),
+    db.step(
+      "untie_credit_from_shipment_price",
+      """
+        alter table credit
+          drop constraint credit_shipment_id_fkey,
+          add constraint credit_shipment_id_fkey foreign key (shipment_id) references movement not valid
+        """,
+    ),
+    db.step(
+      "check_stored_shipment_ids",
+      "alter table credit validate constraint credit_shipment_id_fkey",
+    ),
+    db.step("drop_shipment_terms", "drop index concurrently if exists shipment_terms"),
   ]
 }

@@ -922,6 +922,60 @@ test "the database itself keeps a reversal and its take-backs together" {
   })
 }
 
+// ## Corrected prices
+
+// Changes the first shipment's price without the server.
+fn is_price_refused(price: Price, first_price: Price? = 100) -> Bool {
+  is_refused("""
+    update movement
+    set unit_price = {price}, first_unit_price = {first_price},
+      repriced_by = 1, repriced_at = now(), reprice_note = 'Forged'
+    where id = 1
+    """)
+}
+
+test "the database itself keeps the price that a shipment was entered with" {
+  with_stock((Cast { ann, .. }) => {
+    expect is_refused("update movement set unit_price = 110")
+    expect is_refused("update movement set unit_price = 110, first_unit_price = 100")
+    expect is_price_refused(110, none) and is_price_refused(110, 110)
+    expect not is_price_refused(110)
+
+    expect is_price_refused(120, 110)
+    expect is_refused("""
+      update movement set first_unit_price = null, repriced_by = null, repriced_at = null, reprice_note = null
+      """)
+    expect not is_price_refused(120)
+
+    sale_id = report(ann, "sale", 2, ["A"]).int_at("id")
+    expect is_refused("""
+      update movement set first_unit_price = 100, repriced_by = 1, repriced_at = now(), reprice_note = 'Forged'
+      where id = {sale_id}
+      """)
+  })
+}
+
+test "the database itself holds credits to their shipment's latest price" {
+  with_stock((Cast { ann, to_90, .. }) => {
+    _ = collect(ann, to_90, ["A"], 10)
+    expect is_price_refused(99.99) and not is_price_refused(105)
+
+    expect Forgery { unit_price: 100 }.is_refused()
+    expect Forgery { unit_price: 105, amount: 15.01 }.is_refused()
+    expect not Forgery { unit_price: 105, amount: 15 }.is_refused()
+    expect is_price_refused(104.99)
+
+    // B's first credit keeps to its own cut's price, but would undercut the later one's.
+    expect not Forgery { serial: "B", unit_price: 105, amount: 20 }.is_refused()
+    earlier = Forgery { serial: "B", unit_price: 105, cut_id: to_90, cut_day: 10, cut_price: 90 }
+    expect Forgery { ..earlier, amount: 5.01 }.is_refused()
+    expect not Forgery { ..earlier, amount: 5 }.is_refused()
+
+    _ = report(ann, "sale", 15, ["A", "B"])
+    expect is_price_refused(99.99) and not is_price_refused(100)
+  })
+}
+
 // ## Statements
 
 data ShownDraft is json.Json {
