@@ -151,7 +151,11 @@ pub fn cuts_for_admin(_: Admin) -> sql.Writable<Cuts, sql.Everyone> { Cuts.rows(
 // ## Movements
 
 pub type Movements {}
-Movements is tables.Shared { name = "movement" }
+
+Movements is tables.Shared {
+  name = "movement"
+  fixed = ["kind", "dealer_id", "day", "to_dealer_id", "arrives_on", "product_id"]
+}
 
 pub Movements is row_ids.Table {
   Key = Int
@@ -173,7 +177,7 @@ pub fn valid_movements() -> sql.Rows<Movements> {
   Movements.rows().where("voided_at is null").read_only()
 }
 
-// main.stet lists the functions that may call this, since a change has to take credits back.
+// main.stet lists the functions that may call this, since a change can affect credits.
 pub fn movements_to_change() -> sql.Writable<Movements, sql.Everyone> {
   Movements.rows().where("voided_at is null")
 }

@@ -20,10 +20,16 @@ import ./stock
 
 // Movements and credits only change through functions that have claims about it. So a new route
 // can't change a unit's history and skip the take-back, or pay without an assessment.
-claim never uses access.movements_to_change except [movements.insert, movements.mark_voided]
+claim never uses access.movements_to_change except [
+  movements.insert,
+  movements.mark_voided,
+  movements.mark_repriced,
+]
+
 claim never uses access.movement_units_to_change except [movements.insert]
 claim never uses movements.insert except [movements.record]
 claim never uses movements.mark_voided except [movements.void]
+claim never uses movements.mark_repriced except [movements.reprice]
 
 claim never uses access.credits_to_change except [
   ledger.grant,

@@ -924,6 +924,87 @@ test "the database itself keeps a reversal and its take-backs together" {
 
 // ## Corrected prices
 
+fn reprice(client: TestClient, movement_id: Int, price: Price, note: Str = "Mistyped") -> Reply {
+  body = json.object().put("unit_price", price).put("note", note)
+  client.post("/movements/{movement_id}/reprice", body.finish())
+}
+
+fn correct(shipment_id: Int, price: Price, note: Str = "Mistyped") -> Reply {
+  reply = reprice(admin(), shipment_id, price, note)
+  expect reply.status() == 200
+  reply
+}
+
+test "a shipment keeps its other fields, and shows its latest correction wherever it's shown" {
+  with_stock((Cast { ann, rita, .. }) => {
+    (al, entered) = (add_user("al", "admin"), admin().get("/movements/1"))
+    expect not entered.contains("first_unit_price") and not entered.contains("reprice")
+
+    same = correct(1, 100, "Checked")
+    expect same.json_at("first_unit_price") == "100.00" and same.int_at("repriced_by") == 1
+
+    wait(1h)
+    corrected = reprice(al.client, 1, 0)
+    repriced_at = corrected.text_at("repriced_at")
+    expect repriced_at.starts_with("2027-03-01T10:")
+    gained = `"first_unit_price":100.00,"repriced_by":5,`
+      + "\"repriced_at\":\"{repriced_at}\","
+      + `"reprice_note":"Mistyped"`
+    expect corrected.body
+      == entered.body
+        .replace(`"unit_price":100.00`, `"unit_price":0.00`)
+        .replace(`"serials"`, gained + `,"serials"`)
+
+    expect admin().get("/movements/1").body == corrected.body
+    for shown in [
+      ann.client.get("/movements/1"),
+      ann.client.get("/movements"),
+      rita.client.get("/units/A"),
+      void(admin(), 1),
+    ] {
+      expect shown.body.contains(gained) and shown.body.contains(`"unit_price":0.00`)
+    }
+  })
+}
+
+test "a correction has the limits of a shipment's price and a void's note" {
+  with_stock(_ => {
+    for body in [
+      `{"note":"Mistyped"}`,
+      `{"unit_price":1000000000.01,"note":"Mistyped"}`,
+      `{"unit_price":0.001,"note":"Mistyped"}`,
+      `{"unit_price":1,"note":""}`,
+    ] {
+      expect admin().post("/movements/1/reprice", body).status() == 400
+    }
+
+    expect reprice(admin(), 1, 1, "é".repeat(2001)).status() == 400
+    _ = correct(1, 1_000_000_000, "é".repeat(2000))
+  })
+}
+
+test "once a price is raised, an earlier cut can be claimed under a later one's credit" {
+  with_stock((Cast { ann, to_90, to_80, .. }) => {
+    id = ship(ann, 1, ["D"], price: 85)
+    _ = (collect(ann, to_80, ["D"], 5), correct(id, 100), collect(ann, to_90, ["D"], 10))
+    expect stock_on(ann, 21).last() == "D 85.00"
+
+    // Each credit is taken back for what it paid, at whichever price it was worked out.
+    taken_back = void(admin(), id)
+    expect [0, 1].map(at => taken_back.json_at("taken_back.{at}.amount")) == ["5.00", "10.00"]
+  })
+}
+
+test "a shipment that was stored and credited before there were corrections can be corrected" {
+  test_db.run(main, database.Migrations.steps[..22], inserts: stored_before_reversals, () => {
+    expect not admin().get("/movements").contains("first_unit_price")
+    credits = admin().get("/credits").body
+    expect correct(1, 120).json_at("first_unit_price") == "100.00"
+    expect stock_on(User { id: 2, client: admin() }, 11) == ["A 110.00"]
+    expect admin().get("/credits").body == credits
+  })
+}
+
 // Changes the first shipment's price without the server.
 fn is_price_refused(price: Price, first_price: Price? = 100) -> Bool {
   is_refused("""
@@ -2243,7 +2324,7 @@ fn with_cut(scene: fn()) {
 fn set_up_dealer(name: Str) -> Customer {
   (dealer, reviewer) = (add_user(name), add_user("reviewer", "reviewer"))
   (kept, sold) = ("{name}-kept", "{name}-sold")
-  _ = ship(dealer, 1, [kept, sold])
+  _ = correct(ship(dealer, 1, [kept, sold], price: 1000), 100)
   _ = reverse_claim(admin(), collect(dealer, 1, [kept], 10).int_at("id"))
   _ = (collect(dealer, 1, [kept, sold], 20), close(dealer, 20))
   _ = (report(dealer, "sale", 5, [sold]), file(dealer, 1, [kept]))
@@ -2258,6 +2339,7 @@ fn set_up_dealer(name: Str) -> Customer {
       "/shipments",
       "/units/*",
       "/movements/:id/void",
+      "/movements/:id/reprice",
       "/claims/:id/approve",
       "/claims/:id/reject",
       "/claims/:id/reverse",

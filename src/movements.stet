@@ -19,6 +19,7 @@ pub fn add_routes(edit router: http.Router<Text>) {
   router.change("POST /shipments", add_shipment)
   router.change("POST /dealers/:dealer_id/reports", add_report)
   router.change("POST /movements/:id/void", void)
+  router.change("POST /movements/:id/reprice", reprice)
   router.read("GET /movements", list_movements)
   router.query("GET /movements/:id", show_movement)
 }
@@ -34,6 +35,11 @@ pub data Summary is Json, Row {
   voided_by: Int?,
   voided_at: Moment?,
   void_note: Text?,
+  // Only a shipment whose price has been corrected has these.
+  first_unit_price: Price?,
+  repriced_by: Int?,
+  repriced_at: Moment?,
+  reprice_note: Text?,
 }
 
 data Detail is Json {
@@ -244,20 +250,46 @@ fn void(reviewer: Reviewer, edit tx: Tx, id: Int, voiding: Voiding) -> Detail {
     fail error.forbidden("Only an admin can void a shipment.")
   }
 
-  if summary.voided_at is not none {
-    fail error.conflict("That movement has been voided.", code: "already_voided")
-  }
-
+  check_not_voided(summary)
   mark_voided(edit tx, reviewer, id, voiding.note)
   serials = serials_of(edit tx, id)
   ledger.take_back_unsupported(edit tx, serials, id)
   detail(edit tx, :everyone, id)
 }
 
+fn check_not_voided(summary: Summary) {
+  if summary.voided_at is not none {
+    fail error.conflict("That movement has been voided.", code: "already_voided")
+  }
+}
+
 fn mark_voided(edit tx: Tx, reviewer: Reviewer, id: Int, note: Note) {
   tx.must_change("""
     update {access.movements_to_change()}
     set voided_by = {access.reviewer_id(reviewer)}, voided_at = now(), void_note = {note}
+    where id = {id}
+    """)
+}
+
+data Repricing is Json { unit_price: Price, note: Note }
+
+// Who held a unit doesn't depend on its price, so there is no credit to take back.
+fn reprice(admin: Admin, edit tx: Tx, id: Int, repricing: Repricing) -> Detail {
+  summary = error.found(tx.find<Summary>(access.movements(:everyone), id))
+  if summary.entry.value.kind is not :shipment {
+    fail error.conflict("Only a shipment has a price.", code: "not_a_shipment")
+  }
+
+  check_not_voided(summary)
+  mark_repriced(edit tx, admin, id, repricing.unit_price, repricing.note)
+  detail(edit tx, :everyone, id)
+}
+
+fn mark_repriced(edit tx: Tx, admin: Admin, id: Int, price: Price, note: Note) {
+  tx.must_change("""
+    update {access.movements_to_change()}
+    set unit_price = {price}, first_unit_price = coalesce(first_unit_price, unit_price),
+      repriced_by = {access.account_id(admin.caller)}, repriced_at = now(), reprice_note = {note}
     where id = {id}
     """)
 }
