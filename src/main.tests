@@ -1563,8 +1563,8 @@ fn in_2026(month: Int, day: Int) -> Date {
   Date.of(2026, month, day) else panic("2026 has that day")
 }
 
-fn ship_on(to: User, day: Date, serials: [Str], price: Price) {
-  expect post_shipment(shipment_body(to, day, serials, price)).status() == 201
+fn ship_on(to: User, day: Date, serials: [Str], price: Price) -> Int {
+  created_id(post_shipment(shipment_body(to, day, serials, price)))
 }
 
 fn sale_on(day: Date, serial: Str) -> json.Writer {
@@ -1576,7 +1576,7 @@ data Correction { cut_id: Int, claim_id: Int }
 // Returns the right cut of April, and Ann's claim on it.
 fn put_mistyped_cut_right(ann: User) -> Correction {
   serials = ["A1", "A2"]
-  ship_on(ann, in_2026(2, 1), serials, 550)
+  _ = ship_on(ann, in_2026(2, 1), serials, 550)
   _ = collect(ann, created_id(post_cut(in_2026(3, 1), 550, 500)), serials, 100)
   mistyped = created_id(post_cut(in_2026(4, 1), 500, 45))
   id = collect(ann, mistyped, serials, 910).int_at("id")
@@ -1602,7 +1602,7 @@ fn put_mistyped_cut_right(ann: User) -> Correction {
 
 // Returns the reversed claim.
 fn reverse_between_late_sales(bo: User, cut_id: Int) -> Int {
-  ship_on(bo, in_2026(3, 5), ["B1", "B2"], 500)
+  _ = ship_on(bo, in_2026(3, 5), ["B1", "B2"], 500)
   id = collect(bo, cut_id, ["B1", "B2"], 100).int_at("id")
   sale = post_report(bo, sale_on(in_2026(3, 20), "B2"))
   expect sale.json_at("taken_back.0.amount") == "50.00"
@@ -1654,7 +1654,7 @@ test "a mistyped cut is put right, and only an admin reverses only an approved c
 test "a reversal leaves the next dealer's credit, and the unit can be claimed again once" {
   with_server(() => {
     (ann, bo, _) = (add_user("ann"), add_user("bo"), add_product())
-    ship_on(ann, in_2026(3, 5), ["C1"], 500)
+    _ = ship_on(ann, in_2026(3, 5), ["C1"], 500)
     april = created_id(post_cut(in_2026(4, 1), 500, 450))
     id = collect(ann, april, ["C1"], 50).int_at("id")
     sending = movement_body(in_2026(4, 10), ["C1"]).put("kind", "transfer")
@@ -1671,7 +1671,7 @@ test "a reversal leaves the next dealer's credit, and the unit can be claimed ag
 test "a dealer can't keep a credit by using up its quota of reports" {
   with_server(() => {
     (cy, rita, _) = (add_user("cy"), add_user("rita", "reviewer"), add_product())
-    ship_on(cy, in_2026(3, 5), ["D1"], 500)
+    _ = ship_on(cy, in_2026(3, 5), ["D1"], 500)
     paid = collect(cy, created_id(post_cut(in_2026(4, 1), 500, 450)), ["D1"], 50)
     for number in 0..50 {
       body = json.object()
@@ -1706,7 +1706,7 @@ fn cuts_of(statement: Reply) -> List<ShownCut> {
 
 // Returns the sale of A2.
 fn pay_and_then_carry_a_debt(ann: User, x: Int) -> Int {
-  ship_on(ann, in_2026(2, 1), ["A1", "A2", "A3"], 500)
+  _ = ship_on(ann, in_2026(2, 1), ["A1", "A2", "A3"], 500)
   claim_id = collect(ann, x, ["A1", "A2", "A3"], 150).int_at("id")
   a3_sale = created_id(post_report(ann, sale_on(in_2026(2, 20), "A3")))
   expect drafts(ann.client)
@@ -1765,7 +1765,7 @@ test "a dealer is paid, runs into debt, and pays that off from later credits" {
 // Returns the right cut.
 fn bill_for_a_mistyped_cut(bo: User) -> Int {
   serials = ["B1", "B2"]
-  ship_on(bo, in_2026(4, 5), serials, 420)
+  _ = ship_on(bo, in_2026(4, 5), serials, 420)
   mistyped = created_id(post_cut(in_2026(5, 1), 420, 40))
   claim_id = collect(bo, mistyped, serials, 760).int_at("id")
   expect outcome(close(bo, 760)) == (1, "760.00", "0.00")
@@ -1811,6 +1811,122 @@ test "a debt is billed, and only an admin closes a statement, even one that come
 
     expect statements_of(bo.client) == [(bo.id, 1), (bo.id, 2), (bo.id, 3)]
     expect post_closing(admin(), User { ..cy, id: 99 }, 0).status() == 404
+  })
+}
+
+// The scene is given cut X, from 500 to 450 on 03-01, and cut Y, from 450 to 420 on 04-01.
+fn with_x_and_y(scene: fn(Int, Int)) {
+  with_server(() => {
+    _ = add_product()
+    x = created_id(post_cut(in_2026(3, 1), 500, 450))
+    scene(x, created_id(post_cut(in_2026(4, 1), 450, 420)))
+  })
+}
+
+// Each unit has its price and its net cost.
+fn costs_on(of: User, day: Date) -> List<Text> {
+  json.decode<StockPage>(of.client.get("/dealers/{of.id}/stock?day={day}").body).items
+    .map(item => "{item.serial} {item.unit_price} {item.net_cost}")
+}
+
+test "a pending claim follows a corrected price" {
+  with_x_and_y((x, _) => {
+    (ann, rita) = (add_user("ann"), add_user("rita", "reviewer"))
+    id = ship_on(ann, in_2026(2, 1), ["A1", "A2"], 470)
+    filed = post_claim(ann, x, ["A1", "A2"])
+    expect filed.json_at("supported_amount") == "40.00"
+
+    for (shown, at) in [(correct(id, 500), ""), (ann.client.get("/movements"), "items.0.")] {
+      expect shown.int_at("{at}id") == id and shown.json_at("{at}unit_price") == "500.00"
+      expect shown.json_at("{at}first_unit_price") == "470.00"
+      expect shown.int_at("{at}repriced_by") == 1
+      expect shown.text_at("{at}reprice_note") == "Mistyped"
+    }
+
+    claim_id = filed.int_at("id")
+    expect ann.client.get("/claims/{claim_id}").json_at("supported_amount") == "100.00"
+    expect conflict_code(approve(rita, claim_id, 40)) == "amount_differs"
+    expect approve(rita, claim_id, 100).status() == 200
+  })
+}
+
+test "two dealers keep their credits when a price of 5000 is corrected to 500" {
+  with_x_and_y((x, y) => {
+    (bo, cy) = (add_user("bo"), add_user("cy"))
+    id = ship_on(bo, in_2026(2, 1), ["B1", "B2"], 5000)
+    sending = movement_body(in_2026(2, 10), ["B2"]).put("kind", "transfer")
+    expect post_report(bo, sending.put("to_dealer_id", cy.id)).status() == 201
+    (approved, _) = (collect(bo, x, ["B1"], 50), collect(cy, x, ["B2"], 50))
+    expect outcome(close(bo, 50)) == (1, "50.00", "0.00")
+
+    credits = admin().get("/credits").body
+    expect correct(id, 500).json_at("taken_back") == "[]"
+    expect admin().get("/credits").body == credits and drafts(bo.client).is_empty()
+    shown = admin().get("/claims/{approved.int_at("id")}")
+    expect shown.body == approved.body and shown.json_at("lines.0.unit_price") == "5000.00"
+    expect costs_on(cy, in_2026(4, 1)) == ["B2 500.00 450.00"]
+    _ = (collect(bo, y, ["B1"], 30), collect(cy, y, ["B2"], 30))
+  })
+}
+
+test "a credit from too low a price is only made up once its claim is reversed" {
+  with_x_and_y((x, _) => {
+    (di, rita) = (add_user("di"), add_user("rita", "reviewer"))
+    id = ship_on(di, in_2026(2, 1), ["D1"], 470)
+    first = collect(di, x, ["D1"], 20).int_at("id")
+    _ = correct(id, 500)
+    expect balance(di) == "20.00" and costs_on(di, in_2026(4, 1)) == ["D1 500.00 480.00"]
+
+    again = post_claim(di, x, ["D1"])
+    expect again.text_at("lines.0.refusal") == "already_credited"
+    expect reverse_claim(admin(), first).status() == 200
+    expect di.client.get("/claims/{again.int_at("id")}").json_at("supported_amount") == "50.00"
+    expect approve(rita, again.int_at("id"), 50).status() == 200
+  })
+}
+
+test "a price that's corrected twice keeps the first price and the second note" {
+  with_x_and_y((x, y) => {
+    ed = add_user("ed")
+    id = ship_on(ed, in_2026(2, 1), ["E1"], 500)
+    _ = (correct(id, 460, "First"), correct(id, 440, "Second"))
+    shown = ed.client.get("/movements/{id}")
+    expect shown.json_at("unit_price") == "440.00" and shown.json_at("first_unit_price") == "500.00"
+    expect shown.text_at("reprice_note") == "Second"
+    expect post_claim(ed, x, ["E1"]).text_at("lines.0.refusal") == "nothing_due"
+    expect post_claim(ed, y, ["E1"]).json_at("supported_amount") == "20.00"
+  })
+}
+
+test "a unit's later shipment keeps its price, and only an admin corrects only a valid shipment" {
+  with_x_and_y((x, _) => {
+    (flo, rita) = (add_user("flo"), add_user("rita", "reviewer"))
+    first = ship_on(flo, in_2026(1, 10), ["F1"], 480)
+    returned = movement_body(in_2026(1, 20), ["F1"]).put("kind", "manufacturer_return")
+    return_id = created_id(post_report(flo, returned))
+    second = ship_on(flo, in_2026(2, 1), ["F1"], 500)
+    entered = admin().get("/movements/{second}")
+
+    _ = correct(first, 400)
+    expect costs_on(flo, in_2026(1, 15)) == ["F1 400.00 400.00"]
+    expect costs_on(flo, in_2026(2, 15)) == ["F1 500.00 500.00"]
+    expect post_claim(flo, x, ["F1"]).json_at("supported_amount") == "50.00"
+
+    for user in [rita, flo] { expect reprice(user.client, second, 490).status() == 403 }
+    for body in [`{"unit_price":490}`, `{"unit_price":-1,"note":"Mistyped"}`] {
+      expect admin().post("/movements/{second}/reprice", body).status() == 400
+    }
+
+    expect admin().get("/movements/{second}").body == entered.body
+    expect not entered.contains("first_unit_price")
+
+    expect conflict_code(reprice(admin(), return_id, 490)) == "not_a_shipment"
+    expect [second, return_id].all(id => void(admin(), id).status() == 200)
+    voided = admin().get("/movements").body
+    expect conflict_code(reprice(admin(), second, 490)) == "already_voided"
+    expect conflict_code(reprice(admin(), return_id, 490)) == "not_a_shipment"
+    expect reprice(admin(), 99, 490).status() == 404
+    expect admin().get("/movements").body == voided
   })
 }
 
