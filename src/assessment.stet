@@ -81,6 +81,16 @@ pub fn assess(unit: Unit, dealer_id: Int, cut: Cut) -> Verdict {
   :supported(Support { holding, net_cost, amount })
 }
 
+// Returns a credit that would be excessive if the shipment had that price. It's one of the
+// earliest, since without it the later ones may fit.
+pub fn first_excessive(units: [Unit], shipment_id: Int, price: Price) -> Credit? {
+  units
+    .flat_map(unit => {
+      pricing.excessive(price, unit.credits.filter(credit => credit.shipment_id == shipment_id))
+    })
+    .min_by(credit => (credit.cut_day, credit.id))
+}
+
 // Returns the credits to take back, now that the unit's movements have changed.
 pub fn unsupported_credits(unit: Unit) -> List<Credit> {
   // Each is a credit that the unit received, as it was given.

@@ -995,6 +995,50 @@ test "once a price is raised, an earlier cut can be claimed under a later one's 
   })
 }
 
+test "a price can't fall below what its units' credits rest on, until their claims are reversed" {
+  with_stock((Cast { ann, bo, to_90, to_80, .. }) => {
+    _ = (transfer(ann, bo, 5, ["B"]), collect(ann, to_80, ["A"], 10))
+    bos = collect(bo, to_90, ["B"], 10).int_at("id")
+    (entered, credits) = (admin().get("/movements/1").body, admin().get("/credits").body)
+    for price in [Price(0), 99.99] {
+      refusal = reprice(admin(), 1, price)
+      expect conflict_code(refusal) == "credits_exceed_price"
+      expect refusal.text_at("error")
+        == "At that price, claim {bos} would take a unit below its cut's price. Reverse it first."
+    }
+
+    expect admin().get("/movements/1").body == entered and admin().get("/credits").body == credits
+    _ = correct(1, 100)
+
+    expect reverse_claim(admin(), bos).status() == 200
+    expect conflict_code(reprice(admin(), 1, 89.99)) == "credits_exceed_price"
+    _ = (correct(1, 90), correct(1, 94), collect(bo, to_90, ["B"], 4))
+    expect stock_on(ann, 21) == ["A 84.00", "C 94.00"] and stock_on(bo, 21) == ["B 90.00"]
+  })
+}
+
+test "a price has to keep to an earlier cut too, since a late sale can make that the newest" {
+  with_stock((Cast { ann, to_90, .. }) => {
+    _ = (collect(ann, to_90, ["A"], 10), collect(ann, add_cut(25, 80, 70), ["A"], 10))
+    expect conflict_code(reprice(admin(), 1, 90)) == "credits_exceed_price"
+    expect report(ann, "sale", 15, ["A"]).int_at("taken_back.size") == 1
+    expect stock_on(ann, 15).first() == "A 90.00"
+  })
+}
+
+test "a unit's credits only hold up the price of the shipment that they're from" {
+  with_stock((Cast { ann, bo, to_90, to_80, .. }) => {
+    _ = (collect(ann, to_90, ["A"], 10), report(ann, "manufacturer_return", 12, ["A"]))
+    later = ship(bo, 13, ["A"], price: 90)
+    _ = (correct(later, 0), correct(later, 200), collect(bo, to_80, ["A"], 10))
+    expect conflict_code(reprice(admin(), 1, 99)) == "credits_exceed_price"
+
+    expect reverse_claim(admin(), 1).status() == 200
+    _ = correct(1, 0)
+    expect stock_on(bo, 21) == ["A 190.00"]
+  })
+}
+
 test "a shipment that was stored and credited before there were corrections can be corrected" {
   test_db.run(main, database.Migrations.steps[..22], inserts: stored_before_reversals, () => {
     expect not admin().get("/movements").contains("first_unit_price")

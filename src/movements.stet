@@ -9,6 +9,7 @@ import server/http { Created }
 import server/row_ids { Id }
 import server/verbs { Verbs }
 import ./access { Admin, ForDealer, Movements, Reviewer, Scope, Viewer }
+import ./assessment
 import ./catalog
 import ./history
 import ./ledger { Posted }
@@ -281,6 +282,16 @@ fn reprice(admin: Admin, edit tx: Tx, id: Int, repricing: Repricing) -> Detail {
   }
 
   check_not_voided(summary)
+
+  // Granted credits stay as they are, so the price can't fall below what they rest on.
+  shipped = units.load(edit tx, serials_of(edit tx, id))
+  if assessment.first_excessive(shipped, id, repricing.unit_price) is some(credit) {
+    fail error.conflict(
+      "At that price, claim {credit.claim_id} would take a unit below its cut's price. Reverse it first.",
+      code: "credits_exceed_price",
+    )
+  }
+
   mark_repriced(edit tx, admin, id, repricing.unit_price, repricing.note)
   detail(edit tx, :everyone, id)
 }

@@ -17,6 +17,7 @@ pub data Cut is Json, Row {
 pub data Credit is Row {
   id: Int,
   dealer_id: Int,
+  claim_id: Int,
   shipment_id: Int,
   cut_id: Int,
   cut_day: Date,
@@ -75,4 +76,10 @@ pub fn amount_due(paid: Price, credits: [Credit], cut: Cut) -> Price {
   }
 
   max(due, 0)
+}
+
+// The credits that would take the unit below their cut's price, had it been bought for `paid`.
+// Every cut counts, since a late report can take the newest one's credit back.
+pub fn excessive(paid: Price, credits: [Credit]) -> List<Credit> {
+  credits.filter(credit => net_cost(paid, credits, credit.cut_day) < credit.cut_price)
 }

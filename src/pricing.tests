@@ -38,3 +38,13 @@ test "cuts whose ranges overlap stop at the newest price" {
   expect amounts(100, [to_90(), overlapping]) == [10, 10]
   expect amounts(100, [overlapping, to_90()]) == [15, 5]
 }
+
+test "a credit is excessive if, with the earlier ones, it goes below its own cut's price" {
+  (first, second) = (samples.credit(to_90(), 4.50), samples.credit(to_80(), 10))
+  expect excessive(0, []).is_empty() and excessive(94.50, [second, first]).is_empty()
+  expect excessive(94.49, [second, first]) == [second, first]
+  expect excessive(90, [second]).is_empty() and excessive(89.99, [second]) == [second]
+
+  // The newest cut alone would allow 84.50.
+  expect excessive(90, [first, samples.credit(samples.cut(3, 30, 80, 70), 10)]) == [first]
+}

@@ -29,11 +29,12 @@ pub fn cut(id: Int, day: Int, old_price: Price, new_price: Price) -> Cut {
   Cut { id, product_id, effective_on: january(day), old_price, new_price, shipped_since: none }
 }
 
-// It has the same id as its cut.
+// It and its claim have the same id as its cut.
 pub fn credit(earned: Cut, amount: Price, dealer_id: Int = ann, shipment_id: Int = 1) -> Credit {
   Credit {
     id: earned.id,
     dealer_id,
+    claim_id: earned.id,
     shipment_id,
     cut_id: earned.id,
     cut_day: earned.effective_on,

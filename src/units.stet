@@ -57,7 +57,7 @@ pub fn load(edit tx: Tx, serials: [Code]) -> List<Unit> {
   }
 
   credits = tx.all<CreditRow>("""
-    select serial, id, dealer_id, shipment_id, cut_id, cut_day, cut_price, amount
+    select serial, id, dealer_id, claim_id, shipment_id, cut_id, cut_day, cut_price, amount
     from {access.all_credits()} where serial = any({serials}) and taken_back_at is null
     """)
 
