@@ -1039,6 +1039,63 @@ test "a unit's credits only hold up the price of the shipment that they're from"
   })
 }
 
+test "a price that's corrected during an approval is never too low for the credit" {
+  set_time_limit(120s)
+  head_start = each(0ms, 30ms, 60ms, 90ms)
+  with_stock((Cast { ann, rita, to_90, .. }) => {
+    id = file(ann, to_90, ["A"])
+    replies = simulate(only: [], () => tasks.map_index(2, at => {
+      if at == 0 { return approve(rita, id, 10) }
+      wait(head_start)
+      reprice(admin(), 1, 94)
+    }))
+
+    if replies[0].status() == 200 {
+      expect conflict_code(replies[1]) == "credits_exceed_price"
+    } else {
+      expect conflict_code(replies[0]) == "amount_differs" and replies[1].status() == 200
+      expect approve(rita, id, 4).status() == 200
+    }
+
+    expect stock_on(ann, 11).first() == "A 90.00"
+  })
+}
+
+test "two corrections and a void at once keep the first price, and none follows the void" {
+  set_time_limit(120s)
+  head_start = each(0ms, 60ms, 120ms)
+  with_stock(_ => {
+    replies = simulate(only: [], () => tasks.map_index(3, at => {
+      if at < 2 { return reprice(admin(), 1, [Price(110), 120][at]) }
+      wait(head_start)
+      void(admin(), 1)
+    }))
+
+    expect admin().get("/movements/1").body == replies[2].body
+    for reply in replies[..2] {
+      if reply.status() == 200 {
+        expect [reply, replies[2]].all(shown => shown.json_at("first_unit_price") == "100.00")
+      } else {
+        expect conflict_code(reply) == "already_voided"
+      }
+    }
+  })
+}
+
+test "a correction can be retried after a lost reply, and its repeat doesn't undo a later one" {
+  set_time_limit(120s)
+  with_stock(_ => {
+    careful = admin().with_header("idempotency-key", "k")
+    _ = simulate(only: [:lost_reply], () => reprice(careful, 1, 110))
+    first = reprice(careful, 1, 110)
+    expect first.json_at("first_unit_price") == "100.00"
+
+    _ = correct(1, 120)
+    expect reprice(careful, 1, 110).body == first.body
+    expect admin().get("/movements/1").json_at("unit_price") == "120.00"
+  })
+}
+
 test "a shipment that was stored and credited before there were corrections can be corrected" {
   test_db.run(main, database.Migrations.steps[..22], inserts: stored_before_reversals, () => {
     expect not admin().get("/movements").contains("first_unit_price")
@@ -1406,6 +1463,7 @@ test "nothing waits for a closing that's under way, and what's taken back goes o
 
       wait(300ms)
       expect report(ann, "sale", 9, ["A"]).int_at("taken_back.size") == 1
+      _ = correct(shipment_id, 110)
       expect void(admin(), shipment_id).int_at("taken_back.size") == 1
       expect reverse_claim(admin(), claim_id).status() == 200
       expect admin().delete("/price-cuts/{to_80}").status() == 204
@@ -1977,8 +2035,8 @@ test "a unit's later shipment keeps its price, and only an admin corrects only a
 // ## Against what really happened
 // Two units move between two dealers and the manufacturer. Some of that is reported late, some
 // reports are mistakes that are voided later, the dealers claim whenever they like, and an admin
-// reverses some of the claims and closes statements. The server's credits and drafts are compared
-// with a model's after every step.
+// reverses some of the claims, corrects prices and closes statements. The server's credits and
+// drafts are compared with a model's after every step.
 // Whenever a unit's records are complete, the server also has to know who really had it.
 
 type Which = Int where 0 <= it <= 1
@@ -2006,7 +2064,7 @@ type Event =
 const true_serials: [Str; 2] = ["A", "D"]
 const cut_days: [Int; 3] = [3, 5, 7]
 
-// Each shipment has its own price, so that says which one a unit is held from.
+// Each shipment is entered with its own price, so that says which one a unit is held from.
 data Holder { dealer: Which, paid: Price }
 
 data TrueUnit {
@@ -2070,12 +2128,17 @@ data TrueCredit {
 data TrueAccount { statements: Int = 0, settled: Money = 0, carried_forward: Money = 0 }
 data TrueClosing { dealer: Which, does_collect: Bool }
 
+// No two have the same price now, either.
+data TrueShipment { id: Int, unit: Which, entered_at: Price, price: Price }
+data TrueRepricing { pick: u8, deal: Deal }
+
 data World {
   dealers: [User; 2],
   prices: [(Price, Price); 3],  // Each cut's old and new price.
   truth: [TrueUnit; 2] = [TrueUnit {}, TrueUnit {}],
   late: List<Happening> = [],
-  mistakes: List<(Which, Int)> = [],  // Each has its unit and its movement's id.
+  mistakes: List<(Which, Int)> = [],   // Each has its unit and its movement's id.
+  shipments: List<TrueShipment> = [],  // Those that are recorded, and not voided.
   credits: List<TrueCredit> = [],
   claims_filed: Int = 0,
   reversed_ids: List<Int> = [],
@@ -2099,9 +2162,14 @@ fn World.send(edit self, happening: Happening) -> Int {
     .put("reference", "{@counter}")
     .put("day", january(day))
     .put("serials", [true_serials[unit]])
-  created_id(
+  id = created_id(
     post_movement(kind, body, @dealers[holder.dealer], @dealers[1 - holder.dealer], holder.paid)
   )
+  if kind is :shipment {
+    @shipments.push(TrueShipment { id, unit, entered_at: holder.paid, price: holder.paid })
+  }
+
+  id
 }
 
 // A transfer is to `other`, and a shipment is to `dealer` at that price.
@@ -2129,7 +2197,9 @@ fn World.settle(edit self, unit: Which, movement_id: Int) {
     for at, dealer in @dealers {
       for item in stock_page(dealer, day).items {
         if item.serial == true_serials[unit] {
-          holders.push(Holder { dealer: at, paid: item.unit_price })
+          from = @shipments.first_where(each => each.price == item.unit_price)
+            else panic("the stock has a price that no shipment has")
+          holders.push(Holder { dealer: at, paid: from.entered_at })
         }
       }
     }
@@ -2156,11 +2226,12 @@ fn World.due(self, unit: Which, cut: WhichCut, paid: Price) -> Money {
   standing = @credits.filter(each => each.unit == unit and each.holder.paid == paid and each.stands)
   if standing.any(each => each.cut == cut) { return 0 }
 
+  shipment = @shipments.first_where(each => each.entered_at == paid) else panic("it's held")
   var due = @prices[cut].0 - @prices[cut].1
   for later in cut..3 {
     if later == cut or standing.any(each => each.cut == later) {
       given = standing.filter(each => each.cut <= later).sum(each => each.amount)
-      due = min(due, paid - given - @prices[later].1)
+      due = min(due, shipment.price - given - @prices[later].1)
     }
   }
 
@@ -2194,6 +2265,36 @@ fn World.reverse_one(edit self, pick: Size) {
   for edit credit in @credits {
     if credit.claim_id == id { credit.stands = false }
   }
+}
+
+// It's refused just if the unit's credits, taken in order, would go below one of their cuts'
+// prices.
+fn World.reprice(edit self, repricing: TrueRepricing) {
+  at = repricing.pick % @shipments.size
+  TrueShipment { id, unit, entered_at, .. } = @shipments[at]
+  price = @new_price(repricing.deal)
+  var cost: Money = price, is_too_low = false
+  for cut in 0..3 {
+    for credit in @credits {
+      if credit.stands and credit.holder.paid == entered_at and credit.cut == cut {
+        cost -= credit.amount
+        if cost < @prices[cut].1 { is_too_low = true }
+      }
+    }
+  }
+
+  reply = reprice(admin(), id, price)
+  if is_too_low {
+    expect conflict_code(reply) == "credits_exceed_price"
+  } else {
+    expect reply.json_at("first_unit_price") == entered_at.text()
+    @shipments[at].price = price
+  }
+
+  // Each unit is still held by the same dealer, from the same shipment.
+  found = @found
+  @settle(unit, id)
+  expect @found == found
 }
 
 // The lines that the dealer's next statement would have.
@@ -2292,6 +2393,7 @@ fn World.play(edit self, event: Event) {
     :void_oldest => if not @mistakes.is_empty() {
       (unit, id) = @mistakes.remove(0)
       expect void(admin(), id).status() == 200
+      @shipments.retain(each => each.id != id)
       @settle(unit, id)
     }
     :reverse_one(pick) => @reverse_one(pick)
@@ -2335,6 +2437,7 @@ const rising_between: [(Price, Price); 3] = [(100, 90), (110, 95), (95, 80)]
 test "credits end up with whoever really had the stock" (
   deals: [Deal; 2],
   events: [Event; 24],
+  repricings: [TrueRepricing?; 24],
   closings: [TrueClosing?; 24],
   does_rise: Bool,
 ) {
@@ -2355,6 +2458,7 @@ test "credits end up with whoever really had the stock" (
     }
 
     for at, event in events {
+      if repricings[at] is some(repricing) { world.reprice(repricing) }
       world.play(event)
       if closings[at] is some(closing) { world.close(closing) }
     }
