@@ -6,6 +6,11 @@ from concurrent.futures import ThreadPoolExecutor
 from api import ADMIN, PORTS, Dealer, add_cut, add_product, call, ok, two_copies
 
 
+def reprice(shipment, price, copy=0, note="Mistyped"):
+    body = {"unit_price": price, "note": note}
+    return call(ADMIN, f"/movements/{shipment['id']}/reprice", body, copy)
+
+
 def largest_requests():
     """The most units, at the highest price, with the longest serial numbers and histories."""
     ann, product, price = Dealer("ann"), add_product("BIG"), 10**9
@@ -23,7 +28,10 @@ def largest_requests():
 
     reversal = ok(ADMIN, f"/claims/{claim['id']}/reverse", {"note": "é" * 2000})
     assert reversal["supported_amount"] == price * 1000 and ann.balance() == 0
+    assert reprice(shipment, 0)[1]["unit_price"] == 0
+    assert reprice(shipment, price, note="é" * 2000)[1]["first_unit_price"] == price
     ann.collect(cut, serials, price * 1000)
+    assert reprice(shipment, price - 1)[1]["code"] == "credits_exceed_price"
 
     assert len(ann.report("sale", "2020-01-31", serials)["taken_back"]) == 1000
     assert ann.balance() == 0
@@ -125,8 +133,42 @@ def closing_races():
     assert sorted((line["credit_id"], line["kind"]) for line in lines) == entries
 
 
+def mistyped_price():
+    """1,000 units are entered at 5000 instead of 500, and each has two credits."""
+    ed, product = Dealer("ed"), add_product("TYPO")
+    serials = [f"typo-{at}" for at in range(1000)]
+    shipment = ed.ship(product, 5000, serials)
+    ed.collect(add_cut(product, "2020-02-01", 500, 450), serials, 50_000)
+    ed.collect(add_cut(product, "2020-03-01", 450, 420), serials, 30_000)
+    assert reprice(shipment, 500)[0] == 200 and ed.balance() == 80_000
+    stock = ok(ed.token, f"/dealers/{ed.id}/stock?day=2020-03-02")["items"]
+    assert [item["net_cost"] for item in stock] == [420] * 1000
+
+
+def repricing_races():
+    """One copy approves a claim, while the other lowers the price that it was worked out from."""
+    flo, product = Dealer("flo"), add_product("LOWER")
+    cut = add_cut(product, "2020-02-01", 100, 90)
+    with ThreadPoolExecutor(2) as pool:
+        for turn in range(40):
+            shipment = flo.ship(product, 100, [f"lowered-{turn}"])
+            path = f"/claims/{flo.claim(cut, [f'lowered-{turn}'])['id']}/approve"
+            approval = pool.submit(call, ADMIN, path, {"amount": 10})
+            time.sleep(turn % 8 / 1000)
+            correction = pool.submit(reprice, shipment, 94, 1)
+            codes = [each.result()[1].get("code") for each in (approval, correction)]
+            assert codes in ([None, "credits_exceed_price"], ["amount_differs", None]), codes
+            if codes[0] is not None:  # The correction came first.
+                ok(ADMIN, path, {"amount": 4})
+
+    stock = ok(flo.token, f"/dealers/{flo.id}/stock?day=2020-02-02")["items"]
+    assert [item["net_cost"] for item in stock] == [90] * 40
+
+
 with two_copies():
     largest_requests()
     races()
     reversal_races()
     closing_races()
+    mistyped_price()
+    repricing_races()
