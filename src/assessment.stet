@@ -81,9 +81,21 @@ pub fn assess(unit: Unit, dealer_id: Int, cut: Cut) -> Verdict {
   :supported(Support { holding, net_cost, amount })
 }
 
+// At that price, none of the shipment's credits takes its unit below its cut's price.
+pub spec fn keeps_to_cuts(units: [Unit], shipment_id: Int, price: Price) -> Bool {
+  every unit in units {
+    since = unit.credits.filter(credit => credit.shipment_id == shipment_id)
+    every credit in since {
+      pricing.cost_after(price, since, credit.cut_day) >= credit.cut_price
+    }
+  }
+}
+
 // Returns a credit that would be excessive if the shipment had that price. It's one of the
 // earliest, since without it the later ones may fit.
 pub fn first_excessive(units: [Unit], shipment_id: Int, price: Price) -> Credit? {
+  claim (result is none) == keeps_to_cuts(units, shipment_id, price)
+
   units
     .flat_map(unit => {
       pricing.excessive(price, unit.credits.filter(credit => credit.shipment_id == shipment_id))

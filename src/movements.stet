@@ -276,6 +276,24 @@ data Repricing is Json { unit_price: Price, note: Note }
 
 // Who held a unit doesn't depend on its price, so there is no credit to take back.
 fn reprice(admin: Admin, edit tx: Tx, id: Int, repricing: Repricing) -> Detail {
+  // That shipment gets that price. No other is changed, and nor is any credit.
+  claim never uses access.credits_to_change
+  claim if succeeds { mark_repriced returned _ }
+  claim before mark_repriced(_, _, shipment_id, price, _) {
+    shipment_id == id and price == repricing.unit_price
+  }
+
+  // The price is only saved if the credits of all of the shipment's units keep to their cuts.
+  claim before mark_repriced(_, _, shipment_id, price, _) {
+    any serials_of(_, asked_id) returned serials {
+      any units.load(_, asked) returned loaded {
+        asked_id == shipment_id
+          and asked == serials
+          and assessment.keeps_to_cuts(loaded, shipment_id, price)
+      }
+    }
+  }
+
   summary = error.found(tx.find<Summary>(access.movements(:everyone), id))
   if summary.entry.value.kind is not :shipment {
     fail error.conflict("Only a shipment has a price.", code: "not_a_shipment")

@@ -81,5 +81,18 @@ pub fn amount_due(paid: Price, credits: [Credit], cut: Cut) -> Price {
 // The credits that would take the unit below their cut's price, had it been bought for `paid`.
 // Every cut counts, since a late report can take the newest one's credit back.
 pub fn excessive(paid: Price, credits: [Credit]) -> List<Credit> {
+  claim every credit in result { credits.has(credit) }
+  claim every credit in credits {
+    result.has(credit) == (cost_after(paid, credits, credit.cut_day) < credit.cut_price)
+  }
+
+  // If there are none, all of the unit's credits together leave it costing at least the newest
+  // price.
+  claim every newest in credits {
+    if result.is_empty() and credits.all(credit => credit.cut_day <= newest.cut_day) {
+      paid - credits.sum(credit => credit.amount) >= newest.cut_price
+    }
+  }
+
   credits.filter(credit => net_cost(paid, credits, credit.cut_day) < credit.cut_price)
 }
