@@ -57,3 +57,79 @@ I saw each of these. The first four follow from rules in NOTES.md.
   void and a correction. There was one statement, and the take-backs were left for the next.
 - 300,000 credits for one dealer, which closed in 8 seconds, and 400 strangers' reports on each of
   1,000 units, whose late sale took under 2 seconds.
+
+## 2027-01-07, at c69e1d1
+This looked where the review above didn't, on Postgres 15 and four cores, and found two more bugs.
+Neither gave a wrong amount. The one above hasn't been fixed. The times are those of tmp/main, since
+the second bug came much sooner under `stet run`.
+
+### Bug: a large dealer's stock list for one product times out now and then
+**Input.** On an empty database:
+1. Add Ann, 49 other dealers and 10 products.
+2. Record 1,000 shipments of 1,000 units each, on 2025-01-02. Counting from 0, shipment `i` has the
+   serial numbers `U<i>-0000` to `U<i>-0999`, with `i` in four digits, and is of product
+   `i / 5 % 10`. It goes to Ann if `i % 5 < 2`, and otherwise to dealer `i % 49`.
+3. Have the dealers sell each unit whose number doesn't end in 0, with one report for each. To save an
+   hour, I added those 900,000 sales by SQL, and then ran `vacuum analyze`.
+4. As Ann, read `GET /dealers/:id/stock?day=2026-06-01&product_id=P` to its end, for each product in
+   turn. Nobody else is calling.
+
+**The right answer** is 4,000 units of each product, in a few seconds. Her whole stock of 40,000 lists
+in 3 seconds without `product_id`.
+
+**What it did.** Nine products took 2 to 4 seconds each. The first page of the eighth answered 504,
+"the request took too long", after 30 seconds.
+- With 600 shipments, two products' first pages took 28 and 25 seconds. With 300, one took 6. The
+  other pages took under 1.
+- On another database, with 1,100,000 units, 22 dealers and 32 products, 9 of 69 requests answered 504.
+  That was over three starts of the server, and each start's first 13 requests were quick. A retry
+  often got through, though one page failed twice running.
+- It depends on the data. I didn't see it with 11 dealers and 30 products, or with each shipment's
+  sales in one report. With all of the sales sent through the API, I only went up to 200,000 units,
+  and the slowest page took 4 seconds.
+
+### Bug: a few dealers' reports can stop staff from recording a late sale
+**Input.** Each request names all 1,000 units, and nobody else is calling.
+1. Ship Ann 1,000 units at 500 on 2024-12-01.
+2. Have these reported, all dated 2024-12-05. Ann files 17 transfers to Bo and 33 customers' returns,
+   Bo files 50 transfers to Ann, and Cy files 50 sales. Each is within its limit of 50.
+3. Add 18 cuts of 10 each, from 500 down, on the first of each month from 2025-01-01. Approve Ann's
+   claim on each, although the reviewer sees conflicts. Her `net` is 180,000.00.
+4. As an admin, record a sale of her units, dated 2024-12-20.
+
+**The right answer** is 201, with 18,000 credits taken back. NOTES.md's rule 9 says that staff can
+record a dealer's late sale, however many reports it has filed.
+
+**What it did.** It answered 503, "it can't be done now", after about 4 seconds, ten times out of ten.
+Ann kept the 180,000.00. Unlike the first review's bug, waiting for a quiet moment doesn't help.
+- Voiding one of Ann's transfers fails too, and so does a sale dated after all of the cuts, which has
+  nothing to take back.
+- Without Cy, it failed with 28 cuts and not with 24. With four dealers like Cy, it failed with 12, and
+  sometimes answered 500, "this needs more CPU time".
+- The sale gets through as four reports of 250 units, though nothing tells the caller to try that.
+
+### For the owner to decide
+1. **A dealer can hand a sold unit's credit to another.** Staff record Ann's sale on 02-10, which takes
+   back her 50 for a cut on 03-01. She then reports a transfer to Bo on 02-05, and Bo is paid the 50.
+   The reviewer sees a conflict, but settled rule 10 doesn't list this case. Should a dealer's later
+   report be able to displace a sale that staff recorded?
+2. **Any dealer can bury another's stock list.** In 13 seconds a stranger reported transfers of 200,000
+   made-up units to a dealer who had one real unit. That dealer's list then took 29 seconds, in 201
+   pages of which 200 were empty. Only staff can void the transfers, one at a time. Settled rules 11
+   and 14 allow this.
+3. **A cut that's entered twice, a day apart, can be paid twice.** With two cuts from 500 to 450, a unit
+   that was bought at 600 earns 50 on each. Nothing warns that a cut's `old_price` isn't the last cut's
+   `new_price`.
+4. **An empty or misspelt filter lists everything.** `GET /claims?cut_id=&status=approved` lists every
+   cut's approved claims, and `cutid=25` is ignored too. README.md's steps for a mistyped cut reverse
+   each claim on that list, and a reversal can't be undone. A misspelt field in a body is refused.
+
+### What else I tried
+- An `Idempotency-Key` used again with another body, route, dealer or caller, after a refusal, and
+  after a later correction of the same price. Repeated JSON fields, and a unit named `NULL`.
+- Upgrading a database with data from before there were statements, with the old copy still taking
+  reports and approvals beside the new one's closing and correction. Then `pg_dump` and a restore.
+- 150 rounds of shipping, claiming, approving, selling and closing, while the server's connections to
+  the database were cut 170 times. With retries by key, each was done once, and the balance was exact.
+- With 1,100,000 units, the movements, the credits, the drafts, a statement's 100,000 lines, shipments
+  and late sales were all quick. So were 100,000 new credits on a database that had been tiny.
