@@ -67,13 +67,17 @@ class Dealer:
     def movement(self, day, serials):
         return {"reference": str(next(self.references)), "day": day, "serials": serials}
 
-    def ship(self, product, price, serials):
+    def ship(self, product, price, serials, day="2020-01-01"):
         terms = {"dealer_id": self.id, "product_id": product, "unit_price": price}
-        return ok(ADMIN, "/shipments", self.movement("2020-01-01", serials) | terms)
+        return ok(ADMIN, "/shipments", self.movement(day, serials) | terms)
 
     def report(self, kind, day, serials, copy=0):
         body = self.movement(day, serials) | {"kind": kind}
         return ok(self.token, f"/dealers/{self.id}/reports", body, copy)
+
+    def sale_by_staff(self, day, serials):
+        body = self.movement(day, serials) | {"kind": "sale"}
+        return ok(ADMIN, f"/dealers/{self.id}/reports", body)
 
     def claim(self, cut, serials):
         return ok(self.token, "/claims", {"cut_id": cut, "serials": serials})
@@ -81,6 +85,13 @@ class Dealer:
     def collect(self, cut, serials, amount):
         path = f"/claims/{self.claim(cut, serials)['id']}"
         return ok(ADMIN, f"{path}/approve", {"amount": amount})["id"]
+
+    def collect_monthly(self, product, serials, months):
+        """The product is cut by 10, from 500 down, on the first of each month from 2025."""
+        for at in range(months):
+            day = f"{2025 + at // 12}-{1 + at % 12:02}-01"
+            cut = add_cut(product, day, 500 - 10 * at, 490 - 10 * at)
+            self.collect(cut, serials, 10 * len(serials))
 
     def balance(self):
         return ok(self.token, f"/dealers/{self.id}/balance")["net"]
@@ -107,3 +118,7 @@ def add_product(sku):
 def add_cut(product, day, old, new):
     body = {"product_id": product, "effective_on": day, "old_price": old, "new_price": new}
     return ok(ADMIN, "/price-cuts", body)["id"]
+
+
+def void(movement):
+    return ok(ADMIN, f"/movements/{movement['id']}/void", {"note": "Mistaken"})
