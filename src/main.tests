@@ -1,5 +1,6 @@
 // These tests run the real server beside an empty database, on a simulated network and clock, which
 // starts on 2027-03-01.
+import error
 import json
 import keys { FakeKeys }
 import sql
@@ -919,6 +920,64 @@ test "the database itself keeps a reversal and its take-backs together" {
       update claim set status = 'approved', reversed_by = null, reversed_at = null, reversal_note = null
       where id = {id}
       """)
+  })
+}
+
+// ## Slow take-backs
+
+// Each try at taking a credit back waits for as long as the largest take-back would work.
+fn stall_take_backs(duration: Duration, tries: Int) {
+  with db.Pool = db.new_pool(), db.Db = test_db.of_scene() {
+    for _ in 0..tries {
+      db.transaction_no_retry(tx => {
+        _ = tx.execute_and_count(
+          "select id from credit where taken_back_at is null and serial = 'A' for share"
+        )
+        _ = tasks.sleep(duration)
+      }) catch error.Error { status: 503, .. } {}  // The take-back has got through.
+    }
+  }
+}
+
+type Undoing = own_sale | sale_by_staff | late_shipment | voided_shipment | reversal
+type Errand = reporting | being_shipped | being_paid
+
+test "a slow take-back is done at its first try, whatever another dealer is doing meanwhile" {
+  set_time_limit(5m)
+  (undoing, errand) = (each(Undoing.all), each(Errand.all))
+  with_stock((Cast { ann, bo, to_90, .. }) => {
+    claim_id = collect(ann, to_90, ["A"], 10).int_at("id")
+    others = List.filled_by(8, at => "G{at}")
+    _ = ship(bo, 1, others.map(serial => serial[..]))
+    _ = tasks.map_index(3, at => {
+      if at == 0 { return stall_take_backs(2.5s, tries: 2) }
+      wait(200ms)
+      if at == 1 {
+        for serial in others {
+          wait(300ms)
+          match errand {
+            :reporting => _ = report(bo, "sale", 25, [serial])
+            :being_shipped => _ = ship(bo, 25, [serial])
+            :being_paid => _ = collect(bo, to_90, [serial], 10)
+          }
+        }
+
+        return
+      }
+
+      began = Clock.monotonic()
+      match undoing {
+        :own_sale => _ = report(ann, "sale", 9, ["A"])
+        :sale_by_staff => _ = report(ann.through(admin()), "sale", 9, ["A"])
+        :late_shipment => _ = ship(bo, 9, ["A"])
+        :voided_shipment => expect void(admin(), 1).status() == 200
+        :reversal => expect reverse_claim(admin(), claim_id).status() == 200
+      }
+
+      expect 2s < Clock.monotonic() - began < 4s
+    })
+
+    expect balance(ann) == "0.00"
   })
 }
 
