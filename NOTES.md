@@ -23,7 +23,8 @@
 7. A credit is taken back at most once, for exactly what it paid, even if a reversal and a late
    report come at the same moment.
 8. No credit of a reversed claim stands, and a reversal changes no other claim's credits.
-9. However many reports a dealer has filed, staff can record its late sale.
+9. Staff can record a late sale or a void, however many reports its dealer or any other has filed,
+   and whatever they're reporting at that moment.
 10. Each credit and each take-back is either open or on exactly one statement, its own dealer's, even
     if a closing comes at the same moment as an approval, a take-back or another closing.
 11. A closed statement and its lines never change.
@@ -128,6 +129,8 @@ The spec is a brief, and the owner has settled these points that it left open.
   come to the same total, they all go on the statement.
 - A closing takes the entries that are open when it looks, which is early in its work. One that's made
   before it answers can still be left for the next statement.
+- Writes about the same unit take turns, so one can wait for a large take-back. Writes about other
+  units don't.
 - A statement of 100,000 entries closes within 10 seconds. A larger one has up to 30 minutes.
 - Each copy of the server closes four statements at once. Others wait for their turn, and after 20
   seconds answer 429 `busy`, having changed nothing.

@@ -8,9 +8,8 @@ limits src/main.stet
   // One file says which rows a statement can reach. Plain SQL can reach any.
   only src/access may use server/tables
   only src/movements, src/stock, src/units may use src/access.valid_movements
-  only src/units may use src/access.all_credits
+  only src/units may use src/access.all_credits, src/access.unit_locks
   nobody may use db.unchecked
 
-  // Only a closing runs at read committed.
-  only src/main may use db.all_read_committed
-  only src/main, src/statements may use db.Db.implement
+  // Every change runs at read committed, and takes its own locks.
+  only src/main may use db.all_read_committed, db.Db.implement

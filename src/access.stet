@@ -148,6 +148,12 @@ pub fn cuts_even_withdrawn() -> sql.Rows<Cuts> { Cuts.rows().read_only() }
 
 pub fn cuts_for_admin(_: Admin) -> sql.Writable<Cuts, sql.Everyone> { Cuts.rows() }
 
+// The cut can't be withdrawn between this and the commit. Any number of changes can hold it at
+// once.
+pub fn hold_cut(edit tx: Tx, id: Int) {
+  _ = tx.one<Int>("select id from {Cuts.rows()} where id = {id} for share")
+}
+
 // ## Movements
 
 pub type Movements {}
@@ -195,6 +201,11 @@ pub fn movement_units() -> sql.Rows<MovementUnits> { MovementUnits.rows().read_o
 pub fn movement_units_to_change() -> sql.Writable<MovementUnits, sql.Everyone> {
   MovementUnits.rows()
 }
+
+pub type UnitLocks {}
+UnitLocks is tables.Shared { name = "unit_lock" }
+
+pub fn unit_locks() -> sql.Writable<UnitLocks, sql.Everyone> { UnitLocks.rows() }
 
 // ## Claims
 

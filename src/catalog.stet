@@ -75,6 +75,8 @@ fn list_cuts(_: SignedIn<Text>, filter: CutFilter, paging: Paging) -> Page<Cut> 
 
 // This is for a cut that was entered wrongly. Its pending claims can then only be rejected.
 fn withdraw_cut(admin: Admin, edit tx: Tx, id: Int) {
+  // This waits for any approval on the cut that's under way.
+  _ = error.found(tx.find_for_update<Cut>(access.cuts_for_admin(admin), id))
   credit_id = tx.one<Int>("""
     select id from {access.credits(:everyone)} where cut_id = {id} and taken_back_at is null limit 1
     """)

@@ -134,6 +134,7 @@ fn approve(reviewer: Reviewer, edit tx: Tx, id: Int, approval: Approval) -> Deta
         claim_id == id
           and found_id == id
           and asked == filed.serials
+          and units.lock(_, asked) returned _
           and paid_to == filed.summary.dealer_id
           and paid == review.lines(loaded, paid_to, paid_for)
       }
@@ -143,6 +144,7 @@ fn approve(reviewer: Reviewer, edit tx: Tx, id: Int, approval: Approval) -> Deta
   claim if succeeds { ledger.grant returned _ }
 
   Filed { summary, serials } = find_pending(edit tx, id)
+  access.hold_cut(edit tx, summary.cut_id)
   cut = tx.find<Cut>(access.cuts(), summary.cut_id)
     else fail error.conflict("That cut has been withdrawn.", code: "cut_withdrawn")
   lines = review.lines(units.load(edit tx, serials), summary.dealer_id, cut)
@@ -161,8 +163,15 @@ fn reject(reviewer: Reviewer, edit tx: Tx, id: Int, rejection: Rejection) -> Det
   decide(edit tx, reviewer, id, :rejected, rejection.note, lines)
 }
 
+// Locks the claim's units, and returns it as it then is.
+fn find_locked(edit tx: Tx, id: Int) -> Filed {
+  Filed { serials, .. } = error.found(tx.find<Filed>(access.claims(:everyone), id))
+  units.lock(edit tx, serials)
+  Filed { summary: row.required(tx.find<Summary>(access.claims(:everyone), id)), serials }
+}
+
 fn find_pending(edit tx: Tx, id: Int) -> Filed {
-  filed = error.found(tx.find<Filed>(access.claims(:everyone), id))
+  filed = find_locked(edit tx, id)
   if filed.summary.status is not :pending {
     fail error.conflict("That claim has been decided.", code: "already_decided")
   }
@@ -205,8 +214,7 @@ fn reverse_claim(admin: Admin, edit tx: Tx, id: Int, reversal: Reversal) -> Deta
   claim before mark_reversed(_, _, claim_id, _) { claim_id == id }
   claim before ledger.take_back_claim(_, claim_id) { claim_id == id }
 
-  summary = error.found(tx.find<Summary>(access.claims(:everyone), id))
-  if summary.status is not :approved {
+  if find_locked(edit tx, id).summary.status is not :approved {
     fail error.conflict("Only an approved claim can be reversed.", code: "not_approved")
   }
 

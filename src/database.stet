@@ -446,5 +446,7 @@ pub Migrations is db.Schema {
       "alter table credit validate constraint credit_shipment_id_fkey",
     ),
     db.step("drop_shipment_terms", "drop index concurrently if exists shipment_terms"),
+    // A row is only there to be locked, and is added the first time that it is.
+    db.step("create_unit_lock", `create table unit_lock (serial text collate "C" primary key)`),
   ]
 }

@@ -17,6 +17,7 @@ import ./ledger
 import ./movements
 import ./statements
 import ./stock
+import ./units
 
 // Movements and credits only change through functions that have claims about it. So a new route
 // can't change a unit's history and skip the take-back, or pay without an assessment.
@@ -40,6 +41,16 @@ claim never uses access.credits_to_change except [
 claim never uses ledger.grant except [claims.approve]
 claim never uses ledger.mark_taken_back except [ledger.take_back_unsupported]
 claim never uses ledger.take_back_claim except [claims.reverse_claim]
+
+// Nothing else keeps two changes to a unit apart. So each locks its units before it writes, and
+// does that once, before it loads any.
+claim before units.lock(_, _) inside db.change { not units.lock called and not units.load called }
+claim before access.movements_to_change() inside db.change { units.lock returned _ }
+claim before access.credits_to_change() inside db.change { units.lock returned _ }
+
+claim before ledger.take_back_unsupported(_, serials, _) inside db.change {
+  units.lock(_, serials) returned _
+}
 
 // Only a closing writes a statement or its lines.
 claim never uses access.statements_for_admin except [statements.close]
@@ -73,20 +84,15 @@ fn main() {
   // Check the settings first, since a migration can't be undone.
   http_config.validate(host)
 
-  // Transactions behave as if they ran one at a time, across all copies of the server. So what a
-  // handler has checked is still true when it commits.
-  var opened = db.open_from_settings(db.all_serializable())
+  // A change locks what it depends on, across all copies of the server. A take-back or a closing
+  // can take seconds, and if it were serializable, quicker writes would keep making it start again.
+  var opened = db.open_from_settings(db.all_read_committed())
   opened.migrate<database.Migrations>()
-
-  // Closing a statement is the exception. It reads all of a dealer's credits, and can take seconds.
-  // If it were serializable it would conflict with other writes, and pause them while it tried
-  // again.
-  for_closings = settings.give(db.open_from_settings(db.all_read_committed()))
 
   // Up to four cores serve requests. They share what's created above, and the database's
   // connections.
   cores.each(config.core_count(port), _ => {
-    with Db = opened, settings.Given = for_closings {
+    with Db = opened {
       http.serve(
         host,
         port,

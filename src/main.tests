@@ -923,7 +923,7 @@ test "the database itself keeps a reversal and its take-backs together" {
   })
 }
 
-// ## Slow take-backs
+// ## Slow changes
 
 // Each try at taking a credit back waits for as long as the largest take-back would work.
 fn stall_take_backs(duration: Duration, tries: Int) {
@@ -937,6 +937,68 @@ fn stall_take_backs(duration: Duration, tries: Int) {
       }) catch error.Error { status: 503, .. } {}  // The take-back has got through.
     }
   }
+}
+
+// A change stops before it commits, for that long, with its other locks held.
+fn stall_commits(duration: Duration) {
+  with db.Pool = db.new_pool(), db.Db = test_db.of_scene() {
+    db.transaction_no_retry(tx => {
+      _ = tx.execute_and_count("lock table movement, credit, claim_line in share mode")
+      _ = tasks.sleep(duration)
+    })
+  }
+}
+
+// `second` is sent once `first` has made its checks, and before it has saved anything.
+fn overlap(first: fn() -> Reply, second: fn() -> Reply) -> List<Text> {
+  replies = tasks.map_index(3, at => {
+    if at == 0 {
+      stall_commits(2s)
+      return none
+    }
+
+    wait(500ms * at)
+    some(if at == 1 { first() } else { second() })
+  })
+
+  replies
+    .filter_map(reply => reply)
+    .map(reply => if reply.status() < 300 { "done" } else { conflict_code(reply) })
+}
+
+test "a change sees all of another to the same unit, claim or cut that was under way" {
+  with_stock((Cast { ann, bo, rita, to_90, to_80 }) => {
+    (radio, note) = (add_product("RADIO"), `{"note":"No."}`)
+    expect overlap(
+      () => post_shipment(shipment_body(ann, january(1), ["N"])),
+      () => post_shipment(shipment_body(bo, january(1), ["N"], 20, radio)),
+    ) == ["done", "serial_taken"]
+
+    (paid, sold) = (file(ann, to_90, ["A"]), file(ann, to_90, ["B"]))
+    expect overlap(() => approve(rita, paid, 10), () => report(ann, "sale", 9, ["A"]))
+      == ["done", "done"]
+    expect overlap(() => report(ann, "sale", 9, ["B"]), () => approve(rita, sold, 10))
+      == ["done", "amount_differs"]
+    expect balance(ann) == "0.00"
+
+    last = file(ann, to_80, ["C"])
+    expect overlap(() => approve(rita, last, 10), () => admin().delete("/price-cuts/{to_80}"))
+      == ["done", "cut_credited"]
+    expect overlap(() => approve(rita, sold, 0), () => admin().post("/claims/{sold}/reject", note))
+      == ["done", "already_decided"]
+    expect overlap(() => void(admin(), 1), () => void(admin(), 1)) == ["done", "already_voided"]
+
+    for day in 1..=25 {
+      for kind in ["sale", "customer_return"].first_items(if day < 25 { 2 } else { 1 }) {
+        _ = report(bo, kind, day, ["Q"])
+      }
+    }
+
+    expect overlap(
+      () => post_report(bo, report_body("sale", 26, ["Q"])),
+      () => post_report(bo, report_body("sale", 27, ["Q"])),
+    ) == ["done", "too_many_reports"]
+  })
 }
 
 type Undoing = own_sale | sale_by_staff | late_shipment | voided_shipment | reversal

@@ -106,6 +106,7 @@ data NewShipment is Json {
 fn add_shipment(admin: Admin, edit tx: Tx, new: NewShipment) -> Created<Detail> {
   check_dealer(edit tx, new.dealer_id)
   catalog.check_product(edit tx, new.product_id)
+  units.lock(edit tx, new.serials)
   clash = tx.one<Int>("""
     select id from {access.movement_units()} join {access.valid_movements()} on id = movement_id
     where serial = any({new.serials}) and product_id <> {new.product_id} limit 1
@@ -159,6 +160,7 @@ fn add_report(caller: ForDealer, edit tx: Tx, new: NewReport) -> Created<Detail>
     fail error.bad_request("Only a transfer has to_dealer_id or arrives_on.")
   }
 
+  units.lock(edit tx, new.serials)
   if caller.scope is :dealer(_) { check_quota(edit tx, caller.dealer_id, new.serials) }
   id = record(edit tx, caller.caller_id, new.reference, entry, new.serials)
   Created(detail(edit tx, caller.scope, id))
@@ -240,12 +242,15 @@ fn void(reviewer: Reviewer, edit tx: Tx, id: Int, voiding: Voiding) -> Detail {
   claim if succeeds { mark_voided(_, _, id, _) returned _ }
   claim if succeeds {
     after mark_voided(_, _, voided_id, _) returned _ {
-      any serials_of(_, asked_id) returned moved {
-        asked_id == voided_id and ledger.take_back_unsupported(_, moved, voided_id) returned _
-      }
+      ledger.take_back_unsupported(_, _, voided_id) returned _
     }
   }
 
+  claim before ledger.take_back_unsupported(_, serials, voided_id) {
+    any serials_of(_, asked_id) returned moved { asked_id == voided_id and moved == serials }
+  }
+
+  serials = lock_units_of(edit tx, id)
   summary = error.found(tx.find<Summary>(access.movements(:everyone), id))
   if summary.entry.value.kind is :shipment and not access.is_admin(reviewer) {
     fail error.forbidden("Only an admin can void a shipment.")
@@ -253,9 +258,16 @@ fn void(reviewer: Reviewer, edit tx: Tx, id: Int, voiding: Voiding) -> Detail {
 
   check_not_voided(summary)
   mark_voided(edit tx, reviewer, id, voiding.note)
-  serials = serials_of(edit tx, id)
   ledger.take_back_unsupported(edit tx, serials, id)
   detail(edit tx, :everyone, id)
+}
+
+// Call this before reading the movement, which another change may be voiding.
+fn lock_units_of(edit tx: Tx, id: Int) -> List<Code> {
+  serials = serials_of(edit tx, id)
+  if serials.is_empty() { fail error.not_found() }
+  units.lock(edit tx, serials)
+  serials
 }
 
 fn check_not_voided(summary: Summary) {
@@ -289,11 +301,13 @@ fn reprice(admin: Admin, edit tx: Tx, id: Int, repricing: Repricing) -> Detail {
       any units.load(_, asked) returned loaded {
         asked_id == shipment_id
           and asked == serials
+          and units.lock(_, asked) returned _
           and assessment.keeps_to_cuts(loaded, shipment_id, price)
       }
     }
   }
 
+  serials = lock_units_of(edit tx, id)
   summary = error.found(tx.find<Summary>(access.movements(:everyone), id))
   if summary.entry.value.kind is not :shipment {
     fail error.conflict("Only a shipment has a price.", code: "not_a_shipment")
@@ -302,7 +316,7 @@ fn reprice(admin: Admin, edit tx: Tx, id: Int, repricing: Repricing) -> Detail {
   check_not_voided(summary)
 
   // Granted credits stay as they are, so the price can't fall below what they rest on.
-  shipped = units.load(edit tx, serials_of(edit tx, id))
+  shipped = units.load(edit tx, serials)
   if assessment.first_excessive(shipped, id, repricing.unit_price) is some(credit) {
     fail error.conflict(
       "At that price, claim {credit.claim_id} would take a unit below its cut's price. Reverse it first.",

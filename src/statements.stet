@@ -3,9 +3,8 @@
 import error
 import format { Flat }
 import json { Json }
-import settings
 import sql { Row }
-import server/db { Db, Page, Tx }
+import server/db { Page, Tx }
 import server/http { Created, SignedIn }
 import server/repeats
 import server/row
@@ -157,20 +156,18 @@ fn queue_closing(call: http.Call<SignedIn<Text>>) -> http.Response {
     else fail error.new(429, "Too many statements are being closed.", code: "busy")
 }
 
-// This is what `router.change` does, but on the read committed database that main gives.
+// This is what `router.change` does, which would take a connection before it had a slot.
 fn close_once(call: http.Call<SignedIn<Text>>) -> http.Response {
-  with Db = settings.Given<db.Database>.get() {
-    key = repeats.key_sent(call)
-    verbs.change_once<http.Router<Text>, Admin, ClosingRequest, Created<Detail>, error.Error>(
-      call,
-      key,
-      :optional,
-      (admin, tx) => {
-        ClosingRequest { dealer_id, closing } = call.inputs<ClosingRequest>()
-        Created(close(edit tx, admin, dealer_id, closing))
-      },
-    )
-  }
+  key = repeats.key_sent(call)
+  verbs.change_once<http.Router<Text>, Admin, ClosingRequest, Created<Detail>, error.Error>(
+    call,
+    key,
+    :optional,
+    (admin, tx) => {
+      ClosingRequest { dealer_id, closing } = call.inputs<ClosingRequest>()
+      Created(close(edit tx, admin, dealer_id, closing))
+    },
+  )
 }
 
 data Latest is Row { number: Int = 0, carried_forward: Money = 0 }

@@ -1,5 +1,5 @@
-// Loads what's known of units, for the rules to work on. That includes other dealers' records, so a
-// handler has to choose what it shows.
+// Locks units, and loads what's known of them for the rules to work on. That includes other
+// dealers' records, so a handler has to choose what it shows.
 import json { Json }
 import sql { Row }
 import time { Date }
@@ -36,6 +36,16 @@ fn Entry.change(self, id: Int) -> Change? {
     :manufacturer_return => :manufacturer_return
     :transfer => :transfer(try @to_dealer_id, try @arrives_on)
   }
+}
+
+// Changes to one unit take turns, so what's read of these after this stays true until the commit.
+// Call it once, with all of them. They're locked in order, so that two changes can't deadlock.
+pub fn lock(edit tx: Tx, serials: [Code]) {
+  // `do update` locks a row that's already there, even though it changes none.
+  tx.execute("""
+    insert into {access.unit_locks()} (serial) select unnest({serials}::text[]) collate "C" order by 1
+    on conflict (serial) do update set serial = excluded.serial where false
+    """)
 }
 
 data MovementRow is Row { serial: Code, id: Int, entry: Entry }
