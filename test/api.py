@@ -1,6 +1,7 @@
 """What the scripts share: two copies of the built server on one database, and calls to them."""
 import json
 import os
+import shutil
 import subprocess
 import time
 import urllib.error
@@ -29,6 +30,17 @@ def ok(token, path, body=None, copy=0):
     status, reply = call(token, path, body, copy)
     assert status in (200, 201), (path, status, reply)
     return reply
+
+
+def need_psql():
+    if shutil.which("psql") is None:
+        with open(os.environ["SKIP_FILE"], "w") as reason:
+            reason.write("it needs psql")
+        raise SystemExit
+
+
+def sql(statements):
+    subprocess.run(["psql", os.environ["DATABASE_URL"], "-qc", statements], check=True)
 
 
 def wait_for(port):

@@ -1,23 +1,11 @@
 #!/usr/bin/env python3
 """Closes a large statement on a connection whose plans were made while the tables were tiny."""
-import os
-import shutil
-import subprocess
 import time
 from concurrent.futures import ThreadPoolExecutor
 
-from api import Dealer, add_cut, add_product, two_copies
+from api import Dealer, add_cut, add_product, need_psql, sql, two_copies
 
 UNITS = 30_000
-
-if shutil.which("psql") is None:
-    with open(os.environ["SKIP_FILE"], "w") as reason:
-        reason.write("it needs psql")
-    raise SystemExit
-
-
-def sql(statements):
-    subprocess.run(["psql", os.environ["DATABASE_URL"], "-qc", statements], check=True)
 
 
 def add_credits(dealer, shipment, cut):
@@ -40,6 +28,7 @@ def add_credits(dealer, shipment, cut):
         """)
 
 
+need_psql()
 with two_copies():
     flo, gus, product = Dealer("flo"), Dealer("gus"), add_product("TV")
     cut = add_cut(product, "2020-05-01", 420, 400)
