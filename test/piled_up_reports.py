@@ -1,5 +1,6 @@
 #!/usr/bin/env python3
 """Staff void a transfer and record a late sale, on units that dealers have piled reports on."""
+import random
 import time
 
 from api import ADMIN, Dealer, add_product, need_psql, ok, sql, two_copies, void
@@ -48,6 +49,36 @@ def six_dealers():
     assert ann.balance() == 0
 
 
+def any_reports(seed, dealers, days, units):
+    """Each dealer uses all of its 50 reports, of any kinds, on that many of the days in January."""
+    ann, serials, shipment = paid_dealer(f"ANY{seed}", units)
+    draw, ring = random.Random(seed), [Dealer("accomplice") for _ in range(dealers)]
+    reports = []
+    for at, dealer in enumerate([ann] + ring):
+        for _ in range(50):
+            # Most transfers lead away from Ann, so that there are many dead ends to back out of.
+            onward = ring[at:] if ring[at:] and draw.random() < 0.9 else [ann] + ring
+            receiver = draw.choice([each for each in onward if each is not dealer][:3])
+            kind = draw.choice(["transfer"] * 8 + ["sale", "customer_return"])
+            day = f"2025-01-{draw.randint(2, 1 + days):02}"
+            reports.append((dealer, kind, day, receiver if kind == "transfer" else None))
+    pile_up(shipment, reports)
+
+    # None of them is before the first cut, so its credits go with the sale, and no sooner.
+    began = time.monotonic()
+    void(ok(ADMIN, f"/movements?dealer_id={ring[0].id}")["items"][0])
+    assert ann.balance() >= 10 * units
+    ann.sale_by_staff("2024-12-20", serials)
+    assert ann.balance() == 0
+    claim = ok(ann.token, "/claims")["items"][0]
+    ok(ADMIN, f"/claims/{claim['id']}/reverse", {"note": "Sold"})
+    void(shipment)
+    print(f"{dealers} dealers on {days} days, {units} units: {time.monotonic() - began:.1f} s")
+
+
 need_psql()
 with two_copies():
     six_dealers()
+    any_reports(1, dealers=20, days=1, units=100)
+    any_reports(2, dealers=100, days=1, units=5)
+    any_reports(3, dealers=30, days=25, units=100)
