@@ -108,22 +108,29 @@ fn Place.sold_by(self, dealer_id: Int) -> Holding? {
   if self is :sold(holding) and holding.dealer_id == dealer_id { holding } else { none }
 }
 
-fn Place.is_start_of(self, movement: Movement) -> Bool {
+// As much of a place as decides which movements can start there.
+type Stop = manufacturer | stock(dealer_id: Int) | sold(dealer_id: Int)
+
+fn Place.stop(self) -> Stop {
   match self {
-    :manufacturer => movement.change is :shipment(_, _)
-    :stock(holding) => movement.takes_from(holding.dealer_id)
-    :sold(holding) =>
-      movement.dealer_id == holding.dealer_id and movement.change is :customer_return
+    :manufacturer => :manufacturer
+    :stock(holding) => :stock(holding.dealer_id)
+    :sold(holding) => :sold(holding.dealer_id)
   }
 }
 
-// The same movements can start from both, though the unit may have been bought again in between.
-fn Place.is_like(self, other: Place) -> Bool {
-  match self {
-    :manufacturer => other is :manufacturer
-    :stock(holding) => other.in_stock_at(holding.dealer_id) is not none
-    :sold(holding) => other.sold_by(holding.dealer_id) is not none
+data Leg { movement_id: Int, start: Stop, end: Stop }
+
+fn Movement.leg(self) -> Leg {
+  (start, end): (Stop, Stop) = match @change {
+    :shipment(_, _) => (:manufacturer, :stock(@dealer_id))
+    :sale => (:stock(@dealer_id), :sold(@dealer_id))
+    :customer_return => (:sold(@dealer_id), :stock(@dealer_id))
+    :manufacturer_return => (:stock(@dealer_id), :manufacturer)
+    :transfer(receiver_id, _) => (:stock(@dealer_id), :stock(receiver_id))
   }
+
+  Leg { movement_id: @id, start, end }
 }
 
 // Records have no time of day, so this chooses among those of one day that could each come next. A
@@ -199,7 +206,7 @@ fn in_likeliest_order(start: Place, same_day: [Movement]) -> List<Movement> {
 fn Place.route_with_every_shipment(self, same_day: [Movement]) -> List<Int> {
   var waiting = copy same_day, later = List<Int>()
   loop {
-    route = @route(waiting)
+    route = @stop().route(waiting)
     if last_shipment_off(route, waiting) is none { return route + later }
 
     // A sold unit can't have been shipped until its customer had returned it.
@@ -212,58 +219,75 @@ fn Place.route_with_every_shipment(self, same_day: [Movement]) -> List<Int> {
 
 // If no route has all of the shipments, this is one for the last to be recorded.
 fn route_from_manufacturer(movements: [Movement]) -> List<Int> {
-  route = Place.manufacturer.route(movements)
+  route = Stop.manufacturer.route(movements)
   last = last_shipment_off(route, movements) else return route
-  Place.manufacturer.route(movements.sorted_by(each => each.id != last.id))
+  Stop.manufacturer.route(movements.sorted_by(each => each.id != last.id))
 }
 
 fn last_shipment_off(route: [Int], movements: [Movement]) -> Movement? {
   movements.last_where(each => each.change is :shipment(_, _) and not route.has(each.id))
 }
 
-data Leg { movement_id: Int, end: Place }
+// The legs that start at each stop, last first. So no step of a search reads other dealers'
+// reports.
+type Exits = Map<Stop, List<Leg>>
 
 // The ids of the movements that the unit follows from here, in order. As in Hierholzer's algorithm,
 // it goes on until nothing fits, and then works backwards, fitting in round trips.
-fn Place.route(self, movements: [Movement]) -> List<Int> {
-  var waiting = copy movements, legs = List<Leg>(), backwards = List<Int>()
+fn Stop.route(self, movements: [Movement]) -> List<Int> {
+  var waiting = movements.map(each => each.leg()).reversed().group_by(leg => leg.start)
+  var legs = List<Leg>(), backwards = List<Int>()
   while (legs.last()?.end else self).set_out(edit waiting) is some(leg) { legs.push(leg) }
 
   loop {
     here = legs.last()?.end else self
-    var untried = copy waiting
-    if here.way_to(here, edit untried) is some(trip) {
-      waiting.retain(each => not trip.any(leg => leg.movement_id == each.id))
-      legs.append(trip)
-    } else {
-      leg = legs.pop() else return backwards.reversed()
-      backwards.push(leg.movement_id)
-    }
+    if waiting.has(here) { legs.append(here.round_trips(edit waiting)) }
+    leg = legs.pop() else return backwards.reversed()
+    backwards.push(leg.movement_id)
   }
 }
 
-// Takes the first movement that starts here.
-fn Place.set_out(self, edit waiting: List<Movement>) -> Leg? {
-  claim waiting.size == old waiting.size - Int(result is not none)
+// Takes every round trip from here, and then drops this stop, since no other can pass through it.
+fn Stop.round_trips(self, edit waiting: Exits) -> List<Leg> {
+  // What's a dead end for one trip is one for the next too.
+  var untried = copy waiting, legs = List<Leg>()
+  while @way_to(self, edit untried) is some(trip) { legs.append(trip.reversed()) }
+  for leg in legs {
+    if edit waiting.get(leg.start) is some(exits) {
+      exits.retain(each => each.movement_id != leg.movement_id)
+    }
+  }
 
-  movement = waiting.remove(try waiting.find_where(each => @is_start_of(each)))
-  end = @after(movement) else panic("it was chosen because it starts here")
-  Leg { movement_id: movement.id, end }
+  waiting.swap_remove(self)
+  legs
 }
 
-// It backs out of a movement that leads nowhere, since that may be a mistaken report.
-fn Place.way_to(self, goal: Place, edit untried: List<Movement>) -> List<Leg>? {
+// Takes the first leg that starts here.
+fn Stop.set_out(self, edit waiting: Exits) -> Leg? {
+  claim leg_count(waiting) == leg_count(old waiting) - Int(result is not none)
+
+  edit exits = waiting.get(self) else return none
+  exits.pop()
+}
+
+spec fn leg_count(exits: Exits) -> Int { exits.values().sum(legs => legs.size) }
+
+// Returns the legs, last first. It backs out of a movement that leads nowhere, since that may be a
+// mistaken report.
+fn Stop.way_to(self, goal: Stop, edit untried: Exits) -> List<Leg>? {
   claim terminates
-  claim untried.size <= old untried.size
-  decreases untried.size
+  claim leg_count(untried) <= leg_count(old untried)
+  decreases leg_count(untried)
 
   while @set_out(edit untried) is some(leg) {
-    decreases untried.size
+    decreases leg_count(untried)
 
-    if leg.end.is_like(goal) { return [leg] }
+    if leg.end == goal { return [leg] }
 
     // allow(deep-input): it's one level for each of a day's movements, and only staff have no quota.
-    if leg.end.way_to(goal, edit untried) is some(rest) { return [leg] + rest }
+    var rest = leg.end.way_to(goal, edit untried) else continue
+    rest.push(leg)
+    return rest
   }
 
   none
