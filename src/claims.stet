@@ -97,20 +97,26 @@ fn show_claim(viewer: Viewer, edit tx: Tx, id: Int) -> Detail {
 // other has the lines that it was decided on.
 fn detail(edit tx: Tx, scope: Scope, id: Int) -> Detail {
   Filed { summary, serials } = error.found(tx.find<Filed>(access.claims(scope), id))
-  claimed = units.load(edit tx, serials)
-  lines = if summary.status is :pending {
-    review.lines(claimed, summary.dealer_id, cut_of(edit tx, summary))
-  } else {
-    tx.all<Line>("select * from {access.claim_lines()} where claim_id = {id} order by position")
+  var lines = List<Line>(), conflicting = List<Code>()
+  if summary.status is not :pending {
+    lines =
+      tx.all<Line>("select * from {access.claim_lines()} where claim_id = {id} order by position")
   }
 
-  var conflicts: List<Code>? = none
-  if scope is :everyone {
-    conflicts = claimed
-      .filter(unit => not history.replay(unit.movements).conflicts.is_empty())
-      .map(unit => unit.serial)
+  for batch in serials.chunks(units.batch_size(edit tx, serials)) {
+    claimed = units.load(edit tx, batch)
+    if summary.status is :pending {
+      lines.append(review.lines(claimed, summary.dealer_id, cut_of(edit tx, summary)))
+    }
+
+    if scope is :everyone {
+      conflicting += claimed
+        .filter(unit => not history.replay(unit.movements).conflicts.is_empty())
+        .map(unit => unit.serial)
+    }
   }
 
+  conflicts = if scope is :everyone { some(conflicting) } else { none }
   Detail { summary: Flat(summary), supported_amount: review.total(lines), lines, conflicts }
 }
 
@@ -141,6 +147,7 @@ fn approve(reviewer: Reviewer, edit tx: Tx, id: Int, approval: Approval) -> Deta
     }
   }
 
+  claim before units.load(_, _) { units.lock returned _ }
   claim if succeeds { ledger.grant returned _ }
 
   Filed { summary, serials } = find_pending(edit tx, id)

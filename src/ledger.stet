@@ -98,6 +98,31 @@ pub fn grant(edit tx: Tx, claim_id: Int, dealer_id: Int, cut: Cut, lines: [Line]
 // Call this in the transaction that changes those units' movements. A credit that's taken back
 // stays so. If the records come to support it again, the dealer files another claim.
 pub fn take_back_unsupported(edit tx: Tx, serials: [Code], movement_id: Int) {
+  // It deals with each of those units, and no other.
+  claim if succeeds {
+    every serial in serials {
+      any take_back_batch(_, batch, _) returned _ { batch.has(serial) }
+    }
+  }
+
+  claim before take_back_batch(_, batch, id) {
+    id == movement_id and every serial in batch { serials.has(serial) }
+  }
+
+  size = units.batch_size(edit tx, serials)
+  var done: Size = 0
+  while done < serials.size {
+    invariant done <= serials.size and every at in 0..done {
+      any take_back_batch(_, batch, _) returned _ { batch.has(serials[at]) }
+    }
+
+    batch = serials[done..].first_items(size)
+    take_back_batch(edit tx, batch, movement_id)
+    done += batch.size
+  }
+}
+
+fn take_back_batch(edit tx: Tx, serials: [Code], movement_id: Int) {
   // It loads those units afresh, and takes back just the credits that they no longer support.
   claim if succeeds {
     any units.load(_, asked) returned loaded {

@@ -39,12 +39,11 @@ claim never uses access.credits_to_change except [
 ]
 
 claim never uses ledger.grant except [claims.approve]
-claim never uses ledger.mark_taken_back except [ledger.take_back_unsupported]
+claim never uses ledger.mark_taken_back except [ledger.take_back_batch]
+claim never uses ledger.take_back_batch except [ledger.take_back_unsupported]
 claim never uses ledger.take_back_claim except [claims.reverse_claim]
 
-// Nothing else keeps two changes to a unit apart. So each locks its units before it writes, and
-// does that once, before it loads any.
-claim before units.lock(_, _) inside db.change { not units.lock called and not units.load called }
+// Nothing else keeps two changes to a unit apart, so each locks its units before it writes.
 claim before access.movements_to_change() inside db.change { units.lock returned _ }
 claim before access.credits_to_change() inside db.change { units.lock returned _ }
 

@@ -532,6 +532,24 @@ test "a report that moves nothing can't get a sold unit paid for" {
   })
 }
 
+test "units that have to be loaded in batches each get their line, conflict and take-back" {
+  with_stock((Cast { ann, bo, rita, to_90, .. }) => {
+    serials = List.filled_by(150, at => "N{at.zero_pad(3)}")
+    named = serials.map(serial => serial[..])
+    _ = ship(ann, 1, named)
+    for day in 1..=25 {
+      _ = (report(bo, "sale", day, named), report(bo, "customer_return", day, named))
+    }
+
+    paid = rita.client.get("/claims/{file(ann, to_90, named)}")
+    expect json.decode<ClaimedLines>(paid.body).lines.map(line => line.serial) == serials
+    expect paid.json_at("conflicts") == json.encode(serials)
+    expect approve(rita, paid.int_at("id"), 1500).status() == 200
+    expect bo.client.get("/movements/3").json_at("conflicts") == json.encode(serials)
+    expect report(ann, "sale", 9, named).int_at("taken_back.size") == 150
+  })
+}
+
 test "a sale that's reported during an approval leaves no credit" {
   set_time_limit(120s)
   with_stock((Cast { ann, rita, to_90, .. }) => {
@@ -1002,7 +1020,7 @@ test "a change sees all of another to the same unit, claim or cut that was under
 }
 
 type Undoing = own_sale | sale_by_staff | late_shipment | voided_shipment | reversal
-type Errand = reporting | being_shipped | being_paid
+type Errand = reporting | reporting_on_that_unit | being_shipped | being_paid
 
 test "a slow take-back is done at its first try, whatever another dealer is doing meanwhile" {
   set_time_limit(5m)
@@ -1015,10 +1033,11 @@ test "a slow take-back is done at its first try, whatever another dealer is doin
       if at == 0 { return stall_take_backs(2.5s, tries: 2) }
       wait(200ms)
       if at == 1 {
-        for serial in others {
+        for number, serial in others {
           wait(300ms)
           match errand {
             :reporting => _ = report(bo, "sale", 25, [serial])
+            :reporting_on_that_unit => _ = report(bo, "sale", 21 + number, ["A"])
             :being_shipped => _ = ship(bo, 25, [serial])
             :being_paid => _ = collect(bo, to_90, [serial], 10)
           }

@@ -17,9 +17,14 @@ import ./units { Entry, Kind }
 import ./values { Code, Name, Note, Paging, Price, Serials }
 
 pub fn add_routes(edit router: http.Router<Text>) {
-  router.change("POST /shipments", add_shipment)
-  router.change("POST /dealers/:dealer_id/reports", add_report)
-  router.change("POST /movements/:id/void", void)
+  // Dealers' reports decide how long a take-back works, and how long it waits for its units. With
+  // the usual time limit, they could stop it.
+  router.with(http.Options { time_limit: 30m }, group => {
+    group.change("POST /shipments", add_shipment)
+    group.change("POST /dealers/:dealer_id/reports", add_report)
+    group.change("POST /movements/:id/void", void)
+  })
+
   router.change("POST /movements/:id/reprice", reprice)
   router.read("GET /movements", list_movements)
   router.query("GET /movements/:id", show_movement)
@@ -78,9 +83,11 @@ fn detail(edit tx: Tx, scope: Scope, id: Int) -> Detail {
   // A shipment's conflicts are units that some dealer still had, so only staff are told.
   var conflicts = List<Code>()
   if scope is :everyone or summary.entry.value.kind is not :shipment {
-    conflicts = units.load(edit tx, serials)
-      .filter(unit => history.replay(unit.movements).conflicts.has(id))
-      .map(unit => unit.serial)
+    for batch in serials.chunks(units.batch_size(edit tx, serials)) {
+      for unit in units.load(edit tx, batch) {
+        if history.replay(unit.movements).conflicts.has(id) { conflicts.push(unit.serial) }
+      }
+    }
   }
 
   taken_back = ledger.taken_back_for(edit tx, scope, id)
@@ -296,6 +303,7 @@ fn reprice(admin: Admin, edit tx: Tx, id: Int, repricing: Repricing) -> Detail {
   }
 
   // The price is only saved if the credits of all of the shipment's units keep to their cuts.
+  claim before units.load(_, _) { units.lock returned _ }
   claim before mark_repriced(_, _, shipment_id, price, _) {
     any serials_of(_, asked_id) returned serials {
       any units.load(_, asked) returned loaded {

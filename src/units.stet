@@ -48,6 +48,18 @@ pub fn lock(edit tx: Tx, serials: [Code]) {
     """)
 }
 
+const movements_per_batch = 5000
+
+// How many of these to load and replay at a time, so that no pile of reports uses up a request's
+// memory, or leaves its transaction idle for too long. Ordinary units all fit in one batch.
+pub fn batch_size(edit tx: Tx, serials: [Code]) -> Int {
+  longest = tx.one<Int>("""
+    select count(*) from {access.movement_units()} where serial = any({serials})
+    group by serial order by 1 desc limit 1
+    """)
+  movements_per_batch.ceil_div(longest else 1)
+}
+
 data MovementRow is Row { serial: Code, id: Int, entry: Entry }
 data CreditRow is Row { serial: Code, credit: Credit }
 

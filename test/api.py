@@ -40,7 +40,8 @@ def need_psql():
 
 
 def sql(statements):
-    subprocess.run(["psql", os.environ["DATABASE_URL"], "-qc", statements], check=True)
+    command = ["psql", os.environ["DATABASE_URL"], "-q", "-v", "ON_ERROR_STOP=1"]
+    subprocess.run(command, input=statements, text=True, check=True)
 
 
 def wait_for(port):
