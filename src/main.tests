@@ -1935,6 +1935,47 @@ test "a dealer can't keep a credit by using up its quota of reports" {
   })
 }
 
+fn return_on(day: Date, serials: [Str]) -> json.Writer {
+  movement_body(day, serials).put("kind", "customer_return")
+}
+
+test "a paid dealer can't cancel a late sale in advance" {
+  with_x_and_y((x, _) => {
+    bo = add_user("bo")
+    _ = (ship_on(bo, in_2026(2, 1), ["B1", "B2"], 500), collect(bo, x, ["B1"], 50))
+    returned = return_on(in_2026(2, 28), ["B2", "B1"])
+    refusal = post_report(bo, returned)
+    expect conflict_code(refusal) == "return_under_credit"
+    expect refusal.text_at("error")
+      == "Unit B1 has a credit for a cut after that day. Report its sale first, or ask staff to record the return."
+    expect bo.client.get("/movements").int_at("items.size") == 1
+
+    late = post_report(bo.through(admin()), sale_on(in_2026(2, 10), "B1"))
+    expect late.json_at("taken_back.0.amount") == "50.00"
+    again = post_report(bo, returned)
+    expect again.status() == 201 and again.json_at("conflicts") == `["B2"]`
+    expect balance(bo) == "0.00"
+    expect post_claim(bo, x, ["B1"]).json_at("supported_amount") == "50.00"
+  })
+}
+
+test "a return is taken if it's on the cut's day, or is staff's, or the credit is another dealer's" {
+  with_x_and_y((x, _) => {
+    (di, ed, rita) = (add_user("di"), add_user("ed"), add_user("rita", "reviewer"))
+    _ = (ship_on(di, in_2026(2, 1), ["D1", "D2"], 500), collect(di, x, ["D1", "D2"], 100))
+    for reply in [
+      post_report(di, sale_on(in_2026(3, 1), "D1")),
+      post_report(di, return_on(in_2026(3, 1), ["D1"])),
+      post_report(di.through(rita.client), return_on(in_2026(2, 28), ["D2"])),
+      post_report(ed, return_on(in_2026(2, 28), ["D1"])),
+    ] {
+      expect reply.status() == 201
+    }
+
+    expect balance(di) == "100.00"
+  })
+}
+
 // A statement's sums, and then its total.
 fn sums(statement: Reply) -> List<Text> {
   ["brought_forward", "credited", "taken_back", "total"].map(field => statement.json_at(field))
