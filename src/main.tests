@@ -2666,6 +2666,47 @@ test "credits end up with whoever really had the stock" (
   })
 }
 
+// ## A dealer who tries to keep its credits
+
+table Timing  | day: Int {
+  before_both | 9
+  on_first    | 10
+  between     | 19
+  on_second   | 20
+}
+
+data Ploy { kind: Kind, when: Timing, is_by_accomplice: Bool }
+
+// Each unit has its own ploys, so that one run tries eight. Half of the units are sold before both
+// cuts, and half between them.
+test "whatever dealers report once a unit is credited, its late sale takes the credits back" (
+  ploys: [[Ploy; 2]; 8],
+) {
+  set_time_limit(10m)
+  with_stock((Cast { ann, bo, to_90, to_80, .. }) => {
+    for unit, reports in ploys {
+      (serial, sold_on) = ("U{unit}", [5, 15][unit % 2])
+      _ = ship(ann, 1, [serial])
+      _ = (collect(ann, to_90, [serial], 10), collect(ann, to_80, [serial], 10))
+      for number, ploy in reports {
+        // Only the manufacturer records a shipment.
+        kind: Kind = if ploy.kind is :shipment { :customer_return } else { ploy.kind }
+        (by, other) = if ploy.is_by_accomplice { (bo, ann) } else { (ann, bo) }
+        body = json.object()
+          .put("reference", "{serial} {number}")
+          .put("day", january(ploy.when.day))
+          .put("serials", [serial])
+        reply = post_movement(kind, body, by, other, 100)
+        expect reply.status() == 201 or conflict_code(reply) == "return_under_credit"
+      }
+
+      _ = report(ann.through(admin()), "sale", sold_on, [serial])
+      kept = list_credits().filter(each => each.serial == serial and each.taken_back_for is none)
+      expect kept.all(credit => credit.cut_id == to_90 and sold_on >= 10)
+    }
+  })
+}
+
 // ## The stock list against a claim
 // The list picks its units in SQL, and a claim doesn't. Here the records needn't make any sense.
 
