@@ -34,6 +34,7 @@
     they take back goes on the next one.
 14. Only an admin can change a shipment's price, and the price that it was entered with is never lost.
 15. A correction of a price never changes who held a unit, or what a unit cost on another shipment.
+16. A dealer can't shield a credit that it has been granted by backdating a customer's return.
 
 ## Settled rules
 The spec is a brief, and the owner has settled these points that it left open.
@@ -114,6 +115,9 @@ The spec is a brief, and the owner has settled these points that it left open.
 - A claim is approved for all of its supported amount, or rejected. Staff can't file one.
 - A movement can't be dated, or a cut claimed, until its day has begun somewhere in the world. Every
   dealer can see a cut as soon as it's entered. A product has at most one cut a day.
+- A dealer's own return that's both over its 50 reports and under a credit answers
+  `too_many_reports`. One that's under a credit answers `return_under_credit` even if its `reference`
+  is already recorded.
 - A `reference` is used once for each dealer and kind of movement, unless that movement is voided.
 - A corrected price has to keep to each cut that a unit's standing credits on that shipment are for,
   and not only the newest, since a late report can take the newest credit back. That includes a unit

@@ -999,7 +999,10 @@ test "a change sees all of another to the same unit, claim or cut that was under
       == ["done", "amount_differs"]
     expect balance(ann) == "0.00"
 
-    last = file(ann, to_80, ["C"])
+    (first, last) = (file(ann, to_90, ["C"]), file(ann, to_80, ["C"]))
+    returned = report_body("customer_return", 9, ["C"])
+    expect overlap(() => approve(rita, first, 10), () => post_report(ann, returned))
+      == ["done", "return_under_credit"]
     expect overlap(() => approve(rita, last, 10), () => admin().delete("/price-cuts/{to_80}"))
       == ["done", "cut_credited"]
     expect overlap(() => approve(rita, sold, 0), () => admin().post("/claims/{sold}/reject", note))
@@ -2343,9 +2346,23 @@ fn World.send(edit self, happening: Happening) -> Int {
     .put("reference", "{@counter}")
     .put("day", january(day))
     .put("serials", [true_serials[unit]])
-  id = created_id(
-    post_movement(kind, body, @dealers[holder.dealer], @dealers[1 - holder.dealer], holder.paid)
-  )
+  var by = @dealers[holder.dealer]
+  other = @dealers[1 - holder.dealer]
+
+  // Only staff can record a customer's return from before a cut that its dealer has a credit for.
+  is_under_credit = kind is :customer_return and @credits.any(credit => {
+    credit.stands
+      and credit.unit == unit
+      and credit.holder.dealer == holder.dealer
+      and cut_days[credit.cut] > day
+  })
+
+  if is_under_credit {
+    expect conflict_code(post_movement(kind, body, by, other, holder.paid)) == "return_under_credit"
+    by = by.through(admin())
+  }
+
+  id = created_id(post_movement(kind, body, by, other, holder.paid))
   if kind is :shipment {
     @shipments.push(TrueShipment { id, unit, entered_at: holder.paid, price: holder.paid })
   }

@@ -155,6 +155,17 @@ fn add_report(caller: ForDealer, edit tx: Tx, new: NewReport) -> Created<Detail>
     caller.scope is :everyone or check_quota(_, reported.dealer_id, serials) returned _
   }
 
+  // Likewise, only a dealer's own customer's return is held to its credits.
+  claim before check_not_credited(_, _, _, _) {
+    caller.scope is :dealer(_) and new.kind is :customer_return
+  }
+
+  claim before record(_, _, _, reported, serials) {
+    if caller.scope is :dealer(_) and reported.kind is :customer_return {
+      check_not_credited(_, reported.dealer_id, reported.day, serials) returned _
+    }
+  }
+
   error.check(new.kind is not :shipment, "Only the manufacturer records a shipment.")
   var entry = Entry { kind: new.kind, dealer_id: caller.dealer_id, day: new.day }
   if new.kind is :transfer {
@@ -168,7 +179,13 @@ fn add_report(caller: ForDealer, edit tx: Tx, new: NewReport) -> Created<Detail>
   }
 
   units.lock(edit tx, new.serials)
-  if caller.scope is :dealer(_) { check_quota(edit tx, caller.dealer_id, new.serials) }
+  if caller.scope is :dealer(_) {
+    check_quota(edit tx, caller.dealer_id, new.serials)
+    if new.kind is :customer_return {
+      check_not_credited(edit tx, caller.dealer_id, new.day, new.serials)
+    }
+  }
+
   id = record(edit tx, caller.caller_id, new.reference, entry, new.serials)
   Created(detail(edit tx, caller.scope, id))
 }
@@ -189,6 +206,23 @@ fn check_quota(edit tx: Tx, dealer_id: Int, serials: [Code]) {
       "A dealer can have at most {max_reports_per_unit} reports about one unit.",
       code: "too_many_reports",
     )
+  }
+}
+
+// A return from before a cut would cancel a sale that's recorded later, and so shield the credit.
+fn check_not_credited(edit tx: Tx, dealer_id: Int, returned_on: Date, serials: [Code]) {
+  credited = tx.one<Code>("""
+    select serial from {access.credits(:dealer(dealer_id))}
+    where serial = any({serials}) and cut_day > {returned_on} and taken_back_at is null
+    order by serial limit 1
+    """)
+
+  if credited is some(serial) {
+    // A Code is safe to show and to log.
+    reason = error.any_text(
+      "Unit {serial} has a credit for a cut after that day. Report its sale first, or ask staff to record the return."
+    )
+    fail error.conflict(reason, code: "return_under_credit")
   }
 }
 
