@@ -1801,6 +1801,31 @@ test "only staff see a unit's whole history" {
   })
 }
 
+// ## Filters
+
+fn refused_parameter(path: Str) -> Text {
+  reply = admin().get(path)
+  expect reply.status() == 400 and reply.text_at("error").contains(reply.text_at("field"))
+  reply.text_at("field")
+}
+
+test "an empty or misspelt filter doesn't list everything" {
+  with_stock((Cast { ann, to_90, to_80, .. }) => {
+    (first, _) = (collect(ann, to_90, ["A"], 10), collect(ann, to_80, ["A"], 10))
+    for more in ["", "&after="] {
+      listed = admin().get("/claims?status=approved&cut_id={to_90}{more}")
+      expect listed.int_at("items.size") == 1 and listed.int_at("items.0.id") == first.int_at("id")
+    }
+
+    expect refused_parameter("/claims?status=approved&cut_id=") == "cut_id"
+    expect refused_parameter("/claims?status=approved&cutid={to_90}") == "cutid"
+    expect refused_parameter("/credits?claim_id=") == "claim_id"
+    expect refused_parameter("/statements?dealer=2") == "dealer"
+    expect refused_parameter("/products?sku=X") == "sku"
+    expect refused_parameter("/dealers/{ann.id}/stock?day=2027-01-10&product_id=") == "product_id"
+  })
+}
+
 // ## The owner's cases
 // Here the days are those of 2026.
 
