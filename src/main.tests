@@ -1826,6 +1826,49 @@ test "an empty or misspelt filter doesn't list everything" {
   })
 }
 
+// Every list, with a query that it accepts. None of them is empty in the test below.
+const lists: [Str; 11] = [
+  "/accounts?",
+  "/dealers?",
+  "/products?",
+  "/price-cuts?",
+  "/movements?",
+  "/claims?",
+  "/credits?",
+  "/statement-drafts?",
+  "/statements?",
+  "/statements/1/lines?",
+  "/dealers/2/stock?day=2027-01-10&",
+]
+
+test "a list that's given any filter either applies it or refuses it by name" {
+  with_stock((Cast { ann, to_90, to_80, .. }) => {
+    _ = (collect(ann, to_90, ["A"], 10), close(ann, 10), collect(ann, to_80, ["A"], 10))
+    for list in lists {
+      whole = admin().get(list)
+      expect whole.int_at("items.size") > 0
+      for paging in ["after=", "after", "&limit=100&"] {
+        expect admin().get("{list}{paging}").body == whole.body
+      }
+
+      expect refused_parameter("{list}limit=") == "limit"
+
+      // No row has any of these values.
+      for name in ["dealer_id", "product_id", "cut_id", "claim_id", "status", "Dealer_id", "id"] {
+        for value in ["", "=", "=+", "=null", "=99", "=rejected", "=99&{name}=", "=&{name}=99"] {
+          path = "{list}{name.replace("_", "%5F")}{value}"
+          reply = admin().get(path)
+          if reply.status() == 200 {
+            expect value is "=99" | "=rejected" and reply.int_at("items.size") == 0
+          } else {
+            expect refused_parameter(path) == name
+          }
+        }
+      }
+    }
+  })
+}
+
 // ## The owner's cases
 // Here the days are those of 2026.
 
