@@ -35,6 +35,7 @@
 14. Only an admin can change a shipment's price, and the price that it was entered with is never lost.
 15. A correction of a price never changes who held a unit, or what a unit cost on another shipment.
 16. A dealer can't shield a credit that it has been granted by backdating a customer's return.
+17. A list never ignores a filter that it's given.
 
 ## Settled rules
 The spec is a brief, and the owner has settled these points that it left open.

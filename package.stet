@@ -11,5 +11,8 @@ limits src/main.stet
   only src/units may use src/access.all_credits, src/access.unit_locks
   nobody may use db.unchecked
 
+  // A list can't get its page without having its query checked.
+  only src/lists may use owned.Wanted.page
+
   // Every change runs at read committed, and takes its own locks.
   only src/main may use db.all_read_committed, db.Db.implement

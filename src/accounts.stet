@@ -7,6 +7,7 @@ import server/http { Created, SignedIn }
 import server/row
 import server/verbs { Verbs }
 import ./access { Account, Admin, Role }
+import ./lists
 import ./values { Name, Paging }
 
 pub fn add_routes(edit router: http.Router<Text>) {
@@ -27,12 +28,13 @@ fn add_account(admin: Admin, edit tx: Tx, new: NewAccount) -> Created<Account> {
     """)))
 }
 
-fn list_accounts(admin: Admin, paging: Paging) -> Page<Account> {
-  db.page<Account>(access.accounts_for_admin(admin), "id", paging.page())
+fn list_accounts(admin: Admin, paging: Paging, request: http.Request) -> Page<Account> {
+  wanted = lists.page(request, lists.Unfiltered {}, paging)
+  db.page<Account>(access.accounts_for_admin(admin), "id", wanted)
 }
 
-fn list_dealers(_: SignedIn<Text>, paging: Paging) -> Page<Account> {
-  db.page<Account>(access.dealers(), "id", paging.page())
+fn list_dealers(_: SignedIn<Text>, paging: Paging, request: http.Request) -> Page<Account> {
+  db.page<Account>(access.dealers(), "id", lists.page(request, lists.Unfiltered {}, paging))
 }
 
 // The account's last token stops working.

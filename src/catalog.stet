@@ -8,6 +8,7 @@ import server/http { Created, SignedIn }
 import server/row_ids { Id }
 import server/verbs { Verbs }
 import ./access { Admin, Products }
+import ./lists
 import ./pricing { Cut }
 import ./values { Code, Name, Paging, Price }
 
@@ -30,8 +31,8 @@ fn add_product(admin: Admin, edit tx: Tx, new: NewProduct) -> Created<Product> {
   Created(added else fail error.conflict("Another product has that SKU.", code: "sku_taken"))
 }
 
-fn list_products(_: SignedIn<Text>, paging: Paging) -> Page<Product> {
-  db.page<Product>(access.products(), "id", paging.page())
+fn list_products(_: SignedIn<Text>, paging: Paging, request: http.Request) -> Page<Product> {
+  db.page<Product>(access.products(), "id", lists.page(request, lists.Unfiltered {}, paging))
 }
 
 pub fn check_product(edit tx: Tx, id: Int) {
@@ -67,10 +68,15 @@ fn add_cut(admin: Admin, edit tx: Tx, new: NewCut) -> Created<Cut> {
 
 data CutFilter is http.Query { product_id: Int? = none }
 
-fn list_cuts(_: SignedIn<Text>, filter: CutFilter, paging: Paging) -> Page<Cut> {
+fn list_cuts(
+  _: SignedIn<Text>,
+  filter: CutFilter,
+  paging: Paging,
+  request: http.Request,
+) -> Page<Cut> {
   var rows = access.cuts()
   if filter.product_id is some(id) { rows = rows.where("product_id = {id}") }
-  db.page<Cut>(rows, "id", paging.page())
+  db.page<Cut>(rows, "id", lists.page(request, filter, paging))
 }
 
 // This is for a cut that was entered wrongly. Its pending claims can then only be rejected.

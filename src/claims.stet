@@ -11,6 +11,7 @@ import server/verbs { Verbs }
 import ./access { Admin, Claims, Dealer, Reviewer, Scope, Viewer }
 import ./history
 import ./ledger
+import ./lists
 import ./pricing { Cut }
 import ./review { Line }
 import ./units
@@ -81,12 +82,17 @@ data ClaimFilter is http.Query {
   cut_id: Int? = none,
 }
 
-fn list_claims(viewer: Viewer, filter: ClaimFilter, paging: Paging) -> Page<Summary> {
+fn list_claims(
+  viewer: Viewer,
+  filter: ClaimFilter,
+  paging: Paging,
+  request: http.Request,
+) -> Page<Summary> {
   var rows = access.claims(access.scope(viewer))
   if filter.status is some(status) { rows = rows.where("status = {status}") }
   if filter.dealer_id is some(id) { rows = rows.where("dealer_id = {id}") }
   if filter.cut_id is some(id) { rows = rows.where("cut_id = {id}") }
-  db.page<Summary>(rows, "id", paging.page())
+  db.page<Summary>(rows, "id", lists.page(request, filter, paging))
 }
 
 fn show_claim(viewer: Viewer, edit tx: Tx, id: Int) -> Detail {

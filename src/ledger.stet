@@ -8,6 +8,7 @@ import server/row
 import server/verbs { Verbs }
 import ./access { ForDealer, Scope, Viewer }
 import ./assessment { Unit }
+import ./lists
 import ./pricing { Cut }
 import ./review { Line }
 import ./units
@@ -32,11 +33,16 @@ pub data Posted is Json, Row {
 
 data CreditFilter is http.Query { dealer_id: Int? = none, claim_id: Int? = none }
 
-fn list_credits(viewer: Viewer, filter: CreditFilter, paging: Paging) -> Page<Posted> {
+fn list_credits(
+  viewer: Viewer,
+  filter: CreditFilter,
+  paging: Paging,
+  request: http.Request,
+) -> Page<Posted> {
   var rows = access.credits(access.scope(viewer))
   if filter.dealer_id is some(id) { rows = rows.where("dealer_id = {id}") }
   if filter.claim_id is some(id) { rows = rows.where("claim_id = {id}") }
-  db.page<Posted>(rows, "id", paging.page())
+  db.page<Posted>(rows, "id", lists.page(request, filter, paging))
 }
 
 data Balance is Json, Row {

@@ -13,6 +13,7 @@ import ./assessment
 import ./catalog
 import ./history
 import ./ledger { Posted }
+import ./lists
 import ./units { Entry, Kind }
 import ./values { Code, Name, Note, Paging, Price, Serials }
 
@@ -63,13 +64,18 @@ Detail is row_ids.Searchable {
 
 data MovementFilter is http.Query { dealer_id: Int? = none }
 
-fn list_movements(viewer: Viewer, filter: MovementFilter, paging: Paging) -> Page<Summary> {
+fn list_movements(
+  viewer: Viewer,
+  filter: MovementFilter,
+  paging: Paging,
+  request: http.Request,
+) -> Page<Summary> {
   var rows = access.movements(access.scope(viewer))
   if filter.dealer_id is some(id) {
     rows = rows.where_any(["dealer_id = {id}", "to_dealer_id = {id}"])
   }
 
-  db.page<Summary>(rows, "id", paging.page())
+  db.page<Summary>(rows, "id", lists.page(request, filter, paging))
 }
 
 fn show_movement(viewer: Viewer, edit tx: Tx, id: Int) -> Detail {

@@ -11,6 +11,7 @@ import server/row
 import server/slots
 import server/verbs { Caller, Verbs }
 import ./access { Account, Admin, Scope, Viewer }
+import ./lists
 import ./settlement { Outcome, Sums }
 import ./values { Code, Money, Paging, Price }
 
@@ -31,10 +32,15 @@ data DealerFilter is http.Query { dealer_id: Int? = none }
 data Open is Row { dealer_id: Int, sums: Sums }
 data Draft is Json { dealer_id: Int, sums: Flat<Sums>, total: Money }
 
-fn list_drafts(viewer: Viewer, filter: DealerFilter, paging: Paging) -> Page<Draft> {
+fn list_drafts(
+  viewer: Viewer,
+  filter: DealerFilter,
+  paging: Paging,
+  request: http.Request,
+) -> Page<Draft> {
   var rows = open_sums(access.scope(viewer))
   if filter.dealer_id is some(id) { rows = rows.where("dealer_id = {id}") }
-  page = db.page<Open>(rows, "dealer_id", paging.page())
+  page = db.page<Open>(rows, "dealer_id", lists.page(request, filter, paging))
   items = page.items.map((Open { dealer_id, sums }) => Draft {
     dealer_id,
     sums: Flat(sums),
@@ -77,10 +83,15 @@ data Summary is Json, Row {
 data CutSums is Json, Row { cut_id: Int, credited: Money, taken_back: Money }
 data Detail is Json { summary: Flat<Summary>, cuts: List<CutSums> }
 
-fn list_statements(viewer: Viewer, filter: DealerFilter, paging: Paging) -> Page<Summary> {
+fn list_statements(
+  viewer: Viewer,
+  filter: DealerFilter,
+  paging: Paging,
+  request: http.Request,
+) -> Page<Summary> {
   var rows = access.statements(access.scope(viewer))
   if filter.dealer_id is some(id) { rows = rows.where("dealer_id = {id}") }
-  db.page<Summary>(rows, "id", paging.page())
+  db.page<Summary>(rows, "id", lists.page(request, filter, paging))
 }
 
 fn show_statement(viewer: Viewer, edit tx: Tx, id: Int) -> Detail {
@@ -117,7 +128,14 @@ data Line is Json, Row {
   taken_back_for: Int?,
 }
 
-fn list_lines(viewer: Viewer, edit tx: Tx, id: Int, paging: Paging) -> Page<Line> {
+fn list_lines(
+  viewer: Viewer,
+  edit tx: Tx,
+  id: Int,
+  paging: Paging,
+  request: http.Request,
+) -> Page<Line> {
+  wanted = lists.page(request, lists.Unfiltered {}, paging)
   Summary { dealer_id, number, .. } = find(edit tx, viewer, id)
   rows: sql.Rows<Line> = """
     select line.kind, line.credit_id, credit.serial, credit.claim_id, line.cut_id, line.amount,
@@ -131,7 +149,7 @@ fn list_lines(viewer: Viewer, edit tx: Tx, id: Int, paging: Paging) -> Page<Line
     where line.number = {number}
     """
 
-  tx.page<Line>(rows, "credit_id, kind", paging.page())
+  tx.page<Line>(rows, "credit_id, kind", wanted)
 }
 
 // ## Closing

@@ -12,6 +12,7 @@ import ./assessment { Unit }
 import ./history
 import ./holdings
 import ./ledger { Posted }
+import ./lists
 import ./movements
 import ./pricing
 import ./units
@@ -40,8 +41,10 @@ fn list_stock(
   edit tx: Tx,
   query: StockQuery,
   paging: owned.Wanted<1000>,
+  request: http.Request,
 ) -> Page<Held> {
-  page = tx.page<Candidate>(candidates(caller.dealer_id, query), "serial", paging.page())
+  wanted = lists.page(request, query, paging)
+  page = tx.page<Candidate>(candidates(caller.dealer_id, query), "serial", wanted)
   items = units.load(edit tx, page.items.map(candidate => candidate.serial))
     .filter_map(unit => held(unit, caller.dealer_id, query.day))
     .filter(item => query.product_id is none or query.product_id == item.product_id)
