@@ -50,3 +50,13 @@ with two_copies():
         listed = read_stock(ann, f"&product_id={product}")
         assert len(listed) == 2400
         assert listed == [serial for serial in whole if int(serial[1:5]) // 5 % 10 == at]
+
+# Which plan a connection uses depends on what it was asked before. So try each, on every kind of
+# list: of a large, a small and an empty stock, whole, for a product and for one that has no units.
+for mode in ["force_generic_plan", "force_custom_plan"]:
+    sql(f"alter role current_user set plan_cache_mode = {mode}")
+    with two_copies():
+        for dealer in [ann, others[2], Dealer("new")]:
+            parts = [read_stock(dealer, f"&product_id={product}") for product in products + [99]]
+            assert sorted(sum(parts, [])) == read_stock(dealer)
+sql("alter role current_user reset plan_cache_mode")
