@@ -44,6 +44,10 @@ fn list_stock(
   request: http.Request,
 ) -> Page<Held> {
   wanted = lists.page(request, query, paging)
+
+  // Dealers differ so much in size that a plan which Postgres kept for one would be slow for
+  // another.
+  _ = tx.one<Text>("select set_config('plan_cache_mode', 'force_custom_plan', true)")
   page = tx.page<Candidate>(candidates(caller.dealer_id, query), "serial", wanted)
   items = units.load(edit tx, page.items.map(candidate => candidate.serial))
     .filter_map(unit => held(unit, caller.dealer_id, query.day))
@@ -55,24 +59,17 @@ fn list_stock(
 // These are the units that pass `holdings.is_on_books`, as every unit that's held does. A page's
 // `next` shows whether there are more, so they only depend on movements that the dealer can see.
 fn candidates(dealer_id: Int, query: StockQuery) -> sql.Rows<Candidate> {
-  on_books: sql.Rows<Candidate> = """
+  // The product is tested in the same pass. As a second query, Postgres could join the two by
+  // reading all of one for each row of the other. A transfer doesn't name its product, and asking
+  // the shipment would reveal another dealer's.
+  """
     select serial from {access.movement_units()} join {access.valid_movements()} on id = movement_id
     where day < {query.day} and (dealer_id = {dealer_id} or to_dealer_id = {dealer_id})
     group by serial
     having count(*) filter (where to_dealer_id = {dealer_id} or kind in ('shipment', 'customer_return'))
-      > count(*) filter (where dealer_id = {dealer_id} and kind not in ('shipment', 'customer_return'))
+        > count(*) filter (where dealer_id = {dealer_id} and kind not in ('shipment', 'customer_return'))
+      and bool_or({query.product_id is none} or product_id = {query.product_id} or to_dealer_id = {dealer_id})
     """
-
-  product_id = query.product_id else return on_books
-
-  // A transfer doesn't name its product, and asking the shipment would reveal another dealer's.
-  on_books.where("""
-    serial in (
-      select movement_unit.serial
-      from {access.movement_units()} join {access.valid_movements()} on movement.id = movement_unit.movement_id
-      where (movement.dealer_id = {dealer_id} and movement.product_id = {product_id})
-        or movement.to_dealer_id = {dealer_id})
-    """)
 }
 
 fn held(unit: Unit, dealer_id: Int, day: Date) -> Held? {
