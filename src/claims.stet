@@ -23,7 +23,9 @@ pub fn add_routes(edit router: http.Router<Text>) {
   router.query("GET /claims/:id", show_claim)
   router.change("POST /claims/:id/approve", approve)
   router.change("POST /claims/:id/reject", reject)
-  router.change("POST /claims/:id/reverse", reverse_claim)
+  router.with(http.Options { time_limit: ledger.take_back_time_limit }, group => {
+    group.change("POST /claims/:id/reverse", reverse_claim)
+  })
 }
 
 type Status = pending | approved | rejected | reversed

@@ -19,6 +19,10 @@ pub fn add_routes(edit router: http.Router<Text>) {
   router.query("GET /dealers/:dealer_id/balance", show_balance)
 }
 
+// For the routes that take credits back. Dealers' reports decide how long one works, and how long
+// it waits for its units, so they could stop it if it had the usual limit.
+pub const take_back_time_limit = 30m
+
 pub data Posted is Json, Row {
   id: Int,
   serial: Code,

@@ -18,9 +18,7 @@ import ./units { Entry, Kind }
 import ./values { Code, Name, Note, Paging, Price, Serials }
 
 pub fn add_routes(edit router: http.Router<Text>) {
-  // Dealers' reports decide how long a take-back works, and how long it waits for its units. With
-  // the usual time limit, they could stop it.
-  router.with(http.Options { time_limit: 30m }, group => {
+  router.with(http.Options { time_limit: ledger.take_back_time_limit }, group => {
     group.change("POST /shipments", add_shipment)
     group.change("POST /dealers/:dealer_id/reports", add_report)
     group.change("POST /movements/:id/void", void)
