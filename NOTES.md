@@ -1,12 +1,7 @@
 # Notes
 
 ## Open questions about the spec
-1. **Should a shipment's price be lowered under credits that it no longer supports?** The ticket lets
-   a corrected price be lower, and leaves granted credits alone. But a unit that was entered at 500,
-   credited 50 for a cut to 450 and then corrected to 460 would cost 410, which breaks rule 2 and the
-   spec. So just those corrections are refused, with 409 `credits_exceed_price`. An admin can reverse
-   the claims first, and the dealers then claim what the right price supports. If you'd prefer the
-   correction to take those credits back itself, or rule 2 to give way, say so.
+None.
 
 ## Rules that must always hold
 1. A dealer is only credited for a unit that it held, or had on its way to it, when the day of the
@@ -24,7 +19,8 @@
    report come at the same moment.
 8. No credit of a reversed claim stands, and a reversal changes no other claim's credits.
 9. Staff can record a late sale or a void, however many reports its dealer or any other has filed,
-   and whatever they're reporting at that moment.
+   and whatever they're reporting at that moment. README.md gives the size past which an admin has
+   to reverse claims first.
 10. Each credit and each take-back is either open or on exactly one statement, its own dealer's, even
     if a closing comes at the same moment as an approval, a take-back or another closing.
 11. A closed statement and its lines never change.
@@ -65,6 +61,7 @@ The spec is a brief, and the owner has settled these points that it left open.
    its own credit depends on: that a unit it had was shipped elsewhere, that a dealer who sent it a
    unit didn't have it, the id of the movement that cost it a credit, and how far a later cut's
    credit limits its own. Ids run in sequence, so it can also tell how busy the others are in all.
+   A transfer's receiver also learns the day and the id of the unit's shipment.
    A claim takes a little longer for serial numbers that have records, whoever's they are.
 10. **A conflict doesn't hold up a credit,** though the reviewer sees it. So a unit that
     someone reported sold is paid for if the seller's transfer hasn't been reported, if the sale is
@@ -90,6 +87,17 @@ The spec is a brief, and the owner has settled these points that it left open.
     Stock lists, pending claims and new claims use it. Credits that have been granted aren't worked
     out again, and a decided claim keeps its lines. So a unit that was paid too little only gets more
     if its claim is reversed and it's claimed again.
+17. **A price can't be lowered under credits that it no longer supports,** since rule 2 doesn't give
+    way. A unit that was entered at 500, and credited 50 for a cut to 450, can't be corrected to 460.
+    That answers 409 `credits_exceed_price`, until an admin reverses the claim.
+18. **A shipment, a sale or a cut that's entered twice counts twice.** A second shipment can get a sold
+    unit paid for, or take back an honest credit, which its dealer has to claim again. A second sale
+    leaves the unit `contradicted` once its customer has returned it. A second cut, on another day, can
+    pay again.
+19. **A backdated transfer can displace a sale,** even one that staff recorded. So a sold unit's
+    receiver can be paid for it, though the reviewer sees a conflict.
+20. **Any dealer can lengthen another's stock list,** by reporting transfers of made-up units to it.
+    They add empty pages until staff void them.
 
 ## Other rules
 - A report that doesn't fit a unit's history is kept, and listed as a conflict. It moves nothing
@@ -135,7 +143,7 @@ The spec is a brief, and the owner has settled these points that it left open.
 - A closing takes the entries that are open when it looks, which is early in its work. One that's made
   before it answers can still be left for the next statement.
 - Writes about the same unit take turns, so one can wait for a large take-back. Writes about other
-  units don't.
+  units don't, unless those that are waiting have taken all of a copy's database connections.
 - A statement of 100,000 entries closes within 10 seconds. A larger one has up to 30 minutes.
 - Each copy of the server closes four statements at once. Others wait for their turn, and after 20
   seconds answer 429 `busy`, having changed nothing.
