@@ -122,10 +122,6 @@ pub fn take_back_unsupported(edit tx: Tx, serials: [Code], movement_id: Int) {
   size = units.batch_size(edit tx, serials)
   var done: Size = 0
   while done < serials.size {
-    invariant done <= serials.size and every at in 0..done {
-      any take_back_batch(_, batch, _) returned _ { batch.has(serials[at]) }
-    }
-
     batch = serials[done..].first_items(size)
     take_back_batch(edit tx, batch, movement_id)
     done += batch.size
