@@ -2769,10 +2769,10 @@ test "whatever dealers report once a unit is credited, its late sale takes the c
 ) {
   set_time_limit(10m)
   with_stock((Cast { ann, bo, to_90, to_80, .. }) => {
+    serials: [Str; 8] = ["U0", "U1", "U2", "U3", "U4", "U5", "U6", "U7"]
+    _ = (ship(ann, 1, serials), collect(ann, to_90, serials, 80), collect(ann, to_80, serials, 80))
     for unit, reports in ploys {
-      (serial, sold_on) = ("U{unit}", [5, 15][unit % 2])
-      _ = ship(ann, 1, [serial])
-      _ = (collect(ann, to_90, [serial], 10), collect(ann, to_80, [serial], 10))
+      serial = serials[unit]
       for number, ploy in reports {
         // Only the manufacturer records a shipment.
         kind: Kind = if ploy.kind is :shipment { :customer_return } else { ploy.kind }
@@ -2784,11 +2784,12 @@ test "whatever dealers report once a unit is credited, its late sale takes the c
         reply = post_movement(kind, body, by, other, 100)
         expect reply.status() == 201 or conflict_code(reply) == "return_under_credit"
       }
-
-      _ = report(ann.through(admin()), "sale", sold_on, [serial])
-      kept = list_credits().filter(each => each.serial == serial and each.taken_back_for is none)
-      expect kept.all(credit => credit.cut_id == to_90 and sold_on >= 10)
     }
+
+    by_staff = ann.through(admin())
+    _ = (report(by_staff, "sale", 5, serials[..4]), report(by_staff, "sale", 15, serials[4..]))
+    kept = list_credits().filter(credit => credit.taken_back_for is none)
+    expect kept.all(credit => credit.cut_id == to_90 and serials[4..].has(credit.serial))
   })
 }
 
