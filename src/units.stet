@@ -53,6 +53,8 @@ const movements_per_batch = 5000
 // How many of these to load and replay at a time, so that no pile of reports uses up a request's
 // memory, or leaves its transaction idle for too long. Ordinary units all fit in one batch.
 pub fn batch_size(edit tx: Tx, serials: [Code]) -> Int {
+  if serials.size == 1 { return 1 }  // Most reports are of one unit, and needn't wait to ask.
+
   longest = tx.one<Int>("""
     select count(*) from {access.movement_units()} where serial = any({serials})
     group by serial order by 1 desc limit 1
