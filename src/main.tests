@@ -8,43 +8,32 @@ import tasks
 import time { Date }
 import server/access_test { Customer }
 import server/db { Schema }
-import server/scenarios { Reply, TestClient, anonymous, as_user, wait }
+import server/scenarios { Reply, TestClient, anonymous, wait }
 import server/test_db
 import server/two_worlds
 import ./samples { january }
+import ./scenes/helpers/api {
+  ClaimedLines, CreditPage, ShownCredit, ShownCut, ShownDraft, ShownLine, StockItem, StockPage,
+  User, add_cut, add_product, add_user, admin, approve, balance, close, collect, conflict_code,
+  correct, costs_on, created_id, cuts_of, drafts, file, in_2026, lines_of, list_credits,
+  movement_body, outcome, post_claim, post_closing, post_cut, post_movement, post_report,
+  post_shipment, report, report_body, reprice, return_on, reverse_claim, sale_on, ship, ship_on,
+  shipment_body, stock_in_pages, stock_on, stock_page, totals, transfer, void,
+}
 import ./units { Kind }
 import ./values { Money, Price }
 
 with scenarios
 
-const admin_token: Str = "the admin's token for tests"
+pub const admin_token: Str = "the admin's token for tests"
 
 // The test database accepts any client, so its password is empty.
 with Keys, KeyChecks =
   FakeKeys.with_keys([("DATABASE_URL", "".bytes), ("ADMIN_TOKEN", admin_token.bytes)])
 
-fn with_server(scene: fn()) { test_db.run(main, database.Migrations.steps, scene) }
+pub fn with_server(scene: fn()) { test_db.run(main, database.Migrations.steps, scene) }
 
 // ## Accounts
-
-data User { id: Int, client: TestClient }
-
-fn with_token(name: Str, token: Str) -> TestClient {
-  as_user(name).with_header("authorization", "Bearer {token}")
-}
-
-fn admin() -> TestClient { with_token("admin", admin_token) }
-
-fn created_id(reply: Reply) -> Int {
-  expect reply.status() == 201
-  reply.int_at("id")
-}
-
-fn add_user(name: Str, role: Str = "dealer") -> User {
-  body = json.object().put("name", name).put("role", role).finish()
-  id = created_id(admin().post("/accounts", body))
-  User { id, client: with_token(name, admin().post("/accounts/{id}/token", "").text_at("token")) }
-}
 
 test "only admins hand out tokens, and a new token ends the last one" {
   with_server(() => {
@@ -103,23 +92,6 @@ test "an upgrade ends a token that was stored for the first admin, and no other"
 // ## Products and price cuts
 // From here on, a day is one of January 2027.
 
-fn add_product(sku: Str = "TV") -> Int {
-  created_id(admin().post("/products", json.object().put("sku", sku).put("name", sku).finish()))
-}
-
-fn post_cut(day: Date, old_price: Price, new_price: Price, product_id: Int = 1) -> Reply {
-  body = json.object()
-    .put("product_id", product_id)
-    .put("effective_on", day)
-    .put("old_price", old_price)
-    .put("new_price", new_price)
-  admin().post("/price-cuts", body.finish())
-}
-
-fn add_cut(day: Int, old_price: Price, new_price: Price, product_id: Int = 1) -> Int {
-  created_id(post_cut(january(day), old_price, new_price, product_id))
-}
-
 test "a cut lowers a known product's price, once a day" {
   with_server(() => {
     (ann, tv, radio) = (add_user("ann"), add_product(), add_product("RADIO"))
@@ -152,33 +124,6 @@ test "a cut's terms have to make sense" {
 }
 
 // ## Movements
-
-// The reference comes from the day and the first unit, so the same movement has the same one.
-fn movement_body(day: Date, serials: [Str]) -> json.Writer {
-  json.object()
-    .put("reference", "{day} {serials.first() else ""}")
-    .put("day", day)
-    .put("serials", serials)
-}
-
-fn shipment_body(
-  to: User,
-  day: Date,
-  serials: [Str],
-  price: Price = 100,
-  product_id: Int = 1,
-) -> json.Writer {
-  movement_body(day, serials)
-    .put("dealer_id", to.id)
-    .put("product_id", product_id)
-    .put("unit_price", price)
-}
-
-fn post_shipment(take body: json.Writer) -> Reply { admin().post("/shipments", body.finish()) }
-
-fn ship(to: User, day: Int, serials: [Str], price: Price = 100, product_id: Int = 1) -> Int {
-  created_id(post_shipment(shipment_body(to, january(day), serials, price, product_id)))
-}
 
 test "a shipment is recorded once, and only its dealer and staff see it" {
   with_server(() => {
@@ -220,29 +165,6 @@ test "a shipment has to make sense" {
     wait(1h)  // It's now tomorrow in Kiribati.
     expect post_shipment(shipment_body(ann, tomorrow, ["B"])).status() == 201
   })
-}
-
-fn post_report(by: User, take body: json.Writer) -> Reply {
-  by.client.post("/dealers/{by.id}/reports", body.finish())
-}
-
-// The dealer, with a member of staff sending its requests.
-fn User.through(self, staff: TestClient) -> User { User { id: @id, client: staff } }
-
-fn report_body(kind: Str, day: Int, serials: [Str]) -> json.Writer {
-  movement_body(january(day), serials).put("kind", kind)
-}
-
-fn report(by: User, kind: Str, day: Int, serials: [Str]) -> Reply {
-  reply = post_report(by, report_body(kind, day, serials))
-  expect reply.status() == 201
-  reply
-}
-
-fn transfer(from: User, to: User, day: Int, serials: [Str]) -> Reply {
-  reply = post_report(from, report_body("transfer", day, serials).put("to_dealer_id", to.id))
-  expect reply.status() == 201
-  reply
 }
 
 test "a report is a conflict until a late one explains it" {
@@ -325,14 +247,6 @@ fn add_stock() -> Cast {
 
 fn with_stock(scene: fn(Cast)) { with_server(() => scene(add_stock())) }
 
-fn post_claim(by: User, cut_id: Int, serials: [Str]) -> Reply {
-  by.client.post("/claims", json.object().put("cut_id", cut_id).put("serials", serials).finish())
-}
-
-fn file(by: User, cut_id: Int, serials: [Str]) -> Int {
-  created_id(post_claim(by, cut_id, serials))
-}
-
 test "a claim has an amount or a reason for each unit, and follows late reports" {
   with_stock((Cast { ann, bo, rita, to_90, .. }) => {
     _ = report(ann, "sale", 9, ["B"])
@@ -375,17 +289,6 @@ test "only a dealer files a claim, for a cut that has taken effect" {
 }
 
 // ## Decisions
-
-fn approve(by: User, claim_id: Int, amount: Money) -> Reply {
-  by.client.post("/claims/{claim_id}/approve", json.object().put("amount", amount).finish())
-}
-
-// Files a claim, and expects it to be approved for just that amount.
-fn collect(by: User, cut_id: Int, serials: [Str], amount: Money) -> Reply {
-  reply = approve(User { id: 1, client: admin() }, file(by, cut_id, serials), amount)
-  expect reply.status() == 200
-  reply
-}
 
 test "a reviewer pays only the amount that they saw, and only once" {
   with_stock((Cast { ann, rita, to_90, .. }) => {
@@ -453,8 +356,6 @@ test "an approval that's retried after a lost reply is paid once" {
 }
 
 // ## Late reports
-
-fn balance(of: User) -> Text { of.client.get("/dealers/{of.id}/balance").json_at("net") }
 
 test "a late sale takes back just what that unit received, once" {
   with_stock((Cast { ann, to_90, to_80, .. }) => {
@@ -687,10 +588,6 @@ test "a take-back can't change a credit's terms, even to ones that are true of a
 
 // ## Corrections
 
-fn void(client: TestClient, movement_id: Int) -> Reply {
-  client.post("/movements/{movement_id}/void", `{"note":"It was a mistake."}`)
-}
-
 test "once a reviewer voids a mistaken sale, the unit can be claimed again" {
   with_stock((Cast { ann, rita, to_90, .. }) => {
     _ = collect(ann, to_90, ["A"], 10)
@@ -754,12 +651,6 @@ test "a correction that's made during an approval leaves no credit that rests on
 }
 
 // ## Reversals
-
-fn reverse_claim(client: TestClient, claim_id: Int) -> Reply {
-  client.post("/claims/{claim_id}/reverse", `{"note":"Mistyped"}`)
-}
-
-fn totals(of: User) -> Text { of.client.get("/dealers/{of.id}/balance").body }
 
 test "a reversed claim keeps its lines and its approval, and its dealer sees who reversed it" {
   with_stock((Cast { ann, bo, rita, to_90, .. }) => {
@@ -1067,17 +958,6 @@ test "a slow take-back is done at its first try, whatever another dealer is doin
 
 // ## Corrected prices
 
-fn reprice(client: TestClient, movement_id: Int, price: Price, note: Str = "Mistyped") -> Reply {
-  body = json.object().put("unit_price", price).put("note", note)
-  client.post("/movements/{movement_id}/reprice", body.finish())
-}
-
-fn correct(shipment_id: Int, price: Price, note: Str = "Mistyped") -> Reply {
-  reply = reprice(admin(), shipment_id, price, note)
-  expect reply.status() == 200
-  reply
-}
-
 test "a shipment keeps its other fields, and shows its latest correction wherever it's shown" {
   with_stock((Cast { ann, rita, .. }) => {
     (al, entered) = (add_user("al", "admin"), admin().get("/movements/1"))
@@ -1303,20 +1183,6 @@ test "the database itself holds credits to their shipment's latest price" {
 
 // ## Statements
 
-data ShownDraft is json.Json {
-  dealer_id: Int,
-  brought_forward: Money = 0,
-  credited: Money = 0,
-  taken_back: Money = 0,
-  total: Money,
-}
-
-data DraftPage is json.Json { items: List<ShownDraft>, next: Text? }
-
-fn drafts(client: TestClient, query: Str = "") -> List<ShownDraft> {
-  json.decode<DraftPage>(client.get("/statement-drafts?{query}").body).items
-}
-
 test "a draft adds up a dealer's entries, and only that dealer and staff see it" {
   with_stock((Cast { ann, bo, rita, to_90, .. }) => {
     _ = (add_user("cy"), ship(bo, 1, ["D"], price: 94.50))
@@ -1334,28 +1200,6 @@ test "a draft adds up a dealer's entries, and only that dealer and staff see it"
       == `[{"dealer_id":2,"brought_forward":0.00,"credited":30.00,"taken_back":10.00,"total":20.00}]`
     expect drafts(rita.client, "after={first.text_at("next")}") == [bos]
   })
-}
-
-fn post_closing(client: TestClient, of: User, total: Money, does_collect: Bool = false) -> Reply {
-  var body = json.object().put("total", total)
-  if does_collect { body = body.put("collect", true) }
-  client.post("/dealers/{of.id}/statements", body.finish())
-}
-
-fn close(of: User, total: Money, does_collect: Bool = false) -> Reply {
-  reply = post_closing(admin(), of, total, does_collect)
-  expect reply.status() == 201
-  reply
-}
-
-fn conflict_code(reply: Reply) -> Text {
-  expect reply.status() == 409
-  reply.text_at("code")
-}
-
-// A statement's number, and what it settled and carried forward.
-fn outcome(statement: Reply) -> (Int, Text, Text) {
-  (statement.int_at("number"), statement.json_at("settled"), statement.json_at("carried_forward"))
 }
 
 test "a closing takes all of one dealer's open entries, for just the total that the admin saw" {
@@ -1407,33 +1251,6 @@ test "a debt is carried forward until credits pay it off or it's collected" {
     expect totals(ann).ends_with(`"net":20.00,"settled":20.00,"outstanding":0.00}`)
     expect conflict_code(post_closing(admin(), ann, 0, does_collect: true)) == "nothing_to_settle"
   })
-}
-
-data ShownLine is json.Json {
-  kind: Text = "credit",
-  credit_id: Int,
-  serial: Text,
-  claim_id: Int,
-  cut_id: Int,
-  amount: Money,
-  credit_statement: Int? = none,
-  taken_back_for: Int? = none,
-}
-
-data LinePage is json.Json { items: List<ShownLine>, next: Text? }
-
-fn ShownLine.taken_back(self, credit_statement: Int, taken_back_for: Int?) -> ShownLine {
-  ShownLine { ..self, kind: "take_back", credit_statement, taken_back_for }
-}
-
-fn lines_of(statement: Reply, limit: Int = 100) -> List<ShownLine> {
-  path = "/statements/{statement.int_at("id")}/lines?limit={limit}"
-  var lines = List<ShownLine>(), after = ""
-  loop {
-    page = json.decode<LinePage>(admin().get("{path}&after={after}").body)
-    lines.append(page.items)
-    after = page.next else return lines
-  }
 }
 
 test "lines are in order of credit, and read the same after their credits are taken back" {
@@ -1741,18 +1558,6 @@ test "the database itself keeps a closed statement and its lines as they are" {
 
 // ## Stock
 
-data StockItem is json.Json { serial: Text, in_transit: Bool, unit_price: Price, net_cost: Money }
-data StockPage is json.Json { items: List<StockItem>, next: Text? }
-
-fn stock_page(of: User, day: Int, more: Str = "") -> StockPage {
-  json.decode<StockPage>(of.client.get("/dealers/{of.id}/stock?day={january(day)}{more}").body)
-}
-
-fn stock_on(of: User, day: Int, more: Str = "") -> List<Text> {
-  stock_page(of, day, more).items
-    .map(item => "{item.serial} {item.net_cost}{if item.in_transit { " in transit" } else { "" }}")
-}
-
 test "a dealer's stock is rebuilt for any day, at its net cost" {
   with_stock((Cast { ann, bo, to_90, .. }) => {
     radio = add_product("RADIO")
@@ -1871,18 +1676,6 @@ test "a list that's given any filter either applies it or refuses it by name" {
 
 // ## The owner's cases
 // Here the days are those of 2026.
-
-fn in_2026(month: Int, day: Int) -> Date {
-  Date.of(2026, month, day) else panic("2026 has that day")
-}
-
-fn ship_on(to: User, day: Date, serials: [Str], price: Price) -> Int {
-  created_id(post_shipment(shipment_body(to, day, serials, price)))
-}
-
-fn sale_on(day: Date, serial: Str) -> json.Writer {
-  movement_body(day, [serial]).put("kind", "sale")
-}
 
 data Correction { cut_id: Int, claim_id: Int }
 
@@ -2006,10 +1799,6 @@ test "a dealer can't keep a credit by using up its quota of reports" {
   })
 }
 
-fn return_on(day: Date, serials: [Str]) -> json.Writer {
-  movement_body(day, serials).put("kind", "customer_return")
-}
-
 test "a paid dealer can't cancel a late sale in advance" {
   with_x_and_y((x, _) => {
     bo = add_user("bo")
@@ -2050,12 +1839,6 @@ test "a return is taken if it's on the cut's day, or is staff's, or the credit i
 // A statement's sums, and then its total.
 fn sums(statement: Reply) -> List<Text> {
   ["brought_forward", "credited", "taken_back", "total"].map(field => statement.json_at(field))
-}
-
-data ShownCut is json.Json { cut_id: Int, credited: Money = 0, taken_back: Money = 0 }
-
-fn cuts_of(statement: Reply) -> List<ShownCut> {
-  json.decode<List<ShownCut>>(statement.json_at("cuts"))
 }
 
 // Returns the sale of A2.
@@ -2175,12 +1958,6 @@ fn with_x_and_y(scene: fn(Int, Int)) {
     x = created_id(post_cut(in_2026(3, 1), 500, 450))
     scene(x, created_id(post_cut(in_2026(4, 1), 450, 420)))
   })
-}
-
-// Each unit has its price and its net cost.
-fn costs_on(of: User, day: Date) -> List<Text> {
-  json.decode<StockPage>(of.client.get("/dealers/{of.id}/stock?day={day}").body).items
-    .map(item => "{item.serial} {item.unit_price} {item.net_cost}")
 }
 
 test "a pending claim follows a corrected price" {
@@ -2438,24 +2215,6 @@ fn World.send(edit self, happening: Happening) -> Int {
   id
 }
 
-// A transfer is to `other`, and a shipment is to `dealer` at that price.
-fn post_movement(
-  kind: Kind,
-  take body: json.Writer,
-  dealer: User,
-  other: User,
-  price: Price,
-  product_id: Int = 1,
-) -> Reply {
-  match kind {
-    :shipment => post_shipment(
-      body.put("dealer_id", dealer.id).put("product_id", product_id).put("unit_price", price)
-    )
-    :transfer => post_report(dealer, body.put("kind", kind).put("to_dealer_id", other.id))
-    :sale | :customer_return | :manufacturer_return => post_report(dealer, body.put("kind", kind))
-  }
-}
-
 // The unit's records have changed, so any credit that isn't its holder's is taken back.
 fn World.settle(edit self, unit: Which, movement_id: Int) {
   for cut, day in cut_days {
@@ -2679,23 +2438,8 @@ fn World.play(edit self, event: Event) {
   })
 }
 
-data ShownCredit is json.Json {
-  claim_id: Int,
-  serial: Text,
-  dealer_id: Int,
-  cut_id: Int,
-  amount: Money,
-  taken_back_for: Int?,
-}
-
-data CreditPage is json.Json { items: List<ShownCredit> }
-
 data TakeBack is json.Json { taken_back_at: Moment? }
 data TakeBackPage is json.Json { items: List<TakeBack> }
-
-fn list_credits() -> List<ShownCredit> {
-  json.decode<CreditPage>(admin().get("/credits").body).items
-}
 
 const falling: [(Price, Price); 3] = [(100, 90), (90, 80), (80, 70)]
 const rising_between: [(Price, Price); 3] = [(100, 90), (110, 95), (95, 80)]
@@ -2836,15 +2580,6 @@ fn post_record(record: AnyRecord, number: Int, dealers: [User]) {
   }
 }
 
-data ClaimedLine is json.Json {
-  serial: Text,
-  in_transit: Bool?,
-  unit_price: Price?,
-  net_cost: Money?,
-}
-
-data ClaimedLines is json.Json { lines: List<ClaimedLine> }
-
 // The units that a claim for the cut would be paid for, as the stock list would show them.
 fn supported_units(dealer: User, cut_id: Int) -> List<StockItem> {
   json.decode<ClaimedLines>(post_claim(dealer, cut_id, six_serials).body).lines
@@ -2854,15 +2589,6 @@ fn supported_units(dealer: User, cut_id: Int) -> List<StockItem> {
       unit_price: try line.unit_price,
       net_cost: try line.net_cost,
     })
-}
-
-fn stock_in_pages(dealer: User, day: Int, more: Str) -> List<StockItem> {
-  var items = List<StockItem>(), after = ""
-  loop {
-    page = stock_page(dealer, day, "&limit=2&after={after}{more}")
-    items.append(page.items)
-    after = page.next else return items
-  }
 }
 
 test "a dealer's stock list has just the units that a claim supports" (records: [AnyRecord; 12]) {
