@@ -1,6 +1,5 @@
 // These tests run the real server beside an empty database, on a simulated network and clock, which
 // starts on 2027-03-01.
-import error
 import json
 import keys { FakeKeys }
 import sql
@@ -19,6 +18,10 @@ import ./scenes/helpers/api {
   movement_body, outcome, post_claim, post_closing, post_cut, post_movement, post_report,
   post_shipment, report, report_body, reprice, return_on, reverse_claim, sale_on, ship, ship_on,
   shipment_body, stock_in_pages, stock_on, stock_page, totals, transfer, void,
+}
+import ./scenes/helpers/casts { Cast, add_stock, with_stock, with_x_and_y }
+import ./scenes/helpers/postgres {
+  Forgery, is_refused, stall_closings, stall_commits, stall_take_backs, stored_before_reversals,
 }
 import ./units { Kind }
 import ./values { Money, Price }
@@ -233,19 +236,6 @@ test "staff's reports count towards a dealer's quota, but are never refused for 
 }
 
 // ## Claims
-
-data Cast { ann: User, bo: User, rita: User, to_90: Int, to_80: Int }
-
-// Ann is shipped A, B and C on the 1st, at 100. The price falls to 90 on the 10th, and to 80 on the
-// 20th. Bo is another dealer, and Rita is a reviewer.
-fn add_stock() -> Cast {
-  (ann, bo, rita) = (add_user("ann"), add_user("bo"), add_user("rita", "reviewer"))
-  _ = add_product()
-  _ = ship(ann, 1, ["A", "B", "C"])
-  Cast { ann, bo, rita, to_90: add_cut(10, 100, 90), to_80: add_cut(20, 90, 80) }
-}
-
-fn with_stock(scene: fn(Cast)) { with_server(() => scene(add_stock())) }
 
 test "a claim has an amount or a reason for each unit, and follows late reports" {
   with_stock((Cast { ann, bo, rita, to_90, .. }) => {
@@ -462,53 +452,6 @@ test "a sale that's reported during an approval leaves no credit" {
     expect statuses[0] is 200 | 409
     expect balance(ann) == "0.00"
   })
-}
-
-fn is_refused(statement: sql.Statement) -> Bool {
-  with db.Pool = db.new_pool(), db.Db = test_db.of_scene() {
-    db.transaction(tx => tx.execute(statement)) catch refusal {
-      // Any other failure would be a mistake in the statement.
-      expect refusal.code.starts_with("23")
-      return true
-    }
-  }
-
-  false
-}
-
-// A credit to write without the server, along with a claim and a line for it. As it stands, it's
-// Ann's true credit for A's second cut. The fields that are none agree with the credit's.
-data Forgery {
-  serial: Text = "A",
-  dealer_id: Int = 2,
-  shipment_id: Int = 1,
-  unit_price: Price = 100,
-  cut_id: Int = 2,
-  cut_day: Int = 20,
-  cut_price: Price = 80,
-  amount: Price = 10,
-  status: Text = "approved",
-  claim_dealer_id: Int? = none,
-  claim_cut_id: Int? = none,
-  line_amount: Price? = none,
-}
-
-fn Forgery.is_refused(self) -> Bool {
-  is_refused("""
-    with filed as (
-      insert into claim (dealer_id, cut_id, serials, status, decided_at)
-      values ({@claim_dealer_id else @dealer_id}, {@claim_cut_id else @cut_id}, array[{@serial}], {@status}, now())
-      returning id
-    ), line as (
-      insert into claim_line (claim_id, position, serial, amount, explanation, shipment_id)
-      select id, 0, {@serial}, {@line_amount else @amount}, '', {@shipment_id} from filed
-    )
-    insert into credit
-      (serial, dealer_id, claim_id, shipment_id, unit_price, cut_id, cut_day, cut_price, amount)
-    select {@serial}, {@dealer_id}, id, {@shipment_id}, {@unit_price}, {@cut_id}, {january(@cut_day)},
-      {@cut_price}, {@amount}
-    from filed
-    """)
 }
 
 test "the database itself refuses a credit that breaks a rule" {
@@ -766,33 +709,6 @@ test "a reversal that's retried after a lost reply is answered as if it were the
   })
 }
 
-// A claim for A and B was approved, and a late sale of B has taken its credit back.
-const stored_before_reversals: [Sql; 8] = [
-  "insert into account (name, role) values ('ann', 'dealer')",
-  "insert into product (sku, name) values ('TV', 'TV')",
-  "insert into price_cut (product_id, effective_on, old_price, new_price) values (1, '2027-01-10', 100, 90)",
-  """
-    insert into movement (kind, dealer_id, day, arrives_on, product_id, unit_price, reference, recorded_by)
-    values ('shipment', 2, '2027-01-01', '2027-01-01', 1, 100, 'I', 1),
-      ('sale', 2, '2027-01-05', null, null, null, 'S', 2)
-    """,
-  "insert into movement_unit values ('A', 1), ('B', 1), ('B', 2)",
-  """
-    insert into claim (dealer_id, cut_id, serials, status, filed_at, decided_by, decided_at)
-    values (2, 1, array['A', 'B'], 'approved', '2027-01-11Z', 1, '2027-01-12Z')
-    """,
-  """
-    insert into claim_line (claim_id, position, serial, amount, explanation, shipment_id)
-    values (1, 0, 'A', 10, '', 1), (1, 1, 'B', 10, '', 1)
-    """,
-  """
-    insert into credit (serial, dealer_id, claim_id, shipment_id, unit_price, cut_id, cut_day, cut_price,
-      amount, taken_back_at, taken_back_for)
-    values ('A', 2, 1, 1, 100, 1, '2027-01-10', 90, 10, null, null),
-      ('B', 2, 1, 1, 100, 1, '2027-01-10', 90, 10, '2027-01-13Z', 2)
-    """,
-]
-
 test "a claim that was stored before there were reversals reads as it did, and can be reversed" {
   test_db.run(main, database.Migrations.steps[..22], inserts: stored_before_reversals, () => {
     expect admin().get("/claims").json_at("items.0")
@@ -833,30 +749,6 @@ test "the database itself keeps a reversal and its take-backs together" {
 }
 
 // ## Slow changes
-
-// Each try at taking a credit back waits for as long as the largest take-back would work.
-fn stall_take_backs(duration: Duration, tries: Int) {
-  with db.Pool = db.new_pool(), db.Db = test_db.of_scene() {
-    for _ in 0..tries {
-      db.transaction_no_retry(tx => {
-        _ = tx.execute_and_count(
-          "select id from credit where taken_back_at is null and serial = 'A' for share"
-        )
-        _ = tasks.sleep(duration)
-      }) catch error.Error { status: 503, .. } {}  // The take-back has got through.
-    }
-  }
-}
-
-// A change stops before it commits, for that long, with its other locks held.
-fn stall_commits(duration: Duration) {
-  with db.Pool = db.new_pool(), db.Db = test_db.of_scene() {
-    db.transaction_no_retry(tx => {
-      _ = tx.execute_and_count("lock table movement, credit, claim_line in share mode")
-      _ = tasks.sleep(duration)
-    })
-  }
-}
 
 // `second` is sent once `first` has made its checks, and before it has saved anything.
 fn overlap(first: fn() -> Reply, second: fn() -> Reply) -> List<Text> {
@@ -1396,16 +1288,6 @@ test "an entry that's made during a closing is either on that statement's total 
     _ = close(ann, left.total)
     expect drafts(ann.client).all(draft => draft.credited == 0 and draft.taken_back == 0)
   })
-}
-
-// For that long, a closing stops at its last step, with its lines added and its locks held.
-fn stall_closings(duration: Duration) {
-  with db.Pool = db.new_pool(), db.Db = test_db.of_scene() {
-    db.transaction_no_retry(tx => {
-      _ = tx.execute_and_count("lock table statement in share mode")
-      _ = tasks.sleep(duration)
-    })
-  }
 }
 
 test "nothing waits for a closing that's under way, and what's taken back goes on the next statement" {
@@ -1948,15 +1830,6 @@ test "a debt is billed, and only an admin closes a statement, even one that come
 
     expect statements_of(bo.client) == [(bo.id, 1), (bo.id, 2), (bo.id, 3)]
     expect post_closing(admin(), User { ..cy, id: 99 }, 0).status() == 404
-  })
-}
-
-// The scene is given cut X, from 500 to 450 on 03-01, and cut Y, from 450 to 420 on 04-01.
-fn with_x_and_y(scene: fn(Int, Int)) {
-  with_server(() => {
-    _ = add_product()
-    x = created_id(post_cut(in_2026(3, 1), 500, 450))
-    scene(x, created_id(post_cut(in_2026(4, 1), 450, 420)))
   })
 }
 
