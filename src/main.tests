@@ -5,7 +5,6 @@ import sql
 import tasks
 import time { Date }
 import server/access_test { Customer }
-import server/db { Schema }
 import server/scenarios { Reply, TestClient, anonymous, wait }
 import server/test_db
 import server/two_worlds
@@ -72,13 +71,12 @@ test "no account ever has two tokens that work" {
 }
 
 test "an upgrade ends a token that was stored for the first admin, and no other" {
-  before_it = database.Migrations.steps[..21]
   stored: [Sql; 2] = [
     "update account set token_hash = 'first'",
     "insert into account (name, role, token_hash) values ('al', 'admin', 'second')",
   ]
 
-  test_db.run(main, before_it, inserts: stored, () => {
+  with_upgrade(:before_one_token_each, stored, () => {
     expect test_db.rows("select name from account where token_hash is not null") == [[some("al")]]
   })
 }
@@ -701,7 +699,7 @@ test "a reversal that's retried after a lost reply is answered as if it were the
 }
 
 test "a claim that was stored before there were reversals reads as it did, and can be reversed" {
-  test_db.run(main, database.Migrations.steps[..22], inserts: stored_before_reversals, () => {
+  with_upgrade(:before_reversals, stored_before_reversals, () => {
     expect admin().get("/claims").json_at("items.0")
       == `{"id":1,"dealer_id":2,"cut_id":1,"status":"approved",`
         + `"filed_at":"2027-01-11T00:00:00.000Z",`
@@ -1003,7 +1001,7 @@ test "a correction can be retried after a lost reply, and its repeat doesn't und
 }
 
 test "a shipment that was stored and credited before there were corrections can be corrected" {
-  test_db.run(main, database.Migrations.steps[..22], inserts: stored_before_reversals, () => {
+  with_upgrade(:before_reversals, stored_before_reversals, () => {
     expect not admin().get("/movements").contains("first_unit_price")
     credits = admin().get("/credits").body
     expect correct(1, 120).json_at("first_unit_price") == "100.00"
@@ -1189,7 +1187,7 @@ test "statements are listed oldest first, and a dealer reads only its own" {
 }
 
 test "credits and take-backs that were stored before there were statements begin open" {
-  test_db.run(main, database.Migrations.steps[..22], inserts: stored_before_reversals, () => {
+  with_upgrade(:before_reversals, stored_before_reversals, () => {
     expect drafts(admin()) == [ShownDraft { dealer_id: 2, credited: 20, taken_back: 10, total: 10 }]
     a = ShownLine { credit_id: 1, serial: "A", claim_id: 1, cut_id: 1, amount: 10 }
     b = ShownLine { ..a, credit_id: 2, serial: "B" }
