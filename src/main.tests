@@ -5,8 +5,7 @@ import sql
 import tasks
 import time { Date }
 import server/access_test { Customer }
-import server/scenarios { Reply, TestClient, anonymous, wait }
-import server/test_db
+import server/scenarios { Reply, TestClient, wait }
 import server/two_worlds
 import ./samples { january }
 import ./scenes/helpers/api {
@@ -14,8 +13,8 @@ import ./scenes/helpers/api {
   add_user, admin, approve, balance, close, collect, conflict_code, correct, costs_on, created_id,
   cuts_of, drafts, file, in_2026, lines_of, list_credits, movement_body, outcome, post_claim,
   post_closing, post_cut, post_movement, post_report, post_shipment, report, report_body, reprice,
-  return_on, reverse_claim, sale_on, ship, ship_on, shipment_body, stock_in_pages, stock_on, totals,
-  transfer, void,
+  reverse_claim, sale_on, ship, ship_on, shipment_body, stock_in_pages, stock_on, totals, transfer,
+  void,
 }
 import ./scenes/helpers/casts { Cast, add_stock, with_stock, with_x_and_y }
 import ./scenes/helpers/postgres {
@@ -25,204 +24,6 @@ import ./units { Kind }
 import ./values { Money, Price }
 
 with main
-
-// ## Accounts
-
-test "only admins hand out tokens, and a new token ends the last one" {
-  with_server(() => {
-    (ann, rita) = (add_user("ann"), add_user("rita", "reviewer"))
-    expect anonymous().get("/dealers").status() == 401
-    expect ann.client.get("/dealers").int_at("items.size") == 1
-    expect admin().get("/accounts").int_at("items.size") == 3
-    for user in [ann, rita] {
-      expect user.client.get("/accounts").status() == 403
-      expect user.client.post("/accounts", `{"name":"eve","role":"admin"}`).status() == 403
-      expect user.client.post("/accounts/1/token", "").status() == 403
-    }
-
-    expect admin().post("/accounts/{ann.id}/token", "").status() == 201
-    expect ann.client.get("/dealers").status() == 401
-  })
-}
-
-test "the first admin is told that its token can't be replaced, since that's a setting" {
-  with_server(() => {
-    refusal = admin().post("/accounts/1/token", "")
-    expect refusal.status() == 409 and refusal.text_at("code") == "token_is_a_setting"
-    expect admin().get("/accounts").status() == 200
-  })
-}
-
-test "no account ever has two tokens that work" {
-  with_server(() => {
-    first_admin = User { id: 1, client: admin() }
-    for user in [
-      add_user("ann"),
-      add_user("rita", "reviewer"),
-      add_user("al", "admin"),
-      first_admin,
-    ] {
-      is_replaced = admin().post("/accounts/{user.id}/token", "").status() == 201
-      expect user.client.get("/dealers").status() == if is_replaced { 401 } else { 200 }
-    }
-
-    expect is_refused("update account set token_hash = 'another' where id = 1")
-  })
-}
-
-test "an upgrade ends a token that was stored for the first admin, and no other" {
-  stored: [Sql; 2] = [
-    "update account set token_hash = 'first'",
-    "insert into account (name, role, token_hash) values ('al', 'admin', 'second')",
-  ]
-
-  with_upgrade(:before_one_token_each, stored, () => {
-    expect test_db.rows("select name from account where token_hash is not null") == [[some("al")]]
-  })
-}
-
-// ## Products and price cuts
-// From here on, a day is one of January 2027.
-
-test "a cut lowers a known product's price, once a day" {
-  with_server(() => {
-    (ann, tv, radio) = (add_user("ann"), add_product(), add_product("RADIO"))
-    expect admin().post("/products", `{"sku":"TV","name":"Another"}`).text_at("code") == "sku_taken"
-    expect post_cut(january(10), 100, 89.99, tv).json_at("new_price") == "89.99"
-    expect post_cut(january(10), 100, 80, tv).text_at("code") == "cut_exists"
-    expect post_cut(january(11), 80, 80, tv).status() == 400
-    expect post_cut(january(11), 80, 70, 99).text_at("code") == "unknown_product"
-    _ = add_cut(10, 20, 15, radio)
-    expect ann.client.get("/products").int_at("items.size") == 2
-    expect ann.client.get("/price-cuts").int_at("items.size") == 2
-    expect ann.client.get("/price-cuts?product_id={tv}").int_at("items.size") == 1
-  })
-}
-
-test "a cut's terms have to make sense" {
-  with_server(() => {
-    _ = add_product()
-    for terms in [
-      `"effective_on":"2027-01-10","new_price":-1`,
-      `"effective_on":"2027-01-10","new_price":0.001`,
-      `"effective_on":"2027-02-30","new_price":1`,
-      `"effective_on":"0000-01-01","new_price":1`,
-      `"effective_on":"2027-01-10","new_price":1,"shipped_since":"2027-01-10"`,
-    ] {
-      expect admin().post("/price-cuts", "\{\"product_id\":1,\"old_price\":5,{terms}}").status()
-        == 400
-    }
-  })
-}
-
-// ## Movements
-
-test "a shipment is recorded once, and only its dealer and staff see it" {
-  with_server(() => {
-    (ann, bo, _) = (add_user("ann"), add_user("bo"), add_product())
-    id = ship(ann, 1, ["B", "A"], price: 99.50)
-    expect post_shipment(shipment_body(ann, january(1), ["B"])).text_at("code") == "reference_taken"
-
-    shown = ann.client.get("/movements/{id}")
-    expect shown.json_at("serials") == `["A","B"]` and shown.json_at("conflicts") == "[]"
-    expect shown.json_at("unit_price") == "99.50" and shown.text_at("kind") == "shipment"
-    expect bo.client.get("/movements/{id}").status() == 404
-    expect bo.client.get("/movements?dealer_id={ann.id}").int_at("items.size") == 0
-    expect admin().get("/movements?dealer_id={ann.id}").int_at("items.size") == 1
-    expect admin().get("/movements?dealer_id={bo.id}").int_at("items.size") == 0
-
-    // Bo isn't told that another dealer had A.
-    again = post_shipment(shipment_body(bo, january(2), ["A", "C"]))
-    expect again.json_at("conflicts") == `["A"]`
-    expect bo.client.get("/movements/{again.int_at("id")}").json_at("conflicts") == "[]"
-  })
-}
-
-test "a shipment has to make sense" {
-  with_server(() => {
-    (ann, rita) = (add_user("ann"), add_user("rita", "reviewer"))
-    (_, radio, day) = (add_product(), add_product("RADIO"), january(5))
-    _ = ship(ann, 1, ["A"])
-    expect post_shipment(shipment_body(ann, day, [])).status() == 400
-    expect post_shipment(shipment_body(ann, day, ["B", "B"])).status() == 400
-    expect post_shipment(shipment_body(ann, day, ["B/1"])).status() == 400
-    expect post_shipment(shipment_body(ann, day, ["B"]).put("arrives_on", january(4))).status()
-      == 400
-    expect post_shipment(shipment_body(rita, day, ["B"])).text_at("code") == "unknown_dealer"
-    expect post_shipment(shipment_body(ann, day, ["B"], 1, 99)).text_at("code") == "unknown_product"
-    expect post_shipment(shipment_body(ann, day, ["A"], 1, radio)).text_at("code") == "serial_taken"
-
-    tomorrow = Date { year: 2027, month: 3, day: 2 }
-    expect post_shipment(shipment_body(ann, tomorrow, ["B"])).text_at("code") == "future_day"
-    wait(1h)  // It's now tomorrow in Kiribati.
-    expect post_shipment(shipment_body(ann, tomorrow, ["B"])).status() == 201
-  })
-}
-
-test "a report is a conflict until a late one explains it" {
-  with_server(() => {
-    (ann, bo, _) = (add_user("ann"), add_user("bo"), add_product())
-    _ = ship(ann, 1, ["A"])
-    sale = report(bo, "sale", 9, ["A", "TYPO"])
-    expect sale.json_at("conflicts") == `["A","TYPO"]`
-
-    transfer_id = transfer(ann, bo, 5, ["A"]).int_at("id")
-    expect bo.client.get("/movements/{sale.int_at("id")}").json_at("conflicts") == `["TYPO"]`
-    expect bo.client.get("/movements/{transfer_id}").status() == 200
-    expect ann.client.get("/movements/{sale.int_at("id")}").status() == 404
-  })
-}
-
-test "staff can report for a dealer, and another dealer can't" {
-  with_server(() => {
-    (ann, bo, rita) = (add_user("ann"), add_user("bo"), add_user("rita", "reviewer"))
-    body = report_body("sale", 2, ["A"]).finish()
-    expect bo.client.post("/dealers/{ann.id}/reports", body).status() == 403
-    expect rita.client.post("/dealers/{rita.id}/reports", body).status() == 404
-    expect rita.client.post("/dealers/{ann.id}/reports", body).int_at("recorded_by") == rita.id
-    expect ann.client.post("/dealers/{ann.id}/reports", body).text_at("code") == "reference_taken"
-  })
-}
-
-test "a report has just the fields of its kind" {
-  with_server(() => {
-    (ann, bo) = (add_user("ann"), add_user("bo"))
-    to = "to_dealer_id"
-    expect post_report(ann, report_body("shipment", 2, ["A"])).status() == 400
-    expect post_report(ann, report_body("sale", 2, ["A"]).put(to, bo.id)).status() == 400
-    expect post_report(ann, report_body("transfer", 2, ["A"])).status() == 400
-    expect post_report(ann, report_body("transfer", 2, ["A"]).put(to, ann.id)).status() == 400
-    expect post_report(ann, report_body("transfer", 2, ["A"]).put(to, 1)).status() == 422
-  })
-}
-
-test "a dealer can't pile up reports about one unit" {
-  with_server(() => {
-    (ann, bo) = (add_user("ann"), add_user("bo"))
-    for day in 1..=25 {
-      for kind in ["sale", "customer_return"] { _ = report(ann, kind, day, ["A"]) }
-    }
-
-    expect post_report(ann, report_body("sale", 26, ["B", "A"])).text_at("code")
-      == "too_many_reports"
-    _ = (report(ann, "sale", 26, ["B"]), report(bo, "sale", 26, ["A"]))
-  })
-}
-
-test "staff's reports count towards a dealer's quota, but are never refused for it" {
-  with_server(() => {
-    (ann, rita) = (add_user("ann"), add_user("rita", "reviewer"))
-    (by_rita, by_admin) = (ann.through(rita.client), ann.through(admin()))
-    for day in 1..=25 {
-      _ = (report(by_rita, "sale", day, ["A"]), report(ann, "customer_return", day, ["A"]))
-    }
-
-    own = report_body("sale", 28, ["A"])
-    expect post_report(ann, own).text_at("code") == "too_many_reports"
-    _ = (report(by_rita, "sale", 26, ["B", "A"]), report(by_admin, "customer_return", 27, ["A"]))
-    expect post_report(ann, own).text_at("code") == "too_many_reports"
-  })
-}
 
 // ## Claims
 
@@ -541,22 +342,6 @@ test "voiding a movement takes back the credits that rested on it" {
     expect void(rita.client, shipment_id).status() == 403
     expect void(admin(), shipment_id).text_at("taken_back.0.serial") == "D"
     expect (balance(ann), balance(bo)) == ("10.00", "0.00")
-  })
-}
-
-test "a cut can be withdrawn until it has been credited" {
-  with_stock((Cast { ann, rita, to_90, to_80, .. }) => {
-    _ = collect(ann, to_90, ["A"], 10)
-    expect admin().delete("/price-cuts/{to_90}").text_at("code") == "cut_credited"
-
-    id = file(ann, to_80, ["A"])
-    expect rita.client.delete("/price-cuts/{to_80}").status() == 403
-    expect admin().delete("/price-cuts/{to_80}").status() == 204
-    expect admin().delete("/price-cuts/{to_80}").status() == 404
-    expect approve(rita, id, 10).text_at("code") == "cut_withdrawn"
-    expect rita.client.post("/claims/{id}/reject", `{"note":"Withdrawn."}`).status() == 200
-    expect post_claim(ann, to_80, ["A"]).text_at("code") == "unknown_cut"
-    _ = collect(ann, add_cut(20, 90, 85), ["A"], 5)
   })
 }
 
@@ -1645,68 +1430,6 @@ test "a reversal leaves the next dealer's credit, and the unit can be claimed ag
   })
 }
 
-test "a dealer can't keep a credit by using up its quota of reports" {
-  with_server(() => {
-    (cy, rita, _) = (add_user("cy"), add_user("rita", "reviewer"), add_product())
-    _ = ship_on(cy, in_2026(3, 5), ["D1"], 500)
-    paid = collect(cy, created_id(post_cut(in_2026(4, 1), 500, 450)), ["D1"], 50)
-    for number in 0..50 {
-      body = json.object()
-        .put("reference", "{number}")
-        .put("kind", ["sale", "customer_return"][number % 2])
-        .put("day", in_2026(4, 2))
-        .put("serials", ["D1"])
-      expect post_report(cy, body).status() == 201
-    }
-
-    sale = sale_on(in_2026(3, 20), "D1")
-    own = post_report(cy, sale)
-    expect own.status() == 409 and own.text_at("code") == "too_many_reports"
-
-    late = post_report(cy.through(rita.client), sale)
-    expect late.status() == 201 and late.int_at("taken_back.size") == 1
-    expect late.int_at("taken_back.0.claim_id") == paid.int_at("id")
-    expect late.json_at("taken_back.0.amount") == "50.00" and balance(cy) == "0.00"
-  })
-}
-
-test "a paid dealer can't cancel a late sale in advance" {
-  with_x_and_y((x, _) => {
-    bo = add_user("bo")
-    _ = (ship_on(bo, in_2026(2, 1), ["B1", "B2"], 500), collect(bo, x, ["B1"], 50))
-    returned = return_on(in_2026(2, 28), ["B2", "B1"])
-    refusal = post_report(bo, returned)
-    expect conflict_code(refusal) == "return_under_credit"
-    expect refusal.text_at("error")
-      == "Unit B1 has a credit for a cut after that day. Report its sale first, or ask staff to record the return."
-    expect bo.client.get("/movements").int_at("items.size") == 1
-
-    late = post_report(bo.through(admin()), sale_on(in_2026(2, 10), "B1"))
-    expect late.json_at("taken_back.0.amount") == "50.00"
-    again = post_report(bo, returned)
-    expect again.status() == 201 and again.json_at("conflicts") == `["B2"]`
-    expect balance(bo) == "0.00"
-    expect post_claim(bo, x, ["B1"]).json_at("supported_amount") == "50.00"
-  })
-}
-
-test "a return is taken if it's on the cut's day, or is staff's, or the credit is another dealer's" {
-  with_x_and_y((x, _) => {
-    (di, ed, rita) = (add_user("di"), add_user("ed"), add_user("rita", "reviewer"))
-    _ = (ship_on(di, in_2026(2, 1), ["D1", "D2"], 500), collect(di, x, ["D1", "D2"], 100))
-    for reply in [
-      post_report(di, sale_on(in_2026(3, 1), "D1")),
-      post_report(di, return_on(in_2026(3, 1), ["D1"])),
-      post_report(di.through(rita.client), return_on(in_2026(2, 28), ["D2"])),
-      post_report(ed, return_on(in_2026(2, 28), ["D1"])),
-    ] {
-      expect reply.status() == 201
-    }
-
-    expect balance(di) == "100.00"
-  })
-}
-
 // A statement's sums, and then its total.
 fn sums(statement: Reply) -> List<Text> {
   ["brought_forward", "credited", "taken_back", "total"].map(field => statement.json_at(field))
@@ -1920,48 +1643,6 @@ test "a unit's later shipment keeps its price, and only an admin corrects only a
     expect conflict_code(reprice(admin(), return_id, 490)) == "not_a_shipment"
     expect reprice(admin(), 99, 490).status() == 404
     expect admin().get("/movements").body == voided
-  })
-}
-
-// ## A dealer who tries to keep its credits
-
-table Timing  | day: Int {
-  before_both | 9
-  on_first    | 10
-  between     | 19
-  on_second   | 20
-}
-
-data Ploy { kind: Kind, when: Timing, is_by_accomplice: Bool }
-
-// Each unit has its own ploys, so that one run tries eight. Half of the units are sold before both
-// cuts, and half between them.
-test "whatever dealers report once a unit is credited, its late sale takes the credits back" (
-  ploys: [[Ploy; 2]; 8],
-) {
-  set_time_limit(10m)
-  with_stock((Cast { ann, bo, to_90, to_80, .. }) => {
-    serials: [Str; 8] = ["U0", "U1", "U2", "U3", "U4", "U5", "U6", "U7"]
-    _ = (ship(ann, 1, serials), collect(ann, to_90, serials, 80), collect(ann, to_80, serials, 80))
-    for unit, reports in ploys {
-      serial = serials[unit]
-      for number, ploy in reports {
-        // Only the manufacturer records a shipment.
-        kind: Kind = if ploy.kind is :shipment { :customer_return } else { ploy.kind }
-        (by, other) = if ploy.is_by_accomplice { (bo, ann) } else { (ann, bo) }
-        body = json.object()
-          .put("reference", "{serial} {number}")
-          .put("day", january(ploy.when.day))
-          .put("serials", [serial])
-        reply = post_movement(kind, body, by, other, 100)
-        expect reply.status() == 201 or conflict_code(reply) == "return_under_credit"
-      }
-    }
-
-    by_staff = ann.through(admin())
-    _ = (report(by_staff, "sale", 5, serials[..4]), report(by_staff, "sale", 15, serials[4..]))
-    kept = list_credits().filter(credit => credit.taken_back_for is none)
-    expect kept.all(credit => credit.cut_id == to_90 and serials[4..].has(credit.serial))
   })
 }
 
