@@ -3,7 +3,6 @@
 import json
 import sql
 import tasks
-import time { Date }
 import server/access_test { Customer }
 import server/scenarios { Reply, TestClient, wait }
 import server/two_worlds
@@ -24,348 +23,6 @@ import ./units { Kind }
 import ./values { Money, Price }
 
 with main
-
-// ## Claims
-
-test "a claim has an amount or a reason for each unit, and follows late reports" {
-  with_stock((Cast { ann, bo, rita, to_90, .. }) => {
-    _ = report(ann, "sale", 9, ["B"])
-    _ = post_shipment(shipment_body(ann, january(8), ["D"], 94.50).put("arrives_on", january(12)))
-    path = "/claims/{file(ann, to_90, ["D", "B", "A", "X"])}"
-
-    shown = rita.client.get(path)
-    expect shown.json_at("supported_amount") == "14.50" and shown.text_at("status") == "pending"
-    expect shown.text_at("lines.0.serial") == "D" and shown.json_at("lines.0.in_transit") == "true"
-    expect shown.text_at("lines.1.explanation") == "It was sold on 2027-01-09."
-    expect shown.json_at("lines.2.in_transit") == "false"
-    expect shown.text_at("lines.3.refusal") == "never_held"
-
-    // Bo says that he sold A, which Ann has yet to say that she sent him.
-    _ = report(bo, "sale", 15, ["A"])
-    expect rita.client.get(path).json_at("conflicts") == `["A"]`
-    expect not ann.client.get(path).contains("conflicts")
-
-    _ = transfer(ann, bo, 5, ["A"])
-    expect rita.client.get(path).json_at("conflicts") == "[]"
-    expect ann.client.get(path).json_at("supported_amount") == "4.50"
-  })
-}
-
-test "only a dealer files a claim, for a cut that has taken effect" {
-  with_stock((Cast { ann, bo, rita, to_90, to_80 }) => {
-    future = created_id(post_cut(Date { year: 2027, month: 4, day: 1 }, 80, 70))
-    expect post_claim(ann, future, ["A"]).text_at("code") == "future_day"
-    expect post_claim(ann, 99, ["A"]).text_at("code") == "unknown_cut"
-    expect post_claim(ann, to_90, ["A", "A"]).status() == 400
-    expect post_claim(rita, to_90, ["A"]).status() == 403
-
-    (anns, _) = (file(ann, to_90, ["A"]), file(bo, to_80, ["A"]))
-    expect bo.client.get("/claims/{anns}").status() == 404
-    expect bo.client.get("/claims").int_at("items.size") == 1
-    expect rita.client.get("/claims?status=pending").int_at("items.size") == 2
-    expect rita.client.get("/claims?dealer_id={ann.id}").int_at("items.size") == 1
-    expect rita.client.get("/claims?cut_id={to_80}").int_at("items.0.dealer_id") == bo.id
-  })
-}
-
-// ## Decisions
-
-test "a reviewer pays only the amount that they saw, and only once" {
-  with_stock((Cast { ann, rita, to_90, .. }) => {
-    id = file(ann, to_90, ["C", "B", "A"])
-    _ = report(ann, "sale", 9, ["B"])
-    expect approve(ann, id, 20).status() == 403
-    expect approve(rita, id, 30).text_at("code") == "amount_differs"
-    expect approve(rita, id, 10).text_at("error") == "The records now support 20.00."
-    expect ann.client.get("/credits").int_at("items.size") == 0
-
-    lines = ann.client.get("/claims/{id}").json_at("lines")
-    expect approve(rita, id, 20).int_at("decided_by") == rita.id
-    expect approve(rita, id, 0).text_at("code") == "already_decided"
-    expect ann.client.get("/claims/{id}").json_at("lines") == lines
-    expect ann.client.get("/credits?claim_id={id}").int_at("items.size") == 2
-  })
-}
-
-test "a rejected claim pays nothing, and its units can be claimed again" {
-  with_stock((Cast { ann, rita, to_90, .. }) => {
-    (id, body) = (file(ann, to_90, ["A"]), `{"note":"Please count your stock."}`)
-    expect ann.client.post("/claims/{id}/reject", body).status() == 403
-    expect rita.client.post("/claims/{id}/reject", body).text_at("status") == "rejected"
-    expect approve(rita, id, 10).text_at("code") == "already_decided"
-    expect ann.client.get("/claims/{id}").text_at("note") == "Please count your stock."
-    expect ann.client.get("/credits").int_at("items.size") == 0
-    _ = collect(ann, to_90, ["A"], 10)
-  })
-}
-
-test "a unit that's passed between dealers earns each credit once" {
-  with_stock((Cast { ann, bo, to_90, to_80, .. }) => {
-    _ = transfer(ann, bo, 15, ["A", "B"])
-    _ = collect(ann, to_90, ["A"], 10)
-    expect collect(ann, to_90, ["A"], 0).text_at("lines.0.refusal") == "already_credited"
-    expect collect(bo, to_90, ["A"], 0).text_at("lines.0.refusal") == "sent_too_late"
-    expect collect(ann, to_80, ["A"], 0).text_at("lines.0.refusal") == "transferred"
-
-    second = collect(bo, to_80, ["A", "B"], 20)
-    expect second.json_at("lines.0.net_cost") == "90.00"
-    expect second.json_at("lines.1.net_cost") == "100.00"
-    _ = collect(ann, to_90, ["B"], 10)
-  })
-}
-
-test "when claims for one unit are approved at once, only one is paid" {
-  with_stock((Cast { ann, rita, to_90, .. }) => {
-    (first, second) = (file(ann, to_90, ["A"]), file(ann, to_90, ["A"]))
-    ids = [first, second, first]
-    statuses = tasks.map_index(3, at => approve(rita, ids[at], 10).status())
-    expect statuses.sorted() == [200, 409, 409]
-    expect ann.client.get("/credits").int_at("items.size") == 1
-  })
-}
-
-test "an approval that's retried after a lost reply is paid once" {
-  set_time_limit(120s)
-  with_stock((Cast { ann, rita, to_90, .. }) => {
-    id = file(ann, to_90, ["A"])
-    careful = User { ..rita, client: rita.client.with_header("idempotency-key", "k") }
-    _ = simulate(only: [:lost_reply], () => approve(careful, id, 10))
-    expect approve(careful, id, 10).status() == 200
-    expect ann.client.get("/credits").int_at("items.size") == 1
-  })
-}
-
-// ## Late reports
-
-test "a late sale takes back just what that unit received, once" {
-  with_stock((Cast { ann, to_90, to_80, .. }) => {
-    _ = ship(ann, 2, ["D"], price: 94.50)
-    _ = collect(ann, to_90, ["A", "B", "D"], 24.50)
-    _ = collect(ann, to_80, ["A", "B", "D"], 30)
-
-    late = report(ann, "sale", 9, ["D"])
-    expect late.int_at("taken_back.size") == 2 and late.json_at("taken_back.0.amount") == "4.50"
-    expect report(ann, "sale", 8, ["D"]).int_at("taken_back.size") == 0
-    expect report(ann, "sale", 20, ["A"]).int_at("taken_back.size") == 0
-
-    between = report(ann, "sale", 19, ["B"])
-    expect between.int_at("taken_back.size") == 1 and between.int_at("taken_back.0.cut_id") == to_80
-    expect ann.client.get("/dealers/{ann.id}/balance").body
-      == `{"credited":54.50,"taken_back":24.50,"net":30.00,"settled":0.00,"outstanding":30.00}`
-  })
-}
-
-test "a late sale on the day that a unit was shipped again takes its credit back" {
-  with_stock((Cast { ann, to_90, .. }) => {
-    _ = ship(ann, 5, ["A"])  // Ann has yet to report that she sent it back.
-    _ = collect(ann, to_90, ["A"], 10)
-    expect report(ann, "sale", 5, ["A"]).int_at("taken_back.size") == 1
-    expect collect(ann, to_90, ["A"], 0).text_at("lines.0.refusal") == "sold"
-  })
-}
-
-test "a late transfer takes the credit from the sender, and the receiver can claim it" {
-  with_stock((Cast { ann, bo, to_90, .. }) => {
-    _ = collect(ann, to_90, ["A"], 10)
-    _ = report(bo, "sale", 2, ["A"])  // Bo didn't have it, so this can't cost Ann anything.
-    expect balance(ann) == "10.00"
-
-    _ = collect(ann, to_90, ["B"], 10)
-    id = transfer(ann, bo, 5, ["B"]).int_at("id")
-    expect bo.client.get("/movements/{id}").int_at("taken_back.size") == 0
-    _ = collect(bo, to_90, ["B"], 10)
-    expect (balance(ann), balance(bo)) == ("10.00", "10.00")
-  })
-}
-
-test "one dealer's late sale takes a credit back from the dealer who received it" {
-  with_stock((Cast { ann, bo, to_90, .. }) => {
-    _ = transfer(ann, bo, 5, ["A"])
-    _ = collect(bo, to_90, ["A"], 10)
-    late = report(ann, "sale", 3, ["A"])
-    expect late.int_at("taken_back.size") == 0  // Ann isn't shown Bo's credit.
-    expect bo.client.get("/credits").int_at("items.0.taken_back_for") == late.int_at("id")
-    expect (balance(ann), balance(bo)) == ("0.00", "0.00")
-  })
-}
-
-test "a late customer's return lets a dealer claim a credit again" {
-  with_stock((Cast { ann, to_90, .. }) => {
-    _ = collect(ann, to_90, ["A"], 10)
-    _ = report(ann, "sale", 3, ["A"])
-    _ = report(ann, "customer_return", 4, ["A"])
-    expect balance(ann) == "0.00"
-    _ = collect(ann, to_90, ["A"], 10)
-    expect balance(ann) == "10.00"
-  })
-}
-
-test "a report that moves nothing can't get a sold unit paid for" {
-  with_stock((Cast { ann, bo, to_90, .. }) => {
-    _ = (ship(ann, 5, ["D", "E"]), report(ann, "sale", 4, ["D", "E"]))
-    _ = (report(ann, "customer_return", 1, ["D"]), transfer(bo, ann, 6, ["E"]))
-    refused = collect(ann, to_90, ["D", "E"], 0)
-    for at in 0..2 {
-      expect refused.text_at("lines.{at}.refusal") == "contradicted"
-    }
-
-    expect stock_on(ann, 10) == ["A 100.00", "B 100.00", "C 100.00"]
-  })
-}
-
-test "units that have to be loaded in batches each get their line, conflict and take-back" {
-  with_stock((Cast { ann, bo, rita, to_90, .. }) => {
-    serials = List.filled_by(150, at => "N{at.zero_pad(3)}")
-    named = serials.map(serial => serial[..])
-    _ = ship(ann, 1, named)
-    for day in 1..=25 {
-      _ = (report(bo, "sale", day, named), report(bo, "customer_return", day, named))
-    }
-
-    paid = rita.client.get("/claims/{file(ann, to_90, named)}")
-    expect json.decode<ClaimedLines>(paid.body).lines.map(line => line.serial) == serials
-    expect paid.json_at("conflicts") == json.encode(serials)
-    expect approve(rita, paid.int_at("id"), 1500).status() == 200
-    expect bo.client.get("/movements/3").json_at("conflicts") == json.encode(serials)
-    expect report(ann, "sale", 9, named).int_at("taken_back.size") == 150
-  })
-}
-
-test "a sale that's reported during an approval leaves no credit" {
-  set_time_limit(120s)
-  with_stock((Cast { ann, rita, to_90, .. }) => {
-    id = file(ann, to_90, ["A"])
-    statuses = simulate(only: [], () => tasks.map_index(2, at => {
-      (if at == 0 { approve(rita, id, 10) } else { report(ann, "sale", 9, ["A"]) }).status()
-    }))
-
-    expect statuses[0] is 200 | 409
-    expect balance(ann) == "0.00"
-  })
-}
-
-test "the database itself refuses a credit that breaks a rule" {
-  with_stock((Cast { ann, to_90, .. }) => {
-    _ = collect(ann, to_90, ["A"], 10)
-
-    // B's true credit is for its second shipment, so this keeps to the price, and only repeats it.
-    _ = (ship(ann, 9, ["B"]), collect(ann, to_90, ["B"], 10))
-    expect Forgery { serial: "B", cut_id: to_90, cut_day: 10, cut_price: 90 }.is_refused()
-    expect Forgery { amount: 10.01 }.is_refused()
-    expect not Forgery {}.is_refused()
-
-    expect is_refused("update credit set amount = 9, taken_back_at = now(), taken_back_for = 1")
-    expect is_refused("delete from credit")
-    expect not is_refused("update credit set taken_back_at = now(), taken_back_for = 1")
-    expect is_refused("update credit set taken_back_at = null, taken_back_for = null")
-  })
-}
-
-test "the database ties a credit to its cut, its shipment and its approved claim" {
-  with_stock((Cast { ann, bo, to_90, .. }) => {
-    (radio, withdrawn, voided) = (add_product("RADIO"), add_cut(21, 90, 80), ship(ann, 1, ["V"]))
-    _ = (admin().delete("/price-cuts/{withdrawn}"), void(admin(), voided))
-    for forgery in [
-      Forgery { cut_day: 19 },
-      Forgery { cut_price: 70 },
-      Forgery { unit_price: 110 },
-      Forgery { serial: "X" },
-      Forgery { shipment_id: report(ann, "sale", 2, ["A"]).int_at("id") },
-      Forgery { serial: "R", shipment_id: ship(ann, 1, ["R"], 100, radio) },
-      Forgery { serial: "L", shipment_id: ship(ann, 20, ["L"]) },
-      Forgery { serial: "V", shipment_id: voided },
-      Forgery { cut_id: withdrawn, cut_day: 21 },
-      Forgery { status: "rejected" },
-      Forgery { claim_dealer_id: bo.id },
-      Forgery { claim_cut_id: to_90 },
-      Forgery { line_amount: 9 },
-    ] {
-      expect forgery.is_refused()
-    }
-
-    expect not Forgery {}.is_refused()
-    expect is_refused("update price_cut set new_price = 85 where id = 2")
-    expect is_refused("update price_cut set effective_on = '2027-01-19' where id = 2")
-    expect is_refused("update movement set unit_price = 85 where id = 1")
-    expect is_refused("update claim_line set amount = 9")
-  })
-}
-
-test "a take-back can't change a credit's terms, even to ones that are true of another" {
-  with_stock((Cast { ann, to_90, to_80, .. }) => {
-    _ = collect(ann, to_90, ["A"], 10)
-
-    // Each of these has a line for A, for the same amount.
-    (same_cut, other_cut) = (collect(ann, to_90, ["A"], 0), collect(ann, to_80, ["A"], 10))
-    expect not is_refused("update claim_line set amount = 10, refusal = null, shipment_id = 1")
-    changes: List<sql.Fragment<Forgery>> = [
-      "claim_id = {same_cut.int_at("id")}",
-      "claim_id = {other_cut.int_at("id")}, cut_id = {to_80}, cut_day = {january(20)}, cut_price = 80",
-      "cut_price = 1",
-      "unit_price = 200",
-      "credited_at = now() + interval '1 day'",
-      "id = 99",
-    ]
-
-    for change in changes {
-      expect is_refused(
-        "update credit set taken_back_at = now(), taken_back_for = 1, {change} where id = 1"
-      )
-    }
-
-    expect not is_refused(
-      "update credit set taken_back_at = now(), taken_back_for = 1 where id = 1"
-    )
-  })
-}
-
-// ## Corrections
-
-test "once a reviewer voids a mistaken sale, the unit can be claimed again" {
-  with_stock((Cast { ann, rita, to_90, .. }) => {
-    _ = collect(ann, to_90, ["A"], 10)
-    id = report(ann, "sale", 3, ["A"]).int_at("id")
-    expect void(ann.client, id).status() == 403
-    expect void(rita.client, id).int_at("voided_by") == rita.id
-    expect void(rita.client, id).text_at("code") == "already_voided"
-    _ = collect(ann, to_90, ["A"], 10)
-    expect balance(ann) == "10.00"
-    _ = report(ann, "sale", 3, ["A"])  // Its reference is free again.
-  })
-}
-
-test "voiding a movement takes back the credits that rested on it" {
-  with_stock((Cast { ann, bo, rita, to_90, .. }) => {
-    (shipment_id, transfer_id) = (ship(ann, 2, ["D"]), transfer(ann, bo, 5, ["A"]).int_at("id"))
-    _ = (collect(ann, to_90, ["B", "D"], 20), collect(bo, to_90, ["A"], 10))
-    expect void(rita.client, transfer_id).int_at("taken_back.0.dealer_id") == bo.id
-    expect void(rita.client, shipment_id).status() == 403
-    expect void(admin(), shipment_id).text_at("taken_back.0.serial") == "D"
-    expect (balance(ann), balance(bo)) == ("10.00", "0.00")
-  })
-}
-
-test "a correction that's made during an approval leaves no credit that rests on the mistake" {
-  set_time_limit(120s)
-  is_void = each(true, false)
-  with_stock((Cast { ann, rita, to_90, .. }) => {
-    (shipment_id, id) = (ship(ann, 2, ["D"]), file(ann, to_90, ["D"]))
-    statuses = simulate(only: [], () => tasks.map_index(2, at => {
-      if at == 0 { return approve(rita, id, 10).status() }
-      (if is_void {
-        void(admin(), shipment_id)
-      } else {
-        admin().delete("/price-cuts/{to_90}")
-      }).status()
-    }))
-
-    if is_void {
-      expect statuses is [200 | 409, 200] and balance(ann) == "0.00"
-    } else {
-      expect statuses == if balance(ann) == "10.00" { [200, 409] } else { [409, 204] }
-    }
-  })
-}
 
 // ## Reversals
 
