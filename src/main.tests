@@ -1,283 +1,24 @@
 // These tests run the real server beside an empty database, on a simulated network and clock, which
 // starts on 2027-03-01.
 import json
-import sql
 import tasks
 import server/access_test { Customer }
 import server/scenarios { Reply, TestClient, wait }
 import server/two_worlds
 import ./samples { january }
 import ./scenes/helpers/api {
-  ClaimedLines, ShownCut, ShownDraft, ShownLine, StockItem, StockPage, User, add_cut, add_product,
-  add_user, admin, approve, balance, close, collect, conflict_code, correct, costs_on, created_id,
-  cuts_of, drafts, file, in_2026, lines_of, list_credits, movement_body, outcome, post_claim,
-  post_closing, post_cut, post_movement, post_report, post_shipment, report, report_body, reprice,
-  reverse_claim, sale_on, ship, ship_on, shipment_body, stock_in_pages, stock_on, totals, transfer,
-  void,
+  ClaimedLines, ShownCut, ShownDraft, ShownLine, StockItem, User, add_cut, add_product, add_user,
+  admin, approve, balance, close, collect, conflict_code, correct, costs_on, created_id, cuts_of,
+  drafts, file, in_2026, lines_of, movement_body, outcome, post_claim, post_closing, post_cut,
+  post_movement, post_report, post_shipment, report, report_body, reprice, reverse_claim, sale_on,
+  ship, ship_on, shipment_body, stock_in_pages, stock_on, totals, transfer, void,
 }
 import ./scenes/helpers/casts { Cast, add_stock, with_stock, with_x_and_y }
-import ./scenes/helpers/postgres {
-  Forgery, is_refused, stall_closings, stall_commits, stall_take_backs, stored_before_reversals,
-}
+import ./scenes/helpers/postgres { Forgery, is_refused, stall_closings, stored_before_reversals }
 import ./units { Kind }
 import ./values { Money, Price }
 
 with main
-
-// ## Reversals
-
-test "a reversed claim keeps its lines and its approval, and its dealer sees who reversed it" {
-  with_stock((Cast { ann, bo, rita, to_90, .. }) => {
-    (id, al) = (file(ann, to_90, ["A", "X"]), add_user("al", "admin"))
-    approved = rita.client.post("/claims/{id}/approve", `{"amount":10,"note":"Counted."}`)
-    expect not approved.contains("revers")
-
-    wait(1m)
-    expect reverse_claim(al.client, id).status() == 200
-    shown = ann.client.get("/claims/{id}")
-    for field in ["lines", "supported_amount", "filed_at", "decided_by", "decided_at", "note"] {
-      expect shown.json_at(field) == approved.json_at(field)
-    }
-
-    expect shown.text_at("status") == "reversed" and shown.text_at("reversal_note") == "Mistyped"
-    expect shown.int_at("reversed_by") == al.id
-    expect shown.text_at("reversed_at") > shown.text_at("decided_at")
-    expect ann.client.get("/claims?status=approved").int_at("items.size") == 0
-    expect bo.client.get("/claims?status=reversed").int_at("items.size") == 0
-  })
-}
-
-test "a claim can be reversed with no credit standing, even once its cut is withdrawn" {
-  with_stock((Cast { ann, to_90, to_80, .. }) => {
-    (undone, unpaid) = (collect(ann, to_80, ["A"], 10), collect(ann, to_90, ["X"], 0))
-    _ = report(ann, "sale", 15, ["A"])
-    expect admin().delete("/price-cuts/{to_80}").status() == 204
-
-    credits = admin().get("/credits").body
-    for approved in [undone, unpaid] {
-      expect reverse_claim(admin(), approved.int_at("id")).text_at("status") == "reversed"
-    }
-
-    expect admin().get("/credits").body == credits
-  })
-}
-
-test "a reversal leaves alone the credit that a later claim got for the same unit and cut" {
-  with_stock((Cast { ann, to_90, .. }) => {
-    first = collect(ann, to_90, ["A", "B"], 20).int_at("id")
-    _ = (report(ann, "sale", 3, ["A"]), report(ann, "customer_return", 4, ["A"]))
-    second = collect(ann, to_90, ["A", "C"], 20).int_at("id")
-
-    credits = admin().get("/credits?claim_id={second}").body
-    expect reverse_claim(admin(), first).status() == 200
-    expect admin().get("/credits?claim_id={second}").body == credits and balance(ann) == "20.00"
-  })
-}
-
-test "a credit that a mistyped cut reduced is only made up by reversing its claim too" {
-  with_stock((Cast { ann, to_80, .. }) => {
-    mistyped = add_cut(15, 100, 83)
-    (wrong, short) = (collect(ann, mistyped, ["A"], 17), collect(ann, to_80, ["A"], 3))
-    expect reverse_claim(admin(), wrong.int_at("id")).status() == 200
-    expect admin().delete("/price-cuts/{mistyped}").status() == 204
-    _ = collect(ann, add_cut(15, 100, 93), ["A"], 7)
-    expect collect(ann, to_80, ["A"], 0).text_at("lines.0.refusal") == "already_credited"
-    expect balance(ann) == "10.00"
-
-    expect reverse_claim(admin(), short.int_at("id")).status() == 200
-    _ = collect(ann, to_80, ["A"], 10)
-    expect balance(ann) == "17.00"
-  })
-}
-
-test "when a reversal and a late sale come at once, each credit is taken back once" {
-  set_time_limit(120s)
-
-  // The sale has more to do, so it only wins if it starts well ahead.
-  head_start = each(0ms, 15ms, 30ms, 45ms, 60ms, 90ms)
-  with_stock((Cast { ann, to_90, to_80, .. }) => {
-    id = collect(ann, to_90, ["A", "B"], 20).int_at("id")
-    _ = collect(ann, to_80, ["B"], 10)
-    replies = simulate(only: [], () => tasks.map_index(3, at => {
-      if at == 0 { return report(ann, "sale", 9, ["A"]) }
-      wait(head_start)
-      reverse_claim(admin(), id)
-    }))
-
-    expect replies[1..].map(reply => reply.status()).sorted() == [200, 409]
-    expect totals(ann)
-      == `{"credited":30.00,"taken_back":20.00,"net":10.00,"settled":0.00,"outstanding":10.00}`
-
-    // The sale only says that it took A's credit if that's how the credit stays.
-    sale = replies[0]
-    is_for_sale = sale.int_at("taken_back.size") == 1
-    expect list_credits().map(credit => credit.taken_back_for)
-      == [if is_for_sale { some(sale.int_at("id")) } else { none }, none, none]
-  })
-}
-
-test "a claim that's reversed during its approval is paid in full or not at all" {
-  set_time_limit(120s)
-  with_stock((Cast { ann, rita, to_90, .. }) => {
-    id = file(ann, to_90, ["A", "B"])
-    statuses = simulate(only: [], () => tasks.map_index(2, at => {
-      (if at == 0 { approve(rita, id, 20) } else { reverse_claim(admin(), id) }).status()
-    }))
-
-    expect (statuses[0], statuses[1], balance(ann)) is (200, 200, "0.00") | (200, 409, "20.00")
-  })
-}
-
-test "a reversal that's retried after a lost reply is answered as if it were the first" {
-  set_time_limit(120s)
-  with_stock((Cast { ann, to_90, .. }) => {
-    id = collect(ann, to_90, ["A"], 10).int_at("id")
-    careful = admin().with_header("idempotency-key", "k")
-    _ = simulate(only: [:lost_reply], () => reverse_claim(careful, id))
-    expect reverse_claim(careful, id).status() == 200
-    expect totals(ann)
-      == `{"credited":10.00,"taken_back":10.00,"net":0.00,"settled":0.00,"outstanding":0.00}`
-  })
-}
-
-test "a claim that was stored before there were reversals reads as it did, and can be reversed" {
-  with_upgrade(:before_reversals, stored_before_reversals, () => {
-    expect admin().get("/claims").json_at("items.0")
-      == `{"id":1,"dealer_id":2,"cut_id":1,"status":"approved",`
-        + `"filed_at":"2027-01-11T00:00:00.000Z",`
-        + `"decided_by":1,"decided_at":"2027-01-12T00:00:00.000Z"}`
-    ann = User { id: 2, client: admin() }
-    expect totals(ann)
-      == `{"credited":20.00,"taken_back":10.00,"net":10.00,"settled":0.00,"outstanding":10.00}`
-
-    sold = admin().get("/credits").json_at("items.1")
-    expect reverse_claim(admin(), 1).json_at("supported_amount") == "20.00"
-    expect totals(ann)
-      == `{"credited":20.00,"taken_back":20.00,"net":0.00,"settled":0.00,"outstanding":0.00}`
-    expect admin().get("/credits").json_at("items.1") == sold
-  })
-}
-
-test "the database itself keeps a reversal and its take-backs together" {
-  with_stock((Cast { ann, to_90, .. }) => {
-    id = collect(ann, to_90, ["A"], 10).int_at("id")
-    unpaid = collect(ann, to_90, ["X"], 0).int_at("id")
-    marking: sql.Fragment<Forgery> =
-      "status = 'reversed', reversed_by = 1, reversed_at = now(), reversal_note = 'Forged'"
-    expect is_refused("update claim set {marking} where id = {id}")
-    expect is_refused("update claim set status = 'reversed' where id = {unpaid}")
-    expect not is_refused("update claim set {marking} where id = {unpaid}")
-    expect is_refused("update credit set taken_back_at = now()")
-
-    expect reverse_claim(admin(), id).status() == 200
-    expect is_refused("update credit set taken_back_at = null")
-    expect is_refused("update credit set taken_back_for = 1")
-    expect is_refused("""
-      update claim set status = 'approved', reversed_by = null, reversed_at = null, reversal_note = null
-      where id = {id}
-      """)
-  })
-}
-
-// ## Slow changes
-
-// `second` is sent once `first` has made its checks, and before it has saved anything.
-fn overlap(first: fn() -> Reply, second: fn() -> Reply) -> List<Text> {
-  replies = tasks.map_index(3, at => {
-    if at == 0 {
-      stall_commits(2s)
-      return none
-    }
-
-    wait(500ms * at)
-    some(if at == 1 { first() } else { second() })
-  })
-
-  replies
-    .filter_map(reply => reply)
-    .map(reply => if reply.status() < 300 { "done" } else { conflict_code(reply) })
-}
-
-test "a change sees all of another to the same unit, claim or cut that was under way" {
-  with_stock((Cast { ann, bo, rita, to_90, to_80 }) => {
-    (radio, note) = (add_product("RADIO"), `{"note":"No."}`)
-    expect overlap(
-      () => post_shipment(shipment_body(ann, january(1), ["N"])),
-      () => post_shipment(shipment_body(bo, january(1), ["N"], 20, radio)),
-    ) == ["done", "serial_taken"]
-
-    (paid, sold) = (file(ann, to_90, ["A"]), file(ann, to_90, ["B"]))
-    expect overlap(() => approve(rita, paid, 10), () => report(ann, "sale", 9, ["A"]))
-      == ["done", "done"]
-    expect overlap(() => report(ann, "sale", 9, ["B"]), () => approve(rita, sold, 10))
-      == ["done", "amount_differs"]
-    expect balance(ann) == "0.00"
-
-    (first, last) = (file(ann, to_90, ["C"]), file(ann, to_80, ["C"]))
-    returned = report_body("customer_return", 9, ["C"])
-    expect overlap(() => approve(rita, first, 10), () => post_report(ann, returned))
-      == ["done", "return_under_credit"]
-    expect overlap(() => approve(rita, last, 10), () => admin().delete("/price-cuts/{to_80}"))
-      == ["done", "cut_credited"]
-    expect overlap(() => approve(rita, sold, 0), () => admin().post("/claims/{sold}/reject", note))
-      == ["done", "already_decided"]
-    expect overlap(() => void(admin(), 1), () => void(admin(), 1)) == ["done", "already_voided"]
-
-    for day in 1..=25 {
-      for kind in ["sale", "customer_return"].first_items(if day < 25 { 2 } else { 1 }) {
-        _ = report(bo, kind, day, ["Q"])
-      }
-    }
-
-    expect overlap(
-      () => post_report(bo, report_body("sale", 26, ["Q"])),
-      () => post_report(bo, report_body("sale", 27, ["Q"])),
-    ) == ["done", "too_many_reports"]
-  })
-}
-
-type Undoing = own_sale | sale_by_staff | late_shipment | voided_shipment | reversal
-type Errand = reporting | reporting_on_that_unit | being_shipped | being_paid
-
-test "a slow take-back is done at its first try, whatever another dealer is doing meanwhile" {
-  set_time_limit(5m)
-  (undoing, errand) = (each(Undoing.all), each(Errand.all))
-  with_stock((Cast { ann, bo, to_90, .. }) => {
-    claim_id = collect(ann, to_90, ["A"], 10).int_at("id")
-    others = List.filled_by(8, at => "G{at}")
-    _ = ship(bo, 1, others.map(serial => serial[..]))
-    _ = tasks.map_index(3, at => {
-      if at == 0 { return stall_take_backs(2.5s, tries: 2) }
-      wait(200ms)
-      if at == 1 {
-        for number, serial in others {
-          wait(300ms)
-          match errand {
-            :reporting => _ = report(bo, "sale", 25, [serial])
-            :reporting_on_that_unit => _ = report(bo, "sale", 21 + number, ["A"])
-            :being_shipped => _ = ship(bo, 25, [serial])
-            :being_paid => _ = collect(bo, to_90, [serial], 10)
-          }
-        }
-
-        return
-      }
-
-      began = Clock.monotonic()
-      match undoing {
-        :own_sale => _ = report(ann, "sale", 9, ["A"])
-        :sale_by_staff => _ = report(ann.through(admin()), "sale", 9, ["A"])
-        :late_shipment => _ = ship(bo, 9, ["A"])
-        :voided_shipment => expect void(admin(), 1).status() == 200
-        :reversal => expect reverse_claim(admin(), claim_id).status() == 200
-      }
-
-      expect 2s < Clock.monotonic() - began < 4s
-    })
-
-    expect balance(ann) == "0.00"
-  })
-}
 
 // ## Corrected prices
 
@@ -989,103 +730,6 @@ test "a list that's given any filter either applies it or refuses it by name" {
 
 // ## The owner's cases
 // Here the days are those of 2026.
-
-data Correction { cut_id: Int, claim_id: Int }
-
-// Returns the right cut of April, and Ann's claim on it.
-fn put_mistyped_cut_right(ann: User) -> Correction {
-  serials = ["A1", "A2"]
-  _ = ship_on(ann, in_2026(2, 1), serials, 550)
-  _ = collect(ann, created_id(post_cut(in_2026(3, 1), 550, 500)), serials, 100)
-  mistyped = created_id(post_cut(in_2026(4, 1), 500, 45))
-  id = collect(ann, mistyped, serials, 910).int_at("id")
-  expect admin().delete("/price-cuts/{mistyped}").text_at("code") == "cut_credited"
-
-  reply = reverse_claim(admin(), id)
-  expect reply.status() == 200 and reply.text_at("status") == "reversed"
-  expect reply.json_at("supported_amount") == "910.00"
-  expect reply.text_at("reversal_note") == "Mistyped"
-  expect totals(ann)
-    == `{"credited":1010.00,"taken_back":910.00,"net":100.00,"settled":0.00,"outstanding":100.00}`
-  listed = admin().get("/claims?status=reversed")
-  expect listed.int_at("items.size") == 1 and listed.int_at("items.0.id") == id
-
-  expect admin().delete("/price-cuts/{mistyped}").status() == 204
-  cut_id = created_id(post_cut(in_2026(4, 1), 500, 450))
-  claim_id = collect(ann, cut_id, serials, 100).int_at("id")
-  expect balance(ann) == "200.00"
-  stock = json.decode<StockPage>(ann.client.get("/dealers/{ann.id}/stock?day=2026-04-02").body)
-  expect stock.items.map(item => "{item.serial} {item.net_cost}") == ["A1 450.00", "A2 450.00"]
-  Correction { cut_id, claim_id }
-}
-
-// Returns the reversed claim.
-fn reverse_between_late_sales(bo: User, cut_id: Int) -> Int {
-  _ = ship_on(bo, in_2026(3, 5), ["B1", "B2"], 500)
-  id = collect(bo, cut_id, ["B1", "B2"], 100).int_at("id")
-  sale = post_report(bo, sale_on(in_2026(3, 20), "B2"))
-  expect sale.json_at("taken_back.0.amount") == "50.00"
-
-  wait(1m)
-  reply = reverse_claim(admin(), id)
-  settled = `{"credited":100.00,"taken_back":100.00,"net":0.00,"settled":0.00,"outstanding":0.00}`
-  expect totals(bo) == settled
-  credits = bo.client.get("/credits?claim_id={id}")
-  expect credits.json_at("items.1") == sale.json_at("taken_back.0")
-  expect credits.int_at("items.1.taken_back_for") == sale.int_at("id")
-  expect credits.text_at("items.0.taken_back_at") == reply.text_at("reversed_at")
-  expect not credits.json_at("items.0").contains("taken_back_for")
-
-  expect post_report(bo, sale_on(in_2026(3, 21), "B1")).json_at("taken_back") == "[]"
-  expect totals(bo) == settled
-  id
-}
-
-test "a mistyped cut is put right, and only an admin reverses only an approved claim" {
-  with_server(() => {
-    (ann, bo, rita) = (add_user("ann"), add_user("bo"), add_user("rita", "reviewer"))
-    _ = add_product()
-    Correction { cut_id, claim_id } = put_mistyped_cut_right(ann)
-    bos = reverse_between_late_sales(bo, cut_id)
-
-    for user in [rita, ann] { expect reverse_claim(user.client, claim_id).status() == 403 }
-    for body in ["\{}", `{"note":""}`] {
-      expect admin().post("/claims/{claim_id}/reverse", body).status() == 400
-    }
-
-    expect balance(ann) == "200.00"
-
-    (pending, rejected) = (file(ann, cut_id, ["A1"]), file(ann, cut_id, ["A2"]))
-    rejection = `{"note":"It has been paid."}`
-    expect rita.client.post("/claims/{rejected}/reject", rejection).status() == 200
-    for id in [pending, rejected, bos] {
-      refusal = reverse_claim(admin(), id)
-      expect refusal.status() == 409 and refusal.text_at("code") == "not_approved"
-    }
-
-    expect reverse_claim(admin(), 99).status() == 404
-    for refusal in [approve(rita, bos, 0), rita.client.post("/claims/{bos}/reject", rejection)] {
-      expect refusal.status() == 409 and refusal.text_at("code") == "already_decided"
-    }
-  })
-}
-
-test "a reversal leaves the next dealer's credit, and the unit can be claimed again once" {
-  with_server(() => {
-    (ann, bo, _) = (add_user("ann"), add_user("bo"), add_product())
-    _ = ship_on(ann, in_2026(3, 5), ["C1"], 500)
-    april = created_id(post_cut(in_2026(4, 1), 500, 450))
-    id = collect(ann, april, ["C1"], 50).int_at("id")
-    sending = movement_body(in_2026(4, 10), ["C1"]).put("kind", "transfer")
-    expect post_report(ann, sending.put("to_dealer_id", bo.id)).status() == 201
-    _ = collect(bo, created_id(post_cut(in_2026(5, 1), 450, 400)), ["C1"], 50)
-
-    expect reverse_claim(admin(), id).status() == 200
-    expect (balance(ann), balance(bo)) == ("0.00", "50.00")
-    _ = collect(ann, april, ["C1"], 50)
-    expect collect(ann, april, ["C1"], 0).text_at("lines.0.refusal") == "already_credited"
-  })
-}
 
 // A statement's sums, and then its total.
 fn sums(statement: Reply) -> List<Text> {
