@@ -5,16 +5,16 @@
 // reverses some of the claims, corrects prices and closes statements. The server's credits and
 // drafts are compared with a model's after every step.
 // Whenever a unit's records are complete, the server also has to know who really had it.
-import json
+import json { Json }
 import server/scenarios { Reply }
 import /src/main { with_server }
 import /src/samples { january }
 import /src/units { Kind }
 import /src/values { Money, Price }
 import ./helpers/api {
-  CreditPage, ShownCredit, ShownCut, ShownDraft, ShownLine, User, add_cut, add_product, add_user,
-  admin, balance, collect, conflict_code, created_id, cuts_of, drafts, lines_of, outcome,
-  post_closing, post_movement, reprice, reverse_claim, stock_page, totals, void,
+  ShownCredit, ShownCut, ShownDraft, ShownLine, User, add_cut, add_product, add_user, admin,
+  balance, collect, conflict_code, created_id, cuts_of, drafts, lines_of, outcome, page_of,
+  post_closing, post_movement, reprice, reverse_claim, stock_items, totals, void,
 }
 
 with main
@@ -171,7 +171,7 @@ fn World.settle(edit self, unit: Which, movement_id: Int) {
   for cut, day in cut_days {
     var holders = List<Holder>()
     for at, dealer in @dealers {
-      for item in stock_page(dealer, day).items {
+      for item in stock_items(dealer, day) {
         if item.serial == true_serials[unit] {
           from = @shipments.first_where(each => each.price == item.unit_price)
             else panic("the stock has a price that no shipment has")
@@ -376,10 +376,10 @@ fn World.play(edit self, event: Event) {
   }
 
   expect drafts(admin()) == [@draft(0), @draft(1)].filter_map(draft => draft)
-  listed = admin().get("/credits").body
-  expect json.decode<TakeBackPage>(listed).items.map(item => item.taken_back_at is none)
+  listed = admin().get("/credits")
+  expect page_of<TakeBack>(listed).items.map(item => item.taken_back_at is none)
     == @credits.map(credit => credit.stands)
-  expect json.decode<CreditPage>(listed).items == @credits.map(credit => ShownCredit {
+  expect page_of<ShownCredit>(listed).items == @credits.map(credit => ShownCredit {
     claim_id: credit.claim_id,
     serial: true_serials[credit.unit],
     dealer_id: @dealers[credit.holder.dealer].id,
@@ -389,8 +389,7 @@ fn World.play(edit self, event: Event) {
   })
 }
 
-data TakeBack is json.Json { taken_back_at: Moment? }
-data TakeBackPage is json.Json { items: List<TakeBack> }
+data TakeBack is Json { taken_back_at: Moment? }
 
 const falling: [(Price, Price); 3] = [(100, 90), (90, 80), (80, 70)]
 const rising_between: [(Price, Price); 3] = [(100, 90), (110, 95), (95, 80)]

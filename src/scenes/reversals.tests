@@ -1,13 +1,12 @@
 // Reversing an approved claim.
-import json
 import sql
 import tasks
 import server/scenarios { wait }
 import /src/main { with_server, with_upgrade }
 import ./helpers/api {
-  StockPage, User, add_cut, add_product, add_user, admin, approve, balance, collect, created_id,
-  file, in_2026, list_credits, movement_body, post_cut, post_report, report, reverse_claim, sale_on,
-  ship_on, totals,
+  StockItem, User, add_cut, add_product, add_user, admin, approve, balance, collect, created_id,
+  file, in_2026, list_credits, movement_body, page_of, post_cut, post_report, report, reverse_claim,
+  sale_on, ship_on, totals,
 }
 import ./helpers/casts { Cast, with_stock }
 import ./helpers/postgres { Forgery, is_refused, stored_before_reversals }
@@ -102,7 +101,7 @@ fn put_mistyped_cut_right(ann: User) -> Correction {
   cut_id = created_id(post_cut(in_2026(4, 1), 500, 450))
   claim_id = collect(ann, cut_id, serials, 100).int_at("id")
   expect balance(ann) == "200.00"
-  stock = json.decode<StockPage>(ann.client.get("/dealers/{ann.id}/stock?day=2026-04-02").body)
+  stock = page_of<StockItem>(ann.client.get("/dealers/{ann.id}/stock?day=2026-04-02"))
   expect stock.items.map(item => "{item.serial} {item.net_cost}") == ["A1 450.00", "A2 450.00"]
   Correction { cut_id, claim_id }
 }

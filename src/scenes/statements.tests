@@ -1,5 +1,5 @@
 // Drafts, and closing them as statements.
-import json
+import json { Json }
 import tasks
 import server/scenarios { Reply, TestClient, wait }
 import /src/main { with_server, with_upgrade }
@@ -7,20 +7,19 @@ import /src/values { Money }
 import ./helpers/api {
   ShownCut, ShownDraft, ShownLine, User, add_product, add_user, admin, approve, balance, close,
   collect, conflict_code, correct, created_id, cuts_of, drafts, file, in_2026, lines_of, outcome,
-  post_closing, post_cut, post_report, post_shipment, report, reverse_claim, sale_on, ship, ship_on,
-  shipment_body, totals, void,
+  page_of, post_closing, post_cut, post_report, post_shipment, report, reverse_claim, sale_on, ship,
+  ship_on, shipment_body, totals, void,
 }
 import ./helpers/casts { Cast, with_stock }
 import ./helpers/postgres { is_refused, stall_closings, stored_before_reversals }
 
 with main
 
-data ListedStatement is json.Json { dealer_id: Int, number: Int }
-data StatementPage is json.Json { items: List<ListedStatement> }
+data ListedStatement is Json { dealer_id: Int, number: Int }
 
 // Each has its dealer's id and its number.
 fn statements_of(client: TestClient, query: Str = "") -> List<(Int, Int)> {
-  json.decode<StatementPage>(client.get("/statements?{query}").body).items
+  page_of<ListedStatement>(client.get("/statements?{query}")).items
     .map(item => (item.dealer_id, item.number))
 }
 

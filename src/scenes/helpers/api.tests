@@ -1,5 +1,5 @@
 // The requests that scenes share, and the parts of the replies that they read.
-import json
+import json { Json }
 import time { Date }
 import server/scenarios { Reply, TestClient, as_user }
 import /src/main { admin_token }
@@ -17,6 +17,21 @@ pub fn created_id(reply: Reply) -> Int {
 pub fn conflict_code(reply: Reply) -> Text {
   expect reply.status() == 409
   reply.text_at("code")
+}
+
+pub data Page<T> { items: List<T>, next: Text? }
+pub Page<T: Json> is Json
+
+pub fn page_of<T: Json + Owned>(reply: Reply) -> Page<T> { json.decode<Page<T>>(reply.body) }
+
+// Follows a list to its end. The path has a query already.
+fn all_pages<T: Json + Owned>(client: TestClient, path: Str) -> List<T> {
+  var items = List<T>(), after = ""
+  loop {
+    page = page_of<T>(client.get("{path}&after={after}"))
+    items.append(page.items)
+    after = page.next else return items
+  }
 }
 
 // ## Accounts
@@ -185,14 +200,14 @@ pub fn reverse_claim(client: TestClient, claim_id: Int) -> Reply {
   client.post("/claims/{claim_id}/reverse", `{"note":"Mistyped"}`)
 }
 
-pub data ClaimedLine is json.Json {
+pub data ClaimedLine is Json {
   serial: Text,
   in_transit: Bool?,
   unit_price: Price?,
   net_cost: Money?,
 }
 
-pub data ClaimedLines is json.Json { lines: List<ClaimedLine> }
+pub data ClaimedLines is Json { lines: List<ClaimedLine> }
 
 // ## Credits
 
@@ -200,7 +215,7 @@ pub fn balance(of: User) -> Text { of.client.get("/dealers/{of.id}/balance").jso
 
 pub fn totals(of: User) -> Text { of.client.get("/dealers/{of.id}/balance").body }
 
-pub data ShownCredit is json.Json {
+pub data ShownCredit is Json {
   claim_id: Int,
   serial: Text,
   dealer_id: Int,
@@ -209,15 +224,11 @@ pub data ShownCredit is json.Json {
   taken_back_for: Int?,
 }
 
-pub data CreditPage is json.Json { items: List<ShownCredit> }
-
-pub fn list_credits() -> List<ShownCredit> {
-  json.decode<CreditPage>(admin().get("/credits").body).items
-}
+pub fn list_credits() -> List<ShownCredit> { page_of<ShownCredit>(admin().get("/credits")).items }
 
 // ## Statements
 
-pub data ShownDraft is json.Json {
+pub data ShownDraft is Json {
   dealer_id: Int,
   brought_forward: Money = 0,
   credited: Money = 0,
@@ -225,10 +236,8 @@ pub data ShownDraft is json.Json {
   total: Money,
 }
 
-pub data DraftPage is json.Json { items: List<ShownDraft>, next: Text? }
-
 pub fn drafts(client: TestClient, query: Str = "") -> List<ShownDraft> {
-  json.decode<DraftPage>(client.get("/statement-drafts?{query}").body).items
+  page_of<ShownDraft>(client.get("/statement-drafts?{query}")).items
 }
 
 pub fn post_closing(
@@ -253,13 +262,13 @@ pub fn outcome(statement: Reply) -> (Int, Text, Text) {
   (statement.int_at("number"), statement.json_at("settled"), statement.json_at("carried_forward"))
 }
 
-pub data ShownCut is json.Json { cut_id: Int, credited: Money = 0, taken_back: Money = 0 }
+pub data ShownCut is Json { cut_id: Int, credited: Money = 0, taken_back: Money = 0 }
 
 pub fn cuts_of(statement: Reply) -> List<ShownCut> {
   json.decode<List<ShownCut>>(statement.json_at("cuts"))
 }
 
-pub data ShownLine is json.Json {
+pub data ShownLine is Json {
   kind: Text = "credit",
   credit_id: Int,
   serial: Text,
@@ -270,53 +279,34 @@ pub data ShownLine is json.Json {
   taken_back_for: Int? = none,
 }
 
-pub data LinePage is json.Json { items: List<ShownLine>, next: Text? }
-
 pub fn ShownLine.taken_back(self, credit_statement: Int, taken_back_for: Int?) -> ShownLine {
   ShownLine { ..self, kind: "take_back", credit_statement, taken_back_for }
 }
 
 pub fn lines_of(statement: Reply, limit: Int = 100) -> List<ShownLine> {
-  path = "/statements/{statement.int_at("id")}/lines?limit={limit}"
-  var lines = List<ShownLine>(), after = ""
-  loop {
-    page = json.decode<LinePage>(admin().get("{path}&after={after}").body)
-    lines.append(page.items)
-    after = page.next else return lines
-  }
+  all_pages<ShownLine>(admin(), "/statements/{statement.int_at("id")}/lines?limit={limit}")
 }
 
 // ## Stock
 
-pub data StockItem is json.Json {
-  serial: Text,
-  in_transit: Bool,
-  unit_price: Price,
-  net_cost: Money,
+pub data StockItem is Json { serial: Text, in_transit: Bool, unit_price: Price, net_cost: Money }
+
+pub fn stock_items(of: User, day: Int, more: Str = "") -> List<StockItem> {
+  page_of<StockItem>(of.client.get("/dealers/{of.id}/stock?day={january(day)}{more}")).items
 }
 
-pub data StockPage is json.Json { items: List<StockItem>, next: Text? }
-
-pub fn stock_page(of: User, day: Int, more: Str = "") -> StockPage {
-  json.decode<StockPage>(of.client.get("/dealers/{of.id}/stock?day={january(day)}{more}").body)
+// The same as `stock_items`, but read two at a time.
+pub fn stock_in_pages(of: User, day: Int, more: Str) -> List<StockItem> {
+  all_pages<StockItem>(of.client, "/dealers/{of.id}/stock?day={january(day)}&limit=2{more}")
 }
 
 pub fn stock_on(of: User, day: Int, more: Str = "") -> List<Text> {
-  stock_page(of, day, more).items
+  stock_items(of, day, more)
     .map(item => "{item.serial} {item.net_cost}{if item.in_transit { " in transit" } else { "" }}")
 }
 
 // Each unit has its price and its net cost.
 pub fn costs_on(of: User, day: Date) -> List<Text> {
-  json.decode<StockPage>(of.client.get("/dealers/{of.id}/stock?day={day}").body).items
+  page_of<StockItem>(of.client.get("/dealers/{of.id}/stock?day={day}")).items
     .map(item => "{item.serial} {item.unit_price} {item.net_cost}")
-}
-
-pub fn stock_in_pages(dealer: User, day: Int, more: Str) -> List<StockItem> {
-  var items = List<StockItem>(), after = ""
-  loop {
-    page = stock_page(dealer, day, "&limit=2&after={after}{more}")
-    items.append(page.items)
-    after = page.next else return items
-  }
 }
