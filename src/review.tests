@@ -12,7 +12,7 @@ test "a unit that arrives on the day was still in transit when it began" {
   shown =
     anns_line([shipment(1, 1, bo, price: 97), report(2, 5, bo, :transfer(ann, january(arrival)))])
   expect shown.amount == 7 and shown.in_transit == (arrival == 10)
-  expect shown.explanation == "It was {place} when 2027-01-10 began, at a net cost of 97.00."
+  expect shown.explanation == "It was {place} when 2026-01-10 began, at a net cost of 97.00."
 }
 
 test "each refusal has its own reason" {
@@ -33,7 +33,7 @@ test "each refusal has its own reason" {
   ]
 
   expect refused.filter_map(shown => shown.refusal) == Reason.all
-  expect refused[2].explanation == "It was transferred to dealer 2 on 2027-01-03."
+  expect refused[2].explanation == "It was transferred to dealer 2 on 2026-01-03."
   expect refused[11].explanation
     == "Its net cost is 90.00, which isn't above the new price of 90.00."
 }

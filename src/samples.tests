@@ -1,4 +1,5 @@
-// Short ways to write a unit's records in a test. Days are those of January 2027.
+// Short ways to write a unit's records in a test. A day that's just a number is one of
+// January, and the year is 2026.
 import time { Date }
 import ./history { Change, Movement, Purchase }
 import ./pricing { Credit, Cut }
@@ -10,7 +11,15 @@ pub const cy = 3
 
 pub const product_id = 1
 
-pub fn january(day: Int) -> Date { Date.of(2027, 1, day) else panic("January has that day") }
+fn in_2026(month: Int, day: Int) -> Date {
+  Date.of(2026, month, day) else panic("2026 has that day")
+}
+
+pub fn january(day: Int) -> Date { in_2026(1, day) }
+pub fn february(day: Int) -> Date { in_2026(2, day) }
+pub fn march(day: Int) -> Date { in_2026(3, day) }
+pub fn april(day: Int) -> Date { in_2026(4, day) }
+pub fn may(day: Int) -> Date { in_2026(5, day) }
 
 pub fn shipment(id: Int, day: Int, dealer_id: Int, price: Price = 100) -> Movement {
   purchase = Purchase { shipment_id: id, product_id, shipped_on: january(day), price }

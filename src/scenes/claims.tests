@@ -4,8 +4,7 @@ import time { Date }
 import /src/main
 import /src/samples { january }
 import ./helpers/api {
-  User, approve, collect, created_id, file, post_claim, post_cut, post_shipment, report,
-  shipment_body, transfer,
+  User, add_cut, approve, collect, file, post_claim, post_shipment, report, shipment_body, transfer,
 }
 import ./helpers/casts { Cast, with_stock }
 
@@ -15,23 +14,23 @@ with main
 
 test "a claim has an amount or a reason for each unit, and follows late reports" {
   with_stock((Cast { ann, bo, rita, to_90, .. }) => {
-    _ = report(ann, "sale", 9, ["B"])
+    _ = report(ann, "sale", january(9), ["B"])
     _ = post_shipment(shipment_body(ann, january(8), ["D"], 94.50).put("arrives_on", january(12)))
     path = "/claims/{file(ann, to_90, ["D", "B", "A", "X"])}"
 
     shown = rita.client.get(path)
     expect shown.json_at("supported_amount") == "14.50" and shown.text_at("status") == "pending"
     expect shown.text_at("lines.0.serial") == "D" and shown.json_at("lines.0.in_transit") == "true"
-    expect shown.text_at("lines.1.explanation") == "It was sold on 2027-01-09."
+    expect shown.text_at("lines.1.explanation") == "It was sold on 2026-01-09."
     expect shown.json_at("lines.2.in_transit") == "false"
     expect shown.text_at("lines.3.refusal") == "never_held"
 
     // Bo says that he sold A, which Ann has yet to say that she sent him.
-    _ = report(bo, "sale", 15, ["A"])
+    _ = report(bo, "sale", january(15), ["A"])
     expect rita.client.get(path).json_at("conflicts") == `["A"]`
     expect not ann.client.get(path).contains("conflicts")
 
-    _ = transfer(ann, bo, 5, ["A"])
+    _ = transfer(ann, bo, january(5), ["A"])
     expect rita.client.get(path).json_at("conflicts") == "[]"
     expect ann.client.get(path).json_at("supported_amount") == "4.50"
   })
@@ -39,7 +38,7 @@ test "a claim has an amount or a reason for each unit, and follows late reports"
 
 test "only a dealer files a claim, for a cut that has taken effect" {
   with_stock((Cast { ann, bo, rita, to_90, to_80 }) => {
-    future = created_id(post_cut(Date { year: 2027, month: 4, day: 1 }, 80, 70))
+    future = add_cut(Date { year: 2027, month: 4, day: 1 }, 80, 70)
     expect post_claim(ann, future, ["A"]).text_at("code") == "future_day"
     expect post_claim(ann, 99, ["A"]).text_at("code") == "unknown_cut"
     expect post_claim(ann, to_90, ["A", "A"]).status() == 400
@@ -59,7 +58,7 @@ test "only a dealer files a claim, for a cut that has taken effect" {
 test "a reviewer pays only the amount that they saw, and only once" {
   with_stock((Cast { ann, rita, to_90, .. }) => {
     id = file(ann, to_90, ["C", "B", "A"])
-    _ = report(ann, "sale", 9, ["B"])
+    _ = report(ann, "sale", january(9), ["B"])
     expect approve(ann, id, 20).status() == 403
     expect approve(rita, id, 30).text_at("code") == "amount_differs"
     expect approve(rita, id, 10).text_at("error") == "The records now support 20.00."
@@ -87,7 +86,7 @@ test "a rejected claim pays nothing, and its units can be claimed again" {
 
 test "a unit that's passed between dealers earns each credit once" {
   with_stock((Cast { ann, bo, to_90, to_80, .. }) => {
-    _ = transfer(ann, bo, 15, ["A", "B"])
+    _ = transfer(ann, bo, january(15), ["A", "B"])
     _ = collect(ann, to_90, ["A"], 10)
     expect collect(ann, to_90, ["A"], 0).text_at("lines.0.refusal") == "already_credited"
     expect collect(bo, to_90, ["A"], 0).text_at("lines.0.refusal") == "sent_too_late"

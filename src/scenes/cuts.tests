@@ -16,7 +16,7 @@ test "a cut lowers a known product's price, once a day" {
     expect post_cut(january(10), 100, 80, tv).text_at("code") == "cut_exists"
     expect post_cut(january(11), 80, 80, tv).status() == 400
     expect post_cut(january(11), 80, 70, 99).text_at("code") == "unknown_product"
-    _ = add_cut(10, 20, 15, radio)
+    _ = add_cut(january(10), 20, 15, radio)
     expect ann.client.get("/products").int_at("items.size") == 2
     expect ann.client.get("/price-cuts").int_at("items.size") == 2
     expect ann.client.get("/price-cuts?product_id={tv}").int_at("items.size") == 1
@@ -27,11 +27,11 @@ test "a cut's terms have to make sense" {
   with_server(() => {
     _ = add_product()
     for terms in [
-      `"effective_on":"2027-01-10","new_price":-1`,
-      `"effective_on":"2027-01-10","new_price":0.001`,
-      `"effective_on":"2027-02-30","new_price":1`,
+      `"effective_on":"2026-01-10","new_price":-1`,
+      `"effective_on":"2026-01-10","new_price":0.001`,
+      `"effective_on":"2026-02-30","new_price":1`,
       `"effective_on":"0000-01-01","new_price":1`,
-      `"effective_on":"2027-01-10","new_price":1,"shipped_since":"2027-01-10"`,
+      `"effective_on":"2026-01-10","new_price":1,"shipped_since":"2026-01-10"`,
     ] {
       expect admin().post("/price-cuts", "\{\"product_id\":1,\"old_price\":5,{terms}}").status()
         == 400
@@ -51,6 +51,6 @@ test "a cut can be withdrawn until it has been credited" {
     expect approve(rita, id, 10).text_at("code") == "cut_withdrawn"
     expect rita.client.post("/claims/{id}/reject", `{"note":"Withdrawn."}`).status() == 200
     expect post_claim(ann, to_80, ["A"]).text_at("code") == "unknown_cut"
-    _ = collect(ann, add_cut(20, 90, 85), ["A"], 5)
+    _ = collect(ann, add_cut(january(20), 90, 85), ["A"], 5)
   })
 }

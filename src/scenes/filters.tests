@@ -24,7 +24,7 @@ test "an empty or misspelt filter doesn't list everything" {
     expect refused_parameter("/credits?claim_id=") == "claim_id"
     expect refused_parameter("/statements?dealer=2") == "dealer"
     expect refused_parameter("/products?sku=X") == "sku"
-    expect refused_parameter("/dealers/{ann.id}/stock?day=2027-01-10&product_id=") == "product_id"
+    expect refused_parameter("/dealers/{ann.id}/stock?day=2026-01-10&product_id=") == "product_id"
   })
 }
 
@@ -40,7 +40,7 @@ const lists: [Str; 11] = [
   "/statement-drafts?",
   "/statements?",
   "/statements/1/lines?",
-  "/dealers/2/stock?day=2027-01-10&",
+  "/dealers/2/stock?day=2026-01-10&",
 ]
 
 test "a list that's given any filter either applies it or refuses it by name" {

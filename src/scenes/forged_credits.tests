@@ -13,7 +13,7 @@ test "the database itself refuses a credit that breaks a rule" {
     _ = collect(ann, to_90, ["A"], 10)
 
     // B's true credit is for its second shipment, so this keeps to the price, and only repeats it.
-    _ = (ship(ann, 9, ["B"]), collect(ann, to_90, ["B"], 10))
+    _ = (ship(ann, january(9), ["B"]), collect(ann, to_90, ["B"], 10))
     expect Forgery { serial: "B", cut_id: to_90, cut_day: 10, cut_price: 90 }.is_refused()
     expect Forgery { amount: 10.01 }.is_refused()
     expect not Forgery {}.is_refused()
@@ -27,16 +27,17 @@ test "the database itself refuses a credit that breaks a rule" {
 
 test "the database ties a credit to its cut, its shipment and its approved claim" {
   with_stock((Cast { ann, bo, to_90, .. }) => {
-    (radio, withdrawn, voided) = (add_product("RADIO"), add_cut(21, 90, 80), ship(ann, 1, ["V"]))
+    (radio, withdrawn, voided) =
+      (add_product("RADIO"), add_cut(january(21), 90, 80), ship(ann, january(1), ["V"]))
     _ = (admin().delete("/price-cuts/{withdrawn}"), void(admin(), voided))
     for forgery in [
       Forgery { cut_day: 19 },
       Forgery { cut_price: 70 },
       Forgery { unit_price: 110 },
       Forgery { serial: "X" },
-      Forgery { shipment_id: report(ann, "sale", 2, ["A"]).int_at("id") },
-      Forgery { serial: "R", shipment_id: ship(ann, 1, ["R"], 100, radio) },
-      Forgery { serial: "L", shipment_id: ship(ann, 20, ["L"]) },
+      Forgery { shipment_id: report(ann, "sale", january(2), ["A"]).int_at("id") },
+      Forgery { serial: "R", shipment_id: ship(ann, january(1), ["R"], 100, radio) },
+      Forgery { serial: "L", shipment_id: ship(ann, january(20), ["L"]) },
       Forgery { serial: "V", shipment_id: voided },
       Forgery { cut_id: withdrawn, cut_day: 21 },
       Forgery { status: "rejected" },
@@ -49,7 +50,7 @@ test "the database ties a credit to its cut, its shipment and its approved claim
 
     expect not Forgery {}.is_refused()
     expect is_refused("update price_cut set new_price = 85 where id = 2")
-    expect is_refused("update price_cut set effective_on = '2027-01-19' where id = 2")
+    expect is_refused("update price_cut set effective_on = '2026-01-19' where id = 2")
     expect is_refused("update movement set unit_price = 85 where id = 1")
     expect is_refused("update claim_line set amount = 9")
   })

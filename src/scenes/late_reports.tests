@@ -2,6 +2,7 @@
 import json
 import tasks
 import /src/main
+import /src/samples { january }
 import ./helpers/api {
   ClaimedLines, approve, balance, collect, file, report, ship, stock_on, transfer,
 }
@@ -11,16 +12,16 @@ with main
 
 test "a late sale takes back just what that unit received, once" {
   with_stock((Cast { ann, to_90, to_80, .. }) => {
-    _ = ship(ann, 2, ["D"], price: 94.50)
+    _ = ship(ann, january(2), ["D"], price: 94.50)
     _ = collect(ann, to_90, ["A", "B", "D"], 24.50)
     _ = collect(ann, to_80, ["A", "B", "D"], 30)
 
-    late = report(ann, "sale", 9, ["D"])
+    late = report(ann, "sale", january(9), ["D"])
     expect late.int_at("taken_back.size") == 2 and late.json_at("taken_back.0.amount") == "4.50"
-    expect report(ann, "sale", 8, ["D"]).int_at("taken_back.size") == 0
-    expect report(ann, "sale", 20, ["A"]).int_at("taken_back.size") == 0
+    expect report(ann, "sale", january(8), ["D"]).int_at("taken_back.size") == 0
+    expect report(ann, "sale", january(20), ["A"]).int_at("taken_back.size") == 0
 
-    between = report(ann, "sale", 19, ["B"])
+    between = report(ann, "sale", january(19), ["B"])
     expect between.int_at("taken_back.size") == 1 and between.int_at("taken_back.0.cut_id") == to_80
     expect ann.client.get("/dealers/{ann.id}/balance").body
       == `{"credited":54.50,"taken_back":24.50,"net":30.00,"settled":0.00,"outstanding":30.00}`
@@ -29,9 +30,9 @@ test "a late sale takes back just what that unit received, once" {
 
 test "a late sale on the day that a unit was shipped again takes its credit back" {
   with_stock((Cast { ann, to_90, .. }) => {
-    _ = ship(ann, 5, ["A"])  // Ann has yet to report that she sent it back.
+    _ = ship(ann, january(5), ["A"])  // Ann has yet to report that she sent it back.
     _ = collect(ann, to_90, ["A"], 10)
-    expect report(ann, "sale", 5, ["A"]).int_at("taken_back.size") == 1
+    expect report(ann, "sale", january(5), ["A"]).int_at("taken_back.size") == 1
     expect collect(ann, to_90, ["A"], 0).text_at("lines.0.refusal") == "sold"
   })
 }
@@ -39,11 +40,13 @@ test "a late sale on the day that a unit was shipped again takes its credit back
 test "a late transfer takes the credit from the sender, and the receiver can claim it" {
   with_stock((Cast { ann, bo, to_90, .. }) => {
     _ = collect(ann, to_90, ["A"], 10)
-    _ = report(bo, "sale", 2, ["A"])  // Bo didn't have it, so this can't cost Ann anything.
+
+    // Bo didn't have it, so this can't cost Ann anything.
+    _ = report(bo, "sale", january(2), ["A"])
     expect balance(ann) == "10.00"
 
     _ = collect(ann, to_90, ["B"], 10)
-    id = transfer(ann, bo, 5, ["B"]).int_at("id")
+    id = transfer(ann, bo, january(5), ["B"]).int_at("id")
     expect bo.client.get("/movements/{id}").int_at("taken_back.size") == 0
     _ = collect(bo, to_90, ["B"], 10)
     expect (balance(ann), balance(bo)) == ("10.00", "10.00")
@@ -52,9 +55,9 @@ test "a late transfer takes the credit from the sender, and the receiver can cla
 
 test "one dealer's late sale takes a credit back from the dealer who received it" {
   with_stock((Cast { ann, bo, to_90, .. }) => {
-    _ = transfer(ann, bo, 5, ["A"])
+    _ = transfer(ann, bo, january(5), ["A"])
     _ = collect(bo, to_90, ["A"], 10)
-    late = report(ann, "sale", 3, ["A"])
+    late = report(ann, "sale", january(3), ["A"])
     expect late.int_at("taken_back.size") == 0  // Ann isn't shown Bo's credit.
     expect bo.client.get("/credits").int_at("items.0.taken_back_for") == late.int_at("id")
     expect (balance(ann), balance(bo)) == ("0.00", "0.00")
@@ -64,8 +67,8 @@ test "one dealer's late sale takes a credit back from the dealer who received it
 test "a late customer's return lets a dealer claim a credit again" {
   with_stock((Cast { ann, to_90, .. }) => {
     _ = collect(ann, to_90, ["A"], 10)
-    _ = report(ann, "sale", 3, ["A"])
-    _ = report(ann, "customer_return", 4, ["A"])
+    _ = report(ann, "sale", january(3), ["A"])
+    _ = report(ann, "customer_return", january(4), ["A"])
     expect balance(ann) == "0.00"
     _ = collect(ann, to_90, ["A"], 10)
     expect balance(ann) == "10.00"
@@ -74,14 +77,14 @@ test "a late customer's return lets a dealer claim a credit again" {
 
 test "a report that moves nothing can't get a sold unit paid for" {
   with_stock((Cast { ann, bo, to_90, .. }) => {
-    _ = (ship(ann, 5, ["D", "E"]), report(ann, "sale", 4, ["D", "E"]))
-    _ = (report(ann, "customer_return", 1, ["D"]), transfer(bo, ann, 6, ["E"]))
+    _ = (ship(ann, january(5), ["D", "E"]), report(ann, "sale", january(4), ["D", "E"]))
+    _ = (report(ann, "customer_return", january(1), ["D"]), transfer(bo, ann, january(6), ["E"]))
     refused = collect(ann, to_90, ["D", "E"], 0)
     for at in 0..2 {
       expect refused.text_at("lines.{at}.refusal") == "contradicted"
     }
 
-    expect stock_on(ann, 10) == ["A 100.00", "B 100.00", "C 100.00"]
+    expect stock_on(ann, january(10)) == ["A 100.00", "B 100.00", "C 100.00"]
   })
 }
 
@@ -89,9 +92,12 @@ test "units that have to be loaded in batches each get their line, conflict and 
   with_stock((Cast { ann, bo, rita, to_90, .. }) => {
     serials = List.filled_by(150, at => "N{at.zero_pad(3)}")
     named = serials.map(serial => serial[..])
-    _ = ship(ann, 1, named)
+    _ = ship(ann, january(1), named)
     for day in 1..=25 {
-      _ = (report(bo, "sale", day, named), report(bo, "customer_return", day, named))
+      _ = (
+        report(bo, "sale", january(day), named),
+        report(bo, "customer_return", january(day), named),
+      )
     }
 
     paid = rita.client.get("/claims/{file(ann, to_90, named)}")
@@ -99,7 +105,7 @@ test "units that have to be loaded in batches each get their line, conflict and 
     expect paid.json_at("conflicts") == json.encode(serials)
     expect approve(rita, paid.int_at("id"), 1500).status() == 200
     expect bo.client.get("/movements/3").json_at("conflicts") == json.encode(serials)
-    expect report(ann, "sale", 9, named).int_at("taken_back.size") == 150
+    expect report(ann, "sale", january(9), named).int_at("taken_back.size") == 150
   })
 }
 
@@ -108,7 +114,11 @@ test "a sale that's reported during an approval leaves no credit" {
   with_stock((Cast { ann, rita, to_90, .. }) => {
     id = file(ann, to_90, ["A"])
     statuses = simulate(only: [], () => tasks.map_index(2, at => {
-      (if at == 0 { approve(rita, id, 10) } else { report(ann, "sale", 9, ["A"]) }).status()
+      (if at == 0 {
+        approve(rita, id, 10)
+      } else {
+        report(ann, "sale", january(9), ["A"])
+      }).status()
     }))
 
     expect statuses[0] is 200 | 409

@@ -38,14 +38,14 @@ test "a change sees all of another to the same unit, claim or cut that was under
     ) == ["done", "serial_taken"]
 
     (paid, sold) = (file(ann, to_90, ["A"]), file(ann, to_90, ["B"]))
-    expect overlap(() => approve(rita, paid, 10), () => report(ann, "sale", 9, ["A"]))
+    expect overlap(() => approve(rita, paid, 10), () => report(ann, "sale", january(9), ["A"]))
       == ["done", "done"]
-    expect overlap(() => report(ann, "sale", 9, ["B"]), () => approve(rita, sold, 10))
+    expect overlap(() => report(ann, "sale", january(9), ["B"]), () => approve(rita, sold, 10))
       == ["done", "amount_differs"]
     expect balance(ann) == "0.00"
 
     (first, last) = (file(ann, to_90, ["C"]), file(ann, to_80, ["C"]))
-    returned = report_body("customer_return", 9, ["C"])
+    returned = report_body("customer_return", january(9), ["C"])
     expect overlap(() => approve(rita, first, 10), () => post_report(ann, returned))
       == ["done", "return_under_credit"]
     expect overlap(() => approve(rita, last, 10), () => admin().delete("/price-cuts/{to_80}"))
@@ -56,13 +56,13 @@ test "a change sees all of another to the same unit, claim or cut that was under
 
     for day in 1..=25 {
       for kind in ["sale", "customer_return"].first_items(if day < 25 { 2 } else { 1 }) {
-        _ = report(bo, kind, day, ["Q"])
+        _ = report(bo, kind, january(day), ["Q"])
       }
     }
 
     expect overlap(
-      () => post_report(bo, report_body("sale", 26, ["Q"])),
-      () => post_report(bo, report_body("sale", 27, ["Q"])),
+      () => post_report(bo, report_body("sale", january(26), ["Q"])),
+      () => post_report(bo, report_body("sale", january(27), ["Q"])),
     ) == ["done", "too_many_reports"]
   })
 }
@@ -76,7 +76,7 @@ test "a slow take-back is done at its first try, whatever another dealer is doin
   with_stock((Cast { ann, bo, to_90, .. }) => {
     claim_id = collect(ann, to_90, ["A"], 10).int_at("id")
     others = List.filled_by(8, at => "G{at}")
-    _ = ship(bo, 1, others.map(serial => serial[..]))
+    _ = ship(bo, january(1), others.map(serial => serial[..]))
     _ = tasks.map_index(3, at => {
       if at == 0 { return stall_take_backs(2.5s, tries: 2) }
       wait(200ms)
@@ -84,9 +84,9 @@ test "a slow take-back is done at its first try, whatever another dealer is doin
         for number, serial in others {
           wait(300ms)
           match errand {
-            :reporting => _ = report(bo, "sale", 25, [serial])
-            :reporting_on_that_unit => _ = report(bo, "sale", 21 + number, ["A"])
-            :being_shipped => _ = ship(bo, 25, [serial])
+            :reporting => _ = report(bo, "sale", january(25), [serial])
+            :reporting_on_that_unit => _ = report(bo, "sale", january(21 + number), ["A"])
+            :being_shipped => _ = ship(bo, january(25), [serial])
             :being_paid => _ = collect(bo, to_90, [serial], 10)
           }
         }
@@ -96,9 +96,9 @@ test "a slow take-back is done at its first try, whatever another dealer is doin
 
       began = Clock.monotonic()
       match undoing {
-        :own_sale => _ = report(ann, "sale", 9, ["A"])
-        :sale_by_staff => _ = report(ann.through(admin()), "sale", 9, ["A"])
-        :late_shipment => _ = ship(bo, 9, ["A"])
+        :own_sale => _ = report(ann, "sale", january(9), ["A"])
+        :sale_by_staff => _ = report(ann.through(admin()), "sale", january(9), ["A"])
+        :late_shipment => _ = ship(bo, january(9), ["A"])
         :voided_shipment => expect void(admin(), 1).status() == 200
         :reversal => expect reverse_claim(admin(), claim_id).status() == 200
       }

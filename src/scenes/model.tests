@@ -171,7 +171,7 @@ fn World.settle(edit self, unit: Which, movement_id: Int) {
   for cut, day in cut_days {
     var holders = List<Holder>()
     for at, dealer in @dealers {
-      for item in stock_items(dealer, day) {
+      for item in stock_items(dealer, january(day)) {
         if item.serial == true_serials[unit] {
           from = @shipments.first_where(each => each.price == item.unit_price)
             else panic("the stock has a price that no shipment has")
@@ -410,7 +410,7 @@ test "credits end up with whoever really had the stock" (
 
     _ = add_product()
     for cut, (old_price, new_price) in world.prices {
-      _ = add_cut(cut_days[cut], old_price, new_price)
+      _ = add_cut(january(cut_days[cut]), old_price, new_price)
     }
 
     for unit, deal in deals {

@@ -13,7 +13,7 @@ with main
 test "a shipment is recorded once, and only its dealer and staff see it" {
   with_server(() => {
     (ann, bo, _) = (add_user("ann"), add_user("bo"), add_product())
-    id = ship(ann, 1, ["B", "A"], price: 99.50)
+    id = ship(ann, january(1), ["B", "A"], price: 99.50)
     expect post_shipment(shipment_body(ann, january(1), ["B"])).text_at("code") == "reference_taken"
 
     shown = ann.client.get("/movements/{id}")
@@ -35,7 +35,7 @@ test "a shipment has to make sense" {
   with_server(() => {
     (ann, rita) = (add_user("ann"), add_user("rita", "reviewer"))
     (_, radio, day) = (add_product(), add_product("RADIO"), january(5))
-    _ = ship(ann, 1, ["A"])
+    _ = ship(ann, january(1), ["A"])
     expect post_shipment(shipment_body(ann, day, [])).status() == 400
     expect post_shipment(shipment_body(ann, day, ["B", "B"])).status() == 400
     expect post_shipment(shipment_body(ann, day, ["B/1"])).status() == 400
@@ -55,11 +55,11 @@ test "a shipment has to make sense" {
 test "a report is a conflict until a late one explains it" {
   with_server(() => {
     (ann, bo, _) = (add_user("ann"), add_user("bo"), add_product())
-    _ = ship(ann, 1, ["A"])
-    sale = report(bo, "sale", 9, ["A", "TYPO"])
+    _ = ship(ann, january(1), ["A"])
+    sale = report(bo, "sale", january(9), ["A", "TYPO"])
     expect sale.json_at("conflicts") == `["A","TYPO"]`
 
-    transfer_id = transfer(ann, bo, 5, ["A"]).int_at("id")
+    transfer_id = transfer(ann, bo, january(5), ["A"]).int_at("id")
     expect bo.client.get("/movements/{sale.int_at("id")}").json_at("conflicts") == `["TYPO"]`
     expect bo.client.get("/movements/{transfer_id}").status() == 200
     expect ann.client.get("/movements/{sale.int_at("id")}").status() == 404
@@ -69,7 +69,7 @@ test "a report is a conflict until a late one explains it" {
 test "staff can report for a dealer, and another dealer can't" {
   with_server(() => {
     (ann, bo, rita) = (add_user("ann"), add_user("bo"), add_user("rita", "reviewer"))
-    body = report_body("sale", 2, ["A"]).finish()
+    body = report_body("sale", january(2), ["A"]).finish()
     expect bo.client.post("/dealers/{ann.id}/reports", body).status() == 403
     expect rita.client.post("/dealers/{rita.id}/reports", body).status() == 404
     expect rita.client.post("/dealers/{ann.id}/reports", body).int_at("recorded_by") == rita.id
@@ -81,10 +81,11 @@ test "a report has just the fields of its kind" {
   with_server(() => {
     (ann, bo) = (add_user("ann"), add_user("bo"))
     to = "to_dealer_id"
-    expect post_report(ann, report_body("shipment", 2, ["A"])).status() == 400
-    expect post_report(ann, report_body("sale", 2, ["A"]).put(to, bo.id)).status() == 400
-    expect post_report(ann, report_body("transfer", 2, ["A"])).status() == 400
-    expect post_report(ann, report_body("transfer", 2, ["A"]).put(to, ann.id)).status() == 400
-    expect post_report(ann, report_body("transfer", 2, ["A"]).put(to, 1)).status() == 422
+    expect post_report(ann, report_body("shipment", january(2), ["A"])).status() == 400
+    expect post_report(ann, report_body("sale", january(2), ["A"]).put(to, bo.id)).status() == 400
+    expect post_report(ann, report_body("transfer", january(2), ["A"])).status() == 400
+    expect post_report(ann, report_body("transfer", january(2), ["A"]).put(to, ann.id)).status()
+      == 400
+    expect post_report(ann, report_body("transfer", january(2), ["A"]).put(to, 1)).status() == 422
   })
 }

@@ -1,12 +1,11 @@
 // The two rules for a report that a dealer sends itself, which staff aren't held to.
 import json
 import /src/main { with_server }
-import /src/samples { january }
+import /src/samples { april, february, january, march }
 import /src/units { Kind }
 import ./helpers/api {
-  add_product, add_user, admin, balance, collect, conflict_code, created_id, in_2026, list_credits,
-  post_claim, post_cut, post_movement, post_report, report, report_body, return_on, sale_on, ship,
-  ship_on,
+  add_cut, add_product, add_user, admin, balance, collect, conflict_code, list_credits, post_claim,
+  post_movement, post_report, report, report_body, ship,
 }
 import ./helpers/casts { Cast, with_stock, with_x_and_y }
 
@@ -18,12 +17,12 @@ test "a dealer can't pile up reports about one unit" {
   with_server(() => {
     (ann, bo) = (add_user("ann"), add_user("bo"))
     for day in 1..=25 {
-      for kind in ["sale", "customer_return"] { _ = report(ann, kind, day, ["A"]) }
+      for kind in ["sale", "customer_return"] { _ = report(ann, kind, january(day), ["A"]) }
     }
 
-    expect post_report(ann, report_body("sale", 26, ["B", "A"])).text_at("code")
+    expect post_report(ann, report_body("sale", january(26), ["B", "A"])).text_at("code")
       == "too_many_reports"
-    _ = (report(ann, "sale", 26, ["B"]), report(bo, "sale", 26, ["A"]))
+    _ = (report(ann, "sale", january(26), ["B"]), report(bo, "sale", january(26), ["A"]))
   })
 }
 
@@ -32,12 +31,18 @@ test "staff's reports count towards a dealer's quota, but are never refused for 
     (ann, rita) = (add_user("ann"), add_user("rita", "reviewer"))
     (by_rita, by_admin) = (ann.through(rita.client), ann.through(admin()))
     for day in 1..=25 {
-      _ = (report(by_rita, "sale", day, ["A"]), report(ann, "customer_return", day, ["A"]))
+      _ = (
+        report(by_rita, "sale", january(day), ["A"]),
+        report(ann, "customer_return", january(day), ["A"]),
+      )
     }
 
-    own = report_body("sale", 28, ["A"])
+    own = report_body("sale", january(28), ["A"])
     expect post_report(ann, own).text_at("code") == "too_many_reports"
-    _ = (report(by_rita, "sale", 26, ["B", "A"]), report(by_admin, "customer_return", 27, ["A"]))
+    _ = (
+      report(by_rita, "sale", january(26), ["B", "A"]),
+      report(by_admin, "customer_return", january(27), ["A"]),
+    )
     expect post_report(ann, own).text_at("code") == "too_many_reports"
   })
 }
@@ -45,18 +50,18 @@ test "staff's reports count towards a dealer's quota, but are never refused for 
 test "a dealer can't keep a credit by using up its quota of reports" {
   with_server(() => {
     (cy, rita, _) = (add_user("cy"), add_user("rita", "reviewer"), add_product())
-    _ = ship_on(cy, in_2026(3, 5), ["D1"], 500)
-    paid = collect(cy, created_id(post_cut(in_2026(4, 1), 500, 450)), ["D1"], 50)
+    _ = ship(cy, march(5), ["D1"], 500)
+    paid = collect(cy, add_cut(april(1), 500, 450), ["D1"], 50)
     for number in 0..50 {
       body = json.object()
         .put("reference", "{number}")
         .put("kind", ["sale", "customer_return"][number % 2])
-        .put("day", in_2026(4, 2))
+        .put("day", april(2))
         .put("serials", ["D1"])
       expect post_report(cy, body).status() == 201
     }
 
-    sale = sale_on(in_2026(3, 20), "D1")
+    sale = report_body("sale", march(20), ["D1"])
     own = post_report(cy, sale)
     expect own.status() == 409 and own.text_at("code") == "too_many_reports"
 
@@ -72,15 +77,15 @@ test "a dealer can't keep a credit by using up its quota of reports" {
 test "a paid dealer can't cancel a late sale in advance" {
   with_x_and_y((x, _) => {
     bo = add_user("bo")
-    _ = (ship_on(bo, in_2026(2, 1), ["B1", "B2"], 500), collect(bo, x, ["B1"], 50))
-    returned = return_on(in_2026(2, 28), ["B2", "B1"])
+    _ = (ship(bo, february(1), ["B1", "B2"], 500), collect(bo, x, ["B1"], 50))
+    returned = report_body("customer_return", february(28), ["B2", "B1"])
     refusal = post_report(bo, returned)
     expect conflict_code(refusal) == "return_under_credit"
     expect refusal.text_at("error")
       == "Unit B1 has a credit for a cut after that day. Report its sale first, or ask staff to record the return."
     expect bo.client.get("/movements").int_at("items.size") == 1
 
-    late = post_report(bo.through(admin()), sale_on(in_2026(2, 10), "B1"))
+    late = post_report(bo.through(admin()), report_body("sale", february(10), ["B1"]))
     expect late.json_at("taken_back.0.amount") == "50.00"
     again = post_report(bo, returned)
     expect again.status() == 201 and again.json_at("conflicts") == `["B2"]`
@@ -92,12 +97,12 @@ test "a paid dealer can't cancel a late sale in advance" {
 test "a return is taken if it's on the cut's day, or is staff's, or the credit is another dealer's" {
   with_x_and_y((x, _) => {
     (di, ed, rita) = (add_user("di"), add_user("ed"), add_user("rita", "reviewer"))
-    _ = (ship_on(di, in_2026(2, 1), ["D1", "D2"], 500), collect(di, x, ["D1", "D2"], 100))
+    _ = (ship(di, february(1), ["D1", "D2"], 500), collect(di, x, ["D1", "D2"], 100))
     for reply in [
-      post_report(di, sale_on(in_2026(3, 1), "D1")),
-      post_report(di, return_on(in_2026(3, 1), ["D1"])),
-      post_report(di.through(rita.client), return_on(in_2026(2, 28), ["D2"])),
-      post_report(ed, return_on(in_2026(2, 28), ["D1"])),
+      post_report(di, report_body("sale", march(1), ["D1"])),
+      post_report(di, report_body("customer_return", march(1), ["D1"])),
+      post_report(di.through(rita.client), report_body("customer_return", february(28), ["D2"])),
+      post_report(ed, report_body("customer_return", february(28), ["D1"])),
     ] {
       expect reply.status() == 201
     }
@@ -123,7 +128,11 @@ test "whatever dealers report once a unit is credited, its late sale takes the c
   set_time_limit(10m)
   with_stock((Cast { ann, bo, to_90, to_80, .. }) => {
     serials: [Str; 8] = ["U0", "U1", "U2", "U3", "U4", "U5", "U6", "U7"]
-    _ = (ship(ann, 1, serials), collect(ann, to_90, serials, 80), collect(ann, to_80, serials, 80))
+    _ = (
+      ship(ann, january(1), serials),
+      collect(ann, to_90, serials, 80),
+      collect(ann, to_80, serials, 80),
+    )
     for unit, reports in ploys {
       serial = serials[unit]
       for number, ploy in reports {
@@ -140,7 +149,10 @@ test "whatever dealers report once a unit is credited, its late sale takes the c
     }
 
     by_staff = ann.through(admin())
-    _ = (report(by_staff, "sale", 5, serials[..4]), report(by_staff, "sale", 15, serials[4..]))
+    _ = (
+      report(by_staff, "sale", january(5), serials[..4]),
+      report(by_staff, "sale", january(15), serials[4..]),
+    )
     kept = list_credits().filter(credit => credit.taken_back_for is none)
     expect kept.all(credit => credit.cut_id == to_90 and serials[4..].has(credit.serial))
   })

@@ -2,11 +2,12 @@
 import tasks
 import server/scenarios { wait }
 import /src/main { with_upgrade }
+import /src/samples { april, february, january }
 import /src/values { Price }
 import ./helpers/api {
   User, add_cut, add_user, admin, approve, balance, close, collect, conflict_code, correct,
-  costs_on, created_id, drafts, file, in_2026, movement_body, outcome, post_claim, post_report,
-  report, reprice, reverse_claim, ship, ship_on, stock_on, transfer, void,
+  costs_on, created_id, drafts, file, movement_body, outcome, post_claim, post_report, report,
+  reprice, reverse_claim, ship, stock_on, transfer, void,
 }
 import ./helpers/casts { Cast, with_stock, with_x_and_y }
 import ./helpers/postgres { Forgery, is_refused, stored_before_reversals }
@@ -50,7 +51,7 @@ test "a shipment keeps its other fields, and shows its latest correction whereve
 test "a price that's corrected twice keeps the first price and the second note" {
   with_x_and_y((x, y) => {
     ed = add_user("ed")
-    id = ship_on(ed, in_2026(2, 1), ["E1"], 500)
+    id = ship(ed, february(1), ["E1"], 500)
     _ = (correct(id, 460, "First"), correct(id, 440, "Second"))
     shown = ed.client.get("/movements/{id}")
     expect shown.json_at("unit_price") == "440.00" and shown.json_at("first_unit_price") == "500.00"
@@ -79,15 +80,15 @@ test "a correction has the limits of a shipment's price and a void's note" {
 test "a unit's later shipment keeps its price, and only an admin corrects only a valid shipment" {
   with_x_and_y((x, _) => {
     (flo, rita) = (add_user("flo"), add_user("rita", "reviewer"))
-    first = ship_on(flo, in_2026(1, 10), ["F1"], 480)
-    returned = movement_body(in_2026(1, 20), ["F1"]).put("kind", "manufacturer_return")
+    first = ship(flo, january(10), ["F1"], 480)
+    returned = movement_body(january(20), ["F1"]).put("kind", "manufacturer_return")
     return_id = created_id(post_report(flo, returned))
-    second = ship_on(flo, in_2026(2, 1), ["F1"], 500)
+    second = ship(flo, february(1), ["F1"], 500)
     entered = admin().get("/movements/{second}")
 
     _ = correct(first, 400)
-    expect costs_on(flo, in_2026(1, 15)) == ["F1 400.00 400.00"]
-    expect costs_on(flo, in_2026(2, 15)) == ["F1 500.00 500.00"]
+    expect costs_on(flo, january(15)) == ["F1 400.00 400.00"]
+    expect costs_on(flo, february(15)) == ["F1 500.00 500.00"]
     expect post_claim(flo, x, ["F1"]).json_at("supported_amount") == "50.00"
 
     for user in [rita, flo] { expect reprice(user.client, second, 490).status() == 403 }
@@ -113,7 +114,7 @@ test "a unit's later shipment keeps its price, and only an admin corrects only a
 test "a pending claim follows a corrected price" {
   with_x_and_y((x, _) => {
     (ann, rita) = (add_user("ann"), add_user("rita", "reviewer"))
-    id = ship_on(ann, in_2026(2, 1), ["A1", "A2"], 470)
+    id = ship(ann, february(1), ["A1", "A2"], 470)
     filed = post_claim(ann, x, ["A1", "A2"])
     expect filed.json_at("supported_amount") == "40.00"
 
@@ -134,8 +135,8 @@ test "a pending claim follows a corrected price" {
 test "two dealers keep their credits when a price of 5000 is corrected to 500" {
   with_x_and_y((x, y) => {
     (bo, cy) = (add_user("bo"), add_user("cy"))
-    id = ship_on(bo, in_2026(2, 1), ["B1", "B2"], 5000)
-    sending = movement_body(in_2026(2, 10), ["B2"]).put("kind", "transfer")
+    id = ship(bo, february(1), ["B1", "B2"], 5000)
+    sending = movement_body(february(10), ["B2"]).put("kind", "transfer")
     expect post_report(bo, sending.put("to_dealer_id", cy.id)).status() == 201
     (approved, _) = (collect(bo, x, ["B1"], 50), collect(cy, x, ["B2"], 50))
     expect outcome(close(bo, 50)) == (1, "50.00", "0.00")
@@ -145,7 +146,7 @@ test "two dealers keep their credits when a price of 5000 is corrected to 500" {
     expect admin().get("/credits").body == credits and drafts(bo.client).is_empty()
     shown = admin().get("/claims/{approved.int_at("id")}")
     expect shown.body == approved.body and shown.json_at("lines.0.unit_price") == "5000.00"
-    expect costs_on(cy, in_2026(4, 1)) == ["B2 500.00 450.00"]
+    expect costs_on(cy, april(1)) == ["B2 500.00 450.00"]
     _ = (collect(bo, y, ["B1"], 30), collect(cy, y, ["B2"], 30))
   })
 }
@@ -153,10 +154,10 @@ test "two dealers keep their credits when a price of 5000 is corrected to 500" {
 test "a credit from too low a price is only made up once its claim is reversed" {
   with_x_and_y((x, _) => {
     (di, rita) = (add_user("di"), add_user("rita", "reviewer"))
-    id = ship_on(di, in_2026(2, 1), ["D1"], 470)
+    id = ship(di, february(1), ["D1"], 470)
     first = collect(di, x, ["D1"], 20).int_at("id")
     _ = correct(id, 500)
-    expect balance(di) == "20.00" and costs_on(di, in_2026(4, 1)) == ["D1 500.00 480.00"]
+    expect balance(di) == "20.00" and costs_on(di, april(1)) == ["D1 500.00 480.00"]
 
     again = post_claim(di, x, ["D1"])
     expect again.text_at("lines.0.refusal") == "already_credited"
@@ -168,9 +169,9 @@ test "a credit from too low a price is only made up once its claim is reversed" 
 
 test "once a price is raised, an earlier cut can be claimed under a later one's credit" {
   with_stock((Cast { ann, to_90, to_80, .. }) => {
-    id = ship(ann, 1, ["D"], price: 85)
+    id = ship(ann, january(1), ["D"], price: 85)
     _ = (collect(ann, to_80, ["D"], 5), correct(id, 100), collect(ann, to_90, ["D"], 10))
-    expect stock_on(ann, 21).last() == "D 85.00"
+    expect stock_on(ann, january(21)).last() == "D 85.00"
 
     // Each credit is taken back for what it paid, at whichever price it was worked out.
     taken_back = void(admin(), id)
@@ -180,7 +181,7 @@ test "once a price is raised, an earlier cut can be claimed under a later one's 
 
 test "a price can't fall below what its units' credits rest on, until their claims are reversed" {
   with_stock((Cast { ann, bo, to_90, to_80, .. }) => {
-    _ = (transfer(ann, bo, 5, ["B"]), collect(ann, to_80, ["A"], 10))
+    _ = (transfer(ann, bo, january(5), ["B"]), collect(ann, to_80, ["A"], 10))
     bos = collect(bo, to_90, ["B"], 10).int_at("id")
     (entered, credits) = (admin().get("/movements/1").body, admin().get("/credits").body)
     for price in [Price(0), 99.99] {
@@ -196,29 +197,30 @@ test "a price can't fall below what its units' credits rest on, until their clai
     expect reverse_claim(admin(), bos).status() == 200
     expect conflict_code(reprice(admin(), 1, 89.99)) == "credits_exceed_price"
     _ = (correct(1, 90), correct(1, 94), collect(bo, to_90, ["B"], 4))
-    expect stock_on(ann, 21) == ["A 84.00", "C 94.00"] and stock_on(bo, 21) == ["B 90.00"]
+    expect stock_on(ann, january(21)) == ["A 84.00", "C 94.00"]
+      and stock_on(bo, january(21)) == ["B 90.00"]
   })
 }
 
 test "a price has to keep to an earlier cut too, since a late sale can make that the newest" {
   with_stock((Cast { ann, to_90, .. }) => {
-    _ = (collect(ann, to_90, ["A"], 10), collect(ann, add_cut(25, 80, 70), ["A"], 10))
+    _ = (collect(ann, to_90, ["A"], 10), collect(ann, add_cut(january(25), 80, 70), ["A"], 10))
     expect conflict_code(reprice(admin(), 1, 90)) == "credits_exceed_price"
-    expect report(ann, "sale", 15, ["A"]).int_at("taken_back.size") == 1
-    expect stock_on(ann, 15).first() == "A 90.00"
+    expect report(ann, "sale", january(15), ["A"]).int_at("taken_back.size") == 1
+    expect stock_on(ann, january(15)).first() == "A 90.00"
   })
 }
 
 test "a unit's credits only hold up the price of the shipment that they're from" {
   with_stock((Cast { ann, bo, to_90, to_80, .. }) => {
-    _ = (collect(ann, to_90, ["A"], 10), report(ann, "manufacturer_return", 12, ["A"]))
-    later = ship(bo, 13, ["A"], price: 90)
+    _ = (collect(ann, to_90, ["A"], 10), report(ann, "manufacturer_return", january(12), ["A"]))
+    later = ship(bo, january(13), ["A"], price: 90)
     _ = (correct(later, 0), correct(later, 200), collect(bo, to_80, ["A"], 10))
     expect conflict_code(reprice(admin(), 1, 99)) == "credits_exceed_price"
 
     expect reverse_claim(admin(), 1).status() == 200
     _ = correct(1, 0)
-    expect stock_on(bo, 21) == ["A 190.00"]
+    expect stock_on(bo, january(21)) == ["A 190.00"]
   })
 }
 
@@ -242,7 +244,7 @@ test "a price that's corrected during an approval is never too low for the credi
       expect approve(rita, id, 4).status() == 200
     }
 
-    expect stock_on(ann, 11).first() == "A 90.00"
+    expect stock_on(ann, january(11)).first() == "A 90.00"
   })
 }
 
@@ -288,7 +290,7 @@ test "a shipment that was stored and credited before there were corrections can 
     expect not admin().get("/movements").contains("first_unit_price")
     credits = admin().get("/credits").body
     expect correct(1, 120).json_at("first_unit_price") == "100.00"
-    expect stock_on(User { id: 2, client: admin() }, 11) == ["A 110.00"]
+    expect stock_on(User { id: 2, client: admin() }, january(11)) == ["A 110.00"]
     expect admin().get("/credits").body == credits
   })
 }
@@ -316,7 +318,7 @@ test "the database itself keeps the price that a shipment was entered with" {
       """)
     expect not is_price_refused(120)
 
-    sale_id = report(ann, "sale", 2, ["A"]).int_at("id")
+    sale_id = report(ann, "sale", january(2), ["A"]).int_at("id")
     expect is_refused("""
       update movement set first_unit_price = 100, repriced_by = 1, repriced_at = now(), reprice_note = 'Forged'
       where id = {sale_id}
@@ -340,7 +342,7 @@ test "the database itself holds credits to their shipment's latest price" {
     expect Forgery { ..earlier, amount: 5.01 }.is_refused()
     expect not Forgery { ..earlier, amount: 5 }.is_refused()
 
-    _ = report(ann, "sale", 15, ["A", "B"])
+    _ = report(ann, "sale", january(15), ["A", "B"])
     expect is_price_refused(99.99) and not is_price_refused(100)
   })
 }

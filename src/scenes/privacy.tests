@@ -17,7 +17,7 @@ with main
 fn with_cut(scene: fn()) {
   with_server(() => {
     _ = add_product()
-    _ = add_cut(10, 100, 90)
+    _ = add_cut(january(10), 100, 90)
     scene()
   })
 }
@@ -25,13 +25,14 @@ fn with_cut(scene: fn()) {
 fn set_up_dealer(name: Str) -> Customer {
   (dealer, reviewer) = (add_user(name), add_user("reviewer", "reviewer"))
   (kept, sold) = ("{name}-kept", "{name}-sold")
-  _ = correct(ship(dealer, 1, [kept, sold], price: 1000), 100)
+  _ = correct(ship(dealer, january(1), [kept, sold], price: 1000), 100)
   _ = reverse_claim(admin(), collect(dealer, 1, [kept], 10).int_at("id"))
   _ = (collect(dealer, 1, [kept, sold], 20), close(dealer, 20))
-  _ = (report(dealer, "sale", 5, [sold]), file(dealer, 1, [kept]))
-  sending = report_body("transfer", 15, [kept, sold]).put("to_dealer_id", add_user("partner").id)
+  _ = (report(dealer, "sale", january(5), [sold]), file(dealer, 1, [kept]))
+  sending =
+    report_body("transfer", january(15), [kept, sold]).put("to_dealer_id", add_user("partner").id)
   _ = post_report(dealer, sending.put("arrives_on", january(16)))
-  _ = dealer.client.get("/dealers/{dealer.id}/stock?day=2027-01-02")
+  _ = dealer.client.get("/dealers/{dealer.id}/stock?day=2026-01-02")
   Customer {
     people: [dealer.client],
     staff: [admin(), reviewer.client],
@@ -71,14 +72,14 @@ test "each route keeps dealers apart" {
 // The dealer claims the units and reports on them, and looks at its stock in between.
 fn pry(dealer: User, other: User, serials: [Str]) {
   for cut_id in [1, 2] { _ = post_claim(dealer, cut_id, serials) }
-  _ = report(dealer, "customer_return", 19, serials)
-  for more in ["", "&product_id=1"] { _ = stock_in_pages(dealer, 20, more) }
-  _ = (report(dealer, "sale", 2, serials), transfer(dealer, other, 2, serials))
+  _ = report(dealer, "customer_return", january(19), serials)
+  for more in ["", "&product_id=1"] { _ = stock_in_pages(dealer, january(20), more) }
+  _ = (report(dealer, "sale", january(2), serials), transfer(dealer, other, january(2), serials))
 }
 
 // The dealer is shipped two more units, sells one, is credited for one, and has a claim pending.
 fn do_business(dealer: User, shipped: [Str], sold: Str, credited: Str) -> Reply {
-  _ = (ship(dealer, 1, shipped), report(dealer, "sale", 2, [sold]))
+  _ = (ship(dealer, january(1), shipped), report(dealer, "sale", january(2), [sold]))
   _ = collect(dealer, 1, [credited], 10)
   post_claim(dealer, 2, [credited])
 }
@@ -94,7 +95,8 @@ test "a dealer can't tell which units another was shipped, has sold or has claim
       () => do_business(ann, ["F", "G"], sold: "B", credited: "A"),
     )
 
-    _ = bo.client.get("/movements/{ship(bo, 1, ["E"])}")  // In one world, Ann still had it.
+    // In one world, Ann still had it.
+    _ = bo.client.get("/movements/{ship(bo, january(1), ["E"])}")
     pry(bo, ann, ["A", "D", "E"])  // With D, which only one world has, these need a second page.
   })
 }
@@ -103,7 +105,10 @@ test "a dealer who passed a unit on can't tell whether its receiver was credited
   set_time_limit(10m)
   two_worlds.run(with_server, worlds => {
     Cast { ann, bo, to_80, .. } = add_stock()
-    _ = (ship(ann, 1, ["D", "E"], price: 90), transfer(ann, bo, 10, ["A", "B", "D", "E"]))
+    _ = (
+      ship(ann, january(1), ["D", "E"], price: 90),
+      transfer(ann, bo, january(10), ["A", "B", "D", "E"]),
+    )
     _ = worlds.secretly_either(
       bo.client,
       [ann.client],

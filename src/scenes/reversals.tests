@@ -3,10 +3,11 @@ import sql
 import tasks
 import server/scenarios { wait }
 import /src/main { with_server, with_upgrade }
+import /src/samples { april, february, january, march, may }
 import ./helpers/api {
-  StockItem, User, add_cut, add_product, add_user, admin, approve, balance, collect, created_id,
-  file, in_2026, list_credits, movement_body, page_of, post_cut, post_report, report, reverse_claim,
-  sale_on, ship_on, totals,
+  StockItem, User, add_cut, add_product, add_user, admin, approve, balance, collect, file,
+  list_credits, movement_body, page_of, post_report, report, report_body, reverse_claim, ship,
+  totals,
 }
 import ./helpers/casts { Cast, with_stock }
 import ./helpers/postgres { Forgery, is_refused, stored_before_reversals }
@@ -37,7 +38,7 @@ test "a reversed claim keeps its lines and its approval, and its dealer sees who
 test "a claim can be reversed with no credit standing, even once its cut is withdrawn" {
   with_stock((Cast { ann, to_90, to_80, .. }) => {
     (undone, unpaid) = (collect(ann, to_80, ["A"], 10), collect(ann, to_90, ["X"], 0))
-    _ = report(ann, "sale", 15, ["A"])
+    _ = report(ann, "sale", january(15), ["A"])
     expect admin().delete("/price-cuts/{to_80}").status() == 204
 
     credits = admin().get("/credits").body
@@ -52,7 +53,7 @@ test "a claim can be reversed with no credit standing, even once its cut is with
 test "a reversal leaves alone the credit that a later claim got for the same unit and cut" {
   with_stock((Cast { ann, to_90, .. }) => {
     first = collect(ann, to_90, ["A", "B"], 20).int_at("id")
-    _ = (report(ann, "sale", 3, ["A"]), report(ann, "customer_return", 4, ["A"]))
+    _ = (report(ann, "sale", january(3), ["A"]), report(ann, "customer_return", january(4), ["A"]))
     second = collect(ann, to_90, ["A", "C"], 20).int_at("id")
 
     credits = admin().get("/credits?claim_id={second}").body
@@ -63,11 +64,11 @@ test "a reversal leaves alone the credit that a later claim got for the same uni
 
 test "a credit that a mistyped cut reduced is only made up by reversing its claim too" {
   with_stock((Cast { ann, to_80, .. }) => {
-    mistyped = add_cut(15, 100, 83)
+    mistyped = add_cut(january(15), 100, 83)
     (wrong, short) = (collect(ann, mistyped, ["A"], 17), collect(ann, to_80, ["A"], 3))
     expect reverse_claim(admin(), wrong.int_at("id")).status() == 200
     expect admin().delete("/price-cuts/{mistyped}").status() == 204
-    _ = collect(ann, add_cut(15, 100, 93), ["A"], 7)
+    _ = collect(ann, add_cut(january(15), 100, 93), ["A"], 7)
     expect collect(ann, to_80, ["A"], 0).text_at("lines.0.refusal") == "already_credited"
     expect balance(ann) == "10.00"
 
@@ -82,9 +83,9 @@ data Correction { cut_id: Int, claim_id: Int }
 // Returns the right cut of April, and Ann's claim on it.
 fn put_mistyped_cut_right(ann: User) -> Correction {
   serials = ["A1", "A2"]
-  _ = ship_on(ann, in_2026(2, 1), serials, 550)
-  _ = collect(ann, created_id(post_cut(in_2026(3, 1), 550, 500)), serials, 100)
-  mistyped = created_id(post_cut(in_2026(4, 1), 500, 45))
+  _ = ship(ann, february(1), serials, 550)
+  _ = collect(ann, add_cut(march(1), 550, 500), serials, 100)
+  mistyped = add_cut(april(1), 500, 45)
   id = collect(ann, mistyped, serials, 910).int_at("id")
   expect admin().delete("/price-cuts/{mistyped}").text_at("code") == "cut_credited"
 
@@ -98,7 +99,7 @@ fn put_mistyped_cut_right(ann: User) -> Correction {
   expect listed.int_at("items.size") == 1 and listed.int_at("items.0.id") == id
 
   expect admin().delete("/price-cuts/{mistyped}").status() == 204
-  cut_id = created_id(post_cut(in_2026(4, 1), 500, 450))
+  cut_id = add_cut(april(1), 500, 450)
   claim_id = collect(ann, cut_id, serials, 100).int_at("id")
   expect balance(ann) == "200.00"
   stock = page_of<StockItem>(ann.client.get("/dealers/{ann.id}/stock?day=2026-04-02"))
@@ -108,9 +109,9 @@ fn put_mistyped_cut_right(ann: User) -> Correction {
 
 // Returns the reversed claim.
 fn reverse_between_late_sales(bo: User, cut_id: Int) -> Int {
-  _ = ship_on(bo, in_2026(3, 5), ["B1", "B2"], 500)
+  _ = ship(bo, march(5), ["B1", "B2"], 500)
   id = collect(bo, cut_id, ["B1", "B2"], 100).int_at("id")
-  sale = post_report(bo, sale_on(in_2026(3, 20), "B2"))
+  sale = post_report(bo, report_body("sale", march(20), ["B2"]))
   expect sale.json_at("taken_back.0.amount") == "50.00"
 
   wait(1m)
@@ -123,7 +124,7 @@ fn reverse_between_late_sales(bo: User, cut_id: Int) -> Int {
   expect credits.text_at("items.0.taken_back_at") == reply.text_at("reversed_at")
   expect not credits.json_at("items.0").contains("taken_back_for")
 
-  expect post_report(bo, sale_on(in_2026(3, 21), "B1")).json_at("taken_back") == "[]"
+  expect post_report(bo, report_body("sale", march(21), ["B1"])).json_at("taken_back") == "[]"
   expect totals(bo) == settled
   id
 }
@@ -160,17 +161,17 @@ test "a mistyped cut is put right, and only an admin reverses only an approved c
 test "a reversal leaves the next dealer's credit, and the unit can be claimed again once" {
   with_server(() => {
     (ann, bo, _) = (add_user("ann"), add_user("bo"), add_product())
-    _ = ship_on(ann, in_2026(3, 5), ["C1"], 500)
-    april = created_id(post_cut(in_2026(4, 1), 500, 450))
-    id = collect(ann, april, ["C1"], 50).int_at("id")
-    sending = movement_body(in_2026(4, 10), ["C1"]).put("kind", "transfer")
+    _ = ship(ann, march(5), ["C1"], 500)
+    in_april = add_cut(april(1), 500, 450)
+    id = collect(ann, in_april, ["C1"], 50).int_at("id")
+    sending = movement_body(april(10), ["C1"]).put("kind", "transfer")
     expect post_report(ann, sending.put("to_dealer_id", bo.id)).status() == 201
-    _ = collect(bo, created_id(post_cut(in_2026(5, 1), 450, 400)), ["C1"], 50)
+    _ = collect(bo, add_cut(may(1), 450, 400), ["C1"], 50)
 
     expect reverse_claim(admin(), id).status() == 200
     expect (balance(ann), balance(bo)) == ("0.00", "50.00")
-    _ = collect(ann, april, ["C1"], 50)
-    expect collect(ann, april, ["C1"], 0).text_at("lines.0.refusal") == "already_credited"
+    _ = collect(ann, in_april, ["C1"], 50)
+    expect collect(ann, in_april, ["C1"], 0).text_at("lines.0.refusal") == "already_credited"
   })
 }
 
@@ -185,7 +186,7 @@ test "when a reversal and a late sale come at once, each credit is taken back on
     id = collect(ann, to_90, ["A", "B"], 20).int_at("id")
     _ = collect(ann, to_80, ["B"], 10)
     replies = simulate(only: [], () => tasks.map_index(3, at => {
-      if at == 0 { return report(ann, "sale", 9, ["A"]) }
+      if at == 0 { return report(ann, "sale", january(9), ["A"]) }
       wait(head_start)
       reverse_claim(admin(), id)
     }))
@@ -232,8 +233,8 @@ test "a claim that was stored before there were reversals reads as it did, and c
   with_upgrade(:before_reversals, stored_before_reversals, () => {
     expect admin().get("/claims").json_at("items.0")
       == `{"id":1,"dealer_id":2,"cut_id":1,"status":"approved",`
-        + `"filed_at":"2027-01-11T00:00:00.000Z",`
-        + `"decided_by":1,"decided_at":"2027-01-12T00:00:00.000Z"}`
+        + `"filed_at":"2026-01-11T00:00:00.000Z",`
+        + `"decided_by":1,"decided_at":"2026-01-12T00:00:00.000Z"}`
     ann = User { id: 2, client: admin() }
     expect totals(ann)
       == `{"credited":20.00,"taken_back":10.00,"net":10.00,"settled":0.00,"outstanding":10.00}`

@@ -3,12 +3,13 @@ import json { Json }
 import tasks
 import server/scenarios { Reply, TestClient, wait }
 import /src/main { with_server, with_upgrade }
+import /src/samples { april, february, january, march, may }
 import /src/values { Money }
 import ./helpers/api {
-  ShownCut, ShownDraft, ShownLine, User, add_product, add_user, admin, approve, balance, close,
-  collect, conflict_code, correct, created_id, cuts_of, drafts, file, in_2026, lines_of, outcome,
-  page_of, post_closing, post_cut, post_report, post_shipment, report, reverse_claim, sale_on, ship,
-  ship_on, shipment_body, totals, void,
+  ShownCut, ShownDraft, ShownLine, User, add_cut, add_product, add_user, admin, approve, balance,
+  close, collect, conflict_code, correct, created_id, cuts_of, drafts, file, lines_of, outcome,
+  page_of, post_closing, post_report, post_shipment, report, report_body, reverse_claim, ship,
+  shipment_body, totals, void,
 }
 import ./helpers/casts { Cast, with_stock }
 import ./helpers/postgres { is_refused, stall_closings, stored_before_reversals }
@@ -32,11 +33,11 @@ fn sums(statement: Reply) -> List<Text> {
 
 test "a draft adds up a dealer's entries, and only that dealer and staff see it" {
   with_stock((Cast { ann, bo, rita, to_90, .. }) => {
-    _ = (add_user("cy"), ship(bo, 1, ["D"], price: 94.50))
+    _ = (add_user("cy"), ship(bo, january(1), ["D"], price: 94.50))
     expect drafts(rita.client).is_empty()
 
     _ = (collect(bo, to_90, ["D"], 4.50), collect(ann, to_90, ["A", "B", "C"], 30))
-    _ = report(ann, "sale", 9, ["C"])
+    _ = report(ann, "sale", january(9), ["C"])
     anns = ShownDraft { dealer_id: ann.id, credited: 30, taken_back: 10, total: 20 }
     bos = ShownDraft { dealer_id: bo.id, credited: 4.50, total: 4.50 }
     expect drafts(rita.client) == [anns, bos] and drafts(rita.client, "dealer_id={bo.id}") == [bos]
@@ -52,9 +53,9 @@ test "a draft adds up a dealer's entries, and only that dealer and staff see it"
 test "a closing takes all of one dealer's open entries, for just the total that the admin saw" {
   with_stock((Cast { ann, bo, rita, to_90, to_80 }) => {
     al = add_user("al", "admin")
-    _ = (ship(bo, 1, ["D"]), collect(bo, to_90, ["D"], 10))
+    _ = (ship(bo, january(1), ["D"]), collect(bo, to_90, ["D"], 10))
     _ = (collect(ann, to_80, ["A", "B"], 20), collect(ann, to_90, ["A"], 10))
-    _ = report(ann, "sale", 15, ["A"])
+    _ = report(ann, "sale", january(15), ["A"])
     before_it = drafts(admin())
     expect post_closing(admin(), ann, 30).text_at("error") == "The draft's total is now 20.00."
     expect conflict_code(post_closing(admin(), ann, 19.99, does_collect: true)) == "amount_differs"
@@ -82,19 +83,19 @@ test "a closing takes all of one dealer's open entries, for just the total that 
 test "a debt is carried forward until credits pay it off or it's collected" {
   with_stock((Cast { ann, to_90, to_80, .. }) => {
     _ = (collect(ann, to_90, ["A", "B", "C"], 30), close(ann, 30))
-    _ = report(ann, "sale", 9, ["A"])
+    _ = report(ann, "sale", january(9), ["A"])
     expect outcome(close(ann, -10)) == (2, "0.00", "-10.00")
-    _ = report(ann, "sale", 9, ["B"])
+    _ = report(ann, "sale", january(9), ["B"])
     expect outcome(close(ann, -20)) == (3, "0.00", "-20.00")
     expect drafts(ann.client)
       == [ShownDraft { dealer_id: ann.id, brought_forward: -20, total: -20 }]
     expect conflict_code(post_closing(admin(), ann, -10)) == "nothing_to_settle"
     expect conflict_code(post_closing(admin(), ann, -10, does_collect: true)) == "amount_differs"
 
-    _ = (ship(ann, 1, ["D"]), collect(ann, to_80, ["C", "D"], 20))
+    _ = (ship(ann, january(1), ["D"]), collect(ann, to_80, ["C", "D"], 20))
     expect outcome(close(ann, 0)) == (4, "0.00", "0.00") and drafts(ann.client).is_empty()
 
-    _ = report(ann, "sale", 15, ["C"])
+    _ = report(ann, "sale", january(15), ["C"])
     expect totals(ann).ends_with(`"net":20.00,"settled":30.00,"outstanding":-10.00}`)
     expect outcome(close(ann, -10, does_collect: true)) == (5, "-10.00", "0.00")
     expect totals(ann).ends_with(`"net":20.00,"settled":20.00,"outstanding":0.00}`)
@@ -104,9 +105,9 @@ test "a debt is carried forward until credits pay it off or it's collected" {
 
 // Returns the sale of A2.
 fn pay_and_then_carry_a_debt(ann: User, x: Int) -> Int {
-  _ = ship_on(ann, in_2026(2, 1), ["A1", "A2", "A3"], 500)
+  _ = ship(ann, february(1), ["A1", "A2", "A3"], 500)
   claim_id = collect(ann, x, ["A1", "A2", "A3"], 150).int_at("id")
-  a3_sale = created_id(post_report(ann, sale_on(in_2026(2, 20), "A3")))
+  a3_sale = created_id(post_report(ann, report_body("sale", february(20), ["A3"])))
   expect drafts(ann.client)
     == [ShownDraft { dealer_id: ann.id, credited: 150, taken_back: 50, total: 100 }]
   expect conflict_code(post_closing(admin(), ann, 150)) == "amount_differs"
@@ -125,7 +126,7 @@ fn pay_and_then_carry_a_debt(ann: User, x: Int) -> Int {
 
   path = "/statements/{first.int_at("id")}"
   first_lines = ann.client.get("{path}/lines").body
-  a2_sale = created_id(post_report(ann, sale_on(in_2026(2, 25), "A2")))
+  a2_sale = created_id(post_report(ann, report_body("sale", february(25), ["A2"])))
   second = close(ann, -50)
   expect second.json_at("total") == "-50.00" and outcome(second) == (2, "0.00", "-50.00")
   expect lines_of(second) == [credits[1].taken_back(1, a2_sale)]
@@ -139,10 +140,10 @@ fn pay_and_then_carry_a_debt(ann: User, x: Int) -> Int {
 test "a dealer is paid, runs into debt, and pays that off from later credits" {
   with_server(() => {
     (ann, rita, _) = (add_user("ann"), add_user("rita", "reviewer"), add_product())
-    x = created_id(post_cut(in_2026(3, 1), 500, 450))
+    x = add_cut(march(1), 500, 450)
     a2_sale = pay_and_then_carry_a_debt(ann, x)
 
-    y = created_id(post_cut(in_2026(4, 1), 450, 420))
+    y = add_cut(april(1), 450, 420)
     _ = collect(ann, y, ["A1"], 30)
     third = close(ann, -20)
     expect sums(third) == ["-50.00", "30.00", "0.00", "-20.00"]
@@ -163,14 +164,14 @@ test "a dealer is paid, runs into debt, and pays that off from later credits" {
 // Returns the right cut.
 fn bill_for_a_mistyped_cut(bo: User) -> Int {
   serials = ["B1", "B2"]
-  _ = ship_on(bo, in_2026(4, 5), serials, 420)
-  mistyped = created_id(post_cut(in_2026(5, 1), 420, 40))
+  _ = ship(bo, april(5), serials, 420)
+  mistyped = add_cut(may(1), 420, 40)
   claim_id = collect(bo, mistyped, serials, 760).int_at("id")
   expect outcome(close(bo, 760)) == (1, "760.00", "0.00")
 
   expect reverse_claim(admin(), claim_id).status() == 200
   expect admin().delete("/price-cuts/{mistyped}").status() == 204
-  z = created_id(post_cut(in_2026(5, 1), 420, 400))
+  z = add_cut(may(1), 420, 400)
   _ = collect(bo, z, serials, 40)
   second = close(bo, -720)
   expect second.json_at("total") == "-720.00" and outcome(second) == (2, "0.00", "-720.00")
@@ -192,7 +193,7 @@ test "a debt is billed, and only an admin closes a statement, even one that come
     _ = add_product()
     z = bill_for_a_mistyped_cut(bo)
 
-    shipment_id = created_id(post_shipment(shipment_body(cy, in_2026(4, 5), ["C1"], 420)))
+    shipment_id = created_id(post_shipment(shipment_body(cy, april(5), ["C1"], 420)))
     _ = collect(cy, z, ["C1"], 20)
     expect void(admin(), shipment_id).status() == 200
     expect drafts(bo.client).is_empty() and drafts(bo.client, "dealer_id={cy.id}").is_empty()
@@ -224,7 +225,7 @@ test "lines are in order of credit, and read the same after their credits are ta
 
     later_id = collect(ann, to_80, ["C"], 10).int_at("id")
     c = ShownLine { credit_id: 3, serial: "C", claim_id: later_id, cut_id: to_80, amount: 10 }
-    sale_id = report(ann, "sale", 9, ["C", "B"]).int_at("id")
+    sale_id = report(ann, "sale", january(9), ["C", "B"]).int_at("id")
     expect reverse_claim(admin(), claim_id).status() == 200
     second = close(ann, -20)
     for limit in [1, 100] {
@@ -239,7 +240,7 @@ test "lines are in order of credit, and read the same after their credits are ta
 
 test "statements are listed oldest first, and a dealer reads only its own" {
   with_stock((Cast { ann, bo, rita, to_90, to_80 }) => {
-    _ = (ship(bo, 1, ["D"]), collect(bo, to_90, ["D"], 10), collect(ann, to_90, ["A"], 10))
+    _ = (ship(bo, january(1), ["D"]), collect(bo, to_90, ["D"], 10), collect(ann, to_90, ["A"], 10))
     _ = (close(bo, 10), close(ann, 10), collect(bo, to_80, ["D"], 10))
     path = "/statements/{close(bo, 10).int_at("id")}"
 
@@ -316,7 +317,11 @@ test "an entry that's made during a closing is either on that statement's total 
     (_, pending) = (collect(ann, to_90, ["A"], 10), file(ann, to_90, ["B"]))
     replies = simulate(only: [], () => tasks.map_index(2, at => {
       if at == 0 {
-        return if is_sale { report(ann, "sale", 9, ["A"]) } else { approve(rita, pending, 10) }
+        return if is_sale {
+          report(ann, "sale", january(9), ["A"])
+        } else {
+          approve(rita, pending, 10)
+        }
       }
 
       wait(head_start)
@@ -345,7 +350,7 @@ test "an entry that's made during a closing is either on that statement's total 
 
 test "nothing waits for a closing that's under way, and what's taken back goes on the next statement" {
   with_stock((Cast { ann, rita, to_90, to_80, .. }) => {
-    shipment_id = ship(ann, 1, ["D"])
+    shipment_id = ship(ann, january(1), ["D"])
     _ = collect(ann, to_90, ["A", "B", "D"], 30)
     claim_id = collect(ann, to_80, ["B"], 10).int_at("id")
     _ = tasks.map_index(3, at => {
@@ -357,7 +362,7 @@ test "nothing waits for a closing that's under way, and what's taken back goes o
       }
 
       wait(300ms)
-      expect report(ann, "sale", 9, ["A"]).int_at("taken_back.size") == 1
+      expect report(ann, "sale", january(9), ["A"]).int_at("taken_back.size") == 1
       _ = correct(shipment_id, 110)
       expect void(admin(), shipment_id).int_at("taken_back.size") == 1
       expect reverse_claim(admin(), claim_id).status() == 200
@@ -374,7 +379,7 @@ test "nothing waits for a closing that's under way, and what's taken back goes o
 // If they were serializable, one would run again, and find that its total had changed.
 test "two dealers' closings don't conflict with each other, or with late sales" {
   with_stock((Cast { ann, bo, to_90, .. }) => {
-    _ = (ship(bo, 1, ["D"]), collect(ann, to_90, ["A"], 10), collect(bo, to_90, ["D"], 10))
+    _ = (ship(bo, january(1), ["D"]), collect(ann, to_90, ["A"], 10), collect(bo, to_90, ["D"], 10))
     _ = tasks.map_index(4, at => {
       if at == 2 { return stall_closings(2.5s) }
       wait(200ms)
@@ -384,7 +389,7 @@ test "two dealers' closings don't conflict with each other, or with late sales" 
       }
 
       wait(500ms)
-      _ = (report(ann, "sale", 9, ["A"]), report(bo, "sale", 9, ["D"]))
+      _ = (report(ann, "sale", january(9), ["A"]), report(bo, "sale", january(9), ["D"]))
     })
 
     expect drafts(admin()).map(draft => draft.total) == [-10, -10]
@@ -404,7 +409,7 @@ test "more closings than there are connections wait their turn, and don't hold u
       if at > 1 { return some(post_closing(admin(), ann, 20).status()) }
 
       wait(1s)
-      _ = report(ann, "sale", 9, ["A"])
+      _ = report(ann, "sale", january(9), ["A"])
       expect statements_of(admin()).is_empty()
       none
     })
@@ -457,7 +462,7 @@ fn with_statements(scene: fn(Cast)) {
   with_stock(cast => {
     Cast { ann, to_90, .. } = cast
     _ = (collect(ann, to_90, ["A"], 10), close(ann, 10))
-    _ = (report(ann, "sale", 9, ["A"]), close(ann, -10), collect(ann, to_90, ["B"], 10))
+    _ = (report(ann, "sale", january(9), ["A"]), close(ann, -10), collect(ann, to_90, ["B"], 10))
     scene(cast)
   })
 }

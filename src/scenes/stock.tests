@@ -16,40 +16,43 @@ test "a dealer's stock is rebuilt for any day, at its net cost" {
   with_stock((Cast { ann, bo, to_90, .. }) => {
     radio = add_product("RADIO")
     _ = (
-      ship(bo, 2, ["R"], 20, radio),
+      ship(bo, january(2), ["R"], 20, radio),
       collect(ann, to_90, ["A"], 10),
-      report(ann, "sale", 12, ["B"]),
+      report(ann, "sale", january(12), ["B"]),
     )
-    sending = report_body("transfer", 15, ["A"]).put("to_dealer_id", bo.id)
+    sending = report_body("transfer", january(15), ["A"]).put("to_dealer_id", bo.id)
     _ = post_report(ann, sending.put("arrives_on", january(17)))
 
-    expect stock_on(ann, 1).is_empty()
-    expect stock_on(ann, 10) == ["A 100.00", "B 100.00", "C 100.00"]
-    expect stock_on(ann, 13) == ["A 90.00", "C 100.00"]
-    expect stock_on(ann, 16) == ["C 100.00"]
-    expect stock_on(bo, 17) == ["A 90.00 in transit", "R 20.00"]
-    expect stock_on(bo, 18, "&product_id=1") == ["A 90.00"]
-    expect bo.client.get("/dealers/{ann.id}/stock?day=2027-01-10").status() == 403
+    expect stock_on(ann, january(1)).is_empty()
+    expect stock_on(ann, january(10)) == ["A 100.00", "B 100.00", "C 100.00"]
+    expect stock_on(ann, january(13)) == ["A 90.00", "C 100.00"]
+    expect stock_on(ann, january(16)) == ["C 100.00"]
+    expect stock_on(bo, january(17)) == ["A 90.00 in transit", "R 20.00"]
+    expect stock_on(bo, january(18), "&product_id=1") == ["A 90.00"]
+    expect bo.client.get("/dealers/{ann.id}/stock?day=2026-01-10").status() == 403
 
-    next = ann.client.get("/dealers/{ann.id}/stock?day=2027-01-13&limit=1").text_at("next")
-    expect stock_on(ann, 13, "&limit=1&after={next}") == ["C 100.00"]
+    next = ann.client.get("/dealers/{ann.id}/stock?day=2026-01-13&limit=1").text_at("next")
+    expect stock_on(ann, january(13), "&limit=1&after={next}") == ["C 100.00"]
   })
 }
 
 test "a page of one product's stock doesn't reveal that another dealer has a serial number" {
   with_stock((Cast { ann, bo, .. }) => {
-    _ = ship(ann, 1, ["R"], 20, add_product("RADIO"))
-    _ = (report(bo, "customer_return", 2, ["A", "B"]), transfer(ann, bo, 2, ["R"]))
-    page = bo.client.get("/dealers/{bo.id}/stock?day=2027-01-10&product_id=1&limit=1")
+    _ = ship(ann, january(1), ["R"], 20, add_product("RADIO"))
+    _ = (
+      report(bo, "customer_return", january(2), ["A", "B"]),
+      transfer(ann, bo, january(2), ["R"]),
+    )
+    page = bo.client.get("/dealers/{bo.id}/stock?day=2026-01-10&product_id=1&limit=1")
     expect page.body == `{"items":[]}`
-    expect stock_on(bo, 10, "&product_id=2") == ["R 20.00"]
+    expect stock_on(bo, january(10), "&product_id=2") == ["R 20.00"]
   })
 }
 
 test "only staff see a unit's whole history" {
   with_stock((Cast { ann, bo, rita, to_90, .. }) => {
     _ = collect(ann, to_90, ["A"], 10)
-    (stray, sale) = (report(bo, "sale", 8, ["A"]), report(ann, "sale", 3, ["A"]))
+    (stray, sale) = (report(bo, "sale", january(8), ["A"]), report(ann, "sale", january(3), ["A"]))
     shown = rita.client.get("/units/A")
     expect shown.int_at("movements.size") == 3
       and shown.int_at("movements.1.id") == sale.int_at("id")
@@ -118,16 +121,19 @@ test "a dealer's stock list has just the units that a claim supports" (records: 
   set_time_limit(10m)
   with_server(() => {
     dealers = [add_user("ann"), add_user("bo"), add_user("cy")]
-    for sku in skus { _ = add_cut(10, 100, 90, add_product(sku)) }
-    _ = (ship(dealers[0], 7, six_serials[..3]), ship(dealers[1], 8, six_serials[4..], 95, 2))
+    for sku in skus { _ = add_cut(january(10), 100, 90, add_product(sku)) }
+    _ = (
+      ship(dealers[0], january(7), six_serials[..3]),
+      ship(dealers[1], january(8), six_serials[4..], 95, 2),
+    )
     for number, record in records { post_record(record, number, dealers) }
 
     for dealer in dealers {
       // Each product's cut has the product's id.
       (tvs, radios) = (supported_units(dealer, 1), supported_units(dealer, 2))
-      expect stock_in_pages(dealer, 10, "&product_id=1") == tvs
-      expect stock_in_pages(dealer, 10, "&product_id=2") == radios
-      expect stock_in_pages(dealer, 10, "") == radios + tvs
+      expect stock_in_pages(dealer, january(10), "&product_id=1") == tvs
+      expect stock_in_pages(dealer, january(10), "&product_id=2") == radios
+      expect stock_in_pages(dealer, january(10), "") == radios + tvs
     }
   })
 }

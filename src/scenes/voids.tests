@@ -1,6 +1,7 @@
 // Voiding a mistaken movement.
 import tasks
 import /src/main
+import /src/samples { january }
 import ./helpers/api { admin, approve, balance, collect, file, report, ship, transfer, void }
 import ./helpers/casts { Cast, with_stock }
 
@@ -9,19 +10,20 @@ with main
 test "once a reviewer voids a mistaken sale, the unit can be claimed again" {
   with_stock((Cast { ann, rita, to_90, .. }) => {
     _ = collect(ann, to_90, ["A"], 10)
-    id = report(ann, "sale", 3, ["A"]).int_at("id")
+    id = report(ann, "sale", january(3), ["A"]).int_at("id")
     expect void(ann.client, id).status() == 403
     expect void(rita.client, id).int_at("voided_by") == rita.id
     expect void(rita.client, id).text_at("code") == "already_voided"
     _ = collect(ann, to_90, ["A"], 10)
     expect balance(ann) == "10.00"
-    _ = report(ann, "sale", 3, ["A"])  // Its reference is free again.
+    _ = report(ann, "sale", january(3), ["A"])  // Its reference is free again.
   })
 }
 
 test "voiding a movement takes back the credits that rested on it" {
   with_stock((Cast { ann, bo, rita, to_90, .. }) => {
-    (shipment_id, transfer_id) = (ship(ann, 2, ["D"]), transfer(ann, bo, 5, ["A"]).int_at("id"))
+    (shipment_id, transfer_id) =
+      (ship(ann, january(2), ["D"]), transfer(ann, bo, january(5), ["A"]).int_at("id"))
     _ = (collect(ann, to_90, ["B", "D"], 20), collect(bo, to_90, ["A"], 10))
     expect void(rita.client, transfer_id).int_at("taken_back.0.dealer_id") == bo.id
     expect void(rita.client, shipment_id).status() == 403
@@ -34,7 +36,7 @@ test "a correction that's made during an approval leaves no credit that rests on
   set_time_limit(120s)
   is_void = each(true, false)
   with_stock((Cast { ann, rita, to_90, .. }) => {
-    (shipment_id, id) = (ship(ann, 2, ["D"]), file(ann, to_90, ["D"]))
+    (shipment_id, id) = (ship(ann, january(2), ["D"]), file(ann, to_90, ["D"]))
     statuses = simulate(only: [], () => tasks.map_index(2, at => {
       if at == 0 { return approve(rita, id, 10).status() }
       (if is_void {

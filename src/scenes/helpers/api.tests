@@ -3,7 +3,6 @@ import json { Json }
 import time { Date }
 import server/scenarios { Reply, TestClient, as_user }
 import /src/main { admin_token }
-import /src/samples { january }
 import /src/units { Kind }
 import /src/values { Money, Price }
 
@@ -68,15 +67,11 @@ pub fn post_cut(day: Date, old_price: Price, new_price: Price, product_id: Int =
   admin().post("/price-cuts", body.finish())
 }
 
-pub fn add_cut(day: Int, old_price: Price, new_price: Price, product_id: Int = 1) -> Int {
-  created_id(post_cut(january(day), old_price, new_price, product_id))
+pub fn add_cut(day: Date, old_price: Price, new_price: Price, product_id: Int = 1) -> Int {
+  created_id(post_cut(day, old_price, new_price, product_id))
 }
 
 // ## Movements
-
-pub fn in_2026(month: Int, day: Int) -> Date {
-  Date.of(2026, month, day) else panic("2026 has that day")
-}
 
 // The reference comes from the day and the first unit, so the same movement has the same one.
 pub fn movement_body(day: Date, serials: [Str]) -> json.Writer {
@@ -101,37 +96,25 @@ pub fn shipment_body(
 
 pub fn post_shipment(take body: json.Writer) -> Reply { admin().post("/shipments", body.finish()) }
 
-pub fn ship(to: User, day: Int, serials: [Str], price: Price = 100, product_id: Int = 1) -> Int {
-  created_id(post_shipment(shipment_body(to, january(day), serials, price, product_id)))
+pub fn ship(to: User, day: Date, serials: [Str], price: Price = 100, product_id: Int = 1) -> Int {
+  created_id(post_shipment(shipment_body(to, day, serials, price, product_id)))
 }
 
-pub fn ship_on(to: User, day: Date, serials: [Str], price: Price) -> Int {
-  created_id(post_shipment(shipment_body(to, day, serials, price)))
-}
-
-pub fn report_body(kind: Str, day: Int, serials: [Str]) -> json.Writer {
-  movement_body(january(day), serials).put("kind", kind)
-}
-
-pub fn sale_on(day: Date, serial: Str) -> json.Writer {
-  movement_body(day, [serial]).put("kind", "sale")
-}
-
-pub fn return_on(day: Date, serials: [Str]) -> json.Writer {
-  movement_body(day, serials).put("kind", "customer_return")
+pub fn report_body(kind: Str, day: Date, serials: [Str]) -> json.Writer {
+  movement_body(day, serials).put("kind", kind)
 }
 
 pub fn post_report(by: User, take body: json.Writer) -> Reply {
   by.client.post("/dealers/{by.id}/reports", body.finish())
 }
 
-pub fn report(by: User, kind: Str, day: Int, serials: [Str]) -> Reply {
+pub fn report(by: User, kind: Str, day: Date, serials: [Str]) -> Reply {
   reply = post_report(by, report_body(kind, day, serials))
   expect reply.status() == 201
   reply
 }
 
-pub fn transfer(from: User, to: User, day: Int, serials: [Str]) -> Reply {
+pub fn transfer(from: User, to: User, day: Date, serials: [Str]) -> Reply {
   reply = post_report(from, report_body("transfer", day, serials).put("to_dealer_id", to.id))
   expect reply.status() == 201
   reply
@@ -291,16 +274,16 @@ pub fn lines_of(statement: Reply, limit: Int = 100) -> List<ShownLine> {
 
 pub data StockItem is Json { serial: Text, in_transit: Bool, unit_price: Price, net_cost: Money }
 
-pub fn stock_items(of: User, day: Int, more: Str = "") -> List<StockItem> {
-  page_of<StockItem>(of.client.get("/dealers/{of.id}/stock?day={january(day)}{more}")).items
+pub fn stock_items(of: User, day: Date, more: Str = "") -> List<StockItem> {
+  page_of<StockItem>(of.client.get("/dealers/{of.id}/stock?day={day}{more}")).items
 }
 
 // The same as `stock_items`, but read two at a time.
-pub fn stock_in_pages(of: User, day: Int, more: Str) -> List<StockItem> {
-  all_pages<StockItem>(of.client, "/dealers/{of.id}/stock?day={january(day)}&limit=2{more}")
+pub fn stock_in_pages(of: User, day: Date, more: Str) -> List<StockItem> {
+  all_pages<StockItem>(of.client, "/dealers/{of.id}/stock?day={day}&limit=2{more}")
 }
 
-pub fn stock_on(of: User, day: Int, more: Str = "") -> List<Text> {
+pub fn stock_on(of: User, day: Date, more: Str = "") -> List<Text> {
   stock_items(of, day, more)
     .map(item => "{item.serial} {item.net_cost}{if item.in_transit { " in transit" } else { "" }}")
 }

@@ -1,16 +1,17 @@
 // The dealers, units and cuts that scenes start from.
 import /src/main { with_server }
-import ./api { User, add_cut, add_product, add_user, created_id, in_2026, post_cut, ship }
+import /src/samples { april, january, march }
+import ./api { User, add_cut, add_product, add_user, ship }
 
 pub data Cast { ann: User, bo: User, rita: User, to_90: Int, to_80: Int }
 
-// Ann is shipped A, B and C on the 1st, at 100. The price falls to 90 on the 10th, and to 80 on the
-// 20th. Bo is another dealer, and Rita is a reviewer.
+// Ann is shipped A, B and C on 1 January, at 100. The price falls to 90 on the 10th, and to 80 on
+// the 20th. Bo is another dealer, and Rita is a reviewer.
 pub fn add_stock() -> Cast {
   (ann, bo, rita) = (add_user("ann"), add_user("bo"), add_user("rita", "reviewer"))
   _ = add_product()
-  _ = ship(ann, 1, ["A", "B", "C"])
-  Cast { ann, bo, rita, to_90: add_cut(10, 100, 90), to_80: add_cut(20, 90, 80) }
+  _ = ship(ann, january(1), ["A", "B", "C"])
+  Cast { ann, bo, rita, to_90: add_cut(january(10), 100, 90), to_80: add_cut(january(20), 90, 80) }
 }
 
 pub fn with_stock(scene: fn(Cast)) { with_server(() => scene(add_stock())) }
@@ -19,7 +20,7 @@ pub fn with_stock(scene: fn(Cast)) { with_server(() => scene(add_stock())) }
 pub fn with_x_and_y(scene: fn(Int, Int)) {
   with_server(() => {
     _ = add_product()
-    x = created_id(post_cut(in_2026(3, 1), 500, 450))
-    scene(x, created_id(post_cut(in_2026(4, 1), 450, 420)))
+    x = add_cut(march(1), 500, 450)
+    scene(x, add_cut(april(1), 450, 420))
   })
 }

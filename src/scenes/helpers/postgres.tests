@@ -98,16 +98,16 @@ pub fn stall_closings(duration: Duration) {
 pub const stored_before_reversals: [Sql; 8] = [
   "insert into account (name, role) values ('ann', 'dealer')",
   "insert into product (sku, name) values ('TV', 'TV')",
-  "insert into price_cut (product_id, effective_on, old_price, new_price) values (1, '2027-01-10', 100, 90)",
+  "insert into price_cut (product_id, effective_on, old_price, new_price) values (1, '2026-01-10', 100, 90)",
   """
     insert into movement (kind, dealer_id, day, arrives_on, product_id, unit_price, reference, recorded_by)
-    values ('shipment', 2, '2027-01-01', '2027-01-01', 1, 100, 'I', 1),
-      ('sale', 2, '2027-01-05', null, null, null, 'S', 2)
+    values ('shipment', 2, '2026-01-01', '2026-01-01', 1, 100, 'I', 1),
+      ('sale', 2, '2026-01-05', null, null, null, 'S', 2)
     """,
   "insert into movement_unit values ('A', 1), ('B', 1), ('B', 2)",
   """
     insert into claim (dealer_id, cut_id, serials, status, filed_at, decided_by, decided_at)
-    values (2, 1, array['A', 'B'], 'approved', '2027-01-11Z', 1, '2027-01-12Z')
+    values (2, 1, array['A', 'B'], 'approved', '2026-01-11Z', 1, '2026-01-12Z')
     """,
   """
     insert into claim_line (claim_id, position, serial, amount, explanation, shipment_id)
@@ -116,7 +116,7 @@ pub const stored_before_reversals: [Sql; 8] = [
   """
     insert into credit (serial, dealer_id, claim_id, shipment_id, unit_price, cut_id, cut_day, cut_price,
       amount, taken_back_at, taken_back_for)
-    values ('A', 2, 1, 1, 100, 1, '2027-01-10', 90, 10, null, null),
-      ('B', 2, 1, 1, 100, 1, '2027-01-10', 90, 10, '2027-01-13Z', 2)
+    values ('A', 2, 1, 1, 100, 1, '2026-01-10', 90, 10, null, null),
+      ('B', 2, 1, 1, 100, 1, '2026-01-10', 90, 10, '2026-01-13Z', 2)
     """,
 ]
