@@ -84,7 +84,7 @@ test "a report that moves nothing can't get a sold unit paid for" {
       expect refused.text_at("lines.{at}.refusal") == "contradicted"
     }
 
-    expect stock_on(ann, january(10)) == ["A 100.00", "B 100.00", "C 100.00"]
+    expect stock_on(ann, january(10)) == ["A 100.00 100.00", "B 100.00 100.00", "C 100.00 100.00"]
   })
 }
 

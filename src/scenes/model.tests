@@ -13,8 +13,8 @@ import /src/units { Kind }
 import /src/values { Money, Price }
 import ./helpers/api {
   ShownCredit, ShownCut, ShownDraft, ShownLine, User, add_cut, add_product, add_user, admin,
-  balance, collect, conflict_code, created_id, cuts_of, drafts, lines_of, outcome, page_of,
-  post_closing, post_movement, reprice, reverse_claim, stock_items, totals, void,
+  balance, collect, conflict_code, created_id, cuts_of, drafts, lines_of, movement_body, outcome,
+  page_of, post_closing, post_movement, reprice, reverse_claim, stock_items, totals, void,
 }
 
 with main
@@ -138,10 +138,7 @@ fn World.new_price(edit self, deal: Deal) -> Price {
 fn World.send(edit self, happening: Happening) -> Int {
   Happening { unit, kind, day, holder } = happening
   @counter += 1
-  body = json.object()
-    .put("reference", "{@counter}")
-    .put("day", january(day))
-    .put("serials", [true_serials[unit]])
+  body = movement_body(january(day), [true_serials[unit]], reference: "{@counter}")
   var by = @dealers[holder.dealer]
   other = @dealers[1 - holder.dealer]
 

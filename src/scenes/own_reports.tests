@@ -1,11 +1,10 @@
 // The two rules for a report that a dealer sends itself, which staff aren't held to.
-import json
 import /src/main { with_server }
 import /src/samples { april, february, january, march }
 import /src/units { Kind }
 import ./helpers/api {
-  add_cut, add_product, add_user, admin, balance, collect, conflict_code, list_credits, post_claim,
-  post_movement, post_report, report, report_body, ship,
+  add_cut, add_product, add_user, admin, balance, collect, conflict_code, list_credits,
+  movement_body, post_claim, post_movement, post_report, report, report_body, ship,
 }
 import ./helpers/casts { Cast, with_stock, with_x_and_y }
 
@@ -53,11 +52,8 @@ test "a dealer can't keep a credit by using up its quota of reports" {
     _ = ship(cy, march(5), ["D1"], 500)
     paid = collect(cy, add_cut(april(1), 500, 450), ["D1"], 50)
     for number in 0..50 {
-      body = json.object()
-        .put("reference", "{number}")
-        .put("kind", ["sale", "customer_return"][number % 2])
-        .put("day", april(2))
-        .put("serials", ["D1"])
+      kind = ["sale", "customer_return"][number % 2]
+      body = report_body(kind, april(2), ["D1"], reference: "{number}")
       expect post_report(cy, body).status() == 201
     }
 
@@ -85,7 +81,7 @@ test "a paid dealer can't cancel a late sale in advance" {
       == "Unit B1 has a credit for a cut after that day. Report its sale first, or ask staff to record the return."
     expect bo.client.get("/movements").int_at("items.size") == 1
 
-    late = post_report(bo.through(admin()), report_body("sale", february(10), ["B1"]))
+    late = report(bo.through(admin()), "sale", february(10), ["B1"])
     expect late.json_at("taken_back.0.amount") == "50.00"
     again = post_report(bo, returned)
     expect again.status() == 201 and again.json_at("conflicts") == `["B2"]`
@@ -139,10 +135,7 @@ test "whatever dealers report once a unit is credited, its late sale takes the c
         // Only the manufacturer records a shipment.
         kind: Kind = if ploy.kind is :shipment { :customer_return } else { ploy.kind }
         (by, other) = if ploy.is_by_accomplice { (bo, ann) } else { (ann, bo) }
-        body = json.object()
-          .put("reference", "{serial} {number}")
-          .put("day", january(ploy.when.day))
-          .put("serials", [serial])
+        body = movement_body(january(ploy.when.day), [serial], reference: "{serial} {number}")
         reply = post_movement(kind, body, by, other, 100)
         expect reply.status() == 201 or conflict_code(reply) == "return_under_credit"
       }

@@ -6,8 +6,8 @@ import /src/samples { april, february, january }
 import /src/values { Price }
 import ./helpers/api {
   User, add_cut, add_user, admin, approve, balance, close, collect, conflict_code, correct,
-  costs_on, created_id, drafts, file, movement_body, outcome, post_claim, post_report, report,
-  reprice, reverse_claim, ship, stock_on, transfer, void,
+  created_id, drafts, file, outcome, post_claim, report, reprice, reverse_claim, ship, stock_on,
+  transfer, void,
 }
 import ./helpers/casts { Cast, with_stock, with_x_and_y }
 import ./helpers/postgres { Forgery, is_refused, stored_before_reversals }
@@ -81,14 +81,13 @@ test "a unit's later shipment keeps its price, and only an admin corrects only a
   with_x_and_y((x, _) => {
     (flo, rita) = (add_user("flo"), add_user("rita", "reviewer"))
     first = ship(flo, january(10), ["F1"], 480)
-    returned = movement_body(january(20), ["F1"]).put("kind", "manufacturer_return")
-    return_id = created_id(post_report(flo, returned))
+    return_id = created_id(report(flo, "manufacturer_return", january(20), ["F1"]))
     second = ship(flo, february(1), ["F1"], 500)
     entered = admin().get("/movements/{second}")
 
     _ = correct(first, 400)
-    expect costs_on(flo, january(15)) == ["F1 400.00 400.00"]
-    expect costs_on(flo, february(15)) == ["F1 500.00 500.00"]
+    expect stock_on(flo, january(15)) == ["F1 400.00 400.00"]
+    expect stock_on(flo, february(15)) == ["F1 500.00 500.00"]
     expect post_claim(flo, x, ["F1"]).json_at("supported_amount") == "50.00"
 
     for user in [rita, flo] { expect reprice(user.client, second, 490).status() == 403 }
@@ -136,8 +135,7 @@ test "two dealers keep their credits when a price of 5000 is corrected to 500" {
   with_x_and_y((x, y) => {
     (bo, cy) = (add_user("bo"), add_user("cy"))
     id = ship(bo, february(1), ["B1", "B2"], 5000)
-    sending = movement_body(february(10), ["B2"]).put("kind", "transfer")
-    expect post_report(bo, sending.put("to_dealer_id", cy.id)).status() == 201
+    _ = transfer(bo, cy, february(10), ["B2"])
     (approved, _) = (collect(bo, x, ["B1"], 50), collect(cy, x, ["B2"], 50))
     expect outcome(close(bo, 50)) == (1, "50.00", "0.00")
 
@@ -146,7 +144,7 @@ test "two dealers keep their credits when a price of 5000 is corrected to 500" {
     expect admin().get("/credits").body == credits and drafts(bo.client).is_empty()
     shown = admin().get("/claims/{approved.int_at("id")}")
     expect shown.body == approved.body and shown.json_at("lines.0.unit_price") == "5000.00"
-    expect costs_on(cy, april(1)) == ["B2 500.00 450.00"]
+    expect stock_on(cy, april(1)) == ["B2 500.00 450.00"]
     _ = (collect(bo, y, ["B1"], 30), collect(cy, y, ["B2"], 30))
   })
 }
@@ -157,7 +155,7 @@ test "a credit from too low a price is only made up once its claim is reversed" 
     id = ship(di, february(1), ["D1"], 470)
     first = collect(di, x, ["D1"], 20).int_at("id")
     _ = correct(id, 500)
-    expect balance(di) == "20.00" and costs_on(di, april(1)) == ["D1 500.00 480.00"]
+    expect balance(di) == "20.00" and stock_on(di, april(1)) == ["D1 500.00 480.00"]
 
     again = post_claim(di, x, ["D1"])
     expect again.text_at("lines.0.refusal") == "already_credited"
@@ -171,7 +169,7 @@ test "once a price is raised, an earlier cut can be claimed under a later one's 
   with_stock((Cast { ann, to_90, to_80, .. }) => {
     id = ship(ann, january(1), ["D"], price: 85)
     _ = (collect(ann, to_80, ["D"], 5), correct(id, 100), collect(ann, to_90, ["D"], 10))
-    expect stock_on(ann, january(21)).last() == "D 85.00"
+    expect stock_on(ann, january(21)).last() == "D 100.00 85.00"
 
     // Each credit is taken back for what it paid, at whichever price it was worked out.
     taken_back = void(admin(), id)
@@ -197,8 +195,8 @@ test "a price can't fall below what its units' credits rest on, until their clai
     expect reverse_claim(admin(), bos).status() == 200
     expect conflict_code(reprice(admin(), 1, 89.99)) == "credits_exceed_price"
     _ = (correct(1, 90), correct(1, 94), collect(bo, to_90, ["B"], 4))
-    expect stock_on(ann, january(21)) == ["A 84.00", "C 94.00"]
-      and stock_on(bo, january(21)) == ["B 90.00"]
+    expect stock_on(ann, january(21)) == ["A 94.00 84.00", "C 94.00 94.00"]
+      and stock_on(bo, january(21)) == ["B 94.00 90.00"]
   })
 }
 
@@ -207,7 +205,7 @@ test "a price has to keep to an earlier cut too, since a late sale can make that
     _ = (collect(ann, to_90, ["A"], 10), collect(ann, add_cut(january(25), 80, 70), ["A"], 10))
     expect conflict_code(reprice(admin(), 1, 90)) == "credits_exceed_price"
     expect report(ann, "sale", january(15), ["A"]).int_at("taken_back.size") == 1
-    expect stock_on(ann, january(15)).first() == "A 90.00"
+    expect stock_on(ann, january(15)).first() == "A 100.00 90.00"
   })
 }
 
@@ -220,7 +218,7 @@ test "a unit's credits only hold up the price of the shipment that they're from"
 
     expect reverse_claim(admin(), 1).status() == 200
     _ = correct(1, 0)
-    expect stock_on(bo, january(21)) == ["A 190.00"]
+    expect stock_on(bo, january(21)) == ["A 200.00 190.00"]
   })
 }
 
@@ -244,7 +242,8 @@ test "a price that's corrected during an approval is never too low for the credi
       expect approve(rita, id, 4).status() == 200
     }
 
-    expect stock_on(ann, january(11)).first() == "A 90.00"
+    price = if replies[0].status() == 200 { "100.00" } else { "94.00" }
+    expect stock_on(ann, january(11)).first() == "A {price} 90.00"
   })
 }
 
@@ -290,7 +289,7 @@ test "a shipment that was stored and credited before there were corrections can 
     expect not admin().get("/movements").contains("first_unit_price")
     credits = admin().get("/credits").body
     expect correct(1, 120).json_at("first_unit_price") == "100.00"
-    expect stock_on(User { id: 2, client: admin() }, january(11)) == ["A 110.00"]
+    expect stock_on(User { id: 2, client: admin() }, january(11)) == ["A 120.00 110.00"]
     expect admin().get("/credits").body == credits
   })
 }

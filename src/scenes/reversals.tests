@@ -5,9 +5,8 @@ import server/scenarios { wait }
 import /src/main { with_server, with_upgrade }
 import /src/samples { april, february, january, march, may }
 import ./helpers/api {
-  StockItem, User, add_cut, add_product, add_user, admin, approve, balance, collect, file,
-  list_credits, movement_body, page_of, post_report, report, report_body, reverse_claim, ship,
-  totals,
+  User, add_cut, add_product, add_user, admin, approve, balance, collect, file, list_credits,
+  report, reverse_claim, ship, stock_on, totals, transfer,
 }
 import ./helpers/casts { Cast, with_stock }
 import ./helpers/postgres { Forgery, is_refused, stored_before_reversals }
@@ -102,8 +101,7 @@ fn put_mistyped_cut_right(ann: User) -> Correction {
   cut_id = add_cut(april(1), 500, 450)
   claim_id = collect(ann, cut_id, serials, 100).int_at("id")
   expect balance(ann) == "200.00"
-  stock = page_of<StockItem>(ann.client.get("/dealers/{ann.id}/stock?day=2026-04-02"))
-  expect stock.items.map(item => "{item.serial} {item.net_cost}") == ["A1 450.00", "A2 450.00"]
+  expect stock_on(ann, april(2)) == ["A1 550.00 450.00", "A2 550.00 450.00"]
   Correction { cut_id, claim_id }
 }
 
@@ -111,7 +109,7 @@ fn put_mistyped_cut_right(ann: User) -> Correction {
 fn reverse_between_late_sales(bo: User, cut_id: Int) -> Int {
   _ = ship(bo, march(5), ["B1", "B2"], 500)
   id = collect(bo, cut_id, ["B1", "B2"], 100).int_at("id")
-  sale = post_report(bo, report_body("sale", march(20), ["B2"]))
+  sale = report(bo, "sale", march(20), ["B2"])
   expect sale.json_at("taken_back.0.amount") == "50.00"
 
   wait(1m)
@@ -124,7 +122,7 @@ fn reverse_between_late_sales(bo: User, cut_id: Int) -> Int {
   expect credits.text_at("items.0.taken_back_at") == reply.text_at("reversed_at")
   expect not credits.json_at("items.0").contains("taken_back_for")
 
-  expect post_report(bo, report_body("sale", march(21), ["B1"])).json_at("taken_back") == "[]"
+  expect report(bo, "sale", march(21), ["B1"]).json_at("taken_back") == "[]"
   expect totals(bo) == settled
   id
 }
@@ -164,8 +162,7 @@ test "a reversal leaves the next dealer's credit, and the unit can be claimed ag
     _ = ship(ann, march(5), ["C1"], 500)
     in_april = add_cut(april(1), 500, 450)
     id = collect(ann, in_april, ["C1"], 50).int_at("id")
-    sending = movement_body(april(10), ["C1"]).put("kind", "transfer")
-    expect post_report(ann, sending.put("to_dealer_id", bo.id)).status() == 201
+    _ = transfer(ann, bo, april(10), ["C1"])
     _ = collect(bo, add_cut(may(1), 450, 400), ["C1"], 50)
 
     expect reverse_claim(admin(), id).status() == 200

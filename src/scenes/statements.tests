@@ -8,8 +8,7 @@ import /src/values { Money }
 import ./helpers/api {
   ShownCut, ShownDraft, ShownLine, User, add_cut, add_product, add_user, admin, approve, balance,
   close, collect, conflict_code, correct, created_id, cuts_of, drafts, file, lines_of, outcome,
-  page_of, post_closing, post_report, post_shipment, report, report_body, reverse_claim, ship,
-  shipment_body, totals, void,
+  page_of, post_closing, report, reverse_claim, ship, totals, void,
 }
 import ./helpers/casts { Cast, with_stock }
 import ./helpers/postgres { is_refused, stall_closings, stored_before_reversals }
@@ -107,7 +106,7 @@ test "a debt is carried forward until credits pay it off or it's collected" {
 fn pay_and_then_carry_a_debt(ann: User, x: Int) -> Int {
   _ = ship(ann, february(1), ["A1", "A2", "A3"], 500)
   claim_id = collect(ann, x, ["A1", "A2", "A3"], 150).int_at("id")
-  a3_sale = created_id(post_report(ann, report_body("sale", february(20), ["A3"])))
+  a3_sale = created_id(report(ann, "sale", february(20), ["A3"]))
   expect drafts(ann.client)
     == [ShownDraft { dealer_id: ann.id, credited: 150, taken_back: 50, total: 100 }]
   expect conflict_code(post_closing(admin(), ann, 150)) == "amount_differs"
@@ -126,7 +125,7 @@ fn pay_and_then_carry_a_debt(ann: User, x: Int) -> Int {
 
   path = "/statements/{first.int_at("id")}"
   first_lines = ann.client.get("{path}/lines").body
-  a2_sale = created_id(post_report(ann, report_body("sale", february(25), ["A2"])))
+  a2_sale = created_id(report(ann, "sale", february(25), ["A2"]))
   second = close(ann, -50)
   expect second.json_at("total") == "-50.00" and outcome(second) == (2, "0.00", "-50.00")
   expect lines_of(second) == [credits[1].taken_back(1, a2_sale)]
@@ -193,7 +192,7 @@ test "a debt is billed, and only an admin closes a statement, even one that come
     _ = add_product()
     z = bill_for_a_mistyped_cut(bo)
 
-    shipment_id = created_id(post_shipment(shipment_body(cy, april(5), ["C1"], 420)))
+    shipment_id = ship(cy, april(5), ["C1"], 420)
     _ = collect(cy, z, ["C1"], 20)
     expect void(admin(), shipment_id).status() == 200
     expect drafts(bo.client).is_empty() and drafts(bo.client, "dealer_id={cy.id}").is_empty()

@@ -5,8 +5,8 @@ import /src/samples { january }
 import /src/units { Kind }
 import ./helpers/api {
   ClaimedLines, StockItem, User, add_cut, add_product, add_user, admin, collect, created_id,
-  post_claim, post_movement, post_report, report, report_body, ship, stock_in_pages, stock_on,
-  transfer, void,
+  movement_body, post_claim, post_movement, post_report, report, report_body, ship, stock_in_pages,
+  stock_on, transfer, void,
 }
 import ./helpers/casts { Cast, with_stock }
 
@@ -24,15 +24,15 @@ test "a dealer's stock is rebuilt for any day, at its net cost" {
     _ = post_report(ann, sending.put("arrives_on", january(17)))
 
     expect stock_on(ann, january(1)).is_empty()
-    expect stock_on(ann, january(10)) == ["A 100.00", "B 100.00", "C 100.00"]
-    expect stock_on(ann, january(13)) == ["A 90.00", "C 100.00"]
-    expect stock_on(ann, january(16)) == ["C 100.00"]
-    expect stock_on(bo, january(17)) == ["A 90.00 in transit", "R 20.00"]
-    expect stock_on(bo, january(18), "&product_id=1") == ["A 90.00"]
+    expect stock_on(ann, january(10)) == ["A 100.00 100.00", "B 100.00 100.00", "C 100.00 100.00"]
+    expect stock_on(ann, january(13)) == ["A 100.00 90.00", "C 100.00 100.00"]
+    expect stock_on(ann, january(16)) == ["C 100.00 100.00"]
+    expect stock_on(bo, january(17)) == ["A 100.00 90.00 in transit", "R 20.00 20.00"]
+    expect stock_on(bo, january(18), "&product_id=1") == ["A 100.00 90.00"]
     expect bo.client.get("/dealers/{ann.id}/stock?day=2026-01-10").status() == 403
 
     next = ann.client.get("/dealers/{ann.id}/stock?day=2026-01-13&limit=1").text_at("next")
-    expect stock_on(ann, january(13), "&limit=1&after={next}") == ["C 100.00"]
+    expect stock_on(ann, january(13), "&limit=1&after={next}") == ["C 100.00 100.00"]
   })
 }
 
@@ -45,7 +45,7 @@ test "a page of one product's stock doesn't reveal that another dealer has a ser
     )
     page = bo.client.get("/dealers/{bo.id}/stock?day=2026-01-10&product_id=1&limit=1")
     expect page.body == `{"items":[]}`
-    expect stock_on(bo, january(10), "&product_id=2") == ["R 20.00"]
+    expect stock_on(bo, january(10), "&product_id=2") == ["R 20.00 20.00"]
   })
 }
 
@@ -93,10 +93,7 @@ fn post_record(record: AnyRecord, number: Int, dealers: [User]) {
     serials = named.filter(serial => serial.starts_with(sku))
     if serials.is_empty() { continue }
 
-    var body = json.object()
-      .put("reference", "{sku} {number}")
-      .put("day", january(record.day))
-      .put("serials", serials)
+    var body = movement_body(january(record.day), serials, reference: "{sku} {number}")
     if record.kind is :shipment | :transfer {
       body = body.put("arrives_on", january(record.day + 1))
     }

@@ -73,10 +73,10 @@ pub fn add_cut(day: Date, old_price: Price, new_price: Price, product_id: Int = 
 
 // ## Movements
 
-// The reference comes from the day and the first unit, so the same movement has the same one.
-pub fn movement_body(day: Date, serials: [Str]) -> json.Writer {
+// The usual reference comes from the day and the first unit, so the same movement has the same one.
+pub fn movement_body(day: Date, serials: [Str], reference: Text? = none) -> json.Writer {
   json.object()
-    .put("reference", "{day} {serials.first() else ""}")
+    .put("reference", reference else "{day} {serials.first() else ""}")
     .put("day", day)
     .put("serials", serials)
 }
@@ -100,8 +100,8 @@ pub fn ship(to: User, day: Date, serials: [Str], price: Price = 100, product_id:
   created_id(post_shipment(shipment_body(to, day, serials, price, product_id)))
 }
 
-pub fn report_body(kind: Str, day: Date, serials: [Str]) -> json.Writer {
-  movement_body(day, serials).put("kind", kind)
+pub fn report_body(kind: Str, day: Date, serials: [Str], reference: Text? = none) -> json.Writer {
+  movement_body(day, serials, reference).put("kind", kind)
 }
 
 pub fn post_report(by: User, take body: json.Writer) -> Reply {
@@ -283,13 +283,10 @@ pub fn stock_in_pages(of: User, day: Date, more: Str) -> List<StockItem> {
   all_pages<StockItem>(of.client, "/dealers/{of.id}/stock?day={day}&limit=2{more}")
 }
 
+// Each unit has its price, and then its net cost.
 pub fn stock_on(of: User, day: Date, more: Str = "") -> List<Text> {
-  stock_items(of, day, more)
-    .map(item => "{item.serial} {item.net_cost}{if item.in_transit { " in transit" } else { "" }}")
-}
-
-// Each unit has its price and its net cost.
-pub fn costs_on(of: User, day: Date) -> List<Text> {
-  page_of<StockItem>(of.client.get("/dealers/{of.id}/stock?day={day}")).items
-    .map(item => "{item.serial} {item.unit_price} {item.net_cost}")
+  stock_items(of, day, more).map(item => {
+    transit = if item.in_transit { " in transit" } else { "" }
+    "{item.serial} {item.unit_price} {item.net_cost}{transit}"
+  })
 }
