@@ -1,32 +1,27 @@
 // Changes to one unit take turns, and a slow one isn't undone by others.
+import error
 import tasks
 import server/scenarios { Reply, wait }
 import /src/main
 import /src/samples { january }
 import ./helpers/api {
-  add_product, admin, approve, balance, collect, conflict_code, file, post_report, post_shipment,
-  report, report_body, reverse_claim, ship, shipment_body, void,
+  add_product, admin, approve, balance, collect, conflict_code, file, later, post_report,
+  post_shipment, report, report_body, reverse_claim, ship, shipment_body, void,
 }
 import ./helpers/casts { Cast, with_stock }
-import ./helpers/postgres { stall_commits, stall_take_backs }
+import ./helpers/postgres { stall }
 
 with main
 
 // `second` is sent once `first` has made its checks, and before it has saved anything.
 fn overlap(first: fn() -> Reply, second: fn() -> Reply) -> List<Text> {
-  replies = tasks.map_index(3, at => {
-    if at == 0 {
-      stall_commits(2s)
-      return none
-    }
-
-    wait(500ms * at)
-    some(if at == 1 { first() } else { second() })
+  (_, first_reply, second_reply) =
+    tasks.all(() => stall(:commits, 2s), () => later(500ms, first), () => later(1s, second))
+  [first_reply, second_reply].map(reply => if reply.status() < 300 {
+    "done"
+  } else {
+    conflict_code(reply)
   })
-
-  replies
-    .filter_map(reply => reply)
-    .map(reply => if reply.status() < 300 { "done" } else { conflict_code(reply) })
 }
 
 test "a change sees all of another to the same unit, claim or cut that was under way" {
@@ -77,11 +72,14 @@ test "a slow take-back is done at its first try, whatever another dealer is doin
     claim_id = collect(ann, to_90, ["A"], 10).int_at("id")
     others = List.filled_by(8, at => "G{at}")
     _ = ship(bo, january(1), others.map(serial => serial[..]))
-    _ = tasks.map_index(3, at => {
-      if at == 0 { return stall_take_backs(2.5s, tries: 2) }
-      wait(200ms)
-      if at == 1 {
-        for number, serial in others {
+    _ = tasks.all(
+      // The take-back is stalled, and so is a second try if it needs one.
+      () => for _ in 0..2 {
+        stall(:take_backs, 2.5s) catch error.Error { status: 503, .. } {}  // It has got through.
+      },
+      () => later(
+        200ms,
+        () => for number, serial in others {
           wait(300ms)
           match errand {
             :reporting => _ = report(bo, "sale", january(25), [serial])
@@ -89,22 +87,21 @@ test "a slow take-back is done at its first try, whatever another dealer is doin
             :being_shipped => _ = ship(bo, january(25), [serial])
             :being_paid => _ = collect(bo, to_90, [serial], 10)
           }
+        },
+      ),
+      () => later(200ms, () => {
+        began = Clock.monotonic()
+        match undoing {
+          :own_sale => _ = report(ann, "sale", january(9), ["A"])
+          :sale_by_staff => _ = report(ann.through(admin()), "sale", january(9), ["A"])
+          :late_shipment => _ = ship(bo, january(9), ["A"])
+          :voided_shipment => expect void(admin(), 1).status() == 200
+          :reversal => expect reverse_claim(admin(), claim_id).status() == 200
         }
 
-        return
-      }
-
-      began = Clock.monotonic()
-      match undoing {
-        :own_sale => _ = report(ann, "sale", january(9), ["A"])
-        :sale_by_staff => _ = report(ann.through(admin()), "sale", january(9), ["A"])
-        :late_shipment => _ = ship(bo, january(9), ["A"])
-        :voided_shipment => expect void(admin(), 1).status() == 200
-        :reversal => expect reverse_claim(admin(), claim_id).status() == 200
-      }
-
-      expect 2s < Clock.monotonic() - began < 4s
-    })
+        expect 2s < Clock.monotonic() - began < 4s
+      }),
+    )
 
     expect balance(ann) == "0.00"
   })

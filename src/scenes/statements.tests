@@ -7,11 +7,11 @@ import /src/samples { april, february, january, march, may }
 import /src/values { Money }
 import ./helpers/api {
   ShownCut, ShownDraft, ShownLine, User, add_cut, add_product, add_user, admin, approve, balance,
-  close, collect, conflict_code, correct, created_id, cuts_of, drafts, file, lines_of, outcome,
-  page_of, post_closing, report, reverse_claim, ship, totals, void,
+  close, collect, conflict_code, correct, created_id, cuts_of, drafts, file, later, lines_of,
+  outcome, page_of, post_closing, report, reverse_claim, ship, totals, void,
 }
 import ./helpers/casts { Cast, with_stock }
-import ./helpers/postgres { is_refused, stall_closings, stored_before_reversals }
+import ./helpers/postgres { is_refused, stall, stored_before_reversals }
 
 with main
 
@@ -352,24 +352,21 @@ test "nothing waits for a closing that's under way, and what's taken back goes o
     shipment_id = ship(ann, january(1), ["D"])
     _ = collect(ann, to_90, ["A", "B", "D"], 30)
     claim_id = collect(ann, to_80, ["B"], 10).int_at("id")
-    _ = tasks.map_index(3, at => {
-      if at == 0 { return stall_closings(2.5s) }
-      wait(200ms)
-      if at == 1 {
-        expect lines_of(close(ann, 40)).size == 4
-        return
-      }
+    (_, closed, _) = tasks.all(
+      () => stall(:closings, 2.5s),
+      () => later(200ms, () => close(ann, 40)),
+      () => later(500ms, () => {
+        expect report(ann, "sale", january(9), ["A"]).int_at("taken_back.size") == 1
+        _ = correct(shipment_id, 110)
+        expect void(admin(), shipment_id).int_at("taken_back.size") == 1
+        expect reverse_claim(admin(), claim_id).status() == 200
+        expect admin().delete("/price-cuts/{to_80}").status() == 204
+        expect approve(rita, file(ann, to_90, ["C"]), 10).status() == 200
+        expect statements_of(admin()).is_empty()
+      }),
+    )
 
-      wait(300ms)
-      expect report(ann, "sale", january(9), ["A"]).int_at("taken_back.size") == 1
-      _ = correct(shipment_id, 110)
-      expect void(admin(), shipment_id).int_at("taken_back.size") == 1
-      expect reverse_claim(admin(), claim_id).status() == 200
-      expect admin().delete("/price-cuts/{to_80}").status() == 204
-      expect approve(rita, file(ann, to_90, ["C"]), 10).status() == 200
-      expect statements_of(admin()).is_empty()
-    })
-
+    expect lines_of(closed).size == 4
     expect lines_of(close(ann, -20)).map(line => (line.serial, line.credit_statement))
       == [("A", some(1)), ("D", some(1)), ("B", some(1)), ("C", none)]
   })
@@ -379,17 +376,13 @@ test "nothing waits for a closing that's under way, and what's taken back goes o
 test "two dealers' closings don't conflict with each other, or with late sales" {
   with_stock((Cast { ann, bo, to_90, .. }) => {
     _ = (ship(bo, january(1), ["D"]), collect(ann, to_90, ["A"], 10), collect(bo, to_90, ["D"], 10))
-    _ = tasks.map_index(4, at => {
-      if at == 2 { return stall_closings(2.5s) }
-      wait(200ms)
-      if at < 2 {
-        _ = close([ann, bo][at], 10)
-        return
-      }
-
-      wait(500ms)
-      _ = (report(ann, "sale", january(9), ["A"]), report(bo, "sale", january(9), ["D"]))
-    })
+    _ = tasks.all(
+      () => stall(:closings, 2.5s),
+      () => later(200ms, () => tasks.map([ann, bo], dealer => close(dealer, 10))),
+      () => later(700ms, () => {
+        _ = (report(ann, "sale", january(9), ["A"]), report(bo, "sale", january(9), ["D"]))
+      }),
+    )
 
     expect drafts(admin()).map(draft => draft.total) == [-10, -10]
   })
@@ -398,22 +391,16 @@ test "two dealers' closings don't conflict with each other, or with late sales" 
 test "more closings than there are connections wait their turn, and don't hold up a report" {
   with_stock((Cast { ann, to_90, .. }) => {
     _ = collect(ann, to_90, ["A", "B"], 20)
-    statuses = tasks.map_index(22, at => {
-      if at == 0 {
-        stall_closings(2.5s)
-        return none
-      }
+    (_, closings, _) = tasks.all(
+      () => stall(:closings, 2.5s),
+      () => later(200ms, () => tasks.map_index(20, _ => post_closing(admin(), ann, 20))),
+      () => later(1.2s, () => {
+        _ = report(ann, "sale", january(9), ["A"])
+        expect statements_of(admin()).is_empty()
+      }),
+    )
 
-      wait(200ms)
-      if at > 1 { return some(post_closing(admin(), ann, 20).status()) }
-
-      wait(1s)
-      _ = report(ann, "sale", january(9), ["A"])
-      expect statements_of(admin()).is_empty()
-      none
-    })
-
-    expect statuses.filter_map(status => status).sorted() == [201] + List.filled(19, 409)
+    expect closings.map(reply => reply.status()).sorted() == [201] + List.filled(19, 409)
   })
 }
 

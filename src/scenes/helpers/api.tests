@@ -1,7 +1,7 @@
 // The requests that scenes share, and the parts of the replies that they read.
 import json { Json }
 import time { Date }
-import server/scenarios { Reply, TestClient, as_user }
+import server/scenarios { Reply, TestClient, as_user, wait }
 import /src/main { admin_token }
 import /src/units { Kind }
 import /src/values { Money, Price }
@@ -289,4 +289,12 @@ pub fn stock_on(of: User, day: Date, more: Str = "") -> List<Text> {
     transit = if item.in_transit { " in transit" } else { "" }
     "{item.serial} {item.unit_price} {item.net_cost}{transit}"
   })
+}
+
+// ## Races
+
+// For an actor in a race who starts after the others.
+pub fn later<T: Owned>(delay: Duration, action: fn() -> T) -> T {
+  wait(delay)
+  action()
 }

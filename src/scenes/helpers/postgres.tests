@@ -1,5 +1,4 @@
 // What a scene does to the database behind the server's back.
-import error
 import sql
 import tasks
 import server/db
@@ -58,35 +57,22 @@ pub fn Forgery.is_refused(self) -> Bool {
 
 // ## Stalled changes
 
-// Each try at taking a credit back waits for as long as the largest take-back would work.
-pub fn stall_take_backs(duration: Duration, tries: Int) {
-  with db.Pool = db.new_pool(), db.Db = test_db.of_scene() {
-    for _ in 0..tries {
-      db.transaction_no_retry(tx => {
-        _ = tx.execute_and_count(
-          "select id from credit where taken_back_at is null and serial = 'A' for share"
-        )
-        _ = tasks.sleep(duration)
-      }) catch error.Error { status: 503, .. } {}  // The take-back has got through.
-    }
-  }
-}
+pub type Stalled =
+  | take_backs  // One that takes back a credit of unit A waits, as if it had that much work.
+  | commits     // A change stops before it saves anything, with its checks made and its locks held.
+  | closings    // A closing stops at its last step, with its lines added and its locks held.
 
-// A change stops before it commits, for that long, with its other locks held.
-pub fn stall_commits(duration: Duration) {
+// For that long, this holds a lock that those changes need.
+pub fn stall(changes: Stalled, duration: Duration) {
+  lock: sql.Statement = match changes {
+    :take_backs => "select id from credit where taken_back_at is null and serial = 'A' for share"
+    :commits => "lock table movement, credit, claim_line in share mode"
+    :closings => "lock table statement in share mode"
+  }
+
   with db.Pool = db.new_pool(), db.Db = test_db.of_scene() {
     db.transaction_no_retry(tx => {
-      _ = tx.execute_and_count("lock table movement, credit, claim_line in share mode")
-      _ = tasks.sleep(duration)
-    })
-  }
-}
-
-// For that long, a closing stops at its last step, with its lines added and its locks held.
-pub fn stall_closings(duration: Duration) {
-  with db.Pool = db.new_pool(), db.Db = test_db.of_scene() {
-    db.transaction_no_retry(tx => {
-      _ = tx.execute_and_count("lock table statement in share mode")
+      _ = tx.execute_and_count(lock)
       _ = tasks.sleep(duration)
     })
   }
