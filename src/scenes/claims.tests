@@ -102,8 +102,7 @@ test "a unit that's passed between dealers earns each credit once" {
 test "when claims for one unit are approved at once, only one is paid" {
   with_stock((Cast { ann, rita, to_90, .. }) => {
     (first, second) = (file(ann, to_90, ["A"]), file(ann, to_90, ["A"]))
-    ids = [first, second, first]
-    statuses = tasks.map_index(3, at => approve(rita, ids[at], 10).status())
+    statuses = tasks.map([first, second, first], id => approve(rita, id, 10).status())
     expect statuses.sorted() == [200, 409, 409]
     expect ann.client.get("/credits").int_at("items.size") == 1
   })

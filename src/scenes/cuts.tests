@@ -1,8 +1,9 @@
 // Products, and entering and withdrawing their price cuts.
+import tasks
 import /src/main { with_server }
 import /src/samples { january }
 import ./helpers/api {
-  add_cut, add_product, add_user, admin, approve, collect, file, post_claim, post_cut,
+  add_cut, add_product, add_user, admin, approve, balance, collect, file, post_claim, post_cut,
 }
 import ./helpers/casts { Cast, with_stock }
 
@@ -52,5 +53,19 @@ test "a cut can be withdrawn until it has been credited" {
     expect rita.client.post("/claims/{id}/reject", `{"note":"Withdrawn."}`).status() == 200
     expect post_claim(ann, to_80, ["A"]).text_at("code") == "unknown_cut"
     _ = collect(ann, add_cut(january(20), 90, 85), ["A"], 5)
+  })
+}
+
+test "of an approval and its cut's withdrawal at once, just one is done" {
+  set_time_limit(120s)
+  with_stock((Cast { ann, rita, to_90, .. }) => {
+    id = file(ann, to_90, ["A"])
+    (approval, withdrawal) = simulate(
+      only: [],
+      () => tasks.all(() => approve(rita, id, 10), () => admin().delete("/price-cuts/{to_90}")),
+    )
+
+    expect (approval.status(), withdrawal.status(), balance(ann)) is (200, 409, "10.00")
+      | (409, 204, "0.00")
   })
 }

@@ -113,15 +113,12 @@ test "a sale that's reported during an approval leaves no credit" {
   set_time_limit(120s)
   with_stock((Cast { ann, rita, to_90, .. }) => {
     id = file(ann, to_90, ["A"])
-    statuses = simulate(only: [], () => tasks.map_index(2, at => {
-      (if at == 0 {
-        approve(rita, id, 10)
-      } else {
-        report(ann, "sale", january(9), ["A"])
-      }).status()
-    }))
+    (approval, _) = simulate(
+      only: [],
+      () => tasks.all(() => approve(rita, id, 10), () => report(ann, "sale", january(9), ["A"])),
+    )
 
-    expect statuses[0] is 200 | 409
+    expect approval.status() is 200 | 409
     expect balance(ann) == "0.00"
   })
 }

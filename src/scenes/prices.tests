@@ -6,8 +6,8 @@ import /src/samples { april, february, january }
 import /src/values { Price }
 import ./helpers/api {
   User, add_cut, add_user, admin, approve, balance, close, collect, conflict_code, correct,
-  created_id, drafts, file, outcome, post_claim, report, reprice, reverse_claim, ship, stock_on,
-  transfer, void,
+  created_id, drafts, file, later, outcome, post_claim, report, reprice, reverse_claim, ship,
+  stock_on, transfer, void,
 }
 import ./helpers/casts { Cast, with_stock, with_x_and_y }
 import ./helpers/postgres { Forgery, is_refused, stored_before_reversals }
@@ -229,21 +229,22 @@ test "a price that's corrected during an approval is never too low for the credi
   head_start = each(0ms, 30ms, 60ms, 90ms)
   with_stock((Cast { ann, rita, to_90, .. }) => {
     id = file(ann, to_90, ["A"])
-    replies = simulate(only: [], () => tasks.map_index(2, at => {
-      if at == 0 { return approve(rita, id, 10) }
-      wait(head_start)
-      reprice(admin(), 1, 94)
-    }))
+    (approval, correction) = simulate(
+      only: [],
+      () => tasks.all(
+        () => approve(rita, id, 10),
+        () => later(head_start, () => reprice(admin(), 1, 94)),
+      ),
+    )
 
-    if replies[0].status() == 200 {
-      expect conflict_code(replies[1]) == "credits_exceed_price"
+    if approval.status() == 200 {
+      expect conflict_code(correction) == "credits_exceed_price"
+      expect stock_on(ann, january(11)).first() == "A 100.00 90.00"
     } else {
-      expect conflict_code(replies[0]) == "amount_differs" and replies[1].status() == 200
+      expect conflict_code(approval) == "amount_differs" and correction.status() == 200
       expect approve(rita, id, 4).status() == 200
+      expect stock_on(ann, january(11)).first() == "A 94.00 90.00"
     }
-
-    price = if replies[0].status() == 200 { "100.00" } else { "94.00" }
-    expect stock_on(ann, january(11)).first() == "A {price} 90.00"
   })
 }
 
@@ -251,16 +252,19 @@ test "two corrections and a void at once keep the first price, and none follows 
   set_time_limit(120s)
   head_start = each(0ms, 60ms, 120ms)
   with_stock(_ => {
-    replies = simulate(only: [], () => tasks.map_index(3, at => {
-      if at < 2 { return reprice(admin(), 1, [Price(110), 120][at]) }
-      wait(head_start)
-      void(admin(), 1)
-    }))
+    (to_110, to_120, voiding) = simulate(
+      only: [],
+      () => tasks.all(
+        () => reprice(admin(), 1, 110),
+        () => reprice(admin(), 1, 120),
+        () => later(head_start, () => void(admin(), 1)),
+      ),
+    )
 
-    expect admin().get("/movements/1").body == replies[2].body
-    for reply in replies[..2] {
+    expect admin().get("/movements/1").body == voiding.body
+    for reply in [to_110, to_120] {
       if reply.status() == 200 {
-        expect [reply, replies[2]].all(shown => shown.json_at("first_unit_price") == "100.00")
+        expect [reply, voiding].all(shown => shown.json_at("first_unit_price") == "100.00")
       } else {
         expect conflict_code(reply) == "already_voided"
       }

@@ -5,7 +5,7 @@ import server/scenarios { wait }
 import /src/main { with_server, with_upgrade }
 import /src/samples { april, february, january, march, may }
 import ./helpers/api {
-  User, add_cut, add_product, add_user, admin, approve, balance, collect, file, list_credits,
+  User, add_cut, add_product, add_user, admin, approve, balance, collect, file, later, list_credits,
   report, reverse_claim, ship, stock_on, totals, transfer,
 }
 import ./helpers/casts { Cast, with_stock }
@@ -182,18 +182,19 @@ test "when a reversal and a late sale come at once, each credit is taken back on
   with_stock((Cast { ann, to_90, to_80, .. }) => {
     id = collect(ann, to_90, ["A", "B"], 20).int_at("id")
     _ = collect(ann, to_80, ["B"], 10)
-    replies = simulate(only: [], () => tasks.map_index(3, at => {
-      if at == 0 { return report(ann, "sale", january(9), ["A"]) }
-      wait(head_start)
-      reverse_claim(admin(), id)
-    }))
+    (sale, reversals) = simulate(
+      only: [],
+      () => tasks.all(
+        () => report(ann, "sale", january(9), ["A"]),
+        () => later(head_start, () => tasks.map_index(2, _ => reverse_claim(admin(), id))),
+      ),
+    )
 
-    expect replies[1..].map(reply => reply.status()).sorted() == [200, 409]
+    expect reversals.map(reply => reply.status()).sorted() == [200, 409]
     expect totals(ann)
       == `{"credited":30.00,"taken_back":20.00,"net":10.00,"settled":0.00,"outstanding":10.00}`
 
     // The sale only says that it took A's credit if that's how the credit stays.
-    sale = replies[0]
     is_for_sale = sale.int_at("taken_back.size") == 1
     expect list_credits().map(credit => credit.taken_back_for)
       == [if is_for_sale { some(sale.int_at("id")) } else { none }, none, none]
@@ -204,11 +205,13 @@ test "a claim that's reversed during its approval is paid in full or not at all"
   set_time_limit(120s)
   with_stock((Cast { ann, rita, to_90, .. }) => {
     id = file(ann, to_90, ["A", "B"])
-    statuses = simulate(only: [], () => tasks.map_index(2, at => {
-      (if at == 0 { approve(rita, id, 20) } else { reverse_claim(admin(), id) }).status()
-    }))
+    (approval, reversal) = simulate(
+      only: [],
+      () => tasks.all(() => approve(rita, id, 20), () => reverse_claim(admin(), id)),
+    )
 
-    expect (statuses[0], statuses[1], balance(ann)) is (200, 200, "0.00") | (200, 409, "20.00")
+    expect (approval.status(), reversal.status(), balance(ann)) is (200, 200, "0.00")
+      | (200, 409, "20.00")
   })
 }
 

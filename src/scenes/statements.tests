@@ -264,7 +264,7 @@ test "of two closings at once, one is refused, and repeating the other gives the
   with_stock((Cast { ann, to_90, .. }) => {
     _ = collect(ann, to_90, ["A"], 10)
     clients = ["j", "k"].map(key => admin().with_header("idempotency-key", key))
-    replies = simulate(only: [], () => tasks.map_index(2, at => post_closing(clients[at], ann, 10)))
+    replies = simulate(only: [], () => tasks.map(clients, client => post_closing(client, ann, 10)))
     won = Int(replies[1].status() == 201)
     expect conflict_code(replies[1 - won]) == "nothing_to_settle"
 
@@ -314,18 +314,17 @@ test "an entry that's made during a closing is either on that statement's total 
   (is_sale, head_start) = (each(true, false), each(0ms, 30ms, 60ms, 90ms))
   with_stock((Cast { ann, rita, to_90, .. }) => {
     (_, pending) = (collect(ann, to_90, ["A"], 10), file(ann, to_90, ["B"]))
-    replies = simulate(only: [], () => tasks.map_index(2, at => {
-      if at == 0 {
-        return if is_sale {
+    (_, closing) = simulate(
+      only: [],
+      () => tasks.all(
+        () => if is_sale {
           report(ann, "sale", january(9), ["A"])
         } else {
           approve(rita, pending, 10)
-        }
-      }
-
-      wait(head_start)
-      post_closing(admin(), ann, 10)
-    }))
+        },
+        () => later(head_start, () => post_closing(admin(), ann, 10)),
+      ),
+    )
 
     var left = if is_sale {
       ShownDraft { dealer_id: ann.id, taken_back: 10, total: -10 }
@@ -333,10 +332,10 @@ test "an entry that's made during a closing is either on that statement's total 
       ShownDraft { dealer_id: ann.id, credited: 10, total: 10 }
     }
 
-    if replies[1].status() == 201 {
-      expect lines_of(replies[1]).map(line => (line.kind, line.serial)) == [("credit", "A")]
+    if closing.status() == 201 {
+      expect lines_of(closing).map(line => (line.kind, line.serial)) == [("credit", "A")]
     } else {
-      expect conflict_code(replies[1]) == "amount_differs"
+      expect conflict_code(closing) == "amount_differs"
       left.credited += 10
       left.total += 10
     }

@@ -32,24 +32,16 @@ test "voiding a movement takes back the credits that rested on it" {
   })
 }
 
-test "a correction that's made during an approval leaves no credit that rests on the mistake" {
+test "a shipment that's voided during an approval leaves no credit" {
   set_time_limit(120s)
-  is_void = each(true, false)
   with_stock((Cast { ann, rita, to_90, .. }) => {
     (shipment_id, id) = (ship(ann, january(2), ["D"]), file(ann, to_90, ["D"]))
-    statuses = simulate(only: [], () => tasks.map_index(2, at => {
-      if at == 0 { return approve(rita, id, 10).status() }
-      (if is_void {
-        void(admin(), shipment_id)
-      } else {
-        admin().delete("/price-cuts/{to_90}")
-      }).status()
-    }))
+    (approval, voiding) = simulate(
+      only: [],
+      () => tasks.all(() => approve(rita, id, 10), () => void(admin(), shipment_id)),
+    )
 
-    if is_void {
-      expect statuses is [200 | 409, 200] and balance(ann) == "0.00"
-    } else {
-      expect statuses == if balance(ann) == "10.00" { [200, 409] } else { [409, 204] }
-    }
+    expect approval.status() is 200 | 409 and voiding.status() == 200
+    expect balance(ann) == "0.00"
   })
 }
