@@ -4,7 +4,8 @@ import time { Date }
 import /src/main
 import /src/samples { january }
 import ./helpers/api {
-  User, add_cut, approve, collect, file, post_claim, post_shipment, report, shipment_body, transfer,
+  User, add_cut, approve, collect, file, post_claim, post_shipment, reject, report, shipment_body,
+  transfer,
 }
 import ./helpers/casts { Cast, with_stock }
 
@@ -74,9 +75,9 @@ test "a reviewer pays only the amount that they saw, and only once" {
 
 test "a rejected claim pays nothing, and its units can be claimed again" {
   with_stock((Cast { ann, rita, to_90, .. }) => {
-    (id, body) = (file(ann, to_90, ["A"]), `{"note":"Please count your stock."}`)
-    expect ann.client.post("/claims/{id}/reject", body).status() == 403
-    expect rita.client.post("/claims/{id}/reject", body).text_at("status") == "rejected"
+    id = file(ann, to_90, ["A"])
+    expect reject(ann, id).status() == 403
+    expect reject(rita, id).text_at("status") == "rejected"
     expect approve(rita, id, 10).text_at("code") == "already_decided"
     expect ann.client.get("/claims/{id}").text_at("note") == "Please count your stock."
     expect ann.client.get("/credits").int_at("items.size") == 0

@@ -4,6 +4,7 @@ import /src/main { with_server }
 import /src/samples { january }
 import ./helpers/api {
   add_cut, add_product, add_user, admin, approve, balance, collect, file, post_claim, post_cut,
+  reject,
 }
 import ./helpers/casts { Cast, with_stock }
 
@@ -50,7 +51,7 @@ test "a cut can be withdrawn until it has been credited" {
     expect admin().delete("/price-cuts/{to_80}").status() == 204
     expect admin().delete("/price-cuts/{to_80}").status() == 404
     expect approve(rita, id, 10).text_at("code") == "cut_withdrawn"
-    expect rita.client.post("/claims/{id}/reject", `{"note":"Withdrawn."}`).status() == 200
+    expect reject(rita, id).status() == 200
     expect post_claim(ann, to_80, ["A"]).text_at("code") == "unknown_cut"
     _ = collect(ann, add_cut(january(20), 90, 85), ["A"], 5)
   })

@@ -5,10 +5,10 @@ import server/scenarios { wait }
 import /src/main { with_server, with_upgrade }
 import /src/samples { april, february, january, march, may }
 import ./helpers/api {
-  User, add_cut, add_product, add_user, admin, approve, balance, collect, file, later, list_credits,
-  report, reverse_claim, ship, stock_on, totals, transfer,
+  User, add_cut, add_product, add_user, admin, approve, balance, collect, conflict_code, file,
+  later, list_credits, reject, report, reverse_claim, ship, stock_on, totals, transfer,
 }
-import ./helpers/casts { Cast, with_stock }
+import ./helpers/casts { Cast, with_stock, with_x }
 import ./helpers/postgres { Forgery, is_refused, stored_before_reversals }
 
 with main
@@ -77,81 +77,74 @@ test "a credit that a mistyped cut reduced is only made up by reversing its clai
   })
 }
 
-data Correction { cut_id: Int, claim_id: Int }
-
-// Returns the right cut of April, and Ann's claim on it.
-fn put_mistyped_cut_right(ann: User) -> Correction {
-  serials = ["A1", "A2"]
-  _ = ship(ann, february(1), serials, 550)
-  _ = collect(ann, add_cut(march(1), 550, 500), serials, 100)
-  mistyped = add_cut(april(1), 500, 45)
-  id = collect(ann, mistyped, serials, 910).int_at("id")
-  expect admin().delete("/price-cuts/{mistyped}").text_at("code") == "cut_credited"
-
-  reply = reverse_claim(admin(), id)
-  expect reply.status() == 200 and reply.text_at("status") == "reversed"
-  expect reply.json_at("supported_amount") == "910.00"
-  expect reply.text_at("reversal_note") == "Mistyped"
-  expect totals(ann)
-    == `{"credited":1010.00,"taken_back":910.00,"net":100.00,"settled":0.00,"outstanding":100.00}`
-  listed = admin().get("/claims?status=reversed")
-  expect listed.int_at("items.size") == 1 and listed.int_at("items.0.id") == id
-
-  expect admin().delete("/price-cuts/{mistyped}").status() == 204
-  cut_id = add_cut(april(1), 500, 450)
-  claim_id = collect(ann, cut_id, serials, 100).int_at("id")
-  expect balance(ann) == "200.00"
-  expect stock_on(ann, april(2)) == ["A1 550.00 450.00", "A2 550.00 450.00"]
-  Correction { cut_id, claim_id }
-}
-
-// Returns the reversed claim.
-fn reverse_between_late_sales(bo: User, cut_id: Int) -> Int {
-  _ = ship(bo, march(5), ["B1", "B2"], 500)
-  id = collect(bo, cut_id, ["B1", "B2"], 100).int_at("id")
-  sale = report(bo, "sale", march(20), ["B2"])
-  expect sale.json_at("taken_back.0.amount") == "50.00"
-
-  wait(1m)
-  reply = reverse_claim(admin(), id)
-  settled = `{"credited":100.00,"taken_back":100.00,"net":0.00,"settled":0.00,"outstanding":0.00}`
-  expect totals(bo) == settled
-  credits = bo.client.get("/credits?claim_id={id}")
-  expect credits.json_at("items.1") == sale.json_at("taken_back.0")
-  expect credits.int_at("items.1.taken_back_for") == sale.int_at("id")
-  expect credits.text_at("items.0.taken_back_at") == reply.text_at("reversed_at")
-  expect not credits.json_at("items.0").contains("taken_back_for")
-
-  expect report(bo, "sale", march(21), ["B1"]).json_at("taken_back") == "[]"
-  expect totals(bo) == settled
-  id
-}
-
-test "a mistyped cut is put right, and only an admin reverses only an approved claim" {
+test "a mistyped cut is put right, and its units keep their other credits" {
   with_server(() => {
-    (ann, bo, rita) = (add_user("ann"), add_user("bo"), add_user("rita", "reviewer"))
-    _ = add_product()
-    Correction { cut_id, claim_id } = put_mistyped_cut_right(ann)
-    bos = reverse_between_late_sales(bo, cut_id)
+    (ann, _, serials) = (add_user("ann"), add_product(), ["A1", "A2"])
+    _ = ship(ann, february(1), serials, 550)
+    _ = collect(ann, add_cut(march(1), 550, 500), serials, 100)
+    mistyped = add_cut(april(1), 500, 45)
+    id = collect(ann, mistyped, serials, 910).int_at("id")
+    expect admin().delete("/price-cuts/{mistyped}").text_at("code") == "cut_credited"
 
-    for user in [rita, ann] { expect reverse_claim(user.client, claim_id).status() == 403 }
+    reply = reverse_claim(admin(), id)
+    expect reply.status() == 200 and reply.text_at("status") == "reversed"
+    expect reply.json_at("supported_amount") == "910.00"
+    expect reply.text_at("reversal_note") == "Mistyped"
+    expect totals(ann)
+      == `{"credited":1010.00,"taken_back":910.00,"net":100.00,"settled":0.00,"outstanding":100.00}`
+    listed = admin().get("/claims?status=reversed")
+    expect listed.int_at("items.size") == 1 and listed.int_at("items.0.id") == id
+
+    expect admin().delete("/price-cuts/{mistyped}").status() == 204
+    _ = collect(ann, add_cut(april(1), 500, 450), serials, 100)
+    expect balance(ann) == "200.00"
+    expect stock_on(ann, april(2)) == ["A1 550.00 450.00", "A2 550.00 450.00"]
+  })
+}
+
+test "a reversal between two late sales takes each credit back once, and no other dealer's" {
+  with_x(x => {
+    (ann, bo) = (add_user("ann"), add_user("bo"))
+    _ = (ship(ann, february(1), ["A1"], 500), collect(ann, x, ["A1"], 50))
+    _ = ship(bo, february(5), ["B1", "B2"], 500)
+    id = collect(bo, x, ["B1", "B2"], 100).int_at("id")
+    sale = report(bo, "sale", february(20), ["B2"])
+    expect sale.json_at("taken_back.0.amount") == "50.00"
+
+    wait(1m)
+    reply = reverse_claim(admin(), id)
+    settled = `{"credited":100.00,"taken_back":100.00,"net":0.00,"settled":0.00,"outstanding":0.00}`
+    expect totals(bo) == settled
+    credits = bo.client.get("/credits?claim_id={id}")
+    expect credits.json_at("items.1") == sale.json_at("taken_back.0")
+    expect credits.int_at("items.1.taken_back_for") == sale.int_at("id")
+    expect credits.text_at("items.0.taken_back_at") == reply.text_at("reversed_at")
+    expect not credits.json_at("items.0").contains("taken_back_for")
+
+    expect report(bo, "sale", february(21), ["B1"]).json_at("taken_back") == "[]"
+    expect totals(bo) == settled and balance(ann) == "50.00"
+  })
+}
+
+test "only an admin reverses only an approved claim, which can't then be decided again" {
+  with_stock((Cast { ann, rita, to_90, .. }) => {
+    id = collect(ann, to_90, ["A", "B"], 20).int_at("id")
+    for user in [rita, ann] { expect reverse_claim(user.client, id).status() == 403 }
     for body in ["\{}", `{"note":""}`] {
-      expect admin().post("/claims/{claim_id}/reverse", body).status() == 400
+      expect admin().post("/claims/{id}/reverse", body).status() == 400
     }
 
-    expect balance(ann) == "200.00"
+    expect balance(ann) == "20.00"
 
-    (pending, rejected) = (file(ann, cut_id, ["A1"]), file(ann, cut_id, ["A2"]))
-    rejection = `{"note":"It has been paid."}`
-    expect rita.client.post("/claims/{rejected}/reject", rejection).status() == 200
-    for id in [pending, rejected, bos] {
-      refusal = reverse_claim(admin(), id)
-      expect refusal.status() == 409 and refusal.text_at("code") == "not_approved"
+    (pending, rejected) = (file(ann, to_90, ["A"]), file(ann, to_90, ["B"]))
+    expect reject(rita, rejected).status() == 200 and reverse_claim(admin(), id).status() == 200
+    for other in [pending, rejected, id] {
+      expect conflict_code(reverse_claim(admin(), other)) == "not_approved"
     }
 
     expect reverse_claim(admin(), 99).status() == 404
-    for refusal in [approve(rita, bos, 0), rita.client.post("/claims/{bos}/reject", rejection)] {
-      expect refusal.status() == 409 and refusal.text_at("code") == "already_decided"
+    for refusal in [approve(rita, id, 0), reject(rita, id)] {
+      expect conflict_code(refusal) == "already_decided"
     }
   })
 }

@@ -3,14 +3,14 @@ import json { Json }
 import tasks
 import server/scenarios { Reply, TestClient, wait }
 import /src/main { with_server, with_upgrade }
-import /src/samples { april, february, january, march, may }
+import /src/samples { april, february, january, may }
 import /src/values { Money }
 import ./helpers/api {
   ShownCut, ShownDraft, ShownLine, User, add_cut, add_product, add_user, admin, approve, balance,
   close, collect, conflict_code, correct, created_id, cuts_of, drafts, file, later, lines_of,
   outcome, page_of, post_closing, report, reverse_claim, ship, totals, void,
 }
-import ./helpers/casts { Cast, with_stock }
+import ./helpers/casts { Cast, with_stock, with_x }
 import ./helpers/postgres { is_refused, stall, stored_before_reversals }
 
 with main
@@ -77,6 +77,30 @@ test "a closing takes all of one dealer's open entries, for just the total that 
   })
 }
 
+test "only an admin closes a statement, even one that comes to nothing" {
+  with_x(x => {
+    (bo, cy, rita) = (add_user("bo"), add_user("cy"), add_user("rita", "reviewer"))
+    _ = (ship(bo, february(1), ["B1"], 500), collect(bo, x, ["B1"], 50), close(bo, 50))
+    shipment_id = ship(cy, february(1), ["C1"], 470)
+    _ = collect(cy, x, ["C1"], 20)
+    expect void(admin(), shipment_id).status() == 200
+    expect drafts(bo.client).is_empty() and drafts(bo.client, "dealer_id={cy.id}").is_empty()
+    expect drafts(rita.client)
+      == [ShownDraft { dealer_id: cy.id, credited: 20, taken_back: 20, total: 0 }]
+    for user in [rita, cy] { expect post_closing(user.client, cy, 0).status() == 403 }
+    expect admin().post("/dealers/{cy.id}/statements", "\{}").status() == 400
+
+    closed = close(cy, 0)
+    expect outcome(closed) == (1, "0.00", "0.00") and lines_of(closed).size == 2
+    for part in ["", "/lines"] {
+      expect bo.client.get("/statements/{closed.int_at("id")}{part}").status() == 404
+    }
+
+    expect statements_of(bo.client) == [(bo.id, 1)]
+    expect post_closing(admin(), User { ..cy, id: 99 }, 0).status() == 404
+  })
+}
+
 // ## Debts
 
 test "a debt is carried forward until credits pay it off or it's collected" {
@@ -102,46 +126,42 @@ test "a debt is carried forward until credits pay it off or it's collected" {
   })
 }
 
-// Returns the sale of A2.
-fn pay_and_then_carry_a_debt(ann: User, x: Int) -> Int {
-  _ = ship(ann, february(1), ["A1", "A2", "A3"], 500)
-  claim_id = collect(ann, x, ["A1", "A2", "A3"], 150).int_at("id")
-  a3_sale = created_id(report(ann, "sale", february(20), ["A3"]))
-  expect drafts(ann.client)
-    == [ShownDraft { dealer_id: ann.id, credited: 150, taken_back: 50, total: 100 }]
-  expect conflict_code(post_closing(admin(), ann, 150)) == "amount_differs"
-  first = close(ann, 100)
-  expect outcome(first) == (1, "100.00", "0.00")
-
-  credits = List.filled_by(3, at => {
-    ShownLine { credit_id: at + 1, serial: "A{at + 1}", claim_id, cut_id: x, amount: 50 }
-  })
-
-  expect lines_of(first) == credits + [credits[2].taken_back(1, a3_sale)]
-  expect drafts(ann.client).is_empty()
-  for does_collect in [false, true] {
-    expect conflict_code(post_closing(admin(), ann, 0, does_collect)) == "nothing_to_settle"
-  }
-
-  path = "/statements/{first.int_at("id")}"
-  first_lines = ann.client.get("{path}/lines").body
-  a2_sale = created_id(report(ann, "sale", february(25), ["A2"]))
-  second = close(ann, -50)
-  expect second.json_at("total") == "-50.00" and outcome(second) == (2, "0.00", "-50.00")
-  expect lines_of(second) == [credits[1].taken_back(1, a2_sale)]
-  expect totals(ann).ends_with(`"net":50.00,"settled":100.00,"outstanding":-50.00}`)
-  expect drafts(ann.client) == [ShownDraft { dealer_id: ann.id, brought_forward: -50, total: -50 }]
-  expect ann.client.get(path).body == first.body
-  expect ann.client.get("{path}/lines").body == first_lines
-  a2_sale
-}
-
 test "a dealer is paid, runs into debt, and pays that off from later credits" {
-  with_server(() => {
-    (ann, rita, _) = (add_user("ann"), add_user("rita", "reviewer"), add_product())
-    x = add_cut(march(1), 500, 450)
-    a2_sale = pay_and_then_carry_a_debt(ann, x)
+  with_x(x => {
+    (ann, rita) = (add_user("ann"), add_user("rita", "reviewer"))
+    _ = ship(ann, february(1), ["A1", "A2", "A3"], 500)
+    claim_id = collect(ann, x, ["A1", "A2", "A3"], 150).int_at("id")
+    a3_sale = created_id(report(ann, "sale", february(20), ["A3"]))
+    expect drafts(ann.client)
+      == [ShownDraft { dealer_id: ann.id, credited: 150, taken_back: 50, total: 100 }]
+    expect conflict_code(post_closing(admin(), ann, 150)) == "amount_differs"
+    first = close(ann, 100)
+    expect outcome(first) == (1, "100.00", "0.00")
 
+    credits = List.filled_by(3, at => {
+      ShownLine { credit_id: at + 1, serial: "A{at + 1}", claim_id, cut_id: x, amount: 50 }
+    })
+
+    expect lines_of(first) == credits + [credits[2].taken_back(1, a3_sale)]
+    expect drafts(ann.client).is_empty()
+    for does_collect in [false, true] {
+      expect conflict_code(post_closing(admin(), ann, 0, does_collect)) == "nothing_to_settle"
+    }
+
+    // A late sale of a unit that has been paid for leaves her in debt.
+    path = "/statements/{first.int_at("id")}"
+    first_lines = ann.client.get("{path}/lines").body
+    a2_sale = created_id(report(ann, "sale", february(25), ["A2"]))
+    second = close(ann, -50)
+    expect second.json_at("total") == "-50.00" and outcome(second) == (2, "0.00", "-50.00")
+    expect lines_of(second) == [credits[1].taken_back(1, a2_sale)]
+    expect totals(ann).ends_with(`"net":50.00,"settled":100.00,"outstanding":-50.00}`)
+    expect drafts(ann.client)
+      == [ShownDraft { dealer_id: ann.id, brought_forward: -50, total: -50 }]
+    expect ann.client.get(path).body == first.body
+    expect ann.client.get("{path}/lines").body == first_lines
+
+    // One credit reduces the debt, and two more pay it off.
     y = add_cut(april(1), 450, 420)
     _ = collect(ann, y, ["A1"], 30)
     third = close(ann, -20)
@@ -160,55 +180,32 @@ test "a dealer is paid, runs into debt, and pays that off from later credits" {
   })
 }
 
-// Returns the right cut.
-fn bill_for_a_mistyped_cut(bo: User) -> Int {
-  serials = ["B1", "B2"]
-  _ = ship(bo, april(5), serials, 420)
-  mistyped = add_cut(may(1), 420, 40)
-  claim_id = collect(bo, mistyped, serials, 760).int_at("id")
-  expect outcome(close(bo, 760)) == (1, "760.00", "0.00")
-
-  expect reverse_claim(admin(), claim_id).status() == 200
-  expect admin().delete("/price-cuts/{mistyped}").status() == 204
-  z = add_cut(may(1), 420, 400)
-  _ = collect(bo, z, serials, 40)
-  second = close(bo, -720)
-  expect second.json_at("total") == "-720.00" and outcome(second) == (2, "0.00", "-720.00")
-  expect cuts_of(second)
-    == [ShownCut { cut_id: mistyped, taken_back: 760 }, ShownCut { cut_id: z, credited: 40 }]
-  expect lines_of(second).map(line => line.kind) == ["take_back", "take_back", "credit", "credit"]
-  expect not bo.client.get("/statements/{second.int_at("id")}/lines").contains("taken_back_for")
-
-  expect conflict_code(post_closing(admin(), bo, -720)) == "nothing_to_settle"
-  third = close(bo, -720, does_collect: true)
-  expect outcome(third) == (3, "-720.00", "0.00") and lines_of(third).is_empty()
-  expect totals(bo).ends_with(`"net":40.00,"settled":40.00,"outstanding":0.00}`)
-  z
-}
-
-test "a debt is billed, and only an admin closes a statement, even one that comes to nothing" {
+test "a dealer who was paid for a mistyped cut is billed for the difference" {
   with_server(() => {
-    (bo, cy, rita) = (add_user("bo"), add_user("cy"), add_user("rita", "reviewer"))
-    _ = add_product()
-    z = bill_for_a_mistyped_cut(bo)
+    (bo, _) = (add_user("bo"), add_product())
+    serials = ["B1", "B2"]
+    _ = ship(bo, april(5), serials, 420)
+    mistyped = add_cut(may(1), 420, 40)
+    claim_id = collect(bo, mistyped, serials, 760).int_at("id")
+    expect outcome(close(bo, 760)) == (1, "760.00", "0.00")
 
-    shipment_id = ship(cy, april(5), ["C1"], 420)
-    _ = collect(cy, z, ["C1"], 20)
-    expect void(admin(), shipment_id).status() == 200
-    expect drafts(bo.client).is_empty() and drafts(bo.client, "dealer_id={cy.id}").is_empty()
-    expect drafts(rita.client)
-      == [ShownDraft { dealer_id: cy.id, credited: 20, taken_back: 20, total: 0 }]
-    for user in [rita, cy] { expect post_closing(user.client, cy, 0).status() == 403 }
-    expect admin().post("/dealers/{cy.id}/statements", "\{}").status() == 400
+    expect reverse_claim(admin(), claim_id).status() == 200
+    expect admin().delete("/price-cuts/{mistyped}").status() == 204
+    z = add_cut(may(1), 420, 400)
+    _ = collect(bo, z, serials, 40)
+    second = close(bo, -720)
+    expect second.json_at("total") == "-720.00" and outcome(second) == (2, "0.00", "-720.00")
+    expect cuts_of(second)
+      == [ShownCut { cut_id: mistyped, taken_back: 760 }, ShownCut { cut_id: z, credited: 40 }]
+    expect lines_of(second).map(line => line.kind) == ["take_back", "take_back", "credit", "credit"]
+    expect not bo.client.get("/statements/{second.int_at("id")}/lines").contains("taken_back_for")
 
-    closed = close(cy, 0)
-    expect outcome(closed) == (1, "0.00", "0.00") and lines_of(closed).size == 2
-    for part in ["", "/lines"] {
-      expect bo.client.get("/statements/{closed.int_at("id")}{part}").status() == 404
-    }
-
+    expect conflict_code(post_closing(admin(), bo, -720)) == "nothing_to_settle"
+    third = close(bo, -720, does_collect: true)
+    expect outcome(third) == (3, "-720.00", "0.00") and lines_of(third).is_empty()
+    expect totals(bo).ends_with(`"net":40.00,"settled":40.00,"outstanding":0.00}`)
+    expect drafts(bo.client).is_empty()
     expect statements_of(bo.client) == [(bo.id, 1), (bo.id, 2), (bo.id, 3)]
-    expect post_closing(admin(), User { ..cy, id: 99 }, 0).status() == 404
   })
 }
 

@@ -172,6 +172,10 @@ pub fn approve(by: User, claim_id: Int, amount: Money) -> Reply {
   by.client.post("/claims/{claim_id}/approve", json.object().put("amount", amount).finish())
 }
 
+pub fn reject(by: User, claim_id: Int) -> Reply {
+  by.client.post("/claims/{claim_id}/reject", `{"note":"Please count your stock."}`)
+}
+
 // Files a claim, and expects it to be approved for just that amount.
 pub fn collect(by: User, cut_id: Int, serials: [Str], amount: Money) -> Reply {
   reply = approve(User { id: 1, client: admin() }, file(by, cut_id, serials), amount)

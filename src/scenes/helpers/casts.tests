@@ -16,11 +16,10 @@ pub fn add_stock() -> Cast {
 
 pub fn with_stock(scene: fn(Cast)) { with_server(() => scene(add_stock())) }
 
-// The scene is given cut X, from 500 to 450 on 03-01, and cut Y, from 450 to 420 on 04-01.
-pub fn with_x_and_y(scene: fn(Int, Int)) {
-  with_server(() => {
-    _ = add_product()
-    x = add_cut(march(1), 500, 450)
-    scene(x, add_cut(april(1), 450, 420))
-  })
+// The scene is given cut X, from 500 to 450 on 1 March.
+pub fn with_x(scene: fn(Int)) {
+  with_server(() => scene(add_cut(march(1), 500, 450, add_product())))
 }
+
+// It's also given cut Y, from 450 to 420 on 1 April.
+pub fn with_x_and_y(scene: fn(Int, Int)) { with_x(x => scene(x, add_cut(april(1), 450, 420))) }
