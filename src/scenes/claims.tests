@@ -2,12 +2,12 @@
 import tasks
 import time { Date }
 import /src/main
-import /src/samples { january }
+import /src/samples { february, january }
 import ./helpers/api {
-  User, add_cut, approve, collect, file, post_claim, post_shipment, reject, report, shipment_body,
-  transfer,
+  User, add_cut, add_user, admin, approve, balance, collect, file, post_claim, post_shipment,
+  reject, report, ship, shipment_body, transfer,
 }
-import ./helpers/casts { Cast, with_stock }
+import ./helpers/casts { Cast, with_stock, with_x }
 
 with main
 
@@ -82,6 +82,42 @@ test "a rejected claim pays nothing, and its units can be claimed again" {
     expect ann.client.get("/claims/{id}").text_at("note") == "Please count your stock."
     expect ann.client.get("/credits").int_at("items.size") == 0
     _ = collect(ann, to_90, ["A"], 10)
+  })
+}
+
+test "a claim on a withdrawn cut follows late reports until it's rejected, and no longer" {
+  with_x(x => {
+    (bo, rita) = (add_user("bo"), add_user("rita", "reviewer"))
+    _ = ship(bo, february(1), ["B1", "B2"], 500)
+    id = file(bo, x, ["B1", "B2"])
+    expect admin().delete("/price-cuts/{x}").status() == 204
+    expect bo.client.get("/price-cuts?product_id=1").json_at("items") == "[]"
+    expect bo.client.get("/claims/{id}").json_at("supported_amount") == "100.00"
+
+    _ = report(bo, "sale", february(10), ["B2"])
+    expect reject(rita, id).json_at("supported_amount") == "50.00"
+
+    _ = report(bo, "sale", february(10), ["B1"])
+    for user in [bo, rita] {
+      shown = user.client.get("/claims/{id}")
+      expect shown.json_at("supported_amount") == "50.00"
+      expect not shown.json_at("lines.0").contains("refusal")
+      expect shown.text_at("lines.1.refusal") == "sold"
+    }
+
+    expect balance(bo) == "0.00"
+  })
+}
+
+test "only staff see a decided claim's conflicts, which follow late reports" {
+  with_stock((Cast { ann, bo, rita, to_90, .. }) => {
+    approved = collect(ann, to_90, ["A", "B"], 20)
+    expect approved.json_at("conflicts") == "[]"
+
+    _ = report(bo, "sale", january(15), ["B"])
+    path = "/claims/{approved.int_at("id")}"
+    expect rita.client.get(path).json_at("conflicts") == `["B"]`
+    expect not ann.client.get(path).contains("conflicts")
   })
 }
 

@@ -1,12 +1,12 @@
 // Products, and entering and withdrawing their price cuts.
 import tasks
 import /src/main { with_server }
-import /src/samples { january }
+import /src/samples { february, january, march }
 import ./helpers/api {
   add_cut, add_product, add_user, admin, approve, balance, collect, file, post_claim, post_cut,
-  reject,
+  reject, ship,
 }
-import ./helpers/casts { Cast, with_stock }
+import ./helpers/casts { Cast, with_stock, with_x }
 
 with main
 
@@ -38,6 +38,16 @@ test "a cut's terms have to make sense" {
       expect admin().post("/price-cuts", "\{\"product_id\":1,\"old_price\":5,{terms}}").status()
         == 400
     }
+  })
+}
+
+test "a cut that's entered again on another day pays again" {
+  with_x(x => {
+    gus = add_user("gus")
+    _ = ship(gus, february(1), ["G1"], 600)
+    again = add_cut(march(2), 500, 450)
+    _ = (collect(gus, x, ["G1"], 50), collect(gus, again, ["G1"], 50))
+    expect balance(gus) == "100.00"
   })
 }
 

@@ -2,11 +2,11 @@
 import json
 import tasks
 import /src/main
-import /src/samples { january }
+import /src/samples { february, january }
 import ./helpers/api {
-  ClaimedLines, approve, balance, collect, file, report, ship, stock_on, transfer,
+  ClaimedLines, add_user, approve, balance, collect, file, report, ship, stock_on, transfer,
 }
-import ./helpers/casts { Cast, with_stock }
+import ./helpers/casts { Cast, with_stock, with_x }
 
 with main
 
@@ -85,6 +85,32 @@ test "a report that moves nothing can't get a sold unit paid for" {
     }
 
     expect stock_on(ann, january(10)) == ["A 100.00 100.00", "B 100.00 100.00", "C 100.00 100.00"]
+  })
+}
+
+test "a sale of a serial number in another case is a conflict, and takes nothing back" {
+  with_x(x => {
+    di = add_user("di")
+    _ = (ship(di, february(1), ["D1"], 500), collect(di, x, ["D1"], 50))
+    sale = report(di, "sale", february(10), ["d1"])
+    expect sale.json_at("conflicts") == `["d1"]` and sale.json_at("taken_back") == "[]"
+    expect balance(di) == "50.00"
+  })
+}
+
+test "a backdated transfer displaces a sale that staff recorded, and they see the conflict" {
+  with_x(x => {
+    (ed, flo, rita) = (add_user("ed"), add_user("flo"), add_user("rita", "reviewer"))
+    _ = (ship(ed, february(1), ["E1"], 500), collect(ed, x, ["E1"], 50))
+    sale_id = report(ed.through(rita.client), "sale", february(10), ["E1"]).int_at("id")
+    transfer_id = transfer(ed, flo, february(5), ["E1"]).int_at("id")
+    expect balance(ed) == "0.00"
+
+    shown = rita.client.get("/claims/{file(flo, x, ["E1"])}")
+    expect shown.json_at("supported_amount") == "50.00" and shown.json_at("conflicts") == `["E1"]`
+    expect rita.client.get("/units/E1").json_at("conflicts") == "[{sale_id}]"
+    listed = rita.client.get("/movements?dealer_id={flo.id}")
+    expect listed.int_at("items.size") == 1 and listed.int_at("items.0.id") == transfer_id
   })
 }
 

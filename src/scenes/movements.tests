@@ -4,9 +4,10 @@ import server/scenarios { wait }
 import /src/main { with_server }
 import /src/samples { january }
 import ./helpers/api {
-  add_product, add_user, admin, post_report, post_shipment, report, report_body, ship,
-  shipment_body, transfer,
+  add_product, add_user, admin, conflict_code, post_report, post_shipment, report, report_body,
+  ship, shipment_body, transfer,
 }
+import ./helpers/casts { Cast, with_stock }
 
 with main
 
@@ -49,6 +50,23 @@ test "a shipment has to make sense" {
     expect post_shipment(shipment_body(ann, tomorrow, ["B"])).text_at("code") == "future_day"
     wait(1h)  // It's now tomorrow in Kiribati.
     expect post_shipment(shipment_body(ann, tomorrow, ["B"])).status() == 201
+  })
+}
+
+test "a shipment is refused for its units, then for its dates, and only then for its reference" {
+  with_stock((Cast { ann, .. }) => {
+    (radio, future) = (add_product("RADIO"), Date { year: 2027, month: 4, day: 1 })
+    expect post_shipment(shipment_body(ann, future, ["A"], 1, radio)).text_at("code")
+      == "serial_taken"
+    expect post_shipment(shipment_body(ann, future, ["A"]).put("arrives_on", january(1)))
+        .text_at("code")
+      == "future_day"
+
+    repeated = shipment_body(ann, january(1), ["A"])
+    expect conflict_code(post_shipment(repeated)) == "reference_taken"
+    expect post_shipment(repeated.put("arrives_on", Date { year: 2025, month: 12, day: 31 }))
+        .status()
+      == 400
   })
 }
 

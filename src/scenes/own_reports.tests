@@ -1,12 +1,13 @@
 // The two rules for a report that a dealer sends itself, which staff aren't held to.
+import time { Date }
 import /src/main { with_server }
 import /src/samples { april, february, january, march }
 import /src/units { Kind }
 import ./helpers/api {
-  add_cut, add_product, add_user, admin, balance, collect, conflict_code, list_credits,
-  movement_body, post_claim, post_movement, post_report, report, report_body, ship,
+  add_cut, add_product, add_user, admin, balance, collect, conflict_code, created_id, list_credits,
+  movement_body, post_claim, post_movement, post_report, report, report_body, ship, void,
 }
-import ./helpers/casts { Cast, with_stock, with_x_and_y }
+import ./helpers/casts { Cast, with_stock, with_x, with_x_and_y }
 
 with main
 
@@ -43,6 +44,25 @@ test "staff's reports count towards a dealer's quota, but are never refused for 
       report(by_admin, "customer_return", january(27), ["A"]),
     )
     expect post_report(ann, own).text_at("code") == "too_many_reports"
+  })
+}
+
+test "a report is refused for the quota before its dates are looked at" {
+  with_stock((Cast { ann, bo, .. }) => {
+    for day in 1..=25 {
+      for kind in ["sale", "customer_return"] { _ = report(ann, kind, january(day), ["A"]) }
+    }
+
+    future = report_body("sale", Date { year: 2027, month: 4, day: 1 }, ["A"])
+    backwards = report_body("transfer", january(26), ["A"])
+      .put("to_dealer_id", bo.id)
+      .put("arrives_on", january(25))
+    for body in [future, backwards] {
+      expect conflict_code(post_report(ann, body)) == "too_many_reports"
+    }
+
+    expect post_report(ann.through(admin()), future).text_at("code") == "future_day"
+    expect post_report(ann.through(admin()), backwards).status() == 400
   })
 }
 
@@ -148,5 +168,28 @@ test "whatever dealers report once a unit is credited, its late sale takes the c
     )
     kept = list_credits().filter(credit => credit.taken_back_for is none)
     expect kept.all(credit => credit.cut_id == to_90 and serials[4..].has(credit.serial))
+  })
+}
+
+// ## Both at once
+
+test "a return is refused for the quota, then for a credit, and only then for its reference" {
+  with_x(x => {
+    (ann, rita) = (add_user("ann"), add_user("rita", "reviewer"))
+    _ = (ship(ann, february(1), ["A1"], 500), collect(ann, x, ["A1"], 50))
+    ids = List.filled_by(50, at => {
+      kind = ["sale", "customer_return"][at % 2]
+      created_id(post_report(ann, report_body(kind, march(2), ["A1"], reference: "R{at + 1}")))
+    })
+
+    backdated = report_body("customer_return", february(28), ["A1"], reference: "R2")
+    expect conflict_code(post_report(ann, backdated)) == "too_many_reports"
+    expect void(rita.client, ids[49]).status() == 200
+    expect conflict_code(post_report(ann, backdated)) == "return_under_credit"
+
+    repeated = report_body("customer_return", march(2), ["A1"], reference: "R2")
+    expect conflict_code(post_report(ann, repeated)) == "reference_taken"
+    freed = report_body("customer_return", march(2), ["A1"], reference: "R50")
+    expect post_report(ann, freed).status() == 201 and balance(ann) == "50.00"
   })
 }

@@ -77,6 +77,21 @@ test "a closing takes all of one dealer's open entries, for just the total that 
   })
 }
 
+test "a closing takes entries that the admin didn't see, if the total is the same" {
+  with_x(x => {
+    cy = add_user("cy")
+    _ = (ship(cy, february(1), ["C1", "C2"], 500), collect(cy, x, ["C1"], 50))
+    expect drafts(cy.client).map(draft => draft.total) == [50]
+
+    _ = (collect(cy, x, ["C2"], 50), report(cy, "sale", february(10), ["C1"]))
+    closed = close(cy, 50)
+    expect sums(closed) == ["0.00", "100.00", "50.00", "50.00"]
+    expect outcome(closed) == (1, "50.00", "0.00")
+    expect lines_of(closed).map(line => (line.serial, line.kind))
+      == [("C1", "credit"), ("C1", "take_back"), ("C2", "credit")]
+  })
+}
+
 test "only an admin closes a statement, even one that comes to nothing" {
   with_x(x => {
     (bo, cy, rita) = (add_user("bo"), add_user("cy"), add_user("rita", "reviewer"))

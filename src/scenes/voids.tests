@@ -1,9 +1,11 @@
 // Voiding a mistaken movement.
 import tasks
 import /src/main
-import /src/samples { january }
-import ./helpers/api { admin, approve, balance, collect, file, report, ship, transfer, void }
-import ./helpers/casts { Cast, with_stock }
+import /src/samples { february, january }
+import ./helpers/api {
+  add_user, admin, approve, balance, collect, conflict_code, file, report, ship, transfer, void,
+}
+import ./helpers/casts { Cast, with_stock, with_x }
 
 with main
 
@@ -29,6 +31,17 @@ test "voiding a movement takes back the credits that rested on it" {
     expect void(rita.client, shipment_id).status() == 403
     expect void(admin(), shipment_id).text_at("taken_back.0.serial") == "D"
     expect (balance(ann), balance(bo)) == ("10.00", "0.00")
+  })
+}
+
+test "a void is refused for a missing movement, then for its caller, and then as a repeat" {
+  with_x(_ => {
+    (hal, rita) = (add_user("hal"), add_user("rita", "reviewer"))
+    id = ship(hal, february(1), ["H1"], 500)
+    expect void(admin(), id).status() == 200
+    expect void(rita.client, id).status() == 403
+    expect conflict_code(void(admin(), id)) == "already_voided"
+    expect void(rita.client, 99).status() == 404
   })
 }
 
