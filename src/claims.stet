@@ -111,7 +111,7 @@ fn detail(edit tx: Tx, scope: Scope, id: Int) -> Detail {
       tx.all<Line>("select * from {access.claim_lines()} where claim_id = {id} order by position")
   }
 
-  for batch in serials.chunks(units.batch_size(edit tx, serials)) {
+  for batch in units.batches(edit tx, serials) {
     claimed = units.load(edit tx, batch)
     if summary.status is :pending {
       lines.append(review.lines(claimed, summary.dealer_id, cut_of(edit tx, summary)))
@@ -133,6 +133,8 @@ fn cut_of(edit tx: Tx, summary: Summary) -> Cut {
 }
 
 // ## Deciding
+// A decision loads the claim's units with no batches. If that's too large, the claim stays pending,
+// which reserves nothing, and its dealer can file smaller ones.
 
 // The amount is the total that the reviewer saw, which a report or another claim may have changed.
 data Approval is Json { amount: Money, note: Note? }

@@ -119,12 +119,11 @@ pub fn take_back_unsupported(edit tx: Tx, serials: [Code], movement_id: Int) {
     id == movement_id and every serial in batch { serials.has(serial) }
   }
 
-  size = units.batch_size(edit tx, serials)
-  var done: Size = 0
-  while done < serials.size {
-    batch = serials[done..].first_items(size)
+  batches = units.batches(edit tx, serials)
+  for done, batch in batches {
+    invariant every earlier in batches[..done] { take_back_batch(_, earlier, _) returned _ }
+
     take_back_batch(edit tx, batch, movement_id)
-    done += batch.size
   }
 }
 

@@ -87,7 +87,7 @@ fn detail(edit tx: Tx, scope: Scope, id: Int) -> Detail {
   // A shipment's conflicts are units that some dealer still had, so only staff are told.
   var conflicts = List<Code>()
   if scope is :everyone or summary.entry.value.kind is not :shipment {
-    for batch in serials.chunks(units.batch_size(edit tx, serials)) {
+    for batch in units.batches(edit tx, serials) {
       for unit in units.load(edit tx, batch) {
         if history.replay(unit.movements).conflicts.has(id) { conflicts.push(unit.serial) }
       }
@@ -361,8 +361,10 @@ fn reprice(admin: Admin, edit tx: Tx, id: Int, repricing: Repricing) -> Detail {
 
   check_not_voided(summary)
 
-  // Granted credits stay as they are, so the price can't fall below what they rest on.
+  // This needs no batches: if it's too large, staff void the false reports and try again.
   shipped = units.load(edit tx, serials)
+
+  // Granted credits stay as they are, so the price can't fall below what they rest on.
   if assessment.first_excessive(shipped, id, repricing.unit_price) is some(credit) {
     fail error.conflict(
       "At that price, claim {credit.claim_id} would take a unit below its cut's price. Reverse it first.",

@@ -49,6 +49,8 @@ fn list_stock(
   // another.
   _ = tx.one<Text>("select set_config('plan_cache_mode', 'force_custom_plan', true)")
   page = tx.page<Candidate>(candidates(caller.dealer_id, query), "serial", wanted)
+
+  // This needs no batches: if it's too large, the caller asks for a smaller page.
   items = units.load(edit tx, page.items.map(candidate => candidate.serial))
     .filter_map(unit => held(unit, caller.dealer_id, query.day))
     .filter(item => query.product_id is none or query.product_id == item.product_id)

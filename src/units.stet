@@ -50,9 +50,30 @@ pub fn lock(edit tx: Tx, serials: [Code]) {
 
 const movements_per_batch = 5000
 
-// How many of these to load and replay at a time, so that no pile of reports uses up a request's
-// memory, or leaves its transaction idle for too long. Ordinary units all fit in one batch.
-pub fn batch_size(edit tx: Tx, serials: [Code]) -> Int {
+// Splits units into groups to load and replay in turn, so that no pile of reports uses up a
+// request's memory, or leaves its transaction idle for too long. Ordinary units all fit in one.
+//
+// Dealers decide how many reports a unit has, and mustn't be able to stop a take-back. So that goes
+// by these, and so does the movement or the claim that its request replies with. Other requests
+// load all of their units at once, since they leave no wrong credit standing if they fail.
+// README.md gives the size at which they do.
+pub fn batches(edit tx: Tx, serials: [Code]) -> List<[Code]> {
+  claim if succeeds {
+    every serial in serials {
+      any batch in result { batch.has(serial) }
+    }
+  }
+
+  claim if succeeds {
+    every batch in result {
+      every serial in batch { serials.has(serial) }
+    }
+  }
+
+  serials.chunks(batch_size(edit tx, serials)).list()
+}
+
+fn batch_size(edit tx: Tx, serials: [Code]) -> Int {
   if serials.size == 1 { return 1 }  // Most reports are of one unit, and needn't wait to ask.
 
   longest = tx.one<Int>("""
@@ -65,7 +86,8 @@ pub fn batch_size(edit tx: Tx, serials: [Code]) -> Int {
 data MovementRow is Row { serial: Code, id: Int, entry: Entry }
 data CreditRow is Row { serial: Code, credit: Credit }
 
-// Returns a unit for each serial number, in order, even if nothing is known of it.
+// Returns a unit for each serial number, in order, even if nothing is known of it. See `batches`
+// for how many to ask for at once.
 pub fn load(edit tx: Tx, serials: [Code]) -> List<Unit> {
   var units = Map.of(serials, serial => (serial, Unit { serial }))
   movements = tx.all<MovementRow>("""
