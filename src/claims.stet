@@ -9,6 +9,7 @@ import server/row
 import server/row_ids { Id }
 import server/verbs { Verbs }
 import ./access { Admin, Claims, Dealer, Reviewer, Scope, Viewer }
+import ./assessment { Unit }
 import ./history
 import ./ledger
 import ./lists
@@ -101,31 +102,56 @@ fn show_claim(viewer: Viewer, edit tx: Tx, id: Int) -> Detail {
   detail(edit tx, access.scope(viewer), id)
 }
 
-// A pending claim is assessed afresh each time, so it takes account of the latest reports. Any
-// other has the lines that it was decided on.
+// What a claim shows of its units. The conflicts are only looked for if they'll be shown.
+data Findings { lines: List<Line> = [], conflicts: List<Code> = [] }
+
 fn detail(edit tx: Tx, scope: Scope, id: Int) -> Detail {
-  Filed { summary, serials } = error.found(tx.find<Filed>(access.claims(scope), id))
-  var lines = List<Line>(), conflicting = List<Code>()
-  if summary.status is not :pending {
-    lines =
-      tx.all<Line>("select * from {access.claim_lines()} where claim_id = {id} order by position")
+  filed = error.found(tx.find<Filed>(access.claims(scope), id))
+  is_staff = scope is :everyone
+  Findings { lines, conflicts } = if filed.summary.status is :pending {
+    assess_afresh(edit tx, filed, with_conflicts: is_staff)
+  } else {
+    Findings {
+      lines: decided_lines(edit tx, id),
+      conflicts: if is_staff { find_conflicts(edit tx, filed.serials) } else { [] },
+    }
   }
 
-  for batch in units.batches(edit tx, serials) {
+  Detail {
+    summary: Flat(filed.summary),
+    supported_amount: review.total(lines),
+    lines,
+    conflicts: if is_staff { some(conflicts) } else { none },
+  }
+}
+
+// A pending claim takes account of the latest reports. Its lines and its conflicts are found
+// together, so that each unit is loaded once.
+fn assess_afresh(edit tx: Tx, filed: Filed, with_conflicts: Bool) -> Findings {
+  cut = cut_of(edit tx, filed.summary)
+  var found = Findings {}
+  for batch in units.batches(edit tx, filed.serials) {
     claimed = units.load(edit tx, batch)
-    if summary.status is :pending {
-      lines.append(review.lines(claimed, summary.dealer_id, cut_of(edit tx, summary)))
-    }
-
-    if scope is :everyone {
-      conflicting += claimed
-        .filter(unit => not history.replay(unit.movements).conflicts.is_empty())
-        .map(unit => unit.serial)
-    }
+    found.lines += review.lines(claimed, filed.summary.dealer_id, cut)
+    if with_conflicts { found.conflicts += conflicts_among(claimed) }
   }
 
-  conflicts = if scope is :everyone { some(conflicting) } else { none }
-  Detail { summary: Flat(summary), supported_amount: review.total(lines), lines, conflicts }
+  found
+}
+
+// Any other keeps the lines that it was decided on.
+fn decided_lines(edit tx: Tx, id: Int) -> List<Line> {
+  tx.all<Line>("select * from {access.claim_lines()} where claim_id = {id} order by position")
+}
+
+fn find_conflicts(edit tx: Tx, serials: [Code]) -> List<Code> {
+  units.batches(edit tx, serials).flat_map(batch => conflicts_among(units.load(edit tx, batch)))
+}
+
+fn conflicts_among(claimed: [Unit]) -> List<Code> {
+  claimed
+    .filter(unit => not history.replay(unit.movements).conflicts.is_empty())
+    .map(unit => unit.serial)
 }
 
 fn cut_of(edit tx: Tx, summary: Summary) -> Cut {
