@@ -51,6 +51,11 @@ claim before ledger.take_back_unsupported(_, serials, _) inside db.change {
   units.lock(_, serials) returned _
 }
 
+// Whichever route records a movement has to check its dates.
+claim before movements.record(_, _, _, entry, _) inside db.change {
+  movements.check_dates(entry) returned _
+}
+
 // Only a closing writes a statement or its lines.
 claim never uses access.statements_for_admin except [statements.close]
 claim never uses access.statement_lines_for_admin except [statements.close]

@@ -103,6 +103,8 @@ fn serials_of(edit tx: Tx, id: Int) -> List<Code> {
 }
 
 // ## Recording
+// Each handler makes its checks in the order that their refusals are given, and then calls
+// `record`.
 
 data NewShipment is Json {
   reference: Name,
@@ -118,17 +120,7 @@ fn add_shipment(admin: Admin, edit tx: Tx, new: NewShipment) -> Created<Detail> 
   check_dealer(edit tx, new.dealer_id)
   catalog.check_product(edit tx, new.product_id)
   units.lock(edit tx, new.serials)
-  clash = tx.one<Int>("""
-    select id from {access.movement_units()} join {access.valid_movements()} on id = movement_id
-    where serial = any({new.serials}) and product_id <> {new.product_id} limit 1
-    """)
-  if clash is some(id) {
-    fail error.conflict(
-      "Shipment {id} has one of those serial numbers, for another product.",
-      code: "serial_taken",
-    )
-  }
-
+  check_serials_free(edit tx, new.serials, new.product_id)
   entry = Entry {
     kind: :shipment,
     dealer_id: new.dealer_id,
@@ -138,8 +130,23 @@ fn add_shipment(admin: Admin, edit tx: Tx, new: NewShipment) -> Created<Detail> 
     unit_price: new.unit_price,
   }
 
+  check_dates(entry)
   id = record(edit tx, access.account_id(admin.caller), new.reference, entry, new.serials)
   Created(detail(edit tx, :everyone, id))
+}
+
+fn check_serials_free(edit tx: Tx, serials: [Code], product_id: Int) {
+  clash = tx.one<Int>("""
+    select id from {access.movement_units()} join {access.valid_movements()} on id = movement_id
+    where serial = any({serials}) and product_id <> {product_id} limit 1
+    """)
+
+  if clash is some(id) {
+    fail error.conflict(
+      "Shipment {id} has one of those serial numbers, for another product.",
+      code: "serial_taken",
+    )
+  }
 }
 
 data NewReport is Json {
@@ -160,38 +167,45 @@ fn add_report(caller: ForDealer, edit tx: Tx, new: NewReport) -> Created<Detail>
   }
 
   // Likewise, only a dealer's own customer's return is held to its credits.
-  claim before check_not_credited(_, _, _, _) {
+  claim before check_return_not_under_credit(_, _, _, _) {
     caller.scope is :dealer(_) and new.kind is :customer_return
   }
 
   claim before record(_, _, _, reported, serials) {
     if caller.scope is :dealer(_) and reported.kind is :customer_return {
-      check_not_credited(_, reported.dealer_id, reported.day, serials) returned _
+      check_return_not_under_credit(_, reported.dealer_id, reported.day, serials) returned _
     }
   }
 
+  entry = report_entry(edit tx, caller.dealer_id, new)
+  units.lock(edit tx, new.serials)
+  if caller.scope is :dealer(_) { check_own_report(edit tx, entry, new.serials) }
+  check_dates(entry)
+  id = record(edit tx, caller.caller_id, new.reference, entry, new.serials)
+  Created(detail(edit tx, caller.scope, id))
+}
+
+// Fails unless the report has just the fields of its kind.
+fn report_entry(edit tx: Tx, dealer_id: Int, new: NewReport) -> Entry {
   error.check(new.kind is not :shipment, "Only the manufacturer records a shipment.")
-  var entry = Entry { kind: new.kind, dealer_id: caller.dealer_id, day: new.day }
-  if new.kind is :transfer {
-    receiver_id = error.check_field("to_dealer_id", new.to_dealer_id, "is needed for a transfer")
-    error.check(receiver_id != caller.dealer_id, "A transfer has to be to another dealer.")
-    check_dealer(edit tx, receiver_id)
-    entry.to_dealer_id = receiver_id
-    entry.arrives_on = new.arrives_on else new.day
-  } else if new.to_dealer_id is not none or new.arrives_on is not none {
+  entry = Entry { kind: new.kind, dealer_id, day: new.day }
+  if new.kind is not :transfer {
+    if new.to_dealer_id is none and new.arrives_on is none { return entry }
     fail error.bad_request("Only a transfer has to_dealer_id or arrives_on.")
   }
 
-  units.lock(edit tx, new.serials)
-  if caller.scope is :dealer(_) {
-    check_quota(edit tx, caller.dealer_id, new.serials)
-    if new.kind is :customer_return {
-      check_not_credited(edit tx, caller.dealer_id, new.day, new.serials)
-    }
-  }
+  receiver_id = error.check_field("to_dealer_id", new.to_dealer_id, "is needed for a transfer")
+  error.check(receiver_id != dealer_id, "A transfer has to be to another dealer.")
+  check_dealer(edit tx, receiver_id)
+  Entry { ..entry, to_dealer_id: receiver_id, arrives_on: new.arrives_on else new.day }
+}
 
-  id = record(edit tx, caller.caller_id, new.reference, entry, new.serials)
-  Created(detail(edit tx, caller.scope, id))
+// The rules for a report that a dealer sends itself. Staff aren't held to them.
+fn check_own_report(edit tx: Tx, entry: Entry, serials: [Code]) {
+  check_quota(edit tx, entry.dealer_id, serials)
+  if entry.kind is :customer_return {
+    check_return_not_under_credit(edit tx, entry.dealer_id, entry.day, serials)
+  }
 }
 
 // Without this, one dealer could make the history of another's unit too long to load. The
@@ -214,7 +228,7 @@ fn check_quota(edit tx: Tx, dealer_id: Int, serials: [Code]) {
 }
 
 // A return from before a cut would cancel a sale that's recorded later, and so shield the credit.
-fn check_not_credited(edit tx: Tx, dealer_id: Int, returned_on: Date, serials: [Code]) {
+fn check_return_not_under_credit(edit tx: Tx, dealer_id: Int, returned_on: Date, serials: [Code]) {
   credited = tx.one<Code>("""
     select serial from {access.credits(:dealer(dealer_id))}
     where serial = any({serials}) and cut_day > {returned_on} and taken_back_at is null
@@ -236,6 +250,17 @@ fn check_dealer(edit tx: Tx, id: Int) {
   }
 }
 
+fn check_dates(entry: Entry) {
+  if not values.has_begun(entry.day, Clock.now()) {
+    fail error.new(422, "That day hasn't come yet.", code: "future_day")
+  }
+
+  if entry.arrives_on is some(arrival) {
+    error.check(arrival >= entry.day, "arrives_on can't be before day.")
+  }
+}
+
+// Saves a movement that has passed its checks, and takes back the credits that it undoes.
 fn record(edit tx: Tx, author_id: Int, reference: Str, entry: Entry, serials: [Code]) -> Int {
   claim if succeeds { ledger.take_back_unsupported(_, serials, result) returned _ }
 
@@ -245,14 +270,6 @@ fn record(edit tx: Tx, author_id: Int, reference: Str, entry: Entry, serials: [C
     after insert(_, _, _, _, moved) returned id {
       ledger.take_back_unsupported(_, moved, id) returned _
     }
-  }
-
-  if not values.has_begun(entry.day, Clock.now()) {
-    fail error.new(422, "That day hasn't come yet.", code: "future_day")
-  }
-
-  if entry.arrives_on is some(arrival) {
-    error.check(arrival >= entry.day, "arrives_on can't be before day.")
   }
 
   id = insert(edit tx, author_id, reference, entry, serials)
