@@ -171,10 +171,11 @@ fn approve(reviewer: Reviewer, edit tx: Tx, id: Int, approval: Approval) -> Deta
 
   // What's paid is the assessment of that claim's units, for its dealer, as the records now stand.
   claim before ledger.grant(_, claim_id, paid_to, paid_for, paid) {
-    any find_pending(_, found_id) returned filed {
+    any find_locked(_, found_id) returned filed {
       any units.load(_, asked) returned loaded {
         claim_id == id
           and found_id == id
+          and filed.summary.status is :pending
           and asked == filed.serials
           and units.lock(_, asked) returned _
           and paid_to == filed.summary.dealer_id
@@ -186,7 +187,8 @@ fn approve(reviewer: Reviewer, edit tx: Tx, id: Int, approval: Approval) -> Deta
   claim before units.load(_, _) { units.lock returned _ }
   claim if succeeds { ledger.grant returned _ }
 
-  Filed { summary, serials } = find_pending(edit tx, id)
+  Filed { summary, serials } = find_locked(edit tx, id)
+  check_pending(summary)
   access.hold_cut(edit tx, summary.cut_id)
   cut = tx.find<Cut>(access.cuts(), summary.cut_id)
     else fail error.conflict("That cut has been withdrawn.", code: "cut_withdrawn")
@@ -201,7 +203,8 @@ fn approve(reviewer: Reviewer, edit tx: Tx, id: Int, approval: Approval) -> Deta
 }
 
 fn reject(reviewer: Reviewer, edit tx: Tx, id: Int, rejection: Rejection) -> Detail {
-  Filed { summary, serials } = find_pending(edit tx, id)
+  Filed { summary, serials } = find_locked(edit tx, id)
+  check_pending(summary)
   lines = review.lines(units.load(edit tx, serials), summary.dealer_id, cut_of(edit tx, summary))
   decide(edit tx, reviewer, id, :rejected, rejection.note, lines)
 }
@@ -213,13 +216,10 @@ fn find_locked(edit tx: Tx, id: Int) -> Filed {
   Filed { summary: row.required(tx.find<Summary>(access.claims(:everyone), id)), serials }
 }
 
-fn find_pending(edit tx: Tx, id: Int) -> Filed {
-  filed = find_locked(edit tx, id)
-  if filed.summary.status is not :pending {
+fn check_pending(summary: Summary) {
+  if summary.status is not :pending {
     fail error.conflict("That claim has been decided.", code: "already_decided")
   }
-
-  filed
 }
 
 data SavedLine is Row { claim_id: Int, position: Int, line: Line }

@@ -296,6 +296,22 @@ fn insert(edit tx: Tx, author_id: Int, reference: Str, entry: Entry, serials: [C
 
 // ## Correcting
 
+data Recorded { summary: Summary, serials: List<Code> }
+
+// Locks the movement's units, and returns it as it then is, since another change may be voiding it.
+fn find_locked(edit tx: Tx, id: Int) -> Recorded {
+  serials = serials_of(edit tx, id)
+  if serials.is_empty() { fail error.not_found() }
+  units.lock(edit tx, serials)
+  Recorded { summary: error.found(tx.find<Summary>(access.movements(:everyone), id)), serials }
+}
+
+fn check_not_voided(summary: Summary) {
+  if summary.voided_at is not none {
+    fail error.conflict("That movement has been voided.", code: "already_voided")
+  }
+}
+
 data Voiding is Json { note: Note }
 
 // A dealer can't void its own report, or it could unsay a sale and claim for the unit.
@@ -312,8 +328,7 @@ fn void(reviewer: Reviewer, edit tx: Tx, id: Int, voiding: Voiding) -> Detail {
     any serials_of(_, asked_id) returned moved { asked_id == voided_id and moved == serials }
   }
 
-  serials = lock_units_of(edit tx, id)
-  summary = error.found(tx.find<Summary>(access.movements(:everyone), id))
+  Recorded { summary, serials } = find_locked(edit tx, id)
   if summary.entry.value.kind is :shipment and not access.is_admin(reviewer) {
     fail error.forbidden("Only an admin can void a shipment.")
   }
@@ -322,20 +337,6 @@ fn void(reviewer: Reviewer, edit tx: Tx, id: Int, voiding: Voiding) -> Detail {
   mark_voided(edit tx, reviewer, id, voiding.note)
   ledger.take_back_unsupported(edit tx, serials, id)
   detail(edit tx, :everyone, id)
-}
-
-// Call this before reading the movement, which another change may be voiding.
-fn lock_units_of(edit tx: Tx, id: Int) -> List<Code> {
-  serials = serials_of(edit tx, id)
-  if serials.is_empty() { fail error.not_found() }
-  units.lock(edit tx, serials)
-  serials
-}
-
-fn check_not_voided(summary: Summary) {
-  if summary.voided_at is not none {
-    fail error.conflict("That movement has been voided.", code: "already_voided")
-  }
 }
 
 fn mark_voided(edit tx: Tx, reviewer: Reviewer, id: Int, note: Note) {
@@ -370,8 +371,7 @@ fn reprice(admin: Admin, edit tx: Tx, id: Int, repricing: Repricing) -> Detail {
     }
   }
 
-  serials = lock_units_of(edit tx, id)
-  summary = error.found(tx.find<Summary>(access.movements(:everyone), id))
+  Recorded { summary, serials } = find_locked(edit tx, id)
   if summary.entry.value.kind is not :shipment {
     fail error.conflict("Only a shipment has a price.", code: "not_a_shipment")
   }
