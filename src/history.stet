@@ -1,5 +1,6 @@
 // Rebuilds where a unit was from the records of its movements, which may have come in any order.
 import time { Date }
+import ./day_order
 import ./values { Price }
 
 // What the manufacturer charged for a unit. It stays with the unit when that passes between
@@ -108,42 +109,6 @@ fn Place.sold_by(self, dealer_id: Int) -> Holding? {
   if self is :sold(holding) and holding.dealer_id == dealer_id { holding } else { none }
 }
 
-// As much of a place as decides which movements can start there.
-type Stop = manufacturer | stock(dealer_id: Int) | sold(dealer_id: Int)
-
-fn Place.stop(self) -> Stop {
-  match self {
-    :manufacturer => :manufacturer
-    :stock(holding) => :stock(holding.dealer_id)
-    :sold(holding) => :sold(holding.dealer_id)
-  }
-}
-
-data Leg { movement_id: Int, start: Stop, end: Stop }
-
-fn Movement.leg(self) -> Leg {
-  (start, end): (Stop, Stop) = match @change {
-    :shipment(_, _) => (:manufacturer, :stock(@dealer_id))
-    :sale => (:stock(@dealer_id), :sold(@dealer_id))
-    :customer_return => (:sold(@dealer_id), :stock(@dealer_id))
-    :manufacturer_return => (:stock(@dealer_id), :manufacturer)
-    :transfer(receiver_id, _) => (:stock(@dealer_id), :stock(receiver_id))
-  }
-
-  Leg { movement_id: @id, start, end }
-}
-
-// Records have no time of day, so this chooses among those of one day that could each come next. A
-// sale is first, so that a sold unit isn't credited. A shipment is last, so that it follows a
-// return.
-table precedence(change: Change) -> Int {
-  :sale                => 0
-  :customer_return     => 1
-  :transfer(_, _)      => 2
-  :manufacturer_return => 3
-  :shipment(_, _)      => 4
-}
-
 pub data Replay {
   place: Place = :manufacturer,
   // The movements that took effect, in the order that they did.
@@ -165,14 +130,14 @@ pub fn replay(movements: [Movement]) -> Replay {
   claim every movement in result.ignored { is_misfit(movement, result.applied) }
   claim every movement in result.ignored { movement.change is not :shipment(_, _) }
 
-  in_order = movements.sorted_by(each => (each.day, precedence(each.change), each.id))
+  in_order = movements.sorted_by(each => (each.day, day_order.precedence(each.change), each.id))
   prove is_in_day_order(in_order)
   var replayed = Replay {}, done: Size = 0
   while done < in_order.size {
     invariant is_permutation(replayed.applied + replayed.ignored, in_order[..done])
 
     same_day = first_day(in_order[done..])
-    replayed.apply_day(in_order[done].day, in_likeliest_order(replayed.place, same_day))
+    replayed.apply_day(in_order[done].day, day_order.likeliest(replayed.place, same_day))
     done += same_day.size
   }
 
@@ -186,111 +151,6 @@ fn first_day(in_order: [Movement]) -> [Movement] {
   claim result.size == in_order.size or in_order[result.size].day != in_order[0].day
 
   in_order[..in_order.find_where(each => each.day != in_order[0].day) else in_order.size]
-}
-
-// Precedence alone could sell a unit before it had been to another dealer and back, or before it
-// was shipped. This only proposes an order: `apply_day` checks each step.
-fn in_likeliest_order(start: Place, same_day: [Movement]) -> List<Movement> {
-  claim is_permutation(result, same_day)
-
-  if same_day.size == 1 { return copy same_day }
-
-  // What isn't on the route comes after it, still in order of precedence.
-  var ranks = Map<Int, Int>()
-  for at, id in start.route_with_every_shipment(same_day) { ranks[id] = at }
-  same_day.sorted_by(each => ranks.get(each.id) else same_day.size)
-}
-
-// A shipment takes effect even if the unit hadn't come back. Left until last, it would undo the
-// day's sale or transfer, so it goes before all of the reports that can follow it.
-fn Place.route_with_every_shipment(self, same_day: [Movement]) -> List<Int> {
-  var waiting = copy same_day, later = List<Int>()
-  loop {
-    route = @stop().route(waiting)
-    if last_shipment_off(route, waiting) is none { return route + later }
-
-    // A sold unit can't have been shipped until its customer had returned it.
-    first_id = if self is :sold(_) { route.first() } else { none }
-    restart = route_from_manufacturer(waiting.filter(each => each.id != first_id))
-    waiting.retain(each => not restart.has(each.id))
-    later = restart + later
-  }
-}
-
-// If no route has all of the shipments, this is one for the last to be recorded.
-fn route_from_manufacturer(movements: [Movement]) -> List<Int> {
-  route = Stop.manufacturer.route(movements)
-  last = last_shipment_off(route, movements) else return route
-  Stop.manufacturer.route(movements.sorted_by(each => each.id != last.id))
-}
-
-fn last_shipment_off(route: [Int], movements: [Movement]) -> Movement? {
-  movements.last_where(each => each.change is :shipment(_, _) and not route.has(each.id))
-}
-
-// The legs that start at each stop, last first. So no step of a search reads other dealers'
-// reports.
-type Exits = Map<Stop, List<Leg>>
-
-// The ids of the movements that the unit follows from here, in order. As in Hierholzer's algorithm,
-// it goes on until nothing fits, and then works backwards, fitting in round trips.
-fn Stop.route(self, movements: [Movement]) -> List<Int> {
-  var waiting = movements.map(each => each.leg()).reversed().group_by(leg => leg.start)
-  var legs = List<Leg>(), backwards = List<Int>()
-  while (legs.last()?.end else self).set_out(edit waiting) is some(leg) { legs.push(leg) }
-
-  loop {
-    here = legs.last()?.end else self
-    if waiting.has(here) { legs.append(here.round_trips(edit waiting)) }
-    leg = legs.pop() else return backwards.reversed()
-    backwards.push(leg.movement_id)
-  }
-}
-
-// Takes every round trip from here, and then drops this stop, since no other can pass through it.
-fn Stop.round_trips(self, edit waiting: Exits) -> List<Leg> {
-  // What's a dead end for one trip is one for the next too.
-  var untried = copy waiting, legs = List<Leg>()
-  while @way_to(self, edit untried) is some(trip) { legs.append(trip.reversed()) }
-  for leg in legs {
-    if edit waiting.get(leg.start) is some(exits) {
-      exits.retain(each => each.movement_id != leg.movement_id)
-    }
-  }
-
-  waiting.swap_remove(self)
-  legs
-}
-
-// Takes the first leg that starts here.
-fn Stop.set_out(self, edit waiting: Exits) -> Leg? {
-  claim leg_count(waiting) == leg_count(old waiting) - Int(result is not none)
-
-  edit exits = waiting.get(self) else return none
-  exits.pop()
-}
-
-spec fn leg_count(exits: Exits) -> Int { exits.values().sum(legs => legs.size) }
-
-// Returns the legs, last first. It backs out of a movement that leads nowhere, since that may be a
-// mistaken report.
-fn Stop.way_to(self, goal: Stop, edit untried: Exits) -> List<Leg>? {
-  claim terminates
-  claim leg_count(untried) <= leg_count(old untried)
-  decreases leg_count(untried)
-
-  while @set_out(edit untried) is some(leg) {
-    decreases leg_count(untried)
-
-    if leg.end == goal { return [leg] }
-
-    // allow(deep-input): it's one level for each of a day's movements, and only staff have no quota.
-    var rest = leg.end.way_to(goal, edit untried) else continue
-    rest.push(leg)
-    return rest
-  }
-
-  none
 }
 
 fn Replay.apply_day(edit self, day: Date, take waiting: List<Movement>) {
