@@ -30,15 +30,15 @@ pub fn likeliest(start: Place, same_day: [Movement]) -> List<Movement> {
 // A shipment takes effect even if the unit hadn't come back. Left until last, it would undo the
 // day's sale or transfer, so it goes before all of the reports that can follow it.
 fn route_with_every_shipment(start: Place, same_day: [Movement]) -> List<Int> {
-  var waiting = copy same_day, later = List<Int>()
+  var unplaced = copy same_day, later = List<Int>()
   loop {
-    route = stop_at(start).route(waiting)
-    if last_shipment_off(route, waiting) is none { return route + later }
+    route = stop_at(start).route(unplaced)
+    if last_shipment_off(route, unplaced) is none { return route + later }
 
     // A sold unit can't have been shipped until its customer had returned it.
     first_id = if start is :sold(_) { route.first() } else { none }
-    restart = route_from_manufacturer(waiting.filter(each => each.id != first_id))
-    waiting.retain(each => not restart.has(each.id))
+    restart = route_from_manufacturer(unplaced.filter(each => each.id != first_id))
+    unplaced.retain(each => not restart.has(each.id))
     later = restart + later
   }
 }
@@ -47,7 +47,9 @@ fn route_with_every_shipment(start: Place, same_day: [Movement]) -> List<Int> {
 fn route_from_manufacturer(movements: [Movement]) -> List<Int> {
   route = Stop.manufacturer.route(movements)
   last = last_shipment_off(route, movements) else return route
-  Stop.manufacturer.route(movements.sorted_by(each => each.id != last.id))
+
+  // A route sets out with the first movement that fits, so that shipment goes to the front.
+  Stop.manufacturer.route([last] + movements.filter(each => each.id != last.id))
 }
 
 fn last_shipment_off(route: [Int], movements: [Movement]) -> Movement? {
@@ -55,6 +57,13 @@ fn last_shipment_off(route: [Int], movements: [Movement]) -> Movement? {
 }
 
 // ## Finding a route
+// Each movement is a leg from one stop to another. In the examples, the unit begins the day in
+// Ann's stock, and these are the day's movements, in order of precedence:
+//
+//     1  Ann sells it
+//     2  Ann transfers it to Cy, which is a mistaken report
+//     3  Ann transfers it to Bo
+//     4  Bo transfers it to Ann
 
 // As much of a place as decides which movements can start there.
 type Stop = manufacturer | stock(dealer_id: Int) | sold(dealer_id: Int)
@@ -88,36 +97,41 @@ type Exits = Map<Stop, List<Leg>>
 
 // The ids of the movements that the unit follows from here, in order. As in Hierholzer's algorithm,
 // it goes on until nothing fits, and then works backwards, fitting in round trips.
+//
+// In the example it takes 1, after which nothing fits. It backs up to Ann's stock, and there fits
+// in the round trip of 3 and 4. So the route is [3, 4, 1], and 2 is left off.
 fn Stop.route(self, movements: [Movement]) -> List<Int> {
-  var waiting = movements.map(each => leg_of(each)).reversed().group_by(leg => leg.start)
+  var exits = movements.map(each => leg_of(each)).reversed().group_by(leg => leg.start)
   var legs = List<Leg>(), backwards = List<Int>()
-  while (legs.last()?.end else self).set_out(edit waiting) is some(leg) { legs.push(leg) }
+  while (legs.last()?.end else self).set_out(edit exits) is some(leg) { legs.push(leg) }
 
   loop {
     here = legs.last()?.end else self
-    if waiting.has(here) { legs.append(here.round_trips(edit waiting)) }
+    if exits.has(here) { legs.append(here.round_trips(edit exits)) }
     leg = legs.pop() else return backwards.reversed()
     backwards.push(leg.movement_id)
   }
 }
 
 // Takes every round trip from here, and then drops this stop, since no other can pass through it.
-fn Stop.round_trips(self, edit waiting: Exits) -> List<Leg> {
+// From Ann's stock there is one, so this returns 3 and 4.
+fn Stop.round_trips(self, edit exits: Exits) -> List<Leg> {
   // What's a dead end for one trip is one for the next too.
-  var untried = copy waiting, legs = List<Leg>()
+  var untried = copy exits, legs = List<Leg>()
   while @way_to(self, edit untried) is some(trip) { legs.append(trip.reversed()) }
   for leg in legs {
-    if edit waiting.get(leg.start) is some(exits) {
-      exits.retain(each => each.movement_id != leg.movement_id)
+    if edit exits.get(leg.start) is some(from_there) {
+      from_there.retain(each => each.movement_id != leg.movement_id)
     }
   }
 
-  waiting.swap_remove(self)
+  exits.swap_remove(self)
   legs
 }
 
-// Returns the legs, last first. It backs out of a movement that leads nowhere, since that may be a
-// mistaken report.
+// Returns the legs from here to the goal, last first. It backs out of a movement that leads
+// nowhere, since that may be a mistaken report. From Ann's stock back to itself, it tries 2, finds
+// no way on from Cy, and returns 4 and 3. Each leg that it tries is used up, including 2.
 fn Stop.way_to(self, goal: Stop, edit untried: Exits) -> List<Leg>? {
   claim terminates
   claim leg_count(untried) <= leg_count(old untried)
@@ -138,11 +152,11 @@ fn Stop.way_to(self, goal: Stop, edit untried: Exits) -> List<Leg>? {
 }
 
 // Takes the first leg that starts here.
-fn Stop.set_out(self, edit waiting: Exits) -> Leg? {
-  claim leg_count(waiting) == leg_count(old waiting) - Int(result is not none)
+fn Stop.set_out(self, edit exits: Exits) -> Leg? {
+  claim leg_count(exits) == leg_count(old exits) - Int(result is not none)
 
-  edit exits = waiting.get(self) else return none
-  exits.pop()
+  edit from_here = exits.get(self) else return none
+  from_here.pop()
 }
 
 spec fn leg_count(exits: Exits) -> Int { exits.values().sum(legs => legs.size) }

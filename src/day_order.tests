@@ -18,6 +18,17 @@ test "a round trip fits in before the movement that ends the day" {
   expect replayed.applied.map(movement => movement.id) == [1, 3, 4, 2]
 }
 
+test "a round trip is found past a mistaken transfer, as in the comments' example" {
+  day = [
+    report(1, 5, ann, :sale),
+    transfer(2, 5, ann, cy),
+    transfer(3, 5, ann, bo),
+    transfer(4, 5, bo, ann),
+  ]
+
+  expect Stop.stock(ann).route(day) == [3, 4, 1]
+}
+
 test "a unit can be returned, shipped again and passed on in one day" {
   replayed = replay([
     shipment(1, 1, ann),
