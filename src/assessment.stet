@@ -32,8 +32,11 @@ spec fn is_covered(purchase: Purchase, cut: Cut) -> Bool {
 pub fn assess(unit: Unit, dealer_id: Int, cut: Cut) -> Verdict {
   spec is_credited = unit.credits.any(credit => credit.cut_id == cut.id)
 
-  // A unit earns a cut's credit once, whoever had it, and only for a dealer who still had the unit.
+  // A unit earns a cut's credit once, whoever had it.
   claim if is_credited { result is :refused(_) }
+
+  // No dealer is paid for a unit that it says had gone by then. This goes by the records alone. The
+  // next claim doesn't say as much, since it takes `standing`'s word, as the code does.
   claim if not holdings.is_on_books(unit.movements, dealer_id, cut.effective_on) {
     result is :refused(_)
   }
@@ -108,7 +111,8 @@ pub fn unsupported_credits(unit: Unit) -> List<Credit> {
   // Each is a credit that the unit received, as it was given.
   claim every credit in result { unit.credits.has(credit) }
 
-  // No dealer keeps a credit for a unit that it says had gone by then.
+  // No dealer keeps a credit for a unit that it says had gone by then. As in `assess`, this goes by
+  // the records alone, and the next claim by `standing`.
   claim every credit in unit.credits {
     if not holdings.is_on_books(unit.movements, credit.dealer_id, credit.cut_day) {
       result.has(credit)

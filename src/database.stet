@@ -133,6 +133,9 @@ pub Migrations is db.Schema {
         create index credit_by_claim on credit (claim_id, id)
         """,
     ),
+    // This is no longer in force, since it goes by the price that the credit was worked out from.
+    // It's dropped below, where new_credit_keeps_to_price and new_price_keeps_to_credits replace
+    // it.
     db_rules.always(
       "credit_keeps_to_price",
       "credit",
@@ -176,7 +179,9 @@ pub Migrations is db.Schema {
         """,
     ),
     // A credit's copies of its terms have to be those of its cut, its shipment, its claim and its
-    // line on that claim. The foreign keys also stop those from changing under it.
+    // line on that claim. The foreign keys also stop those from changing under it, apart from the
+    // shipment's price. That can now be corrected, so untie_credit_from_shipment_price takes it out
+    // of its key, and credit_has_its_shipments_price checks it when the credit is granted.
     db.step(
       "index_cut_terms",
       "create unique index concurrently if not exists cut_terms on price_cut (id, effective_on, new_price)",
@@ -432,6 +437,7 @@ pub Migrations is db.Schema {
                 and earlier.cut_day <= later.cut_day and earlier.taken_back_at is null))
         """,
     ),
+    // The two rules above replace this one.
     db_rules.drop("credit_keeps_to_price"),
     db.step(
       "untie_credit_from_shipment_price",

@@ -3,9 +3,8 @@
 // proofs hold whatever is proposed here.
 import ./history { Change, Movement, Place }
 
-// Records have no time of day, so this chooses among those of one day that could each come next. A
-// sale is first, so that a sold unit isn't credited. A shipment is last, so that it follows a
-// return.
+// This chooses among movements that could each come next. A sale is first, so that a sold unit
+// isn't credited. A shipment is last, so that it follows a return.
 pub table precedence(change: Change) -> Int {
   :sale                => 0
   :customer_return     => 1
