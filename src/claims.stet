@@ -132,8 +132,8 @@ fn assess_afresh(edit tx: Tx, filed: Filed, with_conflicts: Bool) -> Findings {
   var found = Findings {}
   for batch in units.batches(edit tx, filed.serials) {
     claimed = units.load(edit tx, batch)
-    found.lines += review.lines(claimed, filed.summary.dealer_id, cut)
-    if with_conflicts { found.conflicts += conflicts_among(claimed) }
+    found.lines.append(review.lines(claimed, filed.summary.dealer_id, cut))
+    if with_conflicts { found.conflicts.append(conflicts_among(claimed)) }
   }
 
   found
